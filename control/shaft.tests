@@ -1,0 +1,48 @@
+// A shaft that has just passed `angle`, at `now_us`.
+fn moving(angle: Angle, now_us: u32) -> Shaft {
+  var shaft = Shaft.new((angle + 359) % 360)
+  _ = shaft.read(angle, now_us)
+  shaft
+}
+
+test "the speed comes from the time between steps" {
+  var shaft = moving(359, 5000)
+  expect shaft.speed == 0 and not shaft.is_still()
+  expect shaft.read(0, 5834) == 1 and shaft.speed == 200
+  expect shaft.read(3, 5934) == 3 and shaft.speed == 5001
+}
+
+test "the timer may wrap between two readings" {
+  var shaft = moving(10, 0xffff_ff00)
+  expect shaft.read(11, 578) == 1 and shaft.speed == 200
+}
+
+test "two steps at one instant read as the highest speed" {
+  var shaft = moving(10, 700)
+  expect shaft.read(11, 700) == 1 and shaft.speed == speed_limit
+}
+
+test "chatter on one line is neither movement nor speed" {
+  var shaft = moving(0, 0)
+  _ = shaft.read(1, 834)
+  expect shaft.read(0, 836) == 0 and shaft.read(1, 838) == 0
+  expect shaft.read(2, 1668) == 1 and shaft.speed == 200
+}
+
+test "turning backward has no forward speed" {
+  var shaft = moving(1, 0)
+  expect shaft.read(0, 800) == 0 and shaft.read(359, 1600) == -2
+  expect shaft.angle == 359 and shaft.speed == 0
+}
+
+test "a quiet shaft is still, and its old timestamp isn't trusted" {
+  var shaft = moving(10, 0)
+  _ = shaft.read(11, 834)
+  for _ in 0..9 { shaft.tick() }
+  expect shaft.speed == 200 and not shaft.is_still()
+  shaft.tick()
+  expect shaft.speed == 0 and shaft.is_still()
+
+  // The timer has gone all the way round, and a little more.
+  expect shaft.read(12, 840) == 1 and shaft.speed == 0
+}
