@@ -1,0 +1,56 @@
+// Turns the pedal's readings, from a 10-bit converter, into what the operator wants.
+import ./units { Speed }
+
+// `heeled` is tipped backward, which ends a seam.
+pub type Position = heeled | released | pressed | broken
+
+const first_pressed = 320
+const fully_pressed = 960
+
+// A position counts after this many readings in a row, so that noise can't start or end a seam.
+const settle_ms = 5
+
+// The pedal has to be released for this long before it can start a seam. A converter that's
+// powering up sweeps through the released band, and that mustn't count.
+const rest_ms = 50
+
+// A cut or shorted wire pulls the reading to one end of the scale.
+table position_of(reading: u16) -> Position {
+  32..=199  => :heeled
+  200..=319 => :released
+  320..=991 => :pressed
+  else      => :broken
+}
+
+type HeldMs = Int where 0 <= it <= rest_ms
+
+pub type Pedal { reading: u16, held_ms: HeldMs }
+
+pub fn Pedal.new() -> Pedal { Pedal { reading: 0, held_ms: 0 } }
+
+// Takes this millisecond's reading.
+pub fn Pedal.read(edit self, reading: u16) {
+  is_same = position_of(reading) == position_of(@reading)
+  @held_ms = if is_same { min(@held_ms + 1, rest_ms) } else { 1 }
+  @reading = reading
+}
+
+// A pedal that hasn't settled counts as released, so noise can only slow the machine.
+pub fn Pedal.position(self) -> Position {
+  if @held_ms >= settle_ms { position_of(@reading) } else { :released }
+}
+
+pub fn Pedal.is_at_rest(self) -> Bool {
+  claim if result { 200 <= @reading <= 319 }
+
+  @held_ms == rest_ms and position_of(@reading) == :released
+}
+
+// The speed that the pedal asks for, in proportion to how far it's pressed.
+pub fn Pedal.speed(self, slowest: Speed, fastest: Speed) -> Speed {
+  require slowest <= fastest
+  claim slowest <= result <= fastest
+
+  depth = Int(@reading).clamp(first_pressed, fully_pressed) - first_pressed
+  slowest + (fastest - slowest) * depth / (fully_pressed - first_pressed)
+}

@@ -1,0 +1,47 @@
+fn Pedal.hold(edit self, reading: u16, ms: Int) {
+  for _ in 0..ms { @read(reading) }
+}
+
+fn held(reading: u16, ms: Int) -> Pedal {
+  var pedal = Pedal.new()
+  pedal.hold(reading, ms)
+  pedal
+}
+
+test position_of {
+  31   => :broken
+  32   => :heeled
+  199  => :heeled
+  200  => :released
+  319  => :released
+  320  => :pressed
+  991  => :pressed
+  992  => :broken
+  5000 => :broken
+}
+
+test "a position counts after five readings" {
+  reading = each(u16(0), 100, 600)
+  expect held(reading, 4).position() == :released
+  expect held(reading, 5).position() == position_of(reading)
+}
+
+test "one reading that isn't pressed lets go of the pedal" {
+  var pedal = held(600, 100)
+  pedal.read(each(u16(0), 100, 260))
+  expect pedal.position() == :released
+}
+
+test "the pedal is at rest after 50 released readings in a row" {
+  var pedal = held(260, 49)
+  pedal.read(600)
+  pedal.hold(260, 49)
+  expect not pedal.is_at_rest()
+  pedal.read(250)
+  expect pedal.is_at_rest()
+}
+
+expect held(320, 5).speed(200, 5000) == 200
+expect held(640, 5).speed(200, 5000) == 2600
+expect held(960, 5).speed(200, 5000) == 5000
+expect held(991, 5).speed(200, 5000) == 5000
