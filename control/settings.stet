@@ -1,0 +1,73 @@
+// Describes one machine. The defaults suit a single-needle lockstitch head.
+import ./braking { Curve }
+import ./units { Angle, Rate, travel }
+
+// At the slowest speed, the sensor still reports several times before the shaft counts as still.
+pub type SewingSpeed = Int where 100 <= it <= 9000
+
+// A slower motor couldn't be told from a stalled one.
+pub type MotorDelay = Int where 0 <= it <= 20_000
+
+pub type Tolerance = Int where 1 <= it <= 45
+
+pub type Needle = up | down
+
+// Speeds are in stitches a minute, and angles in degrees after the needle's lowest point.
+pub data Settings {
+  // The speed with the pedal all the way down.
+  top_speed: SewingSpeed = 5000,
+
+  // The speed with the pedal barely pressed, and on the approach to a stop.
+  creep_speed: SewingSpeed = 200,
+
+  // In stitches a minute each second. Leave the real brake something in hand.
+  acceleration: Rate = 25_000,
+  braking: Rate = 30_000,
+
+  // The time constant with which the motor follows a change of speed.
+  motor_delay_us: MotorDelay = 4000,
+  needle_down: Angle = 20,
+  needle_up: Angle = 240,
+
+  // How far from those angles the shaft may come to rest.
+  stop_tolerance: Tolerance = 8,
+}
+
+pub table BadSettings | reason: Str {
+  speeds_out_of_order | "the speeds must rise from creep to top"
+  stops_out_of_order  | "needle down must come before needle up, and neither may straddle 0 degrees"
+  creep_too_fast      | "from the creep speed, the shaft coasts further than the stop tolerance"
+}
+
+BadSettings is Shown {
+  fn text(self) -> Text { @reason }
+}
+
+// Says why the driver couldn't keep its rules with these settings, if it couldn't.
+pub fn Settings.problem(self) -> BadSettings? {
+  if @creep_speed > @top_speed { return :speeds_out_of_order }
+
+  // A stop that straddled 0 would leave it to chance whether its stitch was made.
+  stops_fit = @stop_tolerance <= @needle_down < @needle_up < 360 - @stop_tolerance
+  if not stops_fit { return :stops_out_of_order }
+  if @coast() > @stop_tolerance { return :creep_too_fast }
+  none
+}
+
+pub fn Settings.stop_angle(self, needle: Needle) -> Angle {
+  match needle {
+    :up => @needle_up
+    :down => @needle_down
+  }
+}
+
+// The degrees that the shaft turns after the motor is switched off at the creep speed.
+pub fn Settings.coast(self) -> Int {
+  max(travel(@creep_speed, @motor_delay_us), Curve.new(@braking).distance(@creep_speed, 0))
+}
+
+// The degrees before a stop that are covered at the creep speed, so that the motor has caught up
+// with its command by the time that it's switched off.
+pub fn Settings.approach(self) -> Int {
+  2 * @stop_tolerance + travel(@creep_speed, 4 * @motor_delay_us)
+}

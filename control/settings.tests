@@ -1,0 +1,8 @@
+expect Settings {}.problem() is none
+expect Settings {}.coast() == 5 and Settings {}.approach() == 35
+expect Settings { top_speed: 150 }.problem() == :speeds_out_of_order
+expect Settings { needle_down: 7 }.problem() == :stops_out_of_order
+expect Settings { needle_up: 352 }.problem() == :stops_out_of_order
+expect Settings { needle_up: 20 }.problem() == :stops_out_of_order
+expect Settings { creep_speed: 300 }.problem() == :creep_too_fast
+expect Settings { braking: 10_000 }.problem() == :creep_too_fast
