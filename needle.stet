@@ -1,8 +1,77 @@
 // Needle control for an industrial sewing machine.
+//
+// A Driver touches no hardware. Call `on_tick` from a 1 kHz timer and `on_shaft` from the shaft
+// sensor's interrupt, and write `outputs()` to the motor and the solenoids after each call. The two
+// interrupts must not preempt each other.
 
 pub module
 
+import ./control/pedal { Pedal }
+import ./control/run { Run }
+import ./control/settings { Tuning }
+import ./control/shaft { Shaft }
 import ./control/units
 
+pub type Settings = settings.Settings
+pub type BadSettings = settings.BadSettings
+pub type Needle = settings.Needle
+
+// The ranges of the numbers in those.
 pub type Angle = units.Angle
 pub type Speed = units.Speed
+pub type Rate = units.Rate
+pub type SewingSpeed = settings.SewingSpeed
+pub type MotorDelay = settings.MotorDelay
+pub type Tolerance = settings.Tolerance
+
+// `motor` is the speed to turn at, and 0 means to brake.
+pub data Outputs { motor: Speed = 0 }
+
+// A driver is `locked` until the pedal has been released, and only a `ready` one starts a seam.
+pub type Status = locked | ready | sewing
+
+type Mode = locked | ready | running(Run)
+
+pub type Driver { tuning: Tuning, pedal: Pedal, shaft: Shaft, mode: Mode }
+
+// Powers on, with the shaft standing at `angle`.
+pub fn Driver.new(machine: Settings, angle: Angle) -> Driver fails BadSettings {
+  Driver { tuning: Tuning(machine), pedal: Pedal(), shaft: Shaft(angle), mode: :locked }
+}
+
+pub fn Driver.outputs(self) -> Outputs {
+  :running(run) = @mode else return Outputs {}
+  Outputs { motor: run.motor }
+}
+
+pub fn Driver.status(self) -> Status {
+  match @mode {
+    :locked => :locked
+    :ready => :ready
+    :running(_) => :sewing
+  }
+}
+
+// Call this once a millisecond, with the pedal's reading.
+pub fn Driver.on_tick(edit self, pedal_reading: u16) {
+  @pedal.read(pedal_reading)
+  @shaft.tick()
+
+  match edit @mode {
+    :locked => if @pedal.is_at_rest() { @mode = :ready }
+    :ready => match @pedal.position() {
+      // A shaft that's turning has someone's hand on its wheel.
+      :pressed => if @shaft.is_still() { @mode = :running(Run()) }
+      :broken => @mode = :locked
+      :released | :heeled => {}
+    }
+    :running(run) => run.tick(@tuning, @pedal)
+  }
+}
+
+// Call this whenever the shaft sensor's reading changes. `now_us` is the time of the change, from a
+// microsecond timer that may wrap.
+pub fn Driver.on_shaft(edit self, reading: u16, now_us: u32) {
+  angle = Angle.of(reading) else return
+  _ = @shaft.read(angle, now_us)
+}

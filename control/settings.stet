@@ -71,3 +71,18 @@ pub fn Settings.coast(self) -> Int {
 pub fn Settings.approach(self) -> Int {
   2 * @stop_tolerance + travel(@creep_speed, 4 * @motor_delay_us)
 }
+
+// Settings that have been accepted, with what the interrupts would otherwise work out each time.
+pub type Tuning {
+  pub readonly settings: Settings,
+  pub readonly curve: Curve,
+  pub readonly coast: Size,
+  pub readonly approach: Size,
+} where settings.creep_speed <= settings.top_speed
+
+pub fn Tuning.new(settings: Settings) -> Tuning fails BadSettings {
+  if settings.problem() is some(problem) { fail problem }
+
+  curve = Curve.new(settings.braking)
+  Tuning { settings, curve, coast: settings.coast(), approach: settings.approach() }
+}
