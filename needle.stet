@@ -52,6 +52,8 @@ pub fn Driver.status(self) -> Status {
   }
 }
 
+pub fn Driver.angle(self) -> Angle { @shaft.angle }
+
 // Call this once a millisecond, with the pedal's reading.
 pub fn Driver.on_tick(edit self, pedal_reading: u16) {
   @pedal.read(pedal_reading)
