@@ -8,12 +8,14 @@ pub module
 
 import ./control/pedal { Pedal }
 import ./control/run { Run }
+import ./control/seam as seams
 import ./control/settings { Tuning }
 import ./control/shaft { Shaft }
 import ./control/units
 
 pub type Settings = settings.Settings
 pub type BadSettings = settings.BadSettings
+pub type Seam = seams.Seam
 pub type Needle = settings.Needle
 
 // The ranges of the numbers in those.
@@ -28,15 +30,15 @@ pub type Tolerance = settings.Tolerance
 pub data Outputs { motor: Speed = 0 }
 
 // A driver is `locked` until the pedal has been released, and only a `ready` one starts a seam.
-pub type Status = locked | ready | sewing
+pub type Status = locked | ready | sewing | paused
 
 type Mode = locked | ready | running(Run)
 
-pub type Driver { tuning: Tuning, pedal: Pedal, shaft: Shaft, mode: Mode }
+pub type Driver { tuning: Tuning, seam: Seam, pedal: Pedal, shaft: Shaft, mode: Mode }
 
 // Powers on, with the shaft standing at `angle`.
-pub fn Driver.new(machine: Settings, angle: Angle) -> Driver fails BadSettings {
-  Driver { tuning: Tuning(machine), pedal: Pedal(), shaft: Shaft(angle), mode: :locked }
+pub fn Driver.new(machine: Settings, seam: Seam, angle: Angle) -> Driver fails BadSettings {
+  Driver { tuning: Tuning(machine), seam, pedal: Pedal(), shaft: Shaft(angle), mode: :locked }
 }
 
 pub fn Driver.outputs(self) -> Outputs {
@@ -48,7 +50,7 @@ pub fn Driver.status(self) -> Status {
   match @mode {
     :locked => :locked
     :ready => :ready
-    :running(_) => :sewing
+    :running(run) => if run.is_paused() { :paused } else { :sewing }
   }
 }
 
@@ -63,11 +65,11 @@ pub fn Driver.on_tick(edit self, pedal_reading: u16) {
     :locked => if @pedal.is_at_rest() { @mode = :ready }
     :ready => match @pedal.position() {
       // A shaft that's turning has someone's hand on its wheel.
-      :pressed => if @shaft.is_still() { @mode = :running(Run()) }
+      :pressed => if @shaft.is_still() { @mode = :running(Run(@seam, @shaft.angle)) }
       :broken => @mode = :locked
       :released | :heeled => {}
     }
-    :running(run) => run.tick(@tuning, @pedal)
+    :running(run) => run.tick(@tuning, @pedal, @shaft)
   }
 }
 
@@ -75,5 +77,6 @@ pub fn Driver.on_tick(edit self, pedal_reading: u16) {
 // microsecond timer that may wrap.
 pub fn Driver.on_shaft(edit self, reading: u16, now_us: u32) {
   angle = Angle.of(reading) else return
-  _ = @shaft.read(angle, now_us)
+  step = @shaft.read(angle, now_us)
+  if edit @mode is :running(run) { run.advance(@tuning, step) }
 }

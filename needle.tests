@@ -7,7 +7,7 @@ fn Driver.hold(edit self, reading: u16, ms: Int) {
   for _ in 0..ms { @on_tick(reading) }
 }
 
-fn powered_on() -> Driver { Driver(Settings {}, 240) }
+fn powered_on() -> Driver { Driver(Settings {}, Seam {}, 240) }
 
 fn ready() -> Driver {
   var driver = powered_on()
@@ -65,4 +65,4 @@ test "the motor speeds up at the set rate" {
   expect driver.outputs().motor == 1000
 }
 
-expect Driver(Settings { top_speed: 150 }, 0) fails :speeds_out_of_order
+expect Driver(Settings { top_speed: 150 }, Seam {}, 0) fails :speeds_out_of_order

@@ -1,7 +1,7 @@
-import ./needle { Settings }
+import ./needle { Seam, Settings }
 
 fn ready() -> Machine {
-  var machine = Machine(Driver(Settings {}, 240), Mechanics { cloth_drag: 0.0 })
+  var machine = Machine(Driver(Settings {}, Seam {}, 240), Mechanics { cloth_drag: 0.0 })
   machine.hold(released, 50ms)
   machine
 }
@@ -15,7 +15,8 @@ test "the shaft turns at the speed that the pedal asks for" {
 }
 
 test "3,000 stitches a minute is 50 a second" {
-  var machine = Machine(Driver(Settings { top_speed: 3000 }, 0), Mechanics { cloth_drag: 0.0 })
+  driver = Driver(Settings { top_speed: 3000 }, Seam {}, 0)
+  var machine = Machine(driver, Mechanics { cloth_drag: 0.0 })
   machine.hold(released, 50ms)
   machine.hold(floored, 500ms)
   before = machine.stitches
