@@ -7,8 +7,9 @@
 pub module
 
 import ./control/pedal { Pedal }
+import ./control/record as records
 import ./control/run { Run }
-import ./control/seam as seams
+import ./control/seam as seams { Plan }
 import ./control/settings { Tuning }
 import ./control/shaft { Shaft }
 import ./control/units
@@ -17,6 +18,8 @@ pub type Settings = settings.Settings
 pub type BadSettings = settings.BadSettings
 pub type Seam = seams.Seam
 pub type Needle = settings.Needle
+pub type StitchRecord = records.StitchRecord
+pub type Outcome = records.Outcome
 
 // The ranges of the numbers in those.
 pub type Angle = units.Angle
@@ -25,6 +28,7 @@ pub type Rate = units.Rate
 pub type SewingSpeed = settings.SewingSpeed
 pub type MotorDelay = settings.MotorDelay
 pub type Tolerance = settings.Tolerance
+pub type StitchCount = seams.StitchCount
 
 // `motor` is the speed to turn at, and 0 means to brake.
 pub data Outputs { motor: Speed = 0 }
@@ -34,12 +38,21 @@ pub type Status = locked | ready | sewing | paused
 
 type Mode = locked | ready | running(Run)
 
-pub type Driver { tuning: Tuning, seam: Seam, pedal: Pedal, shaft: Shaft, mode: Mode }
+pub type Driver { tuning: Tuning, next: Plan, pedal: Pedal, shaft: Shaft, mode: Mode }
 
 // Powers on, with the shaft standing at `angle`.
 pub fn Driver.new(machine: Settings, seam: Seam, angle: Angle) -> Driver fails BadSettings {
-  Driver { tuning: Tuning(machine), seam, pedal: Pedal(), shaft: Shaft(angle), mode: :locked }
+  Driver {
+    tuning: Tuning(machine),
+    next: Plan(seam),
+    pedal: Pedal(),
+    shaft: Shaft(angle),
+    mode: :locked,
+  }
 }
+
+// Chooses what the next seams are. One that's being sewn isn't changed.
+pub fn Driver.select(edit self, seam: Seam) { @next = Plan(seam) }
 
 pub fn Driver.outputs(self) -> Outputs {
   :running(run) = @mode else return Outputs {}
@@ -56,8 +69,9 @@ pub fn Driver.status(self) -> Status {
 
 pub fn Driver.angle(self) -> Angle { @shaft.angle }
 
-// Call this once a millisecond, with the pedal's reading.
-pub fn Driver.on_tick(edit self, pedal_reading: u16) {
+// Call this once a millisecond, with the pedal's reading. It returns each seam's record once, when
+// that seam is over and the shaft stands still.
+pub fn Driver.on_tick(edit self, pedal_reading: u16) -> StitchRecord? {
   @pedal.read(pedal_reading)
   @shaft.tick()
 
@@ -65,12 +79,18 @@ pub fn Driver.on_tick(edit self, pedal_reading: u16) {
     :locked => if @pedal.is_at_rest() { @mode = :ready }
     :ready => match @pedal.position() {
       // A shaft that's turning has someone's hand on its wheel.
-      :pressed => if @shaft.is_still() { @mode = :running(Run(@seam, @shaft.angle)) }
+      :pressed => if @shaft.is_still() { @mode = :running(Run(@next, @shaft.angle)) }
       :broken => @mode = :locked
       :released | :heeled => {}
     }
-    :running(run) => run.tick(@tuning, @pedal, @shaft)
+    :running(run) => {
+      record = try run.tick(@tuning, @pedal, @shaft)
+      @mode = :locked
+      return record
+    }
   }
+
+  none
 }
 
 // Call this whenever the shaft sensor's reading changes. `now_us` is the time of the change, from a
@@ -78,5 +98,5 @@ pub fn Driver.on_tick(edit self, pedal_reading: u16) {
 pub fn Driver.on_shaft(edit self, reading: u16, now_us: u32) {
   angle = Angle.of(reading) else return
   step = @shaft.read(angle, now_us)
-  if edit @mode is :running(run) { run.advance(@tuning, step) }
+  if edit @mode is :running(run) { run.advance(@tuning, @shaft, step) }
 }

@@ -4,7 +4,7 @@ const released: u16 = 260
 const floored: u16 = 980
 
 fn Driver.hold(edit self, reading: u16, ms: Int) {
-  for _ in 0..ms { @on_tick(reading) }
+  for _ in 0..ms { _ = @on_tick(reading) }
 }
 
 fn powered_on() -> Driver { Driver(Settings {}, Seam {}, 240) }
@@ -18,7 +18,7 @@ fn ready() -> Driver {
 test "a pedal that's pressed at power-on has to be released first" {
   var driver = powered_on()
   for _ in 0..2000 {
-    driver.on_tick(floored)
+    expect driver.on_tick(floored) is none
     expect driver.outputs() == Outputs {} and driver.status() == :locked
   }
 
@@ -30,7 +30,7 @@ test "a pedal that's pressed at power-on has to be released first" {
 
 test "a reading that rises through the released band at power-on starts nothing" {
   var driver = powered_on()
-  for reading in 0..980 by 5 { driver.on_tick(u16(reading)) }
+  for reading in 0..980 by 5 { _ = driver.on_tick(u16(reading)) }
   driver.hold(floored, 100)
   expect driver.status() == :locked
 }

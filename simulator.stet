@@ -5,7 +5,7 @@
 
 pub module
 
-import ./needle { Driver }
+import ./needle { Driver, StitchRecord }
 
 // Readings of the pedal.
 pub const heeled: u16 = 100
@@ -36,6 +36,9 @@ pub type Machine {
   pub driver: Driver,
   pub mechanics: Mechanics,
 
+  // What the driver has returned, oldest first.
+  pub records: List<StitchRecord> = [],
+
   // Since power-on.
   pub readonly now_us: Int = 0,
   pub readonly stitches: Int = 0,
@@ -60,7 +63,7 @@ pub fn Machine.angle(self) -> Int { @degrees.floor_mod(360) }
 // Keeps the pedal at one reading for a time.
 pub fn Machine.hold(edit self, pedal: u16, time: Duration) {
   for _ in 0..time.ms() {
-    @driver.on_tick(pedal)
+    if @driver.on_tick(pedal) is some(record) { @records.push(record) }
     for _ in 0..steps_per_ms { @step() }
   }
 }

@@ -1,6 +1,7 @@
-// One seam, from the press of the pedal that starts it.
+// One seam, from the press of the pedal that starts it until the shaft stands still at its end.
 import ./pedal { Pedal }
-import ./seam { Seam }
+import ./record { StitchRecord }
+import ./seam { Plan }
 import ./settings { Tuning }
 import ./shaft { Shaft, Step }
 import ./units { Angle, Speed, travel, turn }
@@ -11,72 +12,142 @@ const tick_us = 1000
 // position 360 * n. The range would take a million years to use up.
 type Position = Int where -(1 << 60) <= it <= 1 << 60
 
-// What the motor is doing. Each position here is that of a stop.
+// What the motor is doing. A position here is that of a pause.
 type Stage =
   | following
   | pausing(Position)
-  | settling(Position)  // The motor is off, and the shaft may still be coasting.
+  | settling(Position)  // The motor is off, and the shaft may still be coasting to the pause.
   | paused
+  | ending   // The seam runs to its end, whatever the pedal does.
+  | landing  // The motor is off, and the shaft may still be coasting to the end.
 
 pub type Run {
-  seam: Seam,
-  stage: Stage,
+  plan: Plan,
+  stage: Stage = :following,
   position: Position,
 
+  // Stitches are counted from this, so a shaft that rocks across 0 makes just one.
+  furthest: Position,
+
   // The speed to sew at where the plan allows it.
-  pace: Speed,
-  pub readonly motor: Speed,
+  pace: Speed = 0,
+  pub readonly motor: Speed = 0,
+  peak_speed: Speed = 0,
+  duration_ms: Int = 0,
 }
 
-pub fn Run.new(seam: Seam, angle: Angle) -> Run {
-  Run { seam, stage: :following, position: angle, pace: 0, motor: 0 }
-}
+pub fn Run.new(plan: Plan, angle: Angle) -> Run { Run { plan, position: angle, furthest: angle } }
 
 pub fn Run.is_paused(self) -> Bool { @stage is :paused }
 
-// Runs once a millisecond.
-pub fn Run.tick(edit self, tuning: Tuning, pedal: Pedal, shaft: Shaft) {
+pub fn Run.stitches(self) -> Int { @furthest / turn }
+
+// Runs once a millisecond, and returns the record when the seam is over.
+pub fn Run.tick(edit self, tuning: Tuning, pedal: Pedal, shaft: Shaft) -> StitchRecord? {
+  @duration_ms += 1
+
   match @stage {
     :following | :pausing(_) | :paused => @obey(tuning, pedal, shaft)
     :settling(_) => if shaft.is_still() { @stage = :paused }
+    :ending => {}
+    :landing => if shaft.is_still() { return @record(shaft) }
   }
 
-  @motor = match @stage {
-    :following => @ramp(tuning)
-    :pausing(stop) => {
-      distance = stop - tuning.approach - @motor_position(tuning, shaft)
-      tuning.curve.limit(@ramp(tuning), tuning.settings.creep_speed, distance)
-    }
-    :settling(_) | :paused => 0
-  }
+  @stop_if_there(tuning)
+  @motor = @planned_speed(tuning, shaft)
+  none
 }
 
 // Runs each time that the shaft moves.
-pub fn Run.advance(edit self, tuning: Tuning, step: Step) {
+pub fn Run.advance(edit self, tuning: Tuning, shaft: Shaft, step: Step) {
   @position = Position.of(@position + step) else panic("no seam lasts a million years")
+  @furthest = max(@furthest, @position)
+  @peak_speed = max(@peak_speed, shaft.speed)
+  @stop_if_there(tuning)
+}
 
-  if @stage is :pausing(stop) and @position + tuning.coast >= stop {
-    @stage = :settling(stop)
-    @motor = 0
+fn Run.record(self, shaft: Shaft) -> StitchRecord {
+  StitchRecord {
+    seam: @plan.seam,
+    outcome: if @plan.is_abandoned() { :abandoned } else { :finished },
+    stitches: @stitches(),
+    peak_speed: @peak_speed,
+    duration_ms: @duration_ms,
+    stop_angle: shaft.angle,
   }
 }
+
+// Choosing where to stop.
 
 fn Run.obey(edit self, tuning: Tuning, pedal: Pedal, shaft: Shaft) {
-  if pedal.position() == :pressed {
-    @pace = pedal.speed(tuning.settings.creep_speed, tuning.settings.top_speed)
-    @stage = :following
-  } else if @stage is :following {
-    @pause(tuning, shaft)
+  match pedal.position() {
+    :pressed => {
+      @pace = pedal.speed(tuning.settings.creep_speed, tuning.settings.top_speed)
+      @stage = :following
+    }
+    :released | :broken => if @stage is :following { @pause(tuning, shaft) }
+    :heeled => @end_soon(tuning, shaft)
   }
 }
 
-// Picks the first stop that the brake can make.
+// Picks the first stop that the brake can make. If that's in the last stitch, the seam just ends.
 fn Run.pause(edit self, tuning: Tuning, shaft: Shaft) {
   creep_speed = tuning.settings.creep_speed
-  angle = tuning.settings.stop_angle(@seam.needle)
-  earliest = @slowed_at(tuning, shaft, creep_speed) + tuning.approach
-  @stage = :pausing((earliest - angle).ceil_div(turn) * turn + angle)
+  angle = tuning.settings.stop_angle(@plan.seam.needle)
+  stitch = (@slowed_at(tuning, shaft, creep_speed) + tuning.approach - angle).ceil_div(turn)
+  @stage = if stitch < @plan.last { :pausing(stitch * turn + angle) } else { :ending }
   @pace = max(@motor, creep_speed)
+}
+
+fn Run.end_soon(edit self, tuning: Tuning, shaft: Shaft) {
+  @plan.shorten(max(@stitches(), @earliest_end(tuning, shaft)))
+  @stage = :ending
+  @pace = max(@motor, tuning.settings.creep_speed)
+}
+
+// The first stitch that the brake can end the seam on.
+fn Run.earliest_end(self, tuning: Tuning, shaft: Shaft) -> Int {
+  settings = tuning.settings
+
+  // A shaft at rest needs no approach, so a paused seam can end without another stitch.
+  if @is_paused() {
+    return (@position - @end_angle(tuning) - settings.stop_tolerance).ceil_div(turn)
+  }
+
+  (@slowed_at(tuning, shaft, settings.creep_speed) - @creep_angle(tuning)).ceil_div(turn)
+}
+
+fn Run.end_angle(self, tuning: Tuning) -> Angle { tuning.settings.stop_angle(@plan.seam.needle) }
+
+fn Run.end(self, tuning: Tuning) -> Int { @plan.last * turn + @end_angle(tuning) }
+
+// The angle of the last stitch at which the shaft has to be down to the creep speed. It's negative
+// if that's before the stitch is made.
+fn Run.creep_angle(self, tuning: Tuning) -> Int { @end_angle(tuning) - tuning.approach }
+
+// Driving the motor.
+
+// Switches the motor off when the shaft is near enough to a stop to coast the rest of the way.
+fn Run.stop_if_there(edit self, tuning: Tuning) {
+  coasts_to = @position + tuning.coast
+  @stage = match @stage {
+    :pausing(stop) if coasts_to >= stop => :settling(stop)
+    :following | :ending if coasts_to >= @end(tuning) => :landing
+    else => return
+  }
+
+  @motor = 0
+}
+
+fn Run.planned_speed(self, tuning: Tuning, shaft: Shaft) -> Speed {
+  creep_from = match @stage {
+    :following | :ending => @plan.last * turn + @creep_angle(tuning)
+    :pausing(stop) => stop - tuning.approach
+    :settling(_) | :paused | :landing => return 0
+  }
+
+  here = @motor_position(tuning, shaft)
+  tuning.curve.limit(@ramp(tuning), tuning.settings.creep_speed, creep_from - here)
 }
 
 // The first position at which the shaft could be down to `goal`, if it braked now.

@@ -1,5 +1,5 @@
 // Helpers for the tests that run the driver on the simulated machine.
-import ../needle { Driver, Seam, Settings }
+import ../needle { Driver, Seam, Settings, StitchRecord }
 import ../simulator { Machine, Mechanics, released }
 
 // A machine that stands with its needle up, ready to sew.
@@ -15,4 +15,9 @@ pub fn ready(
 
 pub fn rests_near(machine: Machine, angle: Int, tolerance: Int = 3) -> Bool {
   machine.speed == 0.0 and (machine.angle() - angle).abs() <= tolerance
+}
+
+pub fn only_record(machine: Machine) -> StitchRecord {
+  expect machine.records.size == 1
+  machine.records[0]
 }

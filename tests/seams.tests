@@ -1,0 +1,81 @@
+import ../needle { Needle, Seam }
+import ../simulator { barely_pressed, floored, heeled, released }
+import ./rig { only_record, ready, rests_near }
+
+test "a counted seam has exactly its stitches, with the pedal held down" {
+  (needle, angle) = each((Needle.down, 20), (Needle.up, 240))
+  count = each(1, 2, 3, 7, 14, 15, 60)
+  var machine = ready(Seam { stitches: count, needle })
+  machine.hold(each(u16(500), floored), 3s)
+
+  record = only_record(machine)
+  expect record.outcome == :finished and record.stitches == count and machine.stitches == count
+  expect rests_near(machine, angle) and record.stop_angle == machine.angle()
+}
+
+test "a counted seam keeps its count, wherever it's paused" {
+  seam = Seam { stitches: 12, needle: each(Needle.all) }
+  for ms in 10..400 by 7 {
+    var machine = ready(seam)
+    machine.hold(floored, Duration.from_ms(ms))
+    machine.hold(released, 400ms)
+    if machine.records.is_empty() { machine.hold(floored, 600ms) }
+    expect only_record(machine).outcome == :finished and machine.stitches == 12
+  }
+}
+
+test "the record has the seam's time and peak speed" {
+  var machine = ready(Seam { stitches: 100 })
+  machine.hold(floored, 2s)
+  record = only_record(machine)
+  expect 1400 <= record.duration_ms <= 1500 and 4900 <= record.peak_speed <= 5100
+}
+
+test "heeling ends a free seam, at any speed" {
+  for ms in 10..400 by 13 {
+    var machine = ready()
+    machine.hold(floored, Duration.from_ms(ms))
+    machine.hold(heeled, 500ms)
+
+    record = only_record(machine)
+    expect record.outcome == :finished and record.stitches == machine.stitches
+    expect rests_near(machine, 20)
+  }
+}
+
+test "heeling ends a paused seam where it stands" {
+  var machine = ready(Seam { needle: each(Needle.all) })
+  machine.hold(floored, 200ms)
+  machine.hold(released, 400ms)
+  stitches = machine.stitches
+  machine.hold(heeled, 100ms)
+  expect only_record(machine).stitches == stitches
+}
+
+test "a counted seam that's heeled early is abandoned" {
+  var machine = ready(Seam { stitches: 100 })
+  machine.hold(floored, 300ms)
+  machine.hold(heeled, 500ms)
+
+  record = only_record(machine)
+  expect record.outcome == :abandoned and record.stitches == machine.stitches < 100
+}
+
+test "heeling never lengthens a counted seam" {
+  var machine = ready(Seam { stitches: 10 })
+  machine.hold(floored, 250ms)
+  machine.hold(heeled, 500ms)
+  expect only_record(machine).outcome == :finished and machine.stitches == 10
+}
+
+test "the next seam needs a new press, and a selection waits for it" {
+  var machine = ready(Seam { stitches: 5 })
+  machine.hold(barely_pressed, 100ms)
+  machine.driver.select(Seam { stitches: 8 })
+  machine.hold(floored, 1s)
+  expect machine.stitches == 5 and machine.driver.status() == :locked
+
+  machine.hold(released, 50ms)
+  machine.hold(floored, 1s)
+  expect machine.records.map(record => record.stitches) == [5, 8]
+}
