@@ -20,6 +20,7 @@ pub type Seam = seams.Seam
 pub type Needle = settings.Needle
 pub type StitchRecord = records.StitchRecord
 pub type Outcome = records.Outcome
+pub type Fault = records.Fault
 
 // The ranges of the numbers in those.
 pub type Angle = units.Angle
@@ -34,9 +35,9 @@ pub type StitchCount = seams.StitchCount
 pub data Outputs { motor: Speed = 0 }
 
 // A driver is `locked` until the pedal has been released, and only a `ready` one starts a seam.
-pub type Status = locked | ready | sewing | paused
+pub type Status = locked | ready | sewing | paused | faulted(Fault)
 
-type Mode = locked | ready | running(Run)
+type Mode = locked | ready | running(Run) | faulted(Fault)
 
 pub type Driver { tuning: Tuning, next: Plan, pedal: Pedal, shaft: Shaft, mode: Mode }
 
@@ -63,11 +64,21 @@ pub fn Driver.status(self) -> Status {
   match @mode {
     :locked => :locked
     :ready => :ready
+    :running(run) if run.fault() is some(fault) => :faulted(fault)
     :running(run) => if run.is_paused() { :paused } else { :sewing }
+    :faulted(fault) => :faulted(fault)
   }
 }
 
 pub fn Driver.angle(self) -> Angle { @shaft.angle }
+
+// Lets the machine sew again after a fault, once the pedal has been released. It returns false, and
+// does nothing, if there's no fault or the faulted seam's record hasn't been returned yet.
+pub fn Driver.clear_fault(edit self) -> Bool {
+  if @mode is not :faulted(_) { return false }
+  @mode = :locked
+  true
+}
 
 // Call this once a millisecond, with the pedal's reading. It returns each seam's record once, when
 // that seam is over and the shaft stands still.
@@ -85,9 +96,10 @@ pub fn Driver.on_tick(edit self, pedal_reading: u16) -> StitchRecord? {
     }
     :running(run) => {
       record = try run.tick(@tuning, @pedal, @shaft)
-      @mode = :locked
+      @mode = if record.outcome is :faulted(fault) { :faulted(fault) } else { :locked }
       return record
     }
+    :faulted(_) => {}
   }
 
   none
@@ -96,7 +108,11 @@ pub fn Driver.on_tick(edit self, pedal_reading: u16) -> StitchRecord? {
 // Call this whenever the shaft sensor's reading changes. `now_us` is the time of the change, from a
 // microsecond timer that may wrap.
 pub fn Driver.on_shaft(edit self, reading: u16, now_us: u32) {
-  angle = Angle.of(reading) else return
+  angle = Angle.of(reading) else {
+    if edit @mode is :running(run) { run.abort(:broken_sensor) }
+    return
+  }
+
   step = @shaft.read(angle, now_us)
   if edit @mode is :running(run) { run.advance(@tuning, @shaft, step) }
 }

@@ -15,6 +15,7 @@ pub const floored: u16 = 980
 
 const steps_per_ms = 4
 const step_us = 250
+const runaway_speed = 15_000.0
 
 // The sensor's timer wraps a second after power-on, so that most runs cross it.
 const timer_start_us = 0xffff_ffff - 1_000_000
@@ -32,9 +33,18 @@ pub data Mechanics {
   cloth_drag: F64 = 0.05,
 }
 
+pub type Trouble =
+  | jammed
+  | runaway  // The motor speeds up, whatever it's told.
+  | dead_sensor
+  | lost_readings(Gap)  // The sensor only reports every so many degrees.
+
+pub type Gap = Int where 1 <= it <= 360
+
 pub type Machine {
   pub driver: Driver,
   pub mechanics: Mechanics,
+  pub trouble: Trouble? = none,
 
   // What the driver has returned, oldest first.
   pub records: List<StitchRecord> = [],
@@ -68,6 +78,14 @@ pub fn Machine.hold(edit self, pedal: u16, time: Duration) {
   }
 }
 
+// Turns the shaft by hand with the pedal released, a degree every 2 ms. Backward is negative.
+pub fn Machine.turn_handwheel(edit self, degrees: Int) {
+  for _ in 0..degrees.abs() {
+    @move(degrees.sign())
+    @hold(released, 2ms)
+  }
+}
+
 fn Machine.step(edit self) {
   before = @speed
   @speed = @next_speed()
@@ -87,11 +105,16 @@ fn Machine.step(edit self) {
 
 // The motor closes on its command as a first-order lag, within the limits of its torque.
 fn Machine.next_speed(self) -> F64 {
+  seconds = F64(step_us) / 1e6
+  if @trouble is :jammed { return 0.0 }
+  if @trouble is :runaway {
+    return min(@speed + @mechanics.acceleration * seconds, runaway_speed)
+  }
+
   is_in_cloth = @angle() < cloth_degrees or @angle() >= 360 - cloth_degrees
   drag = if is_in_cloth { @mechanics.cloth_drag } else { 0.0 }
   target = F64(@driver.outputs().motor) * (1.0 - drag)
 
-  seconds = F64(step_us) / 1e6
   change = (target - @speed) * (1.0 - (-F64(step_us) / @mechanics.motor_delay_us).exp())
   speed = @speed + change.clamp(-@mechanics.braking * seconds, @mechanics.acceleration * seconds)
 
@@ -107,6 +130,8 @@ fn Machine.move(edit self, direction: Int) {
     if @angle() == 0 { @stitches += 1 }
   }
 
+  if @trouble is :dead_sensor { return }
+  if @trouble is :lost_readings(gap) and @degrees % gap != 0 { return }
   @driver.on_shaft(u16(@angle()), u32.wrap(timer_start_us + @now_us))
 }
 

@@ -2,14 +2,28 @@
 import ./seam { Seam }
 import ./units { Angle, Speed }
 
+pub table Fault | reason: Str {
+  broken_pedal  | "the pedal's reading is off its scale"
+  broken_sensor | "the shaft sensor jumped, or gave a reading that's no angle"
+  stalled       | "the motor is on, but the shaft sensor shows no progress"
+  ran_backward  | "the shaft turned backward by more than a quarter turn"
+  too_fast      | "the shaft turned a quarter faster than the top speed"
+  missed_stop   | "the shaft didn't stop where it should have"
+}
+
+Fault is Shown {
+  fn text(self) -> Text { @reason }
+}
+
 // A counted seam is `abandoned` if the operator heeled the pedal to end it before its count.
-pub type Outcome = finished | abandoned
+pub type Outcome = finished | abandoned | faulted(Fault)
 
 pub data StitchRecord {
   seam: Seam,
   outcome: Outcome,
 
-  // The number of times that the needle passed its lowest point.
+  // The number of times that the needle passed its lowest point, with any that it made while it
+  // coasted after a fault.
   stitches: Int,
 
   // The highest speed that was measured.

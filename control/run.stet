@@ -1,12 +1,21 @@
 // One seam, from the press of the pedal that starts it until the shaft stands still at its end.
 import ./pedal { Pedal }
-import ./record { StitchRecord }
+import ./record { Fault, Outcome, StitchRecord }
 import ./seam { Plan }
 import ./settings { Tuning }
 import ./shaft { Shaft, Step }
 import ./units { Angle, Speed, travel, turn }
 
 const tick_us = 1000
+
+// The slowest machine that the settings allow turns its first degree in under half of this.
+const stall_ms = 100
+
+// A few lost interrupts do no harm, since each reading is a whole angle.
+const longest_step = 4
+
+// Enough for the operator to lift the needle out of the cloth by hand.
+const most_backward = 90
 
 // A position is the shaft's angle, plus 360 for each turn of this seam. So stitch n is made at
 // position 360 * n. The range would take a million years to use up.
@@ -18,8 +27,9 @@ type Stage =
   | pausing(Position)
   | settling(Position)  // The motor is off, and the shaft may still be coasting to the pause.
   | paused
-  | ending   // The seam runs to its end, whatever the pedal does.
-  | landing  // The motor is off, and the shaft may still be coasting to the end.
+  | ending          // The seam runs to its end, whatever the pedal does.
+  | landing         // The motor is off, and the shaft may still be coasting to the end.
+  | aborted(Fault)  // Everything is off, and the record waits for the shaft to stand still.
 
 pub type Run {
   plan: Plan,
@@ -34,23 +44,35 @@ pub type Run {
   pub readonly motor: Speed = 0,
   peak_speed: Speed = 0,
   duration_ms: Int = 0,
+
+  // The motor has been on for `stuck_ms` without getting the shaft past `stuck_at`.
+  stuck_at: Position = 0,
+  stuck_ms: Int = 0,
 }
 
 pub fn Run.new(plan: Plan, angle: Angle) -> Run { Run { plan, position: angle, furthest: angle } }
 
 pub fn Run.is_paused(self) -> Bool { @stage is :paused }
 
+pub fn Run.fault(self) -> Fault? {
+  if @stage is :aborted(fault) { fault } else { none }
+}
+
 pub fn Run.stitches(self) -> Int { @furthest / turn }
 
 // Runs once a millisecond, and returns the record when the seam is over.
 pub fn Run.tick(edit self, tuning: Tuning, pedal: Pedal, shaft: Shaft) -> StitchRecord? {
   @duration_ms += 1
+  @watch_for_stall()
 
   match @stage {
     :following | :pausing(_) | :paused => @obey(tuning, pedal, shaft)
-    :settling(_) => if shaft.is_still() { @stage = :paused }
+    :settling(stop) => if shaft.is_still() {
+      if @rests_at(tuning, stop) { @stage = :paused } else { @abort(:missed_stop) }
+    }
     :ending => {}
-    :landing => if shaft.is_still() { return @record(shaft) }
+    :landing => if shaft.is_still() { return @record(shaft, @outcome(tuning)) }
+    :aborted(fault) => if shaft.is_still() { return @record(shaft, :faulted(fault)) }
   }
 
   @stop_if_there(tuning)
@@ -63,13 +85,51 @@ pub fn Run.advance(edit self, tuning: Tuning, shaft: Shaft, step: Step) {
   @position = Position.of(@position + step) else panic("no seam lasts a million years")
   @furthest = max(@furthest, @position)
   @peak_speed = max(@peak_speed, shaft.speed)
+
+  if @shaft_fault(tuning, shaft, step) is some(fault) { @abort(fault) }
   @stop_if_there(tuning)
 }
 
-fn Run.record(self, shaft: Shaft) -> StitchRecord {
+// Switches everything off. The first fault is the one that's reported.
+pub fn Run.abort(edit self, fault: Fault) {
+  if @stage is not :aborted(_) { @stage = :aborted(fault) }
+  @motor = 0
+}
+
+// Judging the seam.
+
+fn Run.watch_for_stall(edit self) {
+  if @motor == 0 or @position > @stuck_at {
+    @stuck_at = @position
+    @stuck_ms = 0
+    return
+  }
+
+  @stuck_ms += 1
+  if @stuck_ms >= stall_ms { @abort(:stalled) }
+}
+
+fn Run.shaft_fault(self, tuning: Tuning, shaft: Shaft, step: Step) -> Fault? {
+  if step.abs() > longest_step { return :broken_sensor }
+  if shaft.speed * 4 > tuning.settings.top_speed * 5 { return :too_fast }
+  if @furthest - @position > most_backward { return :ran_backward }
+  if @position > @end(tuning) + tuning.settings.stop_tolerance { :missed_stop } else { none }
+}
+
+fn Run.rests_at(self, tuning: Tuning, stop: Position) -> Bool {
+  (@position - stop).abs() <= tuning.settings.stop_tolerance
+}
+
+// The outcome of a seam that has come to rest at its end.
+fn Run.outcome(self, tuning: Tuning) -> Outcome {
+  if not @rests_at(tuning, @end(tuning)) { return :faulted(:missed_stop) }
+  if @plan.is_abandoned() { :abandoned } else { :finished }
+}
+
+fn Run.record(self, shaft: Shaft, outcome: Outcome) -> StitchRecord {
   StitchRecord {
     seam: @plan.seam,
-    outcome: if @plan.is_abandoned() { :abandoned } else { :finished },
+    outcome,
     stitches: @stitches(),
     peak_speed: @peak_speed,
     duration_ms: @duration_ms,
@@ -85,8 +145,9 @@ fn Run.obey(edit self, tuning: Tuning, pedal: Pedal, shaft: Shaft) {
       @pace = pedal.speed(tuning.settings.creep_speed, tuning.settings.top_speed)
       @stage = :following
     }
-    :released | :broken => if @stage is :following { @pause(tuning, shaft) }
+    :released => if @stage is :following { @pause(tuning, shaft) }
     :heeled => @end_soon(tuning, shaft)
+    :broken => @abort(:broken_pedal)
   }
 }
 
@@ -143,7 +204,7 @@ fn Run.planned_speed(self, tuning: Tuning, shaft: Shaft) -> Speed {
   creep_from = match @stage {
     :following | :ending => @plan.last * turn + @creep_angle(tuning)
     :pausing(stop) => stop - tuning.approach
-    :settling(_) | :paused | :landing => return 0
+    :settling(_) | :paused | :landing | :aborted(_) => return 0
   }
 
   here = @motor_position(tuning, shaft)

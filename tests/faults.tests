@@ -1,0 +1,104 @@
+import ../needle { Fault, Outputs, Seam }
+import ../simulator { Machine, Mechanics, Trouble, floored, released }
+import ./rig { only_record, ready, rests_near }
+
+fn sewing() -> Machine {
+  var machine = ready(Seam { stitches: 100 })
+  machine.hold(floored, 400ms)
+  machine
+}
+
+fn paused(count: Int) -> Machine {
+  var machine = ready(Seam { stitches: count })
+  machine.hold(floored, 30ms)
+  machine.hold(released, 200ms)
+  expect machine.stitches == 1 and machine.driver.status() == :paused
+  machine
+}
+
+fn expect_fault(machine: Machine, fault: Fault) {
+  expect machine.driver.status() == :faulted(fault) and machine.driver.outputs() == Outputs {}
+}
+
+test "trouble switches everything off, and the seam still has its record" {
+  (trouble, fault) = each(
+    (Trouble.jammed, Fault.stalled),
+    (Trouble.dead_sensor, Fault.stalled),
+    (Trouble.lost_readings(5), Fault.broken_sensor),
+    (Trouble.runaway, Fault.too_fast),
+  )
+
+  var machine = sewing()
+  machine.trouble = trouble
+  machine.hold(floored, 102ms)
+  expect_fault(machine, fault)
+
+  machine.trouble = none
+  machine.hold(floored, 1s)
+  expect only_record(machine).outcome == :faulted(fault) and machine.speed == 0.0
+}
+
+test "a faulted record counts the stitches that were made while the shaft coasted" {
+  var machine = sewing()
+  machine.hold(0, 5ms)
+  expect_fault(machine, :broken_pedal)
+  expect not machine.driver.clear_fault()
+
+  at_fault = machine.stitches
+  machine.hold(0, 500ms)
+  expect only_record(machine).stitches == machine.stitches > at_fault
+}
+
+test "a reading that's no angle is a fault" {
+  var machine = sewing()
+  machine.driver.on_shaft(each(u16(360), 0xffff), 0)
+  expect_fault(machine, :broken_sensor)
+}
+
+test "a few lost readings cost no stitch" {
+  var machine = ready(Seam { stitches: 40 })
+  machine.trouble = :lost_readings(each(2, 3, 4))
+  machine.hold(floored, 2s)
+  expect only_record(machine).outcome == :finished and machine.stitches == 40
+}
+
+test "a worn brake that overruns the end or a pause is a fault" {
+  var machine = ready(Seam { stitches: 40 }, mechanics: Mechanics { braking: 20_000.0 })
+  machine.hold(floored, each(300ms, 1s))
+  machine.hold(released, 1s)
+  record = only_record(machine)
+  expect record.outcome == :faulted(:missed_stop) and record.stitches == machine.stitches
+}
+
+test "a fault stays until it's cleared and the pedal is released" {
+  var machine = sewing()
+  machine.hold(0, 500ms)
+  machine.hold(released, 100ms)
+  machine.hold(floored, 100ms)
+  expect_fault(machine, :broken_pedal)
+
+  expect machine.driver.clear_fault()
+  machine.hold(floored, 100ms)
+  expect machine.driver.status() == :locked and machine.speed == 0.0
+
+  machine.hold(released, 50ms)
+  machine.hold(floored, 2s)
+  expect machine.records[1].outcome == :finished and machine.records[1].stitches == 100
+}
+
+test "stitches that are made by hand count, and rocking the wheel makes no more" {
+  var machine = paused(6)
+  for degrees in [-60, 60, -60, 60, 720] { machine.turn_handwheel(degrees) }
+  expect machine.stitches == 3 and machine.driver.outputs() == Outputs {}
+
+  machine.hold(floored, 1s)
+  expect only_record(machine).outcome == :finished and machine.stitches == 6
+  expect rests_near(machine, 20)
+}
+
+test "turning the wheel past the end, or far backward, is a fault" {
+  (degrees, fault) = each((400, Fault.missed_stop), (-100, Fault.ran_backward))
+  var machine = paused(2)
+  machine.turn_handwheel(degrees)
+  expect_fault(machine, fault)
+}
