@@ -17,6 +17,7 @@ import ./control/units
 pub type Settings = settings.Settings
 pub type BadSettings = settings.BadSettings
 pub type Seam = seams.Seam
+pub type SeamTooShort = seams.SeamTooShort
 pub type Needle = settings.Needle
 pub type StitchRecord = records.StitchRecord
 pub type Outcome = records.Outcome
@@ -26,13 +27,15 @@ pub type Fault = records.Fault
 pub type Angle = units.Angle
 pub type Speed = units.Speed
 pub type Rate = units.Rate
+pub type Delay = units.Delay
 pub type SewingSpeed = settings.SewingSpeed
 pub type MotorDelay = settings.MotorDelay
 pub type Tolerance = settings.Tolerance
 pub type StitchCount = seams.StitchCount
+pub type LockLength = seams.LockLength
 
-// `motor` is the speed to turn at, and 0 means to brake.
-pub data Outputs { motor: Speed = 0 }
+// `motor` is the speed to turn at, and 0 means to brake. A solenoid is true when it's on.
+pub data Outputs { motor: Speed = 0, reverse: Bool = false }
 
 // A driver is `locked` until the pedal has been released, and only a `ready` one starts a seam.
 pub type Status = locked | ready | sewing | paused | faulted(Fault)
@@ -42,7 +45,8 @@ type Mode = locked | ready | running(Run) | faulted(Fault)
 pub type Driver { tuning: Tuning, next: Plan, pedal: Pedal, shaft: Shaft, mode: Mode }
 
 // Powers on, with the shaft standing at `angle`.
-pub fn Driver.new(machine: Settings, seam: Seam, angle: Angle) -> Driver fails BadSettings {
+pub fn Driver.new(machine: Settings, seam: Seam, angle: Angle) -> Driver
+    fails BadSettings | SeamTooShort {
   Driver {
     tuning: Tuning(machine),
     next: Plan(seam),
@@ -53,11 +57,11 @@ pub fn Driver.new(machine: Settings, seam: Seam, angle: Angle) -> Driver fails B
 }
 
 // Chooses what the next seams are. One that's being sewn isn't changed.
-pub fn Driver.select(edit self, seam: Seam) { @next = Plan(seam) }
+pub fn Driver.select(edit self, seam: Seam) fails SeamTooShort { @next = Plan(seam) }
 
 pub fn Driver.outputs(self) -> Outputs {
   :running(run) = @mode else return Outputs {}
-  Outputs { motor: run.motor }
+  Outputs { motor: run.motor, reverse: run.reverse() }
 }
 
 pub fn Driver.status(self) -> Status {

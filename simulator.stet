@@ -1,4 +1,5 @@
-// A simulated sewing machine to run a Driver on: a pedal, a motor and a shaft with its sensor.
+// A simulated sewing machine to run a Driver on: a pedal, a motor, a shaft with its sensor and
+// the solenoids.
 //
 // It shares no arithmetic with the driver, and works in floating point, so what it reports is a
 // second opinion on what the driver did.
@@ -28,6 +29,7 @@ pub data Mechanics {
   acceleration: F64 = 40_000.0,
   braking: F64 = 45_000.0,
   motor_delay_us: F64 = 4000.0,
+  reverse_delay_us: Int = 15_000,
 
   // The share of its speed that the motor gives up while the needle is in the cloth.
   cloth_drag: F64 = 0.05,
@@ -41,6 +43,32 @@ pub type Trouble =
 
 pub type Gap = Int where 1 <= it <= 360
 
+// A solenoid has moved, with the shaft at this angle and speed.
+pub data Stroke { is_on: Bool, angle: Int, speed: F64 }
+
+// A solenoid does what it was told, a delay later.
+pub type Solenoid {
+  pub readonly is_on: Bool = false,
+  pub strokes: List<Stroke> = [],
+  is_powered: Bool = false,
+
+  // When it will move for each command that it hasn't obeyed yet.
+  due_us: Deque<Int> = Deque(),
+}
+
+fn Solenoid.power(edit self, is_powered: Bool, due_us: Int) {
+  if is_powered != @is_powered { @due_us.push_back(due_us) }
+  @is_powered = is_powered
+}
+
+fn Solenoid.catch_up(edit self, now_us: Int, angle: Int, speed: F64) {
+  while @due_us.first() is some(due) and due <= now_us {
+    _ = @due_us.pop_front()
+    @is_on = not @is_on
+    @strokes.push(Stroke { is_on: @is_on, angle, speed })
+  }
+}
+
 pub type Machine {
   pub driver: Driver,
   pub mechanics: Mechanics,
@@ -48,6 +76,10 @@ pub type Machine {
 
   // What the driver has returned, oldest first.
   pub records: List<StitchRecord> = [],
+
+  // A mark for each stitch: > if the cloth was fed forward on the way to it, and < if backward.
+  pub cloth: Text = "",
+  pub reverse: Solenoid = Solenoid {},
 
   // Since power-on.
   pub readonly now_us: Int = 0,
@@ -60,6 +92,7 @@ pub type Machine {
   degrees: Int,
   fraction: F64 = 0.5,
   furthest: Int,
+  is_feeding_backward: Bool = false,
 }
 
 // The shaft starts where the driver believes that it is.
@@ -74,6 +107,7 @@ pub fn Machine.angle(self) -> Int { @degrees.floor_mod(360) }
 pub fn Machine.hold(edit self, pedal: u16, time: Duration) {
   for _ in 0..time.ms() {
     if @driver.on_tick(pedal) is some(record) { @records.push(record) }
+    @power_solenoids()
     for _ in 0..steps_per_ms { @step() }
   }
 }
@@ -101,6 +135,7 @@ fn Machine.step(edit self) {
 
   @fraction = reached - reached.floor()
   @now_us = start_us + step_us
+  @move_solenoids()
 }
 
 // The motor closes on its command as a first-order lag, within the limits of its torque.
@@ -124,16 +159,29 @@ fn Machine.next_speed(self) -> F64 {
 
 // Turns the shaft by one degree, forward or back.
 fn Machine.move(edit self, direction: Int) {
+  @move_solenoids()
   @degrees += direction
   if @degrees > @furthest {
     @furthest = @degrees
-    if @angle() == 0 { @stitches += 1 }
+    if @angle() == 180 { @is_feeding_backward = @reverse.is_on }
+    if @angle() == 0 {
+      @stitches += 1
+      @cloth.push(if @is_feeding_backward { '<' } else { '>' })
+    }
   }
 
   if @trouble is :dead_sensor { return }
   if @trouble is :lost_readings(gap) and @degrees % gap != 0 { return }
   @driver.on_shaft(u16(@angle()), u32.wrap(timer_start_us + @now_us))
+  @power_solenoids()
 }
+
+fn Machine.power_solenoids(edit self) {
+  outputs = @driver.outputs()
+  @reverse.power(outputs.reverse, @now_us + @mechanics.reverse_delay_us)
+}
+
+fn Machine.move_solenoids(edit self) { @reverse.catch_up(@now_us, @angle(), @speed) }
 
 fn whole(number: F64) -> Int {
   number.floor().to_int() else panic("the mechanics aren't finite")

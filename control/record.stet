@@ -26,6 +26,9 @@ pub data StitchRecord {
   // coasted after a fault.
   stitches: Int,
 
+  // How many of those were sewn in reverse, up to any fault.
+  reversed: Int,
+
   // The highest speed that was measured.
   peak_speed: Speed,
 

@@ -39,9 +39,17 @@ pub type Run {
   // Stitches are counted from this, so a shaft that rocks across 0 makes just one.
   furthest: Position,
 
+  // The furthest that the shaft has been, plus the reverse solenoid's delay at the speed of that
+  // time. The solenoid is set for this position. It never falls, so slowing can't undo a command.
+  horizon: Int,
+
+  // The motor waits this long for a reverse solenoid that was switched at a standstill.
+  wait_ms: Int = 0,
+
   // The speed to sew at where the plan allows it.
   pace: Speed = 0,
   pub readonly motor: Speed = 0,
+  reversed: Int = 0,
   peak_speed: Speed = 0,
   duration_ms: Int = 0,
 
@@ -50,7 +58,9 @@ pub type Run {
   stuck_ms: Int = 0,
 }
 
-pub fn Run.new(plan: Plan, angle: Angle) -> Run { Run { plan, position: angle, furthest: angle } }
+pub fn Run.new(plan: Plan, angle: Angle) -> Run {
+  Run { plan, position: angle, furthest: angle, horizon: angle }
+}
 
 pub fn Run.is_paused(self) -> Bool { @stage is :paused }
 
@@ -60,9 +70,12 @@ pub fn Run.fault(self) -> Fault? {
 
 pub fn Run.stitches(self) -> Int { @furthest / turn }
 
+pub fn Run.reverse(self) -> Bool { @fault() is none and @plan.is_reversed(@horizon / turn + 1) }
+
 // Runs once a millisecond, and returns the record when the seam is over.
 pub fn Run.tick(edit self, tuning: Tuning, pedal: Pedal, shaft: Shaft) -> StitchRecord? {
   @duration_ms += 1
+  if @wait_ms > 0 { @wait_ms -= 1 }
   @watch_for_stall()
 
   match @stage {
@@ -83,7 +96,13 @@ pub fn Run.tick(edit self, tuning: Tuning, pedal: Pedal, shaft: Shaft) -> Stitch
 // Runs each time that the shaft moves.
 pub fn Run.advance(edit self, tuning: Tuning, shaft: Shaft, step: Step) {
   @position = Position.of(@position + step) else panic("no seam lasts a million years")
-  @furthest = max(@furthest, @position)
+  if @position > @furthest {
+    is_new_stitch = @position / turn > @stitches()
+    @furthest = @position
+    if is_new_stitch and @fault() is none and @plan.is_reversed(@stitches()) { @reversed += 1 }
+  }
+
+  @horizon = max(@horizon, @position + travel(shaft.speed, tuning.settings.reverse_delay_us))
   @peak_speed = max(@peak_speed, shaft.speed)
 
   if @shaft_fault(tuning, shaft, step) is some(fault) { @abort(fault) }
@@ -131,6 +150,7 @@ fn Run.record(self, shaft: Shaft, outcome: Outcome) -> StitchRecord {
     seam: @plan.seam,
     outcome,
     stitches: @stitches(),
+    reversed: @reversed,
     peak_speed: @peak_speed,
     duration_ms: @duration_ms,
     stop_angle: shaft.angle,
@@ -161,9 +181,32 @@ fn Run.pause(edit self, tuning: Tuning, shaft: Shaft) {
 }
 
 fn Run.end_soon(edit self, tuning: Tuning, shaft: Shaft) {
-  @plan.shorten(max(@stitches(), @earliest_end(tuning, shaft)))
+  settings = tuning.settings
+  was_reversing = @reverse()
+
+  var last = max(@stitches(), @earliest_end(tuning, shaft))
+  if @plan.seam.end_lock > 0 {
+    last = max(last, @earliest_turn(tuning, shaft) + 2 * @plan.seam.end_lock)
+  }
+
+  @plan.shorten(last)
   @stage = :ending
-  @pace = max(@motor, tuning.settings.creep_speed)
+  @pace = max(@motor, min(settings.lock_speed, settings.top_speed))
+  if @reverse() != was_reversing { @wait_ms = settings.reverse_delay_us.ceil_div(1000) }
+}
+
+// The first stitch that the end lock can turn back from.
+fn Run.earliest_turn(self, tuning: Tuning, shaft: Shaft) -> Int {
+  settings = tuning.settings
+
+  // A needle that rests in the cloth can turn back from the hole that it's in.
+  stitch = @horizon / turn
+  is_down = 0 <= @position - stitch * turn <= settings.needle_down + settings.stop_tolerance
+  if @is_paused() and is_down { return stitch }
+
+  speed = min(@motor, settings.lock_speed)
+  lands_at = @slowed_at(tuning, shaft, speed) + travel(speed, settings.reverse_delay_us)
+  max(stitch + 1, lands_at.ceil_div(turn))
 }
 
 // The first stitch that the brake can end the seam on.
@@ -175,7 +218,11 @@ fn Run.earliest_end(self, tuning: Tuning, shaft: Shaft) -> Int {
     return (@position - @end_angle(tuning) - settings.stop_tolerance).ceil_div(turn)
   }
 
-  (@slowed_at(tuning, shaft, settings.creep_speed) - @creep_angle(tuning)).ceil_div(turn)
+  var creep_from = @slowed_at(tuning, shaft, settings.creep_speed)
+
+  // On the way to a pause, that estimate can be a little past the point that's being braked for.
+  if @stage is :pausing(stop) { creep_from = min(creep_from, stop - tuning.approach) }
+  (creep_from - @creep_angle(tuning)).ceil_div(turn)
 }
 
 fn Run.end_angle(self, tuning: Tuning) -> Angle { tuning.settings.stop_angle(@plan.seam.needle) }
@@ -201,6 +248,8 @@ fn Run.stop_if_there(edit self, tuning: Tuning) {
 }
 
 fn Run.planned_speed(self, tuning: Tuning, shaft: Shaft) -> Speed {
+  if @wait_ms > 0 { return 0 }
+
   creep_from = match @stage {
     :following | :ending => @plan.last * turn + @creep_angle(tuning)
     :pausing(stop) => stop - tuning.approach
@@ -208,7 +257,19 @@ fn Run.planned_speed(self, tuning: Tuning, shaft: Shaft) -> Speed {
   }
 
   here = @motor_position(tuning, shaft)
-  tuning.curve.limit(@ramp(tuning), tuning.settings.creep_speed, creep_from - here)
+  speed = @limit_for_locks(tuning, @ramp(tuning), here)
+  tuning.curve.limit(speed, tuning.settings.creep_speed, creep_from - here)
+}
+
+// Keeps to the lock speed in the start lock, and from the command that begins the end lock.
+fn Run.limit_for_locks(self, tuning: Tuning, wanted: Speed, here: Int) -> Speed {
+  lock_speed = tuning.settings.lock_speed
+  start_lock = @plan.seam.start_lock
+  if start_lock > 0 and @position < 2 * start_lock * turn { return min(wanted, lock_speed) }
+  if @plan.seam.end_lock == 0 { return wanted }
+
+  command_at = @plan.turning_stitch() * turn - travel(lock_speed, tuning.settings.reverse_delay_us)
+  tuning.curve.limit(wanted, lock_speed, command_at - here)
 }
 
 // The first position at which the shaft could be down to `goal`, if it braked now.

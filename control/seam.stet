@@ -5,20 +5,56 @@ import ./settings { Needle }
 pub const max_stitches = 1_000_000_000
 pub type StitchCount = Int where 1 <= it <= max_stitches
 
+// The stitches in each direction of a lock. 0 is no lock.
+pub type LockLength = Int where 0 <= it <= 99
+
 pub data Seam {
-  // With no count, the seam is free, and goes on until the pedal is heeled.
+  // The count includes the locks. With no count, the seam is free, and goes on until the pedal is
+  // heeled.
   stitches: StitchCount? = none,
+
+  // The seam starts with this many stitches forward and as many back.
+  start_lock: LockLength = 0,
+
+  // The seam ends with this many stitches back and as many forward.
+  end_lock: LockLength = 0,
 
   // Where the needle stops. Down holds the cloth in place while it's turned.
   needle: Needle = :down,
 }
 
+pub data SeamTooShort { shortest: StitchCount }
+
+SeamTooShort is Shown {
+  fn text(self) -> Text {
+    "a seam with these locks needs at least {@shortest} stitches"
+  }
+}
+
+// The end lock needs its own length of seam to sew back over.
+pub fn Seam.shortest(self) -> StitchCount { max(1, 2 * @start_lock + 3 * @end_lock) }
+
 // Stitches are numbered from 1. A free seam is planned as the longest one, and then shortened.
 pub type Plan { pub readonly seam: Seam, pub readonly last: StitchCount }
+  where last >= seam.shortest()
 
-pub fn Plan.new(seam: Seam) -> Plan { Plan { seam, last: seam.stitches else max_stitches } }
+pub fn Plan.new(seam: Seam) -> Plan fails SeamTooShort {
+  last = seam.stitches else max_stitches
+  if last < seam.shortest() { fail SeamTooShort { shortest: seam.shortest() } }
+  Plan { seam, last }
+}
 
-// Ends the seam on the given stitch, unless it ends sooner already.
-pub fn Plan.shorten(edit self, stitch: Int) { @last = min(@last, max(stitch, 1)) }
+// Ends the seam on the given stitch, or as soon after as its locks allow, unless it ends sooner
+// already.
+pub fn Plan.shorten(edit self, stitch: Int) { @last = min(@last, max(stitch, @seam.shortest())) }
 
 pub fn Plan.is_abandoned(self) -> Bool { @seam.stitches is some(count) and count != @last }
+
+// The last stitch before the end lock.
+pub fn Plan.turning_stitch(self) -> Int { @last - 2 * @seam.end_lock }
+
+// Whether the cloth is fed backward on the way to this stitch.
+pub fn Plan.is_reversed(self, stitch: Int) -> Bool {
+  @seam.start_lock < stitch <= 2 * @seam.start_lock
+    or @turning_stitch() < stitch <= @last - @seam.end_lock
+}

@@ -1,6 +1,6 @@
 // Describes one machine. The defaults suit a single-needle lockstitch head.
 import ./braking { Curve }
-import ./units { Angle, Rate, travel }
+import ./units { Angle, Delay, Rate, travel }
 
 // At the slowest speed, the sensor still reports several times before the shaft counts as still.
 pub type SewingSpeed = Int where 100 <= it <= 9000
@@ -9,6 +9,10 @@ pub type SewingSpeed = Int where 100 <= it <= 9000
 pub type MotorDelay = Int where 0 <= it <= 20_000
 
 pub type Tolerance = Int where 1 <= it <= 45
+
+// The reverse solenoid is aimed at 0 degrees, and the needle is in the cloth for about 70 on each
+// side. This much of that may be lost to a change of speed during the solenoid's delay.
+const most_reverse_drift = 45
 
 pub type Needle = up | down
 
@@ -20,12 +24,20 @@ pub data Settings {
   // The speed with the pedal barely pressed, and on the approach to a stop.
   creep_speed: SewingSpeed = 200,
 
+  // The highest speed in a lock.
+  lock_speed: SewingSpeed = 1800,
+
   // In stitches a minute each second. Leave the real brake something in hand.
   acceleration: Rate = 25_000,
   braking: Rate = 30_000,
 
   // The time constant with which the motor follows a change of speed.
   motor_delay_us: MotorDelay = 4000,
+
+  // The time from switching a solenoid on or off until it has moved.
+  reverse_delay_us: Delay = 15_000,
+
+  // Where the shaft stops.
   needle_down: Angle = 20,
   needle_up: Angle = 240,
 
@@ -34,9 +46,10 @@ pub data Settings {
 }
 
 pub table BadSettings | reason: Str {
-  speeds_out_of_order | "the speeds must rise from creep to top"
+  speeds_out_of_order | "the creep speed is above the lock speed or the top speed"
   stops_out_of_order  | "needle down must come before needle up, and neither may straddle 0 degrees"
   creep_too_fast      | "from the creep speed, the shaft coasts further than the stop tolerance"
+  reverse_too_slow    | "the speed can change too much during the reverse solenoid's delay"
 }
 
 BadSettings is Shown {
@@ -45,13 +58,21 @@ BadSettings is Shown {
 
 // Says why the driver couldn't keep its rules with these settings, if it couldn't.
 pub fn Settings.problem(self) -> BadSettings? {
-  if @creep_speed > @top_speed { return :speeds_out_of_order }
+  if @creep_speed > min(@lock_speed, @top_speed) { return :speeds_out_of_order }
 
   // A stop that straddled 0 would leave it to chance whether its stitch was made.
   stops_fit = @stop_tolerance <= @needle_down < @needle_up < 360 - @stop_tolerance
   if not stops_fit { return :stops_out_of_order }
   if @coast() > @stop_tolerance { return :creep_too_fast }
+  if @reverse_drift() > most_reverse_drift { return :reverse_too_slow }
   none
+}
+
+// The degrees by which the reverse solenoid lands early or late if the speed changes as fast as it
+// may during the delay.
+fn Settings.reverse_drift(self) -> Int {
+  mean_change = max(@acceleration, @braking) * @reverse_delay_us / 2_000_000
+  travel(mean_change, @reverse_delay_us)
 }
 
 pub fn Settings.stop_angle(self, needle: Needle) -> Angle {

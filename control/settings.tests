@@ -6,3 +6,6 @@ expect Settings { needle_up: 352 }.problem() == :stops_out_of_order
 expect Settings { needle_up: 20 }.problem() == :stops_out_of_order
 expect Settings { creep_speed: 300 }.problem() == :creep_too_fast
 expect Settings { braking: 10_000 }.problem() == :creep_too_fast
+expect Settings { lock_speed: 150 }.problem() == :speeds_out_of_order
+expect Settings { reverse_delay_us: 22_000 }.problem() is none
+expect Settings { reverse_delay_us: 23_000 }.problem() == :reverse_too_slow

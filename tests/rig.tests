@@ -21,3 +21,15 @@ pub fn only_record(machine: Machine) -> StitchRecord {
   expect machine.records.size == 1
   machine.records[0]
 }
+
+// The plain version of a seam's plan, in the marks of the simulator's cloth.
+pub fn pattern(seam: Seam, stitches: Int) -> Text {
+  start = ">".repeat(seam.start_lock) + "<".repeat(seam.start_lock)
+  end = "<".repeat(seam.end_lock) + ">".repeat(seam.end_lock)
+  start + ">".repeat(stitches - start.size - end.size) + end
+}
+
+// The furthest from the needle's lowest point that the reverse solenoid has moved.
+pub fn worst_reversal(machine: Machine) -> Int {
+  machine.reverse.strokes.map(stroke => min(stroke.angle, 360 - stroke.angle)).max() else 0
+}

@@ -52,6 +52,19 @@ test "heeling ends a paused seam where it stands" {
   expect only_record(machine).stitches == stitches
 }
 
+test "heeling on the way to a pause ends the seam at that pause" {
+  for ms in 5..220 by 5 {
+    var heeling = ready()
+    heeling.hold(floored, 300ms)
+    heeling.hold(released, Duration.from_ms(ms))
+
+    var pausing = copy heeling
+    pausing.hold(released, 300ms)
+    heeling.hold(heeled, 300ms)
+    expect only_record(heeling).stitches == pausing.stitches
+  }
+}
+
 test "a counted seam that's heeled early is abandoned" {
   var machine = ready(Seam { stitches: 100 })
   machine.hold(floored, 300ms)
