@@ -12,9 +12,11 @@ import ./control/run { Run }
 import ./control/seam as seams { Plan }
 import ./control/settings { Tuning }
 import ./control/shaft { Shaft }
+import ./control/trimmer
 import ./control/units
 
 pub type Settings = settings.Settings
+pub type Trimmer = trimmer.Trimmer
 pub type BadSettings = settings.BadSettings
 pub type Seam = seams.Seam
 pub type SeamTooShort = seams.SeamTooShort
@@ -35,7 +37,7 @@ pub type StitchCount = seams.StitchCount
 pub type LockLength = seams.LockLength
 
 // `motor` is the speed to turn at, and 0 means to brake. A solenoid is true when it's on.
-pub data Outputs { motor: Speed = 0, reverse: Bool = false }
+pub data Outputs { motor: Speed = 0, reverse: Bool = false, trimmer: Bool = false }
 
 // A driver is `locked` until the pedal has been released, and only a `ready` one starts a seam.
 pub type Status = locked | ready | sewing | paused | faulted(Fault)
@@ -61,7 +63,7 @@ pub fn Driver.select(edit self, seam: Seam) fails SeamTooShort { @next = Plan(se
 
 pub fn Driver.outputs(self) -> Outputs {
   :running(run) = @mode else return Outputs {}
-  Outputs { motor: run.motor, reverse: run.reverse() }
+  Outputs { motor: run.motor, reverse: run.reverse(), trimmer: run.trimmer() }
 }
 
 pub fn Driver.status(self) -> Status {

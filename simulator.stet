@@ -30,6 +30,7 @@ pub data Mechanics {
   braking: F64 = 45_000.0,
   motor_delay_us: F64 = 4000.0,
   reverse_delay_us: Int = 15_000,
+  trimmer_delay_us: Int = 12_000,
 
   // The share of its speed that the motor gives up while the needle is in the cloth.
   cloth_drag: F64 = 0.05,
@@ -80,6 +81,7 @@ pub type Machine {
   // A mark for each stitch: > if the cloth was fed forward on the way to it, and < if backward.
   pub cloth: Text = "",
   pub reverse: Solenoid = Solenoid {},
+  pub trimmer: Solenoid = Solenoid {},
 
   // Since power-on.
   pub readonly now_us: Int = 0,
@@ -179,9 +181,13 @@ fn Machine.move(edit self, direction: Int) {
 fn Machine.power_solenoids(edit self) {
   outputs = @driver.outputs()
   @reverse.power(outputs.reverse, @now_us + @mechanics.reverse_delay_us)
+  @trimmer.power(outputs.trimmer, @now_us + @mechanics.trimmer_delay_us)
 }
 
-fn Machine.move_solenoids(edit self) { @reverse.catch_up(@now_us, @angle(), @speed) }
+fn Machine.move_solenoids(edit self) {
+  @reverse.catch_up(@now_us, @angle(), @speed)
+  @trimmer.catch_up(@now_us, @angle(), @speed)
+}
 
 fn whole(number: F64) -> Int {
   number.floor().to_int() else panic("the mechanics aren't finite")

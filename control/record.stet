@@ -8,6 +8,7 @@ pub table Fault | reason: Str {
   stalled       | "the motor is on, but the shaft sensor shows no progress"
   ran_backward  | "the shaft turned backward by more than a quarter turn"
   too_fast      | "the shaft turned a quarter faster than the top speed"
+  missed_trim   | "the shaft's speed or angle didn't allow the trimmer a whole cut"
   missed_stop   | "the shaft didn't stop where it should have"
 }
 
@@ -35,4 +36,5 @@ pub data StitchRecord {
   // From the press of the pedal until the shaft stood still, with any pauses.
   duration_ms: Int,
   stop_angle: Angle,
+  is_trimmed: Bool,
 }

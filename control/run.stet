@@ -4,6 +4,7 @@ import ./record { Fault, Outcome, StitchRecord }
 import ./seam { Plan }
 import ./settings { Tuning }
 import ./shaft { Shaft, Step }
+import ./trimmer { Cut, next_cut }
 import ./units { Angle, Speed, travel, turn }
 
 const tick_us = 1000
@@ -34,6 +35,7 @@ type Stage =
 pub type Run {
   plan: Plan,
   stage: Stage = :following,
+  cut: Cut = :waiting,
   position: Position,
 
   // Stitches are counted from this, so a shaft that rocks across 0 makes just one.
@@ -72,11 +74,14 @@ pub fn Run.stitches(self) -> Int { @furthest / turn }
 
 pub fn Run.reverse(self) -> Bool { @fault() is none and @plan.is_reversed(@horizon / turn + 1) }
 
+pub fn Run.trimmer(self) -> Bool { @cut == :cutting }
+
 // Runs once a millisecond, and returns the record when the seam is over.
 pub fn Run.tick(edit self, tuning: Tuning, pedal: Pedal, shaft: Shaft) -> StitchRecord? {
   @duration_ms += 1
   if @wait_ms > 0 { @wait_ms -= 1 }
   @watch_for_stall()
+  if @trimmer() { @trim(tuning, shaft) }
 
   match @stage {
     :following | :pausing(_) | :paused => @obey(tuning, pedal, shaft)
@@ -106,13 +111,23 @@ pub fn Run.advance(edit self, tuning: Tuning, shaft: Shaft, step: Step) {
   @peak_speed = max(@peak_speed, shaft.speed)
 
   if @shaft_fault(tuning, shaft, step) is some(fault) { @abort(fault) }
+
+  // A cut only starts under power, and not while the operator's hands are turning the wheel.
+  is_due = @plan.seam.trim and @motor > 0 and @position >= @plan.last * turn
+  if is_due or @trimmer() { @trim(tuning, shaft) }
   @stop_if_there(tuning)
 }
 
 // Switches everything off. The first fault is the one that's reported.
 pub fn Run.abort(edit self, fault: Fault) {
   if @stage is not :aborted(_) { @stage = :aborted(fault) }
+  if @trimmer() { @cut = :missed }
   @motor = 0
+}
+
+fn Run.trim(edit self, tuning: Tuning, shaft: Shaft) {
+  @cut = next_cut(tuning.settings.trimmer, @cut, shaft.angle, shaft.speed)
+  if @cut == :missed { @abort(:missed_trim) }
 }
 
 // Judging the seam.
@@ -142,6 +157,7 @@ fn Run.rests_at(self, tuning: Tuning, stop: Position) -> Bool {
 // The outcome of a seam that has come to rest at its end.
 fn Run.outcome(self, tuning: Tuning) -> Outcome {
   if not @rests_at(tuning, @end(tuning)) { return :faulted(:missed_stop) }
+  if @plan.seam.trim and @cut != :done { return :faulted(:missed_trim) }
   if @plan.is_abandoned() { :abandoned } else { :finished }
 }
 
@@ -154,6 +170,7 @@ fn Run.record(self, shaft: Shaft, outcome: Outcome) -> StitchRecord {
     peak_speed: @peak_speed,
     duration_ms: @duration_ms,
     stop_angle: shaft.angle,
+    is_trimmed: @cut == :done,
   }
 }
 
@@ -215,7 +232,8 @@ fn Run.earliest_end(self, tuning: Tuning, shaft: Shaft) -> Int {
 
   // A shaft at rest needs no approach, so a paused seam can end without another stitch.
   if @is_paused() {
-    return (@position - @end_angle(tuning) - settings.stop_tolerance).ceil_div(turn)
+    rest_angle = if @plan.seam.trim { settings.needle_down } else { @end_angle(tuning) }
+    return (@position - rest_angle - settings.stop_tolerance).ceil_div(turn)
   }
 
   var creep_from = @slowed_at(tuning, shaft, settings.creep_speed)
@@ -225,13 +243,18 @@ fn Run.earliest_end(self, tuning: Tuning, shaft: Shaft) -> Int {
   (creep_from - @creep_angle(tuning)).ceil_div(turn)
 }
 
-fn Run.end_angle(self, tuning: Tuning) -> Angle { tuning.settings.stop_angle(@plan.seam.needle) }
+fn Run.end_angle(self, tuning: Tuning) -> Angle {
+  tuning.settings.stop_angle(if @plan.seam.trim { :up } else { @plan.seam.needle })
+}
 
 fn Run.end(self, tuning: Tuning) -> Int { @plan.last * turn + @end_angle(tuning) }
 
 // The angle of the last stitch at which the shaft has to be down to the creep speed. It's negative
 // if that's before the stitch is made.
-fn Run.creep_angle(self, tuning: Tuning) -> Int { @end_angle(tuning) - tuning.approach }
+fn Run.creep_angle(self, tuning: Tuning) -> Int {
+  trims_from = tuning.settings.trimmer.permitted_from
+  (if @plan.seam.trim { trims_from } else { @end_angle(tuning) }) - tuning.approach
+}
 
 // Driving the motor.
 

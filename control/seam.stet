@@ -21,6 +21,9 @@ pub data Seam {
 
   // Where the needle stops. Down holds the cloth in place while it's turned.
   needle: Needle = :down,
+
+  // Whether the thread is cut at the end. If so, the seam ends with the needle up.
+  trim: Bool = false,
 }
 
 pub data SeamTooShort { shortest: StitchCount }

@@ -1,5 +1,6 @@
 // Describes one machine. The defaults suit a single-needle lockstitch head.
 import ./braking { Curve }
+import ./trimmer { Trimmer }
 import ./units { Angle, Delay, Rate, travel }
 
 // At the slowest speed, the sensor still reports several times before the shaft counts as still.
@@ -43,6 +44,7 @@ pub data Settings {
 
   // How far from those angles the shaft may come to rest.
   stop_tolerance: Tolerance = 8,
+  trimmer: Trimmer = Trimmer {},
 }
 
 pub table BadSettings | reason: Str {
@@ -50,6 +52,8 @@ pub table BadSettings | reason: Str {
   stops_out_of_order  | "needle down must come before needle up, and neither may straddle 0 degrees"
   creep_too_fast      | "from the creep speed, the shaft coasts further than the stop tolerance"
   reverse_too_slow    | "the speed can change too much during the reverse solenoid's delay"
+  trimmer_too_slow    | "the trimmer's safe speed must be a quarter above the creep speed"
+  no_room_to_trim     | "the trimmer's angles must allow for its delay, and lie between the stops"
 }
 
 BadSettings is Shown {
@@ -57,7 +61,7 @@ BadSettings is Shown {
 }
 
 // Says why the driver couldn't keep its rules with these settings, if it couldn't.
-pub fn Settings.problem(self) -> BadSettings? {
+fn Settings.problem(self) -> BadSettings? {
   if @creep_speed > min(@lock_speed, @top_speed) { return :speeds_out_of_order }
 
   // A stop that straddled 0 would leave it to chance whether its stitch was made.
@@ -65,7 +69,11 @@ pub fn Settings.problem(self) -> BadSettings? {
   if not stops_fit { return :stops_out_of_order }
   if @coast() > @stop_tolerance { return :creep_too_fast }
   if @reverse_drift() > most_reverse_drift { return :reverse_too_slow }
-  none
+  if @creep_speed * 5 > @trimmer.safe_speed * 4 { return :trimmer_too_slow }
+
+  cuts_between_stops = @needle_down + @stop_tolerance < @trimmer.permitted_from
+    and @trimmer.release_at <= @needle_up - @stop_tolerance
+  if cuts_between_stops and @trimmer.has_room() { none } else { :no_room_to_trim }
 }
 
 // The degrees by which the reverse solenoid lands early or late if the speed changes as fast as it
@@ -83,13 +91,13 @@ pub fn Settings.stop_angle(self, needle: Needle) -> Angle {
 }
 
 // The degrees that the shaft turns after the motor is switched off at the creep speed.
-pub fn Settings.coast(self) -> Int {
+fn Settings.coast(self) -> Int {
   max(travel(@creep_speed, @motor_delay_us), Curve.new(@braking).distance(@creep_speed, 0))
 }
 
 // The degrees before a stop that are covered at the creep speed, so that the motor has caught up
 // with its command by the time that it's switched off.
-pub fn Settings.approach(self) -> Int {
+fn Settings.approach(self) -> Int {
   2 * @stop_tolerance + travel(@creep_speed, 4 * @motor_delay_us)
 }
 

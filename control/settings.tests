@@ -9,3 +9,7 @@ expect Settings { braking: 10_000 }.problem() == :creep_too_fast
 expect Settings { lock_speed: 150 }.problem() == :speeds_out_of_order
 expect Settings { reverse_delay_us: 22_000 }.problem() is none
 expect Settings { reverse_delay_us: 23_000 }.problem() == :reverse_too_slow
+expect Settings { trimmer: Trimmer { safe_speed: 249 } }.problem() == :trimmer_too_slow
+expect Settings { trimmer: Trimmer { delay_us: 20_000 } }.problem() == :no_room_to_trim
+expect Settings { needle_down: 22 }.problem() == :no_room_to_trim
+expect Settings { needle_up: 197 }.problem() == :no_room_to_trim

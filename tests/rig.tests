@@ -1,5 +1,5 @@
 // Helpers for the tests that run the driver on the simulated machine.
-import ../needle { Driver, Seam, Settings, StitchRecord }
+import ../needle { Driver, Seam, Settings, StitchRecord, Trimmer }
 import ../simulator { Machine, Mechanics, released }
 
 // A machine that stands with its needle up, ready to sew.
@@ -32,4 +32,12 @@ pub fn pattern(seam: Seam, stitches: Int) -> Text {
 // The furthest from the needle's lowest point that the reverse solenoid has moved.
 pub fn worst_reversal(machine: Machine) -> Int {
   machine.reverse.strokes.map(stroke => min(stroke.angle, 360 - stroke.angle)).max() else 0
+}
+
+// Whether the blade itself, and not just its command, kept to the permitted speed and angles.
+pub fn trimmed_safely(machine: Machine, trimmer: Trimmer = Trimmer {}) -> Bool {
+  machine.trimmer.strokes.all(stroke => {
+    stroke.speed < F64(trimmer.safe_speed)
+      and trimmer.permitted_from <= stroke.angle <= trimmer.permitted_to
+  })
 }

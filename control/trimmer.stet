@@ -1,0 +1,47 @@
+// Times the thread trimmer, in the turn after a seam's last stitch.
+import ./shaft { still_ms }
+import ./units { Angle, Delay, Speed, travel }
+
+pub data Trimmer {
+  // The trimmer may only be on below this speed, and from one of these angles to the other.
+  safe_speed: Speed = 400,
+  permitted_from: Angle = 30,
+  permitted_to: Angle = 220,
+
+  // Where the blade should go in and come out.
+  engage_at: Angle = 70,
+  release_at: Angle = 190,
+  delay_us: Delay = 12_000,
+}
+
+// Whether the angles leave room for the advance, at any safe speed. If the sensor dies during a
+// cut, the driver only notices when the shaft seems still, so the end needs room for that too.
+pub fn Trimmer.has_room(self) -> Bool {
+  first_command = @engage_at - travel(@safe_speed, @delay_us)
+  latest_release = @release_at + travel(@safe_speed, (still_ms + 1) * 1000)
+  @permitted_from <= first_command and @engage_at < @release_at and latest_release <= @permitted_to
+}
+
+// A speed of 0 may only mean that none has been measured, so it isn't taken as safe.
+fn Trimmer.permits(self, angle: Angle, speed: Speed) -> Bool {
+  0 < speed < @safe_speed and @permitted_from <= angle <= @permitted_to
+}
+
+// The solenoid is on while the cut is `cutting`.
+pub type Cut = waiting | cutting | done | missed
+
+// What becomes of a cut when the shaft is at this angle and speed.
+pub fn next_cut(trimmer: Trimmer, cut: Cut, angle: Angle, speed: Speed) -> Cut {
+  claim if result == :cutting {
+    speed < trimmer.safe_speed and trimmer.permitted_from <= angle <= trimmer.permitted_to
+  }
+
+  lands_at = angle + travel(speed, trimmer.delay_us)
+  match cut {
+    :waiting if lands_at < trimmer.engage_at => :waiting
+    :waiting if lands_at >= trimmer.release_at => :missed
+    :waiting | :cutting if not trimmer.permits(angle, speed) => :missed
+    :waiting | :cutting => if lands_at < trimmer.release_at { :cutting } else { :done }
+    :done | :missed => cut
+  }
+}

@@ -1,0 +1,24 @@
+fn next(cut: Cut, angle: Angle, speed: Speed) -> Cut { next_cut(Trimmer {}, cut, angle, speed) }
+
+// The delay is 14 degrees at 200 stitches a minute, and 29 just under the safe speed.
+test next {
+  :waiting, 55, 200  => :waiting
+  :waiting, 56, 200  => :cutting
+  :waiting, 40, 399  => :waiting
+  :waiting, 41, 399  => :cutting
+  :waiting, 41, 400  => :missed
+  :waiting, 70, 0    => :missed
+  :waiting, 176, 200 => :missed
+  :cutting, 175, 200 => :cutting
+  :cutting, 176, 200 => :done
+  :cutting, 100, 400 => :missed
+  :cutting, 100, 0   => :missed
+  :cutting, 29, 200  => :missed
+  :done, 100, 200    => :done
+  :missed, 100, 200  => :missed
+}
+
+expect Trimmer {}.has_room()
+expect not Trimmer { engage_at: 58 }.has_room()
+expect not Trimmer { release_at: 195 }.has_room()
+expect not Trimmer { release_at: 70 }.has_room()

@@ -1,0 +1,82 @@
+import ../needle { Needle, Seam, Settings, Trimmer }
+import ../simulator { Machine, Mechanics, Trouble, floored, heeled, released }
+import ./rig { only_record, ready, rests_near, trimmed_safely }
+
+fn expect_clean_trim(machine: Machine) {
+  [engage, release] = machine.trimmer.strokes else panic("the blade should move twice")
+  expect (engage.angle - 70).abs() <= 4 and (release.angle - 190).abs() <= 4
+  expect trimmed_safely(machine) and rests_near(machine, 240)
+  expect only_record(machine).outcome == :finished and only_record(machine).is_trimmed
+}
+
+test "a counted seam is trimmed after its last stitch, and stops with the needle up" {
+  count = each(1, 2, 9, 40)
+  var machine = ready(Seam { stitches: count, trim: true })
+  machine.hold(floored, 1s)
+  expect_clean_trim(machine)
+  expect machine.stitches == count
+}
+
+test "the blade lands at the same angles, whatever its delay and the speed" {
+  delay_us = each(0, 8000, 16_000)
+  settings = Settings { creep_speed: each(100, 250), trimmer: Trimmer { delay_us } }
+  seam = Seam { stitches: 10, trim: true }
+  var machine = ready(seam, settings, Mechanics { trimmer_delay_us: delay_us })
+  machine.hold(floored, 2s)
+  expect_clean_trim(machine)
+}
+
+test "a heel at any time ends a free seam with a trim" {
+  seam = Seam { trim: true, end_lock: each(0, 1) }
+  for ms in 10..400 by 11 {
+    var machine = ready(seam)
+    machine.hold(floored, Duration.from_ms(ms))
+    machine.hold(heeled, 900ms)
+    expect_clean_trim(machine)
+  }
+}
+
+test "a pause doesn't trim, and a trim from one takes a stitch only if the needle is up" {
+  (needle, more) = each((Needle.down, 0), (Needle.up, 1))
+  var machine = ready(Seam { trim: true, needle })
+  machine.hold(floored, 200ms)
+  machine.hold(released, 400ms)
+  expect machine.trimmer.strokes.is_empty()
+
+  stitches = machine.stitches
+  machine.hold(heeled, 600ms)
+  expect_clean_trim(machine)
+  expect machine.stitches == stitches + more
+}
+
+test "a shaft that comes in too fast isn't trimmed" {
+  seam = Seam { stitches: 40, trim: true }
+  var machine = ready(seam, mechanics: Mechanics { braking: each(20_000.0, 28_000.0) })
+  machine.hold(floored, 2s)
+  expect machine.trimmer.strokes.is_empty() and not only_record(machine).is_trimmed
+  expect only_record(machine).outcome == :faulted(:missed_trim)
+}
+
+test "the handwheel never fires the trimmer" {
+  var machine = ready(Seam { stitches: 2, trim: true })
+  machine.hold(floored, 30ms)
+  machine.hold(released, 200ms)
+  machine.turn_handwheel(each(460, 580))
+  machine.hold(released, 20ms)
+  machine.hold(floored, 500ms)
+  expect machine.trimmer.strokes.is_empty()
+  expect only_record(machine).outcome == :faulted(:missed_trim)
+}
+
+test "if the shaft jams or the sensor dies in a cut, the blade is out within its angles" {
+  trouble = each(Trouble.jammed, Trouble.dead_sensor)
+  for ms in 0..100 by 3 {
+    var machine = ready(Seam { stitches: 3, trim: true })
+    while not machine.driver.outputs().trimmer { machine.hold(floored, 1ms) }
+    machine.hold(floored, Duration.from_ms(ms))
+    machine.trouble = trouble
+    machine.hold(floored, 200ms)
+    expect machine.trimmer.strokes.size == 2 and trimmed_safely(machine)
+    expect only_record(machine).outcome == :faulted(:missed_trim)
+  }
+}
