@@ -38,7 +38,8 @@ pub fn next_cut(trimmer: Trimmer, cut: Cut, angle: Angle, speed: Speed) -> Cut {
 
   lands_at = angle + travel(speed, trimmer.delay_us)
   match cut {
-    :waiting if lands_at < trimmer.engage_at => :waiting
+    // Before the permitted angles, the shaft may still be braking hard, and `lands_at` is too far.
+    :waiting if angle < trimmer.permitted_from or lands_at < trimmer.engage_at => :waiting
     :waiting if lands_at >= trimmer.release_at => :missed
     :waiting | :cutting if not trimmer.permits(angle, speed) => :missed
     :waiting | :cutting => if lands_at < trimmer.release_at { :cutting } else { :done }

@@ -2,6 +2,8 @@ fn next(cut: Cut, angle: Angle, speed: Speed) -> Cut { next_cut(Trimmer {}, cut,
 
 // The delay is 14 degrees at 200 stitches a minute, and 29 just under the safe speed.
 test next {
+  :waiting, 29, 900  => :waiting
+  :waiting, 30, 900  => :missed
   :waiting, 55, 200  => :waiting
   :waiting, 56, 200  => :cutting
   :waiting, 40, 399  => :waiting

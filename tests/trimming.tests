@@ -26,6 +26,15 @@ test "the blade lands at the same angles, whatever its delay and the speed" {
   expect_clean_trim(machine)
 }
 
+test "a hard brake that's still slowing at the last stitch doesn't miss the trim" {
+  trimmer = Trimmer { permitted_from: 40 }
+  settings = Settings { braking: 200_000, motor_delay_us: 500, reverse_delay_us: 0, trimmer }
+  mechanics = Mechanics { braking: 220_000.0, motor_delay_us: 500.0 }
+  var machine = ready(Seam { stitches: 20, trim: true }, settings, mechanics)
+  machine.hold(floored, 1s)
+  expect_clean_trim(machine)
+}
+
 test "a heel at any time ends a free seam with a trim" {
   seam = Seam { trim: true, end_lock: each(0, 1) }
   for ms in 10..400 by 11 {
