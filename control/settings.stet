@@ -12,8 +12,9 @@ pub type MotorDelay = Int where 0 <= it <= 20_000
 pub type Tolerance = Int where 1 <= it <= 45
 
 // The reverse solenoid is aimed at 0 degrees, and the needle is in the cloth for about 70 on each
-// side. This much of that may be lost to a change of speed during the solenoid's delay.
-const most_reverse_drift = 45
+// side. This much of that may be lost to errors in the solenoid's advance, and the rest is for
+// lost readings.
+const most_reverse_drift = 65
 
 pub type Needle = up | down
 
@@ -51,7 +52,7 @@ pub table BadSettings | reason: Str {
   speeds_out_of_order | "the creep speed is above the lock speed or the top speed"
   stops_out_of_order  | "needle down must come before needle up, and neither may straddle 0 degrees"
   creep_too_fast      | "from the creep speed, the shaft coasts further than the stop tolerance"
-  reverse_too_slow    | "the speed can change too much during the reverse solenoid's delay"
+  reverse_too_slow    | "the reverse solenoid is too slow for the lock speed and the rates"
   trimmer_too_slow    | "the trimmer's safe speed must be a quarter above the creep speed"
   no_room_to_trim     | "the trimmer's angles must allow for its delay, and lie between the stops"
 }
@@ -76,11 +77,11 @@ fn Settings.problem(self) -> BadSettings? {
   if cuts_between_stops and @trimmer.has_room() { none } else { :no_room_to_trim }
 }
 
-// The degrees by which the reverse solenoid lands early or late if the speed changes as fast as it
-// may during the delay.
+// The degrees by which the reverse solenoid lands early or late, if the speed changes as fast as it
+// may during the delay, and the load and the timer put the measured speed out by a sixteenth.
 fn Settings.reverse_drift(self) -> Int {
   mean_change = max(@acceleration, @braking) * @reverse_delay_us / 2_000_000
-  travel(mean_change, @reverse_delay_us)
+  travel(mean_change + min(@lock_speed, @top_speed) / 16, @reverse_delay_us)
 }
 
 pub fn Settings.stop_angle(self, needle: Needle) -> Angle {

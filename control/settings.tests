@@ -8,7 +8,20 @@ expect Settings { creep_speed: 300 }.problem() == :creep_too_fast
 expect Settings { braking: 10_000 }.problem() == :creep_too_fast
 expect Settings { lock_speed: 150 }.problem() == :speeds_out_of_order
 expect Settings { reverse_delay_us: 22_000 }.problem() is none
-expect Settings { reverse_delay_us: 23_000 }.problem() == :reverse_too_slow
+expect Settings { reverse_delay_us: 25_000 }.problem() == :reverse_too_slow
+
+test "a lock so fast that the solenoid would land with the needle out is refused" {
+  slow = Settings {
+    top_speed: 8833,
+    acceleration: 16_000,
+    braking: 16_000,
+    reverse_delay_us: 29_342,
+  }
+
+  expect Settings { ..slow, lock_speed: 1800 }.problem() is none
+  expect Settings { ..slow, lock_speed: 7454 }.problem() == :reverse_too_slow
+}
+
 expect Settings { trimmer: Trimmer { safe_speed: 249 } }.problem() == :trimmer_too_slow
 expect Settings { trimmer: Trimmer { delay_us: 20_000 } }.problem() == :no_room_to_trim
 expect Settings { needle_down: 22 }.problem() == :no_room_to_trim
