@@ -6,6 +6,9 @@
 
 pub module
 
+must only panic explicitly
+
+import cost
 import ./control/pedal { Pedal }
 import ./control/record as records
 import ./control/run { Run }
@@ -89,6 +92,11 @@ pub fn Driver.clear_fault(edit self) -> Bool {
 // Call this once a millisecond, with the pedal's reading. It returns each seam's record once, when
 // that seam is over and the shaft stands still.
 pub fn Driver.on_tick(edit self, pedal_reading: u16) -> StitchRecord? {
+  // The only loop is a square root's, of 14 steps, and there are at most two of those.
+  claim cost.steps() <= 28
+  claim never allocates
+  claim never frees
+
   @pedal.read(pedal_reading)
   @shaft.tick()
 
@@ -114,6 +122,11 @@ pub fn Driver.on_tick(edit self, pedal_reading: u16) -> StitchRecord? {
 // Call this whenever the shaft sensor's reading changes. `now_us` is the time of the change, from a
 // microsecond timer that may wrap.
 pub fn Driver.on_shaft(edit self, reading: u16, now_us: u32) {
+  // It runs no loop at all.
+  claim cost.steps() <= 0
+  claim never allocates
+  claim never frees
+
   angle = Angle.of(reading) else {
     if edit @mode is :running(run) { run.abort(:broken_sensor) }
     return

@@ -22,6 +22,9 @@ const most_backward = 90
 // position 360 * n. The range would take a million years to use up.
 type Position = Int where -(1 << 60) <= it <= 1 << 60
 
+// A position that the shaft is expected to reach.
+type Forecast = Int where -(1 << 61) <= it <= 1 << 61
+
 // What the motor is doing. A position here is that of a pause.
 type Stage =
   | following
@@ -43,7 +46,7 @@ pub type Run {
 
   // The furthest that the shaft has been, plus the reverse solenoid's delay at the speed of that
   // time. The solenoid is set for this position. It never falls, so slowing can't undo a command.
-  horizon: Int,
+  horizon: Forecast,
 
   // The motor waits this long for a reverse solenoid that was switched at a standstill.
   wait_ms: Int = 0,
@@ -285,7 +288,7 @@ fn Run.planned_speed(self, tuning: Tuning, shaft: Shaft) -> Speed {
 }
 
 // Keeps to the lock speed in the start lock, and from the command that begins the end lock.
-fn Run.limit_for_locks(self, tuning: Tuning, wanted: Speed, here: Int) -> Speed {
+fn Run.limit_for_locks(self, tuning: Tuning, wanted: Speed, here: Forecast) -> Speed {
   lock_speed = tuning.settings.lock_speed
   start_lock = @plan.seam.start_lock
   if start_lock > 0 and @position < 2 * start_lock * turn { return min(wanted, lock_speed) }
@@ -301,7 +304,7 @@ fn Run.slowed_at(self, tuning: Tuning, shaft: Shaft, goal: Speed) -> Int {
 }
 
 // Where the shaft will be when the motor has obeyed a command that's given in this tick.
-fn Run.motor_position(self, tuning: Tuning, shaft: Shaft) -> Int {
+fn Run.motor_position(self, tuning: Tuning, shaft: Shaft) -> Forecast {
   @position + travel(shaft.speed, tuning.settings.motor_delay_us + tick_us)
 }
 

@@ -20,7 +20,7 @@ pub type Delay = Int where 0 <= it <= 100_000
 // The degrees that the shaft turns during a delay, to the nearest one. A command that's given this
 // far ahead of an angle takes effect at that angle.
 pub fn travel(speed: Speed, delay_us: Delay) -> Int {
-  claim 0 <= result <= 6000
+  claim 0 <= result <= 7200
   claim (result * 60_000_000 - speed * turn * delay_us).abs() <= 30_000_000
 
   (speed * delay_us * 6 + 500_000) / 1_000_000
