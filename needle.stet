@@ -48,10 +48,23 @@ pub type Status = locked | ready | sewing | paused | faulted(Fault)
 type Mode = locked | ready | running(Run) | faulted(Fault)
 
 pub type Driver { tuning: Tuning, next: Plan, pedal: Pedal, shaft: Shaft, mode: Mode }
+  // The trimmer is only ever on below its safe speed and inside its permitted angles.
+  claim if @outputs().trimmer {
+    limits = @tuning.settings.trimmer
+    0 < @shaft.speed < limits.safe_speed and limits.permitted_from <= @angle() <= limits.permitted_to
+  }
+
+  // Nothing moves outside a seam, or after a fault.
+  claim if @status() is :locked | :ready | :faulted(_) { @outputs() == Outputs {} }
+  claim if @status() == :paused { @outputs().motor == 0 }
+  claim @outputs().motor <= @tuning.settings.top_speed
+  claim if @mode is :running(run) { run.is_sound(@tuning, @shaft) }
 
 // Powers on, with the shaft standing at `angle`.
 pub fn Driver.new(machine: Settings, seam: Seam, angle: Angle) -> Driver
     fails BadSettings | SeamTooShort {
+  claim if succeeds { result.status() == :locked and result.tuning.settings == machine }
+
   Driver {
     tuning: Tuning(machine),
     next: Plan(seam),
@@ -92,6 +105,24 @@ pub fn Driver.clear_fault(edit self) -> Bool {
 // Call this once a millisecond, with the pedal's reading. It returns each seam's record once, when
 // that seam is over and the shaft stands still.
 pub fn Driver.on_tick(edit self, pedal_reading: u16) -> StitchRecord? {
+  // A seam that finishes has exactly the stitches that were asked for.
+  claim if result is some(record) and record.outcome == :finished {
+    record.seam.stitches is none or record.seam.stitches == record.stitches
+  }
+
+  // A seam with no fault stops where it should, and is trimmed if that was asked for.
+  claim if result is some(record) and record.outcome is not :faulted(_) {
+    machine = @tuning.settings
+    is_up = record.seam.trim or record.seam.needle == :up
+    wanted = if is_up { machine.needle_up } else { machine.needle_down }
+    (record.stop_angle - wanted).abs() <= machine.stop_tolerance
+      and record.stop_angle == @angle()
+      and record.is_trimmed == record.seam.trim
+  }
+
+  // No seam ends without a record, and there's no record unless one ends.
+  claim (result is not none) == (old @mode is :running(_) and @mode is not :running(_))
+
   // The only loop is a square root's, of 14 steps, and there are at most two of those.
   claim cost.steps() <= 28
   claim never allocates

@@ -79,6 +79,21 @@ pub fn Run.reverse(self) -> Bool { @fault() is none and @plan.is_reversed(@horiz
 
 pub fn Run.trimmer(self) -> Bool { @cut == :cutting }
 
+// What holds between any two interrupts.
+pub spec fn Run.is_sound(self, tuning: Tuning, shaft: Shaft) -> Bool {
+  limits = tuning.settings.trimmer
+  is_safe = 0 < shaft.speed < limits.safe_speed
+    and limits.permitted_from <= shaft.angle <= limits.permitted_to
+
+  (@position - shaft.angle) % turn == 0
+    and @position <= @furthest
+    and max(@motor, @pace) <= tuning.settings.top_speed
+    and (is_safe or not @trimmer())
+    and (@motor == 0 or not @is_paused())
+    and (@cut == :waiting or @plan.seam.trim)
+    and if @stage is :aborted(_) { @motor == 0 and not @trimmer() } else { @stitches() <= @plan.last }
+}
+
 // Runs once a millisecond, and returns the record when the seam is over.
 pub fn Run.tick(edit self, tuning: Tuning, pedal: Pedal, shaft: Shaft) -> StitchRecord? {
   @duration_ms += 1

@@ -108,7 +108,7 @@ pub type Tuning {
   pub readonly curve: Curve,
   pub readonly coast: Size,
   pub readonly approach: Size,
-} where settings.creep_speed <= settings.top_speed
+} where settings.problem() is none
 
 pub fn Tuning.new(settings: Settings) -> Tuning fails BadSettings {
   if settings.problem() is some(problem) { fail problem }

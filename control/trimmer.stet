@@ -33,7 +33,7 @@ pub type Cut = waiting | cutting | done | missed
 // What becomes of a cut when the shaft is at this angle and speed.
 pub fn next_cut(trimmer: Trimmer, cut: Cut, angle: Angle, speed: Speed) -> Cut {
   claim if result == :cutting {
-    speed < trimmer.safe_speed and trimmer.permitted_from <= angle <= trimmer.permitted_to
+    0 < speed < trimmer.safe_speed and trimmer.permitted_from <= angle <= trimmer.permitted_to
   }
 
   lands_at = angle + travel(speed, trimmer.delay_us)
