@@ -51,7 +51,8 @@ pub type Driver { tuning: Tuning, next: Plan, pedal: Pedal, shaft: Shaft, mode: 
   // The trimmer is only ever on below its safe speed and inside its permitted angles.
   claim if @outputs().trimmer {
     limits = @tuning.settings.trimmer
-    0 < @shaft.speed < limits.safe_speed and limits.permitted_from <= @angle() <= limits.permitted_to
+    0 < @shaft.speed < limits.safe_speed
+      and limits.permitted_from <= @angle() <= limits.permitted_to
   }
 
   // Nothing moves outside a seam, or after a fault.
@@ -63,7 +64,9 @@ pub type Driver { tuning: Tuning, next: Plan, pedal: Pedal, shaft: Shaft, mode: 
 // Powers on, with the shaft standing at `angle`.
 pub fn Driver.new(machine: Settings, seam: Seam, angle: Angle) -> Driver
     fails BadSettings | SeamTooShort {
-  claim if succeeds { result.status() == :locked and result.tuning.settings == machine }
+  claim if succeeds {
+    result.status() == :locked and result.tuning.settings == machine
+  }
 
   Driver {
     tuning: Tuning(machine),
@@ -165,4 +168,9 @@ pub fn Driver.on_shaft(edit self, reading: u16, now_us: u32) {
 
   step = @shaft.read(angle, now_us)
   if edit @mode is :running(run) { run.advance(@tuning, @shaft, step) }
+}
+
+// Whether the next seams, and any that's being sewn, are this one.
+pub spec fn Driver.is_set_for(self, seam: Seam) -> Bool {
+  @next.seam == seam and if @mode is :running(run) { run.plan.seam == seam } else { true }
 }

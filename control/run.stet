@@ -36,7 +36,7 @@ type Stage =
   | aborted(Fault)  // Everything is off, and the record waits for the shaft to stand still.
 
 pub type Run {
-  plan: Plan,
+  pub readonly plan: Plan,
   stage: Stage = :following,
   cut: Cut = :waiting,
   position: Position,
@@ -91,7 +91,11 @@ pub spec fn Run.is_sound(self, tuning: Tuning, shaft: Shaft) -> Bool {
     and (is_safe or not @trimmer())
     and (@motor == 0 or not @is_paused())
     and (@cut == :waiting or @plan.seam.trim)
-    and if @stage is :aborted(_) { @motor == 0 and not @trimmer() } else { @stitches() <= @plan.last }
+    and if @stage is :aborted(_) {
+      @motor == 0 and not @trimmer()
+    } else {
+      @stitches() <= @plan.last
+    }
 }
 
 // Runs once a millisecond, and returns the record when the seam is over.
