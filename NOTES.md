@@ -16,3 +16,25 @@
    cloth.
 6. Every seam returns one stitch record, and a fault switches the motor and both solenoids off.
 7. Each sensor interrupt does bounded work.
+
+## Other rules
+- The pedal must be released for 50 ms before each seam, as at power-on, so a foot that stays down
+  sews one counted seam and not a second. A seam doesn't start while the shaft is turning.
+- A pedal position counts after 5 ms, and until then the pedal is taken as released.
+- A released pedal pauses at the first stop that the brake can make, even in a lock, where the
+  reverse solenoid stays on. If that stop is in a counted seam's last stitch, the seam ends instead.
+- After a heel, the seam runs to its end whatever the pedal does: the rest of its start lock, its
+  end lock and its trim. A counted seam that reaches its count that way is `finished`.
+- A lock of n is n stitches each way. A seam has at least 2 × its start lock + 3 × its end lock
+  stitches, so that the end lock never sews back past the start. A shorter counted seam is refused,
+  and a heeled one is sewn on to that length.
+- A trimmed seam ends with the needle up. From a pause with the needle down, the end lock or the
+  trim starts at once. From one with the needle up, it takes one more stitch.
+- A lock is at most 99 stitches each way, and a seam at most a billion, where a free one ends itself.
+- In a pause, stitches that are made with the handwheel count. The wheel never fires the trimmer.
+  Turning it past the seam's end, or back by over 90 degrees, is a fault.
+- These are faults too: 100 ms under power with no progress, a shaft reading that jumps by more than
+  4 degrees, a speed a quarter over the top speed, and a pause that misses its angle.
+- A broken pedal is a fault while the driver is following it. Between seams it just locks the driver.
+- A faulted seam's record comes once the shaft's sensor has been quiet for 10 ms. If that sensor has
+  died, the record has only the stitches that it reported. The fault stays until it's cleared.

@@ -1,3 +1,75 @@
 # needle
+Needle control for an industrial sewing machine. The driver follows a pedal, sews free or counted
+seams, locks their ends with short reversals, trims the thread and stops with the needle up or down.
+It uses no floating point, no heap and no hardware of its own, and comes with a simulated machine.
 
-Needle control for an industrial sewing machine. SPEC.md says what it has to do.
+## Using it
+Add this folder to your program with `stet add DIR factory/needle`.
+
+```stet
+import factory/needle { Driver, Seam, Settings }
+import factory/needle/simulator { Machine, floored, released }
+
+fn main() {
+  seam = Seam { stitches: 20, start_lock: 2, end_lock: 2, trim: true }
+  var machine = Machine(Driver(Settings {}, seam, 240))  // The shaft stands at 240 degrees.
+
+  machine.hold(released, 100ms)  // Nothing starts until the pedal has been released.
+  machine.hold(floored, 2s)
+
+  for record in machine.records { Console.print("{record.outcome}: {record.stitches} stitches") }
+  Console.print(machine.cloth)
+}
+```
+```text
+finished: 20 stitches
+>><<>>>>>>>>>>>><<>>
+```
+
+On a machine of your own, make these calls in place of the simulator. The two interrupts must not
+preempt each other.
+
+| Call | When |
+|-|-|
+| `on_tick(pedal)` | Every millisecond. It returns a `StitchRecord` when a seam is over. |
+| `on_shaft(angle, now_us)` | Whenever the shaft's angle changes, with the time that the sensor's timer captured. |
+| `outputs()` | After each of those, for the motor's speed and the two solenoids. |
+| `select(seam)` | To choose the next seams. |
+| `status()`, `clear_fault()` | To show the driver's state, and to let it sew again after a fault. |
+
+- **Angles** are whole degrees from 0 to 359, and the needle is lowest at 0. **Speeds** are stitches
+  a minute. The motor is taken to have a speed loop of its own, and to brake at a command of 0.
+- **The pedal** reads 32 to 199 heeled, 200 to 319 released and 320 to 991 pressed. Anything else is
+  a broken wire. Pressing sews, releasing pauses, and heeling ends the seam.
+- **`Settings`** (control/settings.stet) has the machine's speeds, delays and angles. `Driver.new`
+  refuses ones that don't fit together, and says why.
+
+`stet run demo/main.stet` sews three seams and charts one. `stet build bench/main.stet -o tmp/bench`
+builds a program that sews an eight-hour shift of 1.8 million stitches. On a server's core, an
+interrupt takes about 14 ns on average, and 5,000 stitches a minute is 31,000 interrupts a second.
+
+## What's proved
+These hold for any accepted settings, any readings and any order of calls. They're about the
+driver's outputs and what its sensors have told it.
+- The trimmer is on only while the last measured speed is below its safe speed, and the shaft's
+  last known angle is inside the permitted ones.
+- A counted seam whose record says `finished` has the requested stitches in that record. A seam with
+  no fault stopped within the tolerance of its needle position, and was trimmed if that was asked
+  for. The driver checks the stop and the trim on every seam, and reports a fault if it missed one.
+- From power-on until the pedal has read as released, the motor and both solenoids stay off.
+- They're also off between seams and after a fault. The motor is off in a pause, and is never asked
+  for more than the top speed.
+- A seam returns one record as it ends, and there's no record at any other time.
+- `on_shaft` runs no loop, and `on_tick` at most 28 loop steps. Neither uses the heap. No arithmetic
+  in the driver overflows, short of a seam that lasts a million years.
+
+## What's only tested
+These are tested on the simulator, with generated settings and pedal movements. Nothing has been
+tried on a real machine.
+- A sound machine starts, finishes its seams without a fault, and pauses where it should.
+- The record's count is the number of stitches in the cloth, and its other figures are right.
+- The feed reverses on just the stitches of the locks, while the needle is in the cloth.
+- Each solenoid lands where it was aimed, so the blade itself keeps to the trimmer's limits. A
+  command can't be called back, so that wouldn't hold if the motor ran away during the delay.
+- A jam, a runaway, a worn brake, a dead sensor and a broken pedal are reported as faults.
+- The braking curve agrees with a plain one in floating point.
