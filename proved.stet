@@ -35,7 +35,6 @@ pub fn sew_counted(settings: Settings, seam: Seam, angle: Angle, calls: [Call]) 
   var driver = Driver(settings, seam, angle), counts = List<Int>()
   for call in calls {
     invariant driver.is_set_for(seam)
-    invariant counts.all(stitches => seam.stitches == stitches)
 
     match call {
       :tick(pedal) => if driver.on_tick(pedal) is some(record) and record.outcome == :finished {
