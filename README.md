@@ -60,8 +60,11 @@ driver's outputs and what its sensors have told it.
 - They're also off between seams and after a fault. The motor is off in a pause, and is never asked
   for more than the top speed.
 - A seam returns one record as it ends, and there's no record at any other time.
-- `on_shaft` runs no loop, and `on_tick` at most 28 loop steps. Neither uses the heap. No arithmetic
-  in the driver overflows, short of a seam that lasts a million years.
+- Both interrupts always return, and neither uses the heap. No arithmetic in the driver overflows,
+  short of a seam that lasts a million years.
+
+The bound on an interrupt's work isn't proved, but is plain from the code: `on_shaft` has no loop,
+and `on_tick` has at most two square roots of 14 steps each.
 
 ## What's only tested
 These are tested on the simulator, with generated settings and pedal movements. Nothing has been

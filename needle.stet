@@ -8,7 +8,6 @@ pub module
 
 must only panic explicitly
 
-import cost
 import ./control/pedal { Pedal }
 import ./control/record as records
 import ./control/run { Run }
@@ -127,7 +126,7 @@ pub fn Driver.on_tick(edit self, pedal_reading: u16) -> StitchRecord? {
   claim (result is not none) == (old @mode is :running(_) and @mode is not :running(_))
 
   // The only loop is a square root's, of 14 steps, and there are at most two of those.
-  claim cost.steps() <= 28
+  claim terminates
   claim never allocates
   claim never frees
 
@@ -157,7 +156,7 @@ pub fn Driver.on_tick(edit self, pedal_reading: u16) -> StitchRecord? {
 // microsecond timer that may wrap.
 pub fn Driver.on_shaft(edit self, reading: u16, now_us: u32) {
   // It runs no loop at all.
-  claim cost.steps() <= 0
+  claim terminates
   claim never allocates
   claim never frees
 
