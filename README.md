@@ -57,8 +57,8 @@ driver's outputs and what its sensors have told it.
   no fault stopped within the tolerance of its needle position, and was trimmed if that was asked
   for. The driver checks the stop and the trim on every seam, and reports a fault if it missed one.
 - From power-on until the pedal has read as released, the motor and both solenoids stay off.
-- They're also off between seams and after a fault. The motor is off in a pause, and is never asked
-  for more than the top speed.
+- They're also off between seams and while a fault stands. The motor is off in a pause, and is never
+  asked for more than the top speed.
 - A seam returns one record as it ends, and there's no record at any other time.
 - Both interrupts always return, and neither uses the heap. No arithmetic in the driver overflows,
   short of a seam that lasts a million years.

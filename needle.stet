@@ -60,6 +60,9 @@ pub type Driver { tuning: Tuning, next: Plan, pedal: Pedal, shaft: Shaft, mode: 
   claim @outputs().motor <= @tuning.settings.top_speed
   claim if @mode is :running(run) { run.is_sound(@tuning, @shaft) }
 
+  // Only a tick starts or ends a seam, so no other call can lose a record.
+  claim every method except [on_tick] { (@mode is :running(_)) == (old @mode is :running(_)) }
+
 // Powers on, with the shaft standing at `angle`.
 pub fn Driver.new(machine: Settings, seam: Seam, angle: Angle) -> Driver
     fails BadSettings | SeamTooShort {

@@ -102,3 +102,22 @@ test "turning the wheel past the end, or far backward, is a fault" {
   machine.turn_handwheel(degrees)
   expect_fault(machine, fault)
 }
+
+test "a shaft that's pulled back from its stop is a fault" {
+  var machine = ready(Seam { stitches: 3 })
+  machine.hold(floored, 10ms)
+  while machine.driver.outputs().motor > 0 { machine.hold(floored, 1ms) }
+  machine.turn_handwheel(-30)
+  machine.hold(released, 50ms)
+  expect only_record(machine).outcome == :faulted(:missed_stop)
+}
+
+test "a fault in a cut lets go of the trimmer at once" {
+  var machine = ready(Seam { stitches: 3, trim: true })
+  while not machine.driver.outputs().trimmer { machine.hold(floored, 1ms) }
+  machine.driver.on_shaft(999, 0)
+  expect_fault(machine, :broken_sensor)
+
+  machine.hold(floored, 100ms)
+  expect not only_record(machine).is_trimmed and machine.trimmer.strokes.size == 2
+}
