@@ -35,6 +35,9 @@
   Turning it past the seam's end, or back by over 90 degrees, is a fault.
 - These are faults too: 100 ms under power with no progress, a shaft reading that jumps by more than
   4 degrees, a speed a quarter over the top speed, and a pause that misses its angle.
+- The trimmer goes by the speed of the shaft's last step, and a step that's timed no later than the
+  one before is too fast for it. Every other speed, such as a record's peak, is a mean over at least
+  250 microseconds.
 - A broken pedal is a fault while the driver is following it. Between seams it just locks the driver.
 - A faulted seam's record comes once the shaft's sensor has been quiet for 10 ms. If that sensor has
   died, the record has only the stitches that it reported. The fault stays until it's cleared.

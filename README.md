@@ -39,6 +39,9 @@ preempt each other.
 
 - **Angles** are whole degrees from 0 to 359, and the needle is lowest at 0. **Speeds** are stitches
   a minute. The motor is taken to have a speed loop of its own, and to brake at a command of 0.
+- **The sensor's times** may have up to 10 microseconds of jitter, from the earliest to the latest.
+  That puts a measured speed out by up to 4%. More can turn the feed too early, which isn't
+  reported, and over 50 can end a seam in `too_fast`.
 - **The pedal** reads 32 to 199 heeled, 200 to 319 released and 320 to 991 pressed. Anything else is
   a broken wire. Pressing sews, releasing pauses, and heeling ends the seam.
 - **`Settings`** (control/settings.stet) has the machine's speeds, delays and angles. `Driver.new`

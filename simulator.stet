@@ -6,6 +6,7 @@
 
 pub module
 
+import random
 import ./needle { Driver, StitchRecord }
 
 // Readings of the pedal.
@@ -34,6 +35,10 @@ pub data Mechanics {
 
   // The share of its speed that the motor gives up while the needle is in the cloth.
   cloth_drag: F64 = 0.05,
+
+  // Each of the shaft sensor's times is late by up to this much. The same seed repeats a run.
+  jitter_us: u16 = 0,
+  jitter_seed: u64 = 0,
 }
 
 pub type Trouble =
@@ -95,12 +100,19 @@ pub type Machine {
   fraction: F64 = 0.5,
   furthest: Int,
   is_feeding_backward: Bool = false,
+  jitter: random.Rng,
 }
 
 // The shaft starts where the driver believes that it is.
 pub fn Machine.new(take driver: Driver, mechanics: Mechanics = Mechanics {}) -> Machine {
   degrees = driver.angle()
-  Machine { driver, mechanics, degrees, furthest: degrees }
+  Machine {
+    driver,
+    mechanics,
+    degrees,
+    furthest: degrees,
+    jitter: random.new(mechanics.jitter_seed),
+  }
 }
 
 pub fn Machine.angle(self) -> Int { @degrees.floor_mod(360) }
@@ -174,7 +186,9 @@ fn Machine.move(edit self, direction: Int) {
 
   if @trouble is :dead_sensor { return }
   if @trouble is :lost_readings(gap) and @degrees % gap != 0 { return }
-  @driver.on_shaft(u16(@angle()), u32.wrap(timer_start_us + @now_us))
+
+  late_us = @jitter.below(Int(@mechanics.jitter_us) + 1)
+  @driver.on_shaft(u16(@angle()), u32.wrap(timer_start_us + @now_us + late_us))
   @power_solenoids()
 }
 

@@ -129,8 +129,8 @@ pub fn Run.advance(edit self, tuning: Tuning, shaft: Shaft, step: Step) {
     if is_new_stitch and @fault() is none and @plan.is_reversed(@stitches()) { @reversed += 1 }
   }
 
-  @horizon = max(@horizon, @position + travel(shaft.speed, tuning.settings.reverse_delay_us))
-  @peak_speed = max(@peak_speed, shaft.speed)
+  @horizon = max(@horizon, @position + travel(shaft.mean_speed, tuning.settings.reverse_delay_us))
+  @peak_speed = max(@peak_speed, shaft.mean_speed)
 
   if @shaft_fault(tuning, shaft, step) is some(fault) { @abort(fault) }
 
@@ -167,7 +167,7 @@ fn Run.watch_for_stall(edit self) {
 
 fn Run.shaft_fault(self, tuning: Tuning, shaft: Shaft, step: Step) -> Fault? {
   if step.abs() > longest_step { return :broken_sensor }
-  if shaft.speed * 4 > tuning.settings.top_speed * 5 { return :too_fast }
+  if shaft.mean_speed * 4 > tuning.settings.top_speed * 5 { return :too_fast }
   if @furthest - @position > most_backward { return :ran_backward }
   if @position > @end(tuning) + tuning.settings.stop_tolerance { :missed_stop } else { none }
 }
@@ -324,7 +324,7 @@ fn Run.slowed_at(self, tuning: Tuning, shaft: Shaft, goal: Speed) -> Int {
 
 // Where the shaft will be when the motor has obeyed a command that's given in this tick.
 fn Run.motor_position(self, tuning: Tuning, shaft: Shaft) -> Forecast {
-  @position + travel(shaft.speed, tuning.settings.motor_delay_us + tick_us)
+  @position + travel(shaft.mean_speed, tuning.settings.motor_delay_us + tick_us)
 }
 
 // One millisecond's change of the motor's speed toward the pace.

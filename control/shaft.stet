@@ -7,24 +7,35 @@ pub const still_ms = 10
 // The microseconds that a degree takes at one stitch a minute, rounded up.
 const degree_us = 166_667
 
+// The mean speed is taken over at least this long, or over the degrees that the fastest shaft turns
+// in that time. A longer span would hide more jitter, but lag further behind the motor.
+const span_us = 250
+const longest_span = 18
+
 // The degrees between two readings, by the shorter way round. Forward is positive.
 pub type Step = Int where -180 <= it < 180
 
 type QuietMs = Int where 0 <= it <= still_ms
 
+// The steps since the mean speed was last taken.
+type Span { from_us: u32, degrees: Int = 0 } where 0 <= degrees < longest_span
+
 pub type Shaft {
   pub readonly angle: Angle,
 
-  // The forward speed. It's 0 if the shaft is still or turning backward, and on the first step
-  // after a standstill, when there's nothing to time.
-  pub readonly speed: Speed,
+  // The forward speed of the last step. It's 0 if the shaft is still or turning backward, and on
+  // the first step after a standstill, when there's nothing to time.
+  pub readonly speed: Speed = 0,
+
+  // The same over several steps. A fast shaft takes only some 20 microseconds over a step, so a
+  // little jitter puts `speed` far out.
+  pub readonly mean_speed: Speed = 0,
+  span: Span = Span { from_us: 0 },
   moved_at_us: u32,
   quiet_ms: QuietMs,
 }
 
-pub fn Shaft.new(angle: Angle) -> Shaft {
-  Shaft { angle, speed: 0, moved_at_us: 0, quiet_ms: still_ms }
-}
+pub fn Shaft.new(angle: Angle) -> Shaft { Shaft { angle, moved_at_us: 0, quiet_ms: still_ms } }
 
 pub fn Shaft.is_still(self) -> Bool { @quiet_ms == still_ms }
 
@@ -38,7 +49,13 @@ pub fn Shaft.read(edit self, angle: Angle, now_us: u32) -> Step {
   // A shaft that vibrates on the line between two degrees would otherwise look very fast.
   if step == 0 or step == -1 { return 0 }
 
-  @speed = if step < 0 or @is_still() { 0 } else { speed_of(step, now_us -% @moved_at_us) }
+  if step < 0 or @is_still() {
+    @forget_speed()
+    @span = Span { from_us: now_us }
+  } else {
+    @measure(step, now_us)
+  }
+
   @angle = angle
   @moved_at_us = now_us
   @quiet_ms = 0
@@ -48,8 +65,31 @@ pub fn Shaft.read(edit self, angle: Angle, now_us: u32) -> Step {
 // Notes that a millisecond has passed.
 pub fn Shaft.tick(edit self) {
   if not @is_still() { @quiet_ms += 1 }
-  if @is_still() { @speed = 0 }
+  if @is_still() { @forget_speed() }
 }
+
+fn Shaft.measure(edit self, step: Step, now_us: u32) {
+  require step > 0
+
+  @speed = speed_of(step, time_between(@moved_at_us, now_us))
+
+  degrees = @span.degrees + step
+  elapsed_us = time_between(@span.from_us, now_us)
+  if elapsed_us < span_us and degrees < longest_span {
+    @span = Span { ..@span, degrees }
+  } else {
+    @mean_speed = speed_of(degrees, elapsed_us)
+    @span = Span { from_us: now_us }
+  }
+}
+
+fn Shaft.forget_speed(edit self) {
+  @speed = 0
+  @mean_speed = 0
+}
+
+// This is negative if jitter has swapped two times, which mustn't look like a very slow step.
+fn time_between(from_us: u32, to_us: u32) -> i32 { i32.wrap(to_us -% from_us) }
 
 fn step_between(from: Angle, to: Angle) -> Step {
   difference = to - from
@@ -58,10 +98,11 @@ fn step_between(from: Angle, to: Angle) -> Step {
 }
 
 // Rounds up, to err on the trimmer's safe side. Anything too fast to measure reads as the limit.
-fn speed_of(step: Step, elapsed_us: u32) -> Speed {
-  require step > 0
-  claim result == speed_limit or result * elapsed_us * turn >= step * 60_000_000
+fn speed_of(degrees: Int, elapsed_us: i32) -> Speed {
+  require 0 < degrees < turn
+  claim result == speed_limit or result * elapsed_us * turn >= degrees * 60_000_000
 
-  scaled = u32(step * degree_us)
-  if scaled >= Int(elapsed_us) * speed_limit { speed_limit } else { (scaled - 1) / elapsed_us + 1 }
+  scaled = u32(degrees * degree_us)
+  if scaled >= Int(elapsed_us) * speed_limit { return speed_limit }
+  (scaled - 1) / u32(elapsed_us) + 1
 }

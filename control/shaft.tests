@@ -46,3 +46,34 @@ test "a quiet shaft is still, and its old timestamp isn't trusted" {
   // The timer has gone all the way round, and a little more.
   expect shaft.read(12, 840) == 1 and shaft.speed == 0
 }
+
+test "a step that's timed before the last one reads as the highest speed, and not the lowest" {
+  var shaft = moving(10, 700)
+  expect shaft.read(11, 697) == 1 and shaft.speed == speed_limit
+}
+
+test "the mean speed is taken over 250 microseconds, so one late time moves it less" {
+  var shaft = moving(0, 0)
+  for degree in 1..=4 { _ = shaft.read(degree, u32(degree * 50)) }
+  expect shaft.speed == 3334 and shaft.mean_speed == 0
+  _ = shaft.read(5, 260)
+  expect shaft.speed == 2778 and shaft.mean_speed == 3206
+  _ = shaft.read(6, 300)
+  expect shaft.speed == 4167 and shaft.mean_speed == 3206
+}
+
+test "a timer that has stopped gives the highest mean speed within 18 degrees" {
+  var shaft = moving(0, 700)
+  for degree in 1..=18 { _ = shaft.read(degree, 700) }
+  expect shaft.mean_speed == speed_limit
+}
+
+test "the mean speed starts again after a standstill" {
+  var shaft = moving(10, 0)
+  _ = shaft.read(11, 834)
+  for _ in 0..10 { shaft.tick() }
+  expect shaft.mean_speed == 0
+  _ = shaft.read(12, 50_000)
+  _ = shaft.read(13, 50_834)
+  expect shaft.mean_speed == 200
+}

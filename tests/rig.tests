@@ -2,6 +2,9 @@
 import ../needle { Driver, Seam, Settings, StitchRecord, Trimmer }
 import ../simulator { Machine, Mechanics, released }
 
+// The limit that README.md gives.
+pub const most_jitter_us: u16 = 10
+
 // A machine that stands with its needle up, ready to sew.
 pub fn ready(
   seam: Seam = Seam {},
