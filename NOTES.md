@@ -29,7 +29,8 @@
   stitches, so that the end lock never sews back past the start. A shorter counted seam is refused,
   and a heeled one is sewn on to that length.
 - A trimmed seam ends with the needle up. From a pause with the needle down, the end lock or the
-  trim starts at once. From one with the needle up, it takes one more stitch.
+  trim starts at once. From one with the needle up, it takes one more stitch. So does an end lock
+  from a needle-down stop past 65 degrees, where the needle may be out of the cloth.
 - A lock is at most 99 stitches each way, and a seam at most a billion, where a free one ends itself.
 - In a pause, stitches that are made with the handwheel count. The wheel never fires the trimmer.
   Turning it past the seam's end, or back by over 90 degrees, is a fault.

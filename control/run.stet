@@ -2,7 +2,7 @@
 import ./pedal { Pedal }
 import ./record { Fault, Outcome, StitchRecord }
 import ./seam { Plan }
-import ./settings { Tuning }
+import ./settings { Tuning, most_reverse_drift }
 import ./shaft { Shaft, Step }
 import ./trimmer { Cut, next_cut }
 import ./units { Angle, Speed, travel, turn }
@@ -240,8 +240,8 @@ fn Run.earliest_turn(self, tuning: Tuning, shaft: Shaft) -> Int {
 
   // A needle that rests in the cloth can turn back from the hole that it's in.
   stitch = @horizon / turn
-  is_down = 0 <= @position - stitch * turn <= settings.needle_down + settings.stop_tolerance
-  if @is_paused() and is_down { return stitch }
+  latest_angle = min(settings.needle_down + settings.stop_tolerance, most_reverse_drift)
+  if @is_paused() and 0 <= @position - stitch * turn <= latest_angle { return stitch }
 
   speed = min(@motor, settings.lock_speed)
   lands_at = @slowed_at(tuning, shaft, speed) + travel(speed, settings.reverse_delay_us)

@@ -14,7 +14,7 @@ pub type Tolerance = Int where 1 <= it <= 45
 // The reverse solenoid is aimed at 0 degrees, and the needle is in the cloth for about 70 on each
 // side. This much of that may be lost to errors in the solenoid's advance, and the rest is for
 // lost readings.
-const most_reverse_drift = 65
+pub const most_reverse_drift = 65
 
 pub type Needle = up | down
 

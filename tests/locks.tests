@@ -1,4 +1,4 @@
-import ../needle { Needle, Seam, SeamTooShort, Settings }
+import ../needle { Needle, Seam, SeamTooShort, Settings, Trimmer }
 import ../simulator { Mechanics, cloth_degrees, floored, heeled, released }
 import ./rig { only_record, pattern, ready, worst_reversal }
 
@@ -81,6 +81,18 @@ test "from a pause with the needle down, the end lock turns back at once" {
 
   machine.hold(heeled, 600ms)
   expect machine.cloth == pattern(seam, stitches + 6) and machine.reverse.strokes[0].speed == 0.0
+}
+
+test "from a needle-down stop that's out of the cloth, the end lock waits for the next stitch" {
+  seam = Seam { end_lock: 3 }
+  trimmer = Trimmer { permitted_from: 210, engage_at: 250, release_at: 290, permitted_to: 320 }
+  var machine = ready(seam, Settings { needle_down: each(75, 200), needle_up: 330, trimmer })
+  machine.hold(floored, 300ms)
+  machine.hold(released, 400ms)
+  stitches = machine.stitches
+
+  machine.hold(heeled, 800ms)
+  expect machine.cloth == pattern(seam, stitches + 7) and worst_reversal(machine) < cloth_degrees
 }
 
 test "a fault in a lock lets go of the reverse solenoid" {
