@@ -81,7 +81,11 @@ fn Settings.problem(self) -> BadSettings? {
 // may during the delay, and the load and the timer put the measured speed out by a sixteenth.
 fn Settings.reverse_drift(self) -> Int {
   mean_change = max(@acceleration, @braking) * @reverse_delay_us / 2_000_000
-  travel(mean_change + min(@lock_speed, @top_speed) / 16, @reverse_delay_us)
+
+  // A shaft that's braking hard toward the end lock gets its command above the lock speed.
+  braking_speed = 2 * @braking * @reverse_delay_us / 1_000_000 - @lock_speed
+  fastest = min(max(@lock_speed, braking_speed), @top_speed)
+  travel(mean_change + fastest / 16, @reverse_delay_us)
 }
 
 pub fn Settings.stop_angle(self, needle: Needle) -> Angle {
