@@ -3,7 +3,7 @@ import ./pedal { Pedal }
 import ./record { Fault, Outcome, StitchRecord }
 import ./seam { Plan }
 import ./settings { Tuning, most_reverse_drift }
-import ./shaft { Shaft, Step }
+import ./shaft { Shaft, Step, longest_step }
 import ./trimmer { Cut, next_cut }
 import ./units { Angle, Speed, travel, turn }
 
@@ -11,9 +11,6 @@ const tick_us = 1000
 
 // The slowest machine that the settings allow turns its first degree in under half of this.
 const stall_ms = 100
-
-// A few lost interrupts do no harm, since each reading is a whole angle.
-const longest_step = 4
 
 // Enough for the operator to lift the needle out of the cloth by hand.
 const most_backward = 90

@@ -4,6 +4,9 @@ import ./units { Angle, Speed, speed_limit, turn }
 // A shaft that hasn't moved for this long is standing still, or its sensor has died.
 pub const still_ms = 10
 
+// A few lost interrupts do no harm, since each reading is a whole angle.
+pub const longest_step = 4
+
 // The microseconds that a degree takes at one stitch a minute, rounded up.
 const degree_us = 166_667
 

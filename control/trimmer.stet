@@ -1,5 +1,5 @@
 // Times the thread trimmer, in the turn after a seam's last stitch.
-import ./shaft { still_ms }
+import ./shaft { longest_step, still_ms }
 import ./units { Angle, Delay, Speed, travel }
 
 pub data Trimmer {
@@ -19,7 +19,13 @@ pub data Trimmer {
 pub fn Trimmer.has_room(self) -> Bool {
   first_command = @engage_at - travel(@safe_speed, @delay_us)
   latest_release = @release_at + travel(@safe_speed, (still_ms + 1) * 1000)
-  @permitted_from <= first_command and @engage_at < @release_at and latest_release <= @permitted_to
+
+  // One reading, or a speed that's out by a sixteenth, could skip the whole of a shorter cut.
+  shortest_cut = longest_step + travel(@safe_speed / 16, @delay_us)
+
+  @permitted_from <= first_command
+    and @release_at - @engage_at >= shortest_cut
+    and latest_release <= @permitted_to
 }
 
 // A speed of 0 may only mean that none has been measured, so it isn't taken as safe.
