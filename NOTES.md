@@ -40,5 +40,6 @@
   one before is too fast for it. Every other speed, such as a record's peak, is a mean over at least
   250 microseconds.
 - A broken pedal is a fault while the driver is following it. Between seams it just locks the driver.
-- A faulted seam's record comes once the shaft's sensor has been quiet for 10 ms. If that sensor has
-  died, the record has only the stitches that it reported. The fault stays until it's cleared.
+- A seam's record comes once the shaft's sensor has been quiet for 10 ms, or for 100 ms in the last
+  12 degrees before a stitch, which the shaft might still creep into. If that sensor has died, the
+  record has only the stitches that it reported. A fault stays until it's cleared.

@@ -108,8 +108,8 @@ pub fn Run.tick(edit self, tuning: Tuning, pedal: Pedal, shaft: Shaft) -> Stitch
       if @rests_at(tuning, stop) { @stage = :paused } else { @abort(:missed_stop) }
     }
     :ending => {}
-    :landing => if shaft.is_still() { return @record(shaft, @outcome(tuning)) }
-    :aborted(fault) => if shaft.is_still() { return @record(shaft, :faulted(fault)) }
+    :landing => if shaft.has_stopped_sewing() { return @record(shaft, @outcome(tuning)) }
+    :aborted(fault) => if shaft.has_stopped_sewing() { return @record(shaft, :faulted(fault)) }
   }
 
   @stop_if_there(tuning)

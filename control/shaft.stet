@@ -4,6 +4,11 @@ import ./units { Angle, Speed, speed_limit, turn }
 // A shaft that hasn't moved for this long is standing still, or its sensor has died.
 pub const still_ms = 10
 
+// A shaft that seems still may creep on by this many degrees, for this long, if its motor is the
+// slowest and its sensor loses readings.
+const creep_degrees = 12
+const creep_ms = 100
+
 // A few lost interrupts do no harm, since each reading is a whole angle.
 pub const longest_step = 4
 
@@ -18,7 +23,7 @@ const longest_span = 18
 // The degrees between two readings, by the shorter way round. Forward is positive.
 pub type Step = Int where -180 <= it < 180
 
-type QuietMs = Int where 0 <= it <= still_ms
+type QuietMs = Int where 0 <= it <= creep_ms
 
 // The steps since the mean speed was last taken.
 type Span { from_us: u32, degrees: Int = 0 } where 0 <= degrees < longest_span
@@ -38,9 +43,14 @@ pub type Shaft {
   quiet_ms: QuietMs,
 }
 
-pub fn Shaft.new(angle: Angle) -> Shaft { Shaft { angle, moved_at_us: 0, quiet_ms: still_ms } }
+pub fn Shaft.new(angle: Angle) -> Shaft { Shaft { angle, moved_at_us: 0, quiet_ms: creep_ms } }
 
-pub fn Shaft.is_still(self) -> Bool { @quiet_ms == still_ms }
+pub fn Shaft.is_still(self) -> Bool { @quiet_ms >= still_ms }
+
+// Whether the shaft is still, and won't creep on into another stitch.
+pub fn Shaft.has_stopped_sewing(self) -> Bool {
+  if @angle < turn - creep_degrees { @is_still() } else { @quiet_ms == creep_ms }
+}
 
 // Takes a reading, and returns how far the shaft has moved.
 pub fn Shaft.read(edit self, angle: Angle, now_us: u32) -> Step {
@@ -67,7 +77,7 @@ pub fn Shaft.read(edit self, angle: Angle, now_us: u32) -> Step {
 
 // Notes that a millisecond has passed.
 pub fn Shaft.tick(edit self) {
-  if not @is_still() { @quiet_ms += 1 }
+  if @quiet_ms < creep_ms { @quiet_ms += 1 }
   if @is_still() { @forget_speed() }
 }
 

@@ -77,3 +77,12 @@ test "the mean speed starts again after a standstill" {
   _ = shaft.read(13, 50_834)
   expect shaft.mean_speed == 200
 }
+
+test "just short of a stitch, the shaft has to be quiet for longer" {
+  (angle, ms) = each((0, 10), (347, 10), (348, 100), (359, 100))
+  var shaft = moving(angle, 0)
+  for _ in 1..ms { shaft.tick() }
+  expect not shaft.has_stopped_sewing()
+  shaft.tick()
+  expect shaft.has_stopped_sewing()
+}

@@ -1,4 +1,4 @@
-import ../needle { Fault, Outputs, Seam }
+import ../needle { Fault, Outputs, Seam, Settings }
 import ../simulator { Machine, Mechanics, Trouble, floored, released }
 import ./rig { only_record, ready, rests_near }
 
@@ -70,6 +70,22 @@ test "a worn brake that overruns the end or a pause is a fault" {
   expect record.outcome == :faulted(:missed_stop) and record.stitches == machine.stitches
 }
 
+test "a stitch that the shaft creeps into, after it seems still, is a fault and is counted" {
+  var machine = ready(Seam { stitches: 3, needle: :up }, Settings { needle_up: each(240, 351) })
+  machine.hold(floored, 10ms)
+  while machine.driver.outputs().motor > 0 { machine.hold(floored, 1ms) }
+
+  // The wheel stands in for a worn brake's coast, so that it ends just short of the next stitch.
+  machine.trouble = :jammed
+  machine.turn_handwheel(359 - machine.angle())
+  machine.hold(released, 90ms)
+  machine.turn_handwheel(1)
+  machine.hold(released, 10ms)
+
+  record = only_record(machine)
+  expect record.outcome == :faulted(:missed_stop) and record.stitches == machine.stitches == 4
+}
+
 test "a fault stays until it's cleared and the pedal is released" {
   var machine = sewing()
   machine.hold(0, 500ms)
@@ -108,7 +124,7 @@ test "a shaft that's pulled back from its stop is a fault" {
   machine.hold(floored, 10ms)
   while machine.driver.outputs().motor > 0 { machine.hold(floored, 1ms) }
   machine.turn_handwheel(-30)
-  machine.hold(released, 50ms)
+  machine.hold(released, 100ms)
   expect only_record(machine).outcome == :faulted(:missed_stop)
 }
 

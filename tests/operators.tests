@@ -1,7 +1,8 @@
 // Generated operators, on generated machines. The simulator and `pattern` say what's right.
-import ../needle { Driver, Needle, Seam, Settings, StitchRecord, Trimmer }
-import ../simulator { Machine, Mechanics, Trouble, cloth_degrees, floored, heeled, released }
-import ./rig { pattern, ready, rests_near, trimmed_safely, worst_reversal }
+import ../needle { Needle, Seam, StitchRecord }
+import ../simulator { Machine, cloth_degrees, floored, heeled, released }
+import ./models { Model }
+import ./rig { pattern, rests_near, trimmed_safely, worst_reversal }
 
 type Lock = Int where 0 <= it <= 3
 type Extra = Int where 0 <= it <= 30
@@ -11,34 +12,6 @@ fn Job.seam(self) -> Seam {
   seam = Seam { start_lock: @start_lock, end_lock: @end_lock, needle: @needle, trim: @trim }
   extra = @extra else return seam
   Seam { ..seam, stitches: seam.shortest() + extra }
-}
-
-// Each grade picks one value from a range, so that both ends come up often.
-type Grade = Int where 0 <= it <= 4
-data Model { top: Grade, lock: Grade, creep: Grade, speedup: Grade, brake: Grade, delay: Grade }
-
-fn Model.settings(self) -> Settings {
-  Settings {
-    top_speed: 1000 + 2000 * @top,
-    lock_speed: 500 + 600 * @lock,
-    creep_speed: 100 + 35 * @creep,
-    acceleration: 5000 + 9000 * @speedup,
-    braking: 22_000 + 5000 * @brake,
-    motor_delay_us: 1000 + 1000 * @delay,
-    reverse_delay_us: 2000 + 4000 * @delay,
-    trimmer: Trimmer { delay_us: 4000 * @delay },
-  }
-}
-
-// A machine that's as its settings describe it, with a tenth of its torque in hand.
-fn mechanics_for(settings: Settings) -> Mechanics {
-  Mechanics {
-    acceleration: F64(settings.acceleration) * 1.1,
-    braking: F64(settings.braking) * 1.1,
-    motor_delay_us: F64(settings.motor_delay_us),
-    reverse_delay_us: settings.reverse_delay_us,
-    trimmer_delay_us: settings.trimmer.delay_us,
-  }
 }
 
 type Foot = heel | release | light | half | floor
@@ -86,7 +59,7 @@ test "a sound machine sews what was asked, whatever the operator's foot does" (
   moves: Moves,
 ) {
   (settings, seam) = (model.settings(), job.seam())
-  var machine = ready(seam, settings, mechanics_for(settings))
+  var machine = model.ready(seam)
   record = operate(edit machine, seam, moves)
 
   if seam.stitches is some(count) and record.stitches != count {
@@ -99,8 +72,10 @@ test "a sound machine sews what was asked, whatever the operator's foot does" (
   expect machine.cloth == pattern(seam, record.stitches)
   expect record.reversed == seam.start_lock + seam.end_lock
   expect worst_reversal(machine) < cloth_degrees and not machine.reverse.is_on
-  expect rests_near(machine, if seam.trim or seam.needle == :up { 240 } else { 20 }, 8)
-  expect record.is_trimmed == seam.trim and trimmed_safely(machine)
+
+  stop = if seam.trim or seam.needle == :up { settings.needle_up } else { settings.needle_down }
+  expect rests_near(machine, stop, settings.stop_tolerance)
+  expect record.is_trimmed == seam.trim and trimmed_safely(machine, settings.trimmer)
   expect machine.trimmer.strokes.size == if seam.trim { 2 } else { 0 }
 }
 
@@ -113,11 +88,11 @@ test "a worn brake never gives a wrong count or an unsafe trim without a fault" 
   brake: Percent,
 ) {
   (settings, seam) = (model.settings(), job.seam())
-  braking = F64(settings.braking * brake) / 100.0
-  var machine = ready(seam, settings, Mechanics { ..mechanics_for(settings), braking })
+  var machine = model.ready(seam)
+  machine.mechanics.braking = F64(settings.braking * brake) / 100.0
   record = operate(edit machine, seam, moves)
 
-  expect record.stitches == machine.stitches and trimmed_safely(machine)
+  expect record.stitches == machine.stitches and trimmed_safely(machine, settings.trimmer)
   if record.outcome == :finished {
     expect seam.stitches is none or seam.stitches == machine.stitches
     expect machine.cloth == pattern(seam, record.stitches)
