@@ -34,6 +34,8 @@
 - A lock is at most 99 stitches each way, and a seam at most a billion, where a free one ends itself.
 - In a pause, stitches that are made with the handwheel count. The wheel never fires the trimmer.
   Turning it past the seam's end, or back by over 90 degrees, is a fault.
+- A reading of one degree back is taken as chatter, so the driver's angle can be a degree ahead of
+  the sensor's. A seam's stitches are counted from the driver's angle at its start.
 - These are faults too: 100 ms under power with no progress, a shaft reading that jumps by more than
   4 degrees, a speed a quarter over the top speed, and a pause that misses its angle.
 - The trimmer goes by the speed of the shaft's last step, and a step that's timed no later than the

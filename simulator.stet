@@ -117,6 +117,22 @@ pub fn Machine.new(take driver: Driver, mechanics: Mechanics = Mechanics {}) -> 
 
 pub fn Machine.angle(self) -> Int { @degrees.floor_mod(360) }
 
+// The degrees that the handwheel has taken the shaft back from the furthest that it has been.
+pub fn Machine.degrees_back(self) -> Int { @furthest - @degrees }
+
+// Puts fresh cloth under the needle, and forgets the records and the solenoids' strokes.
+pub fn Machine.change_cloth(edit self) {
+  @cloth.clear()
+  @records.clear()
+  @reverse.strokes.clear()
+  @trimmer.strokes.clear()
+  @is_feeding_backward = false
+
+  // A degree back from 0 can't be told from chatter, so that needle has made its stitch already.
+  is_on_the_line = @angle() == 359 and @driver.angle() == 0
+  @furthest = if is_on_the_line { @degrees + 1 } else { @degrees }
+}
+
 // Keeps the pedal at one reading for a time.
 pub fn Machine.hold(edit self, pedal: u16, time: Duration) {
   for _ in 0..time.ms() {

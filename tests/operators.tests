@@ -1,8 +1,8 @@
 // Generated operators, on generated machines. The simulator and `pattern` say what's right.
-import ../needle { Needle, Seam, StitchRecord }
+import ../needle { Fault, Needle, Seam, Settings, StitchRecord }
 import ../simulator { Machine, cloth_degrees, floored, heeled, released }
 import ./models { Model }
-import ./rig { pattern, rests_near, trimmed_safely, worst_reversal }
+import ./rig { only_record, pattern, rests_near, trimmed_safely, worst_reversal }
 
 type Lock = Int where 0 <= it <= 3
 type Extra = Int where 0 <= it <= 30
@@ -46,11 +46,37 @@ fn sew(edit machine: Machine, pedal: u16, time: Duration) -> Bool {
 fn operate(edit machine: Machine, seam: Seam, moves: Moves) -> StitchRecord {
   machine.hold(floored, 6ms)
   for (foot, time) in moves { _ = sew(edit machine, reading(foot), duration(time)) }
+  finish(edit machine, seam)
+}
+
+fn finish(edit machine: Machine, seam: Seam) -> StitchRecord {
   expect sew(edit machine, if seam.stitches is none { heeled } else { floored }, 20s)
 
   machine.hold(released, 300ms)
   expect machine.records.size == 1
   machine.records[0]
+}
+
+fn end_angle(settings: Settings, seam: Seam) -> Int {
+  if seam.trim or seam.needle == :up { settings.needle_up } else { settings.needle_down }
+}
+
+fn expect_good_seam(machine: Machine, settings: Settings, seam: Seam, was_heeled: Bool) {
+  record = only_record(machine)
+  expect record.seam == seam
+  if seam.stitches is some(count) and record.stitches != count {
+    expect record.outcome == :abandoned and record.stitches < count
+    expect was_heeled
+  } else {
+    expect record.outcome == :finished
+  }
+
+  expect machine.cloth == pattern(seam, record.stitches)
+  expect record.reversed == seam.start_lock + seam.end_lock
+  expect worst_reversal(machine) < cloth_degrees and not machine.reverse.is_on
+  expect rests_near(machine, end_angle(settings, seam), settings.stop_tolerance)
+  expect record.is_trimmed == seam.trim and trimmed_safely(machine, settings.trimmer)
+  expect machine.trimmer.strokes.size == if seam.trim { 2 } else { 0 }
 }
 
 test "a sound machine sews what was asked, whatever the operator's foot does" (
@@ -60,23 +86,8 @@ test "a sound machine sews what was asked, whatever the operator's foot does" (
 ) {
   (settings, seam) = (model.settings(), job.seam())
   var machine = model.ready(seam)
-  record = operate(edit machine, seam, moves)
-
-  if seam.stitches is some(count) and record.stitches != count {
-    expect record.outcome == :abandoned and record.stitches < count
-    expect moves.any(((foot, _)) => foot == :heel)
-  } else {
-    expect record.outcome == :finished
-  }
-
-  expect machine.cloth == pattern(seam, record.stitches)
-  expect record.reversed == seam.start_lock + seam.end_lock
-  expect worst_reversal(machine) < cloth_degrees and not machine.reverse.is_on
-
-  stop = if seam.trim or seam.needle == :up { settings.needle_up } else { settings.needle_down }
-  expect rests_near(machine, stop, settings.stop_tolerance)
-  expect record.is_trimmed == seam.trim and trimmed_safely(machine, settings.trimmer)
-  expect machine.trimmer.strokes.size == if seam.trim { 2 } else { 0 }
+  _ = operate(edit machine, seam, moves)
+  expect_good_seam(machine, settings, seam, moves.any(((foot, _)) => foot == :heel))
 }
 
 type Percent = Int where 50 <= it <= 110
@@ -97,5 +108,80 @@ test "a worn brake never gives a wrong count or an unsafe trim without a fault" 
     expect seam.stitches is none or seam.stitches == machine.stitches
     expect machine.cloth == pattern(seam, record.stitches)
     expect worst_reversal(machine) < cloth_degrees
+  }
+}
+
+// Several seams in a row, in which the operator also uses the handwheel and selects other seams.
+
+type Turn = Int where -100 <= it <= 800
+type Action = pedal(Foot, Time) | wheel(Turn) | select(Job)
+type Actions = List<Action> where it.size <= 8
+
+// The wheel is turned first, to get the cloth under the needle. With no job, the seam is the last
+// one that was selected.
+data Piece { wheel: Turn, job: Job?, actions: Actions }
+type Pieces = List<Piece> where 2 <= it.size <= 4
+
+// Pauses the seam and turns the wheel, unless the seam ends first. Returns the faults that this
+// gives the driver cause for.
+fn turn_in_pause(edit machine: Machine, settings: Settings, seam: Seam, turn: Turn) -> List<Fault> {
+  _ = sew(edit machine, released, 1ms)
+  while machine.driver.status() == :sewing { machine.hold(released, 1ms) }
+  if machine.driver.status() != :paused { return [] }
+
+  machine.turn_handwheel(turn)
+  expect machine.trimmer.strokes.is_empty()
+
+  var causes = List<Fault>()
+  if machine.degrees_back() > 90 { causes.push(:ran_backward) }
+  count = seam.stitches else return causes
+
+  furthest_angle = (machine.angle() + machine.degrees_back()) % 360
+  past_last = (machine.cloth.size - count) * 360 + furthest_angle
+  if past_last > end_angle(settings, seam) + settings.stop_tolerance { causes.push(:missed_stop) }
+  if seam.trim and past_last >= settings.trimmer.permitted_from { causes.push(:missed_trim) }
+  causes
+}
+
+test "seam after seam comes out right, unless the handwheel gives cause for a fault" (
+  model: Model,
+  first: Job,
+  pieces: Pieces,
+) {
+  settings = model.settings()
+  var selected = first.seam(), machine = model.ready(selected)
+  for piece in pieces {
+    machine.turn_handwheel(piece.wheel)
+    machine.change_cloth()
+    if piece.job is some(job) {
+      selected = job.seam()
+      machine.driver.select(selected)
+    }
+
+    seam = selected
+    machine.hold(released, 50ms)
+    machine.hold(floored, 6ms)
+    expect machine.driver.status() == :sewing
+
+    var causes = List<Fault>()
+    for action in piece.actions {
+      match action {
+        :pedal(foot, time) => _ = sew(edit machine, reading(foot), duration(time))
+        :wheel(turn) => causes += turn_in_pause(edit machine, settings, seam, turn)
+        :select(job) => {
+          selected = job.seam()
+          machine.driver.select(selected)
+        }
+      }
+    }
+
+    record = finish(edit machine, seam)
+    if record.outcome is :faulted(fault) {
+      expect causes.has(fault) and record.stitches == machine.cloth.size
+      expect trimmed_safely(machine, settings.trimmer) and machine.driver.clear_fault()
+    } else {
+      was_heeled = piece.actions.any(action => action is :pedal(:heel, _))
+      expect_good_seam(machine, settings, seam, was_heeled)
+    }
   }
 }

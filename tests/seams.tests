@@ -92,3 +92,15 @@ test "the next seam needs a new press, and a selection waits for it" {
   machine.hold(floored, 1s)
   expect machine.records.map(record => record.stitches) == [5, 8]
 }
+
+test "a needle that's wheeled back from its lowest point makes a new stitch there from 2 degrees" {
+  (degrees, turns) = each((0, 3), (-1, 3), (-2, 2))
+  var machine = ready(Seam { stitches: 3 })
+  machine.turn_handwheel(120)
+  machine.turn_handwheel(degrees)
+  machine.hold(released, 10ms)
+
+  // With the cloth left in place, the simulator counts just the whole turns.
+  machine.hold(floored, 1s)
+  expect only_record(machine).outcome == :finished and machine.stitches == 1 + turns
+}
