@@ -15,6 +15,9 @@ pub const longest_step = 4
 // The microseconds that a degree takes at one stitch a minute, rounded up.
 const degree_us = 166_667
 
+// The sensor's times may be out by this much, from the earliest to the latest.
+const most_jitter_us = 10
+
 // The mean speed is taken over at least this long, or over the degrees that the fastest shaft turns
 // in that time. A longer span would hide more jitter, but lag further behind the motor.
 const span_us = 250
@@ -103,6 +106,12 @@ fn Shaft.forget_speed(edit self) {
 
 // This is negative if jitter has swapped two times, which mustn't look like a very slow step.
 fn time_between(from_us: u32, to_us: u32) -> i32 { i32.wrap(to_us -% from_us) }
+
+// Whether a step that was measured at `speed` was below `limit`, even if jitter lengthened its
+// time.
+pub fn is_surely_below(speed: Speed, limit: Speed) -> Bool {
+  speed * degree_us < limit * (degree_us - most_jitter_us * speed)
+}
 
 fn step_between(from: Angle, to: Angle) -> Step {
   difference = to - from

@@ -1,5 +1,5 @@
 // Times the thread trimmer, in the turn after a seam's last stitch.
-import ./shaft { longest_step, still_ms }
+import ./shaft { is_surely_below, longest_step, still_ms }
 import ./units { Angle, Delay, Speed, travel }
 
 pub data Trimmer {
@@ -30,7 +30,7 @@ pub fn Trimmer.has_room(self) -> Bool {
 
 // A speed of 0 may only mean that none has been measured, so it isn't taken as safe.
 fn Trimmer.permits(self, angle: Angle, speed: Speed) -> Bool {
-  0 < speed < @safe_speed and @permitted_from <= angle <= @permitted_to
+  speed > 0 and is_surely_below(speed, @safe_speed) and @permitted_from <= angle <= @permitted_to
 }
 
 // The solenoid is on while the cut is `cutting`.

@@ -1,13 +1,16 @@
 fn next(cut: Cut, angle: Angle, speed: Speed) -> Cut { next_cut(Trimmer {}, cut, angle, speed) }
 
-// The delay is 14 degrees at 200 stitches a minute, and 29 just under the safe speed.
+// The delay is 14 degrees at 200 stitches a minute, and 28 at 390. With jitter, a step that's
+// measured as any faster could be at the safe speed.
 test next {
   :waiting, 29, 900  => :waiting
   :waiting, 30, 900  => :missed
   :waiting, 55, 200  => :waiting
   :waiting, 56, 200  => :cutting
-  :waiting, 40, 399  => :waiting
-  :waiting, 41, 399  => :cutting
+  :waiting, 41, 390  => :waiting
+  :waiting, 42, 390  => :cutting
+  :waiting, 42, 391  => :missed
+  :waiting, 41, 399  => :missed
   :waiting, 41, 400  => :missed
   :waiting, 70, 0    => :missed
   :waiting, 176, 200 => :missed

@@ -111,6 +111,27 @@ test "a worn brake never gives a wrong count or an unsafe trim without a fault" 
   }
 }
 
+test "jitter doesn't let the trimmer fire on a worn brake that's just over the safe speed" {
+  model = Model {
+    top: 0,
+    lock: 1,
+    creep: 0,
+    speedup: 2,
+    brake: 2,
+    delay: 0,
+    jitter: 4,
+    jitter_seed: 12,
+    starts_at: 9,
+    head: none,
+  }
+
+  seam = Seam { start_lock: 2, end_lock: 3, trim: true }
+  var machine = model.ready(seam)
+  machine.mechanics.braking = 16_000.0
+  record = operate(edit machine, seam, [(:heel, :blip), (:light, :blip), (:release, :medium)])
+  expect machine.trimmer.strokes == [] and record.outcome == :faulted(:missed_trim)
+}
+
 // Several seams in a row, in which the operator also uses the handwheel and selects other seams.
 
 type Turn = Int where -100 <= it <= 800
