@@ -44,9 +44,16 @@ pub data Outputs { motor: Speed = 0, reverse: Bool = false, trimmer: Bool = fals
 // A driver is `locked` until the pedal has been released, and only a `ready` one starts a seam.
 pub type Status = locked | ready | sewing | paused | faulted(Fault)
 
-type Mode = locked | ready | running(Run) | faulted(Fault)
+internal type Mode = locked | ready | running(Run) | faulted(Fault)
 
-pub type Driver { tuning: Tuning, next: Plan, pedal: Pedal, shaft: Shaft, mode: Mode }
+// The laws in proved.stet read the fields that are `internal`.
+pub type Driver {
+  internal readonly tuning: Tuning,
+  next: Plan,
+  internal readonly pedal: Pedal,
+  internal readonly shaft: Shaft,
+  internal readonly mode: Mode,
+}
   // The trimmer is only ever on below its safe speed and inside its permitted angles.
   claim if @outputs().trimmer {
     limits = @tuning.settings.trimmer
@@ -62,6 +69,22 @@ pub type Driver { tuning: Tuning, next: Plan, pedal: Pedal, shaft: Shaft, mode: 
 
   // Only a tick starts or ends a seam, so no other call can lose a record.
   claim every method except [on_tick] { (@mode is :running(_)) == (old @mode is :running(_)) }
+
+  // The only way to a seam is through `ready`, and the only way there is a pedal at rest.
+  claim every method {
+    if @mode is :running(_) { old @mode is :ready | :running(_) }
+  }
+
+  claim every method {
+    if @mode is :ready {
+      old @mode is :ready or (old @mode is :locked and @pedal.is_at_rest())
+    }
+  }
+
+  // A fault stands until it's cleared.
+  claim every method except [clear_fault] {
+    if (old self).status() is :faulted(_) { @status() == (old self).status() }
+  }
 
 // Powers on, with the shaft standing at `angle`.
 pub fn Driver.new(machine: Settings, seam: Seam, angle: Angle) -> Driver

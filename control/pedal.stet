@@ -24,7 +24,7 @@ table position_of(reading: u16) -> Position {
 
 type HeldMs = Int where 0 <= it <= rest_ms
 
-pub type Pedal { reading: u16, held_ms: HeldMs }
+pub type Pedal { pub readonly reading: u16, pub readonly held_ms: HeldMs }
 
 pub fn Pedal.new() -> Pedal { Pedal { reading: 0, held_ms: 0 } }
 
