@@ -49,7 +49,7 @@ internal type Mode = locked | ready | running(Run) | faulted(Fault)
 // The laws in proved.stet read the fields that are `internal`.
 pub type Driver {
   internal readonly tuning: Tuning,
-  next: Plan,
+  internal readonly next: Plan,
   internal readonly pedal: Pedal,
   internal readonly shaft: Shaft,
   internal readonly mode: Mode,
@@ -81,6 +81,8 @@ pub type Driver {
     }
   }
 
+  claim every method except [select] { @next == old @next }
+
   // A fault stands until it's cleared.
   claim every method except [clear_fault] {
     if (old self).status() is :faulted(_) { @status() == (old self).status() }
@@ -90,7 +92,7 @@ pub type Driver {
 pub fn Driver.new(machine: Settings, seam: Seam, angle: Angle) -> Driver
     fails BadSettings | SeamTooShort {
   claim if succeeds {
-    result.status() == :locked and result.tuning.settings == machine
+    result.status() == :locked and result.tuning.settings == machine and result.next.seam == seam
   }
 
   Driver {
@@ -103,7 +105,11 @@ pub fn Driver.new(machine: Settings, seam: Seam, angle: Angle) -> Driver
 }
 
 // Chooses what the next seams are. One that's being sewn isn't changed.
-pub fn Driver.select(edit self, seam: Seam) fails SeamTooShort { @next = Plan(seam) }
+pub fn Driver.select(edit self, seam: Seam) fails SeamTooShort {
+  claim @next.seam == if succeeds { seam } else { old @next.seam }
+
+  @next = Plan(seam)
+}
 
 pub fn Driver.outputs(self) -> Outputs {
   :running(run) = @mode else return Outputs {}

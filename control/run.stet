@@ -36,7 +36,7 @@ pub type Run {
   pub readonly plan: Plan,
   stage: Stage = :following,
   cut: Cut = :waiting,
-  position: Position,
+  pub readonly position: Position,
 
   // Stitches are counted from this, so a shaft that rocks across 0 makes just one.
   furthest: Position,
@@ -83,7 +83,7 @@ pub spec fn Run.is_sound(self, tuning: Tuning, shaft: Shaft) -> Bool {
     and limits.permitted_from <= shaft.angle <= limits.permitted_to
 
   (@position - shaft.angle) % turn == 0
-    and @position <= @furthest
+    and max(@position, 0) <= @furthest
     and max(@motor, @pace) <= tuning.settings.top_speed
     and (is_safe or not @trimmer())
     and (@motor == 0 or not @is_paused())
