@@ -4,9 +4,10 @@
 // The spec functions in laws/ say what a list of calls means. They share no code or constants with
 // the driver, so that one slip can't change both.
 import ./control/run { Run }
-import ./needle { Angle, Driver, Outputs, Seam, Settings, StitchRecord }
+import ./control/shaft { Shaft, is_surely_below }
+import ./needle { Angle, Driver, Outputs, Seam, Settings, Speed, StitchRecord }
 
-part laws/starting, laws/counting
+part laws/starting, laws/counting, laws/trimming
 
 pub type Call = tick(u16) | shaft(u16, u32) | select(Seam) | clear_fault
 

@@ -1,13 +1,13 @@
-// A law about records would hold if none ever came, so these check that one does.
+// A law about records or cuts would hold if none ever came, so these check that they do.
 
 const hem = Seam { stitches: 8, start_lock: 1, end_lock: 2, trim: true }
 
-// One more tick with the pedal pressed starts its seam.
-fn about_to_start() -> Driver {
-  power_on(Settings {}, hem, 240, List.filled(50, Call.tick(260)) + List.filled(4, Call.tick(320)))
-}
+// After these, one more tick with the pedal pressed starts a seam.
+const first_calls = List.filled(50, Call.tick(260)) + standing(4)
 
-// The calls of a shaft that turns a degree each millisecond, and then stands still.
+fn about_to_start() -> Driver { power_on(Settings {}, hem, 240, first_calls) }
+
+// The calls of a shaft that turns a degree each millisecond, with the pedal pressed.
 fn turning(from: Int, to: Int) -> List<Call> {
   var calls = List<Call>()
   for degree in from + 1..=to {
@@ -15,11 +15,19 @@ fn turning(from: Int, to: Int) -> List<Call> {
     calls.push(:shaft(u16(degree % 360), u32(degree * 1000)))
   }
 
-  calls + List.filled(10, Call.tick(320))
+  calls
 }
 
+fn standing(ms: Size) -> List<Call> { List.filled(ms, Call.tick(320)) }
+
 test "the law of the count covers a finished seam" {
-  calls = turning(240, 8 * 360 + 240)
+  calls = turning(240, 8 * 360 + 240) + standing(10)
   (record, made) = sew_one(about_to_start(), 320, calls) else panic("the seam should end")
   expect record.outcome == :finished and record.stitches == 8 and made == calls.size - 1
+}
+
+test "the law of the trimmer covers a cut, which ends when the readings stop" {
+  (quiet_ms, is_on) = each((0, true), (9, true), (10, false))
+  calls = first_calls + turning(240, 8 * 360 + 100) + standing(quiet_ms)
+  expect is_trimming(Settings {}, hem, 240, calls) == is_on
 }

@@ -3,7 +3,7 @@ import ./pedal { Pedal }
 import ./record { Fault, Outcome, StitchRecord }
 import ./seam { Plan }
 import ./settings { Tuning, most_reverse_drift }
-import ./shaft { Shaft, Step, longest_step }
+import ./shaft { Shaft, Step, is_surely_below, longest_step }
 import ./trimmer { Cut, next_cut }
 import ./units { Angle, Speed, travel, turn }
 
@@ -80,7 +80,8 @@ pub fn Run.trimmer(self) -> Bool { @cut == :cutting }
 pub spec fn Run.is_sound(self, tuning: Tuning, shaft: Shaft) -> Bool {
   limits = tuning.settings.trimmer
   is_safe = 0 < shaft.speed < limits.safe_speed
-    and limits.permitted_from <= shaft.angle <= limits.permitted_to
+    and is_surely_below(shaft.speed, limits.safe_speed)
+    and limits.permitted_from < shaft.angle <= limits.permitted_to
 
   (@position - shaft.angle) % turn == 0
     and max(@position, 0) <= @furthest

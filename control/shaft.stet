@@ -42,8 +42,8 @@ pub type Shaft {
   // little jitter puts `speed` far out.
   pub readonly mean_speed: Speed = 0,
   span: Span = Span { from_us: 0 },
-  moved_at_us: u32,
-  quiet_ms: QuietMs,
+  pub readonly moved_at_us: u32,
+  pub readonly quiet_ms: QuietMs,
 }
 
 pub fn Shaft.new(angle: Angle) -> Shaft { Shaft { angle, moved_at_us: 0, quiet_ms: creep_ms } }
@@ -123,6 +123,7 @@ fn step_between(from: Angle, to: Angle) -> Step {
 fn speed_of(degrees: Int, elapsed_us: i32) -> Speed {
   require 0 < degrees < turn
   claim result == speed_limit or result * elapsed_us * turn >= degrees * 60_000_000
+  claim result == speed_limit or result * elapsed_us >= degrees * degree_us
 
   scaled = u32(degrees * degree_us)
   if scaled >= Int(elapsed_us) * speed_limit { return speed_limit }

@@ -28,9 +28,10 @@ pub fn Trimmer.has_room(self) -> Bool {
     and latest_release <= @permitted_to
 }
 
-// A speed of 0 may only mean that none has been measured, so it isn't taken as safe.
+// A speed of 0 may only mean that none has been measured, so it isn't taken as safe. A shaft
+// may slip back by a degree unnoticed, so the first permitted angle isn't either.
 fn Trimmer.permits(self, angle: Angle, speed: Speed) -> Bool {
-  speed > 0 and is_surely_below(speed, @safe_speed) and @permitted_from <= angle <= @permitted_to
+  speed > 0 and is_surely_below(speed, @safe_speed) and @permitted_from < angle <= @permitted_to
 }
 
 // The solenoid is on while the cut is `cutting`.
@@ -45,7 +46,7 @@ pub fn next_cut(trimmer: Trimmer, cut: Cut, angle: Angle, speed: Speed) -> Cut {
   lands_at = angle + travel(speed, trimmer.delay_us)
   match cut {
     // Before the permitted angles, the shaft may still be braking hard, and `lands_at` is too far.
-    :waiting if angle < trimmer.permitted_from or lands_at < trimmer.engage_at => :waiting
+    :waiting if angle <= trimmer.permitted_from or lands_at < trimmer.engage_at => :waiting
     :waiting if lands_at >= trimmer.release_at => :missed
     :waiting | :cutting if not trimmer.permits(angle, speed) => :missed
     :waiting | :cutting => if lands_at < trimmer.release_at { :cutting } else { :done }

@@ -4,7 +4,8 @@ fn next(cut: Cut, angle: Angle, speed: Speed) -> Cut { next_cut(Trimmer {}, cut,
 // measured as any faster could be at the safe speed.
 test next {
   :waiting, 29, 900  => :waiting
-  :waiting, 30, 900  => :missed
+  :waiting, 30, 900  => :waiting
+  :waiting, 31, 900  => :missed
   :waiting, 55, 200  => :waiting
   :waiting, 56, 200  => :cutting
   :waiting, 41, 390  => :waiting
@@ -19,6 +20,8 @@ test next {
   :cutting, 100, 400 => :missed
   :cutting, 100, 0   => :missed
   :cutting, 29, 200  => :missed
+  :cutting, 30, 200  => :missed
+  :cutting, 31, 200  => :cutting
   :done, 100, 200    => :done
   :missed, 100, 200  => :missed
 }

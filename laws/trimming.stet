@@ -1,0 +1,108 @@
+// The trimmer's limits, in terms of the sensor's readings and their times.
+part of proved
+
+// A reading, and the number of ticks since.
+spec data Reading { angle: Int, at_us: Int, age_ms: Int }
+
+// The last two readings that showed movement. The same angle again, or one degree back, doesn't.
+spec data Movement { from: Reading, to: Reading }
+
+spec fn last_movement(start: Int, calls: [Call]) -> Movement {
+  // Nothing was timed at power-on, so that angle counts as too old to give a speed.
+  at_power_on = Reading { angle: start, at_us: 0, age_ms: 10 }
+  last = calls.last() else return Movement { from: at_power_on, to: at_power_on }
+
+  before = last_movement(start, calls[..calls.size - 1])
+  match last {
+    :tick(_) => Movement { from: before.from.aged(), to: before.to.aged() }
+    :shaft(angle, at_us) if angle < 360 and not (-1 <= degrees_to(before.to.angle, angle) <= 0) => {
+      Movement { from: before.to, to: Reading { angle, at_us, age_ms: 0 } }
+    }
+    else => before
+  }
+}
+
+spec fn Reading.aged(self) -> Reading { Reading { ..self, age_ms: @age_ms + 1 } }
+
+spec fn Movement.degrees(self) -> Int { degrees_to(@from.angle, @to.angle) }
+
+// The timer may have wrapped. This is negative if the times are out of order.
+spec fn Movement.took_us(self) -> Int {
+  (@to.at_us - @from.at_us + (1 << 31)).floor_mod(1 << 32) - (1 << 31)
+}
+
+spec fn Movement.is_recent(self) -> Bool { @to.age_ms < 10 and @from.age_ms - @to.age_ms < 10 }
+
+// Whether it was forward and below `limit`, even if 10 microseconds of its time were jitter. A
+// stitch a minute is 360 degrees in 60 million microseconds.
+spec fn Movement.is_below(self, limit: Int) -> Bool {
+  @degrees() > 0 and @degrees() * 60_000_000 < limit * 360 * (@took_us() - 10)
+}
+
+spec fn last_angle(start: Int, calls: [Call]) -> Int {
+  last = calls.last() else return start
+  if last is :shaft(angle, _) and angle < 360 {
+    angle
+  } else {
+    last_angle(start, calls[..calls.size - 1])
+  }
+}
+
+// Whether the trimmer is on after these calls, which may end anywhere.
+pub fn is_trimming(settings: Settings, seam: Seam, angle: Angle, calls: [Call]) -> Bool {
+  claim if succeeds and result {
+    settings.trimmer.permitted_from <= last_angle(angle, calls) <= settings.trimmer.permitted_to
+  }
+
+  claim if succeeds and result {
+    movement = last_movement(angle, calls)
+    movement.is_recent() and movement.is_below(settings.trimmer.safe_speed)
+  }
+
+  var driver = Driver(settings, seam, angle)
+  for at, call in calls {
+    invariant driver.tuning.settings == settings
+    invariant -1 <= degrees_to(driver.angle(), last_angle(angle, calls[..at])) <= 0
+    invariant 0 <= last_angle(angle, calls[..at]) < 360
+    invariant has_measured(driver.shaft, last_movement(angle, calls[..at]))
+
+    _ = make_call(edit driver, call)
+  }
+
+  proof below_despite_jitter(
+    last_movement(angle, calls),
+    driver.shaft.speed,
+    settings.trimmer.safe_speed,
+  )
+  driver.outputs().trimmer
+}
+
+// The shaft's state is that of this movement, and any speed that it has is no lower than the
+// movement's.
+spec fn has_measured(shaft: Shaft, movement: Movement) -> Bool {
+  shaft.angle == movement.to.angle
+    and shaft.moved_at_us == movement.to.at_us
+    and min(shaft.quiet_ms, 10) == min(movement.to.age_ms, 10)
+    and (shaft.speed == 0 or (movement.is_recent() and is_at_most(movement, shaft.speed)))
+}
+
+spec fn is_at_most(movement: Movement, speed: Int) -> Bool {
+  movement.degrees() > 0
+    and (speed == 12_000 or speed * movement.took_us() >= movement.degrees() * 166_667)
+}
+
+proof fn below_despite_jitter(movement: Movement, speed: Speed, limit: Speed) {
+  claim if speed > 0 and is_at_most(movement, speed) and is_surely_below(speed, limit) {
+    movement.is_below(limit)
+  }
+
+  if speed > 0 and is_at_most(movement, speed) and is_surely_below(speed, limit) {
+    (degrees, least_us) = (movement.degrees(), movement.took_us() - 10)
+    room = 166_667 - 10 * speed
+    prove speed < 12_000
+    prove speed * least_us >= degrees * room
+    prove limit * speed * least_us >= limit * degrees * room
+    prove degrees * limit * room > degrees * speed * 166_667
+    prove limit * least_us > degrees * 166_667
+  }
+}
