@@ -144,7 +144,7 @@ pub fn Driver.on_tick(edit self, pedal_reading: u16) -> StitchRecord? {
     record.seam.stitches is none or record.seam.stitches == record.stitches
   }
 
-  // A seam with no fault stops where it should, and is trimmed if that was asked for.
+  // A seam with no fault stops where it should, and is locked and trimmed if that was asked for.
   claim if result is some(record) and record.outcome is not :faulted(_) {
     machine = @tuning.settings
     is_up = record.seam.trim or record.seam.needle == :up
@@ -152,6 +152,8 @@ pub fn Driver.on_tick(edit self, pedal_reading: u16) -> StitchRecord? {
     (record.stop_angle - wanted).abs() <= machine.stop_tolerance
       and record.stop_angle == @angle()
       and record.is_trimmed == record.seam.trim
+      and record.reversed == record.seam.start_lock + record.seam.end_lock
+      and record.stitches >= 2 * record.seam.start_lock + 3 * record.seam.end_lock
   }
 
   // No seam ends without a record, and there's no record unless one ends.

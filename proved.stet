@@ -7,7 +7,7 @@ import ./control/run { Run }
 import ./control/shaft { Shaft, is_surely_below }
 import ./needle { Angle, Driver, Outputs, Seam, Settings, Speed, StitchRecord }
 
-part laws/starting, laws/counting, laws/trimming
+part laws/starting, laws/counting, laws/trimming, laws/feeding
 
 pub type Call = tick(u16) | shaft(u16, u32) | select(Seam) | clear_fault
 

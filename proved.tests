@@ -31,3 +31,12 @@ test "the law of the trimmer covers a cut, which ends when the readings stop" {
   calls = first_calls + turning(240, 8 * 360 + 100) + standing(quiet_ms)
   expect is_trimming(Settings {}, hem, 240, calls) == is_on
 }
+
+test "the law of the feed covers each stitch of a locked seam" {
+  stitch = each(1..=8)
+  degree = stitch * 360 - 100
+  driver = power_on(Settings {}, hem, 240, first_calls + turning(240, degree))
+  rest = turning(degree, 8 * 360 + 240) + standing(10)
+  (feed, record) = feed_and_record(driver, rest) else panic("the seam should end")
+  expect record.outcome == :finished and feed == Feed { stitch, is_reversed: [2, 5, 6].has(stitch) }
+}

@@ -43,7 +43,7 @@ pub type Run {
 
   // The furthest that the shaft has been, plus the reverse solenoid's delay at the speed of that
   // time. The solenoid is set for this position. It never falls, so slowing can't undo a command.
-  horizon: Forecast,
+  pub readonly horizon: Forecast,
 
   // The motor waits this long for a reverse solenoid that was switched at a standstill.
   wait_ms: Int = 0,
@@ -84,7 +84,7 @@ pub spec fn Run.is_sound(self, tuning: Tuning, shaft: Shaft) -> Bool {
     and limits.permitted_from < shaft.angle <= limits.permitted_to
 
   (@position - shaft.angle) % turn == 0
-    and max(@position, 0) <= @furthest
+    and max(@position, 0) <= @furthest <= @horizon
     and max(@motor, @pace) <= tuning.settings.top_speed
     and (is_safe or not @trimmer())
     and (@motor == 0 or not @is_paused())
@@ -92,7 +92,7 @@ pub spec fn Run.is_sound(self, tuning: Tuning, shaft: Shaft) -> Bool {
     and if @stage is :aborted(_) {
       @motor == 0 and not @trimmer()
     } else {
-      @stitches() <= @plan.last
+      @stitches() <= @plan.last and @reversed == @plan.reversed_in(@stitches())
     }
 }
 

@@ -61,3 +61,9 @@ pub fn Plan.is_reversed(self, stitch: Int) -> Bool {
   @seam.start_lock < stitch <= 2 * @seam.start_lock
     or @turning_stitch() < stitch <= @last - @seam.end_lock
 }
+
+// How many of the first stitches are reversed.
+pub spec fn Plan.reversed_in(self, stitches: Int) -> Int {
+  min(max(stitches - @seam.start_lock, 0), @seam.start_lock)
+    + min(max(stitches - @turning_stitch(), 0), @seam.end_lock)
+}
