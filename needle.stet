@@ -81,6 +81,17 @@ pub type Driver {
     }
   }
 
+  // A cut only starts after the last stitch of a trimmed seam, and with the motor on.
+  claim every method {
+    if @outputs().trimmer and not (old self).outputs().trimmer {
+      (old self).outputs().motor > 0
+        and @mode is :running(run)
+        and run.plan.seam.trim
+        and run.stitches() == run.plan.last
+    }
+  }
+
+  // A selected seam stays selected.
   claim every method except [select] { @next == old @next }
 
   // A fault stands until it's cleared.
@@ -154,6 +165,13 @@ pub fn Driver.on_tick(edit self, pedal_reading: u16) -> StitchRecord? {
       and record.is_trimmed == record.seam.trim
       and record.reversed == record.seam.start_lock + record.seam.end_lock
       and record.stitches >= 2 * record.seam.start_lock + 3 * record.seam.end_lock
+  }
+
+  // A pause begins with the needle where it was asked to stop.
+  claim if @mode is :running(run) and run.is_paused() and (old self).status() != :paused {
+    machine = @tuning.settings
+    wanted = if run.plan.seam.needle == :up { machine.needle_up } else { machine.needle_down }
+    (@angle() - wanted).abs() <= machine.stop_tolerance
   }
 
   // No seam ends without a record, and there's no record unless one ends.

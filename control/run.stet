@@ -82,8 +82,14 @@ pub spec fn Run.is_sound(self, tuning: Tuning, shaft: Shaft) -> Bool {
   is_safe = 0 < shaft.speed < limits.safe_speed
     and is_surely_below(shaft.speed, limits.safe_speed)
     and limits.permitted_from < shaft.angle <= limits.permitted_to
+  is_aimed = match @stage {
+    :pausing(stop) | :settling(stop) =>
+      (stop - tuning.settings.stop_angle(@plan.seam.needle)) % turn == 0
+    else => true
+  }
 
   (@position - shaft.angle) % turn == 0
+    and is_aimed
     and max(@position, 0) <= @furthest <= @horizon
     and max(@motor, @pace) <= tuning.settings.top_speed
     and (is_safe or not @trimmer())
