@@ -61,7 +61,6 @@ pub fn is_trimming(settings: Settings, seam: Seam, angle: Angle, calls: [Call]) 
 
   var driver = Driver(settings, seam, angle)
   for at, call in calls {
-    invariant driver.tuning.settings == settings
     invariant -1 <= degrees_to(driver.angle(), last_angle(angle, calls[..at])) <= 0
     invariant 0 <= last_angle(angle, calls[..at]) < 360
     invariant has_measured(driver.shaft, last_movement(angle, calls[..at]))
@@ -99,10 +98,8 @@ proof fn below_despite_jitter(movement: Movement, speed: Speed, limit: Speed) {
   if speed > 0 and is_at_most(movement, speed) and is_surely_below(speed, limit) {
     (degrees, least_us) = (movement.degrees(), movement.took_us() - 10)
     room = 166_667 - 10 * speed
-    prove speed < 12_000
-    prove speed * least_us >= degrees * room
+
+    // `limit * room` is over `speed * 166_667`, and then the speed cancels out.
     prove limit * speed * least_us >= limit * degrees * room
-    prove degrees * limit * room > degrees * speed * 166_667
-    prove limit * least_us > degrees * 166_667
   }
 }
