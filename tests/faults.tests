@@ -137,3 +137,27 @@ test "a fault in a cut lets go of the trimmer at once" {
   machine.hold(floored, 100ms)
   expect not only_record(machine).is_trimmed and machine.trimmer.strokes.size == 2
 }
+
+test "the wheel may go back by 90 degrees, and no further" {
+  var machine = paused(6)
+  machine.turn_handwheel(-90)
+  expect machine.driver.status() == :paused
+  machine.turn_handwheel(-2)
+  expect_fault(machine, :ran_backward)
+}
+
+test "a stall is 100 ms under power with no progress" {
+  var machine = ready()
+  machine.trouble = :jammed
+  while machine.driver.outputs().motor == 0 { machine.hold(floored, 1ms) }
+  machine.hold(floored, 99ms)
+  expect machine.driver.status() == :sewing
+  machine.hold(floored, 1ms)
+  expect_fault(machine, :stalled)
+}
+
+test "a pedal that breaks in a pause is a fault" {
+  var machine = paused(6)
+  machine.hold(each(u16(0), 1023), 5ms)
+  expect_fault(machine, :broken_pedal)
+}

@@ -65,6 +65,14 @@ test "heeling on the way to a pause ends the seam at that pause" {
   }
 }
 
+test "after a heel, the pedal can't pause the seam or fault it" {
+  var machine = ready(Seam { end_lock: 5 })
+  machine.hold(floored, 300ms)
+  for pedal in [heeled, floored, each(released, 0)] { machine.hold(pedal, 10ms) }
+  machine.hold(released, 1s)
+  expect only_record(machine).outcome == :finished
+}
+
 test "a counted seam that's heeled early is abandoned" {
   var machine = ready(Seam { stitches: 100 })
   machine.hold(floored, 300ms)
