@@ -6,6 +6,8 @@
   its record says `abandoned`, never `finished`.
 - **Does the trimmer "fire" when its coil is switched on, or when its blade lands?** Taken as both:
   the command is advanced by the delay, but never to before the permitted angle.
+- **How exact are the shaft sensor's times?** Taken as within 10 microseconds of jitter. The driver
+  can't tell if a sensor is worse, and then rules 1 and 5 may not hold.
 
 ## Rules that must always hold
 1. The trimmer fires only below its safe speed and inside its permitted shaft angle.
@@ -31,7 +33,8 @@
 - A trimmed seam ends with the needle up. From a pause with the needle down, the end lock or the
   trim starts at once. From one with the needle up, it takes one more stitch. So does an end lock
   from a needle-down stop past 65 degrees, where the needle may be out of the cloth.
-- A lock is at most 99 stitches each way, and a seam at most a billion, where a free one ends itself.
+- A lock is at most 99 stitches each way, and a seam at most a billion, where a free one ends
+  itself.
 - In a pause, stitches that are made with the handwheel count. The wheel never fires the trimmer.
   Turning it past the seam's end, or back by over 90 degrees, is a fault.
 - A reading of one degree back is taken as chatter, so the driver's angle can be a degree ahead of
@@ -39,9 +42,12 @@
 - These are faults too: 100 ms under power with no progress, a shaft reading that jumps by more than
   4 degrees, a speed a quarter over the top speed, and a pause that misses its angle.
 - The trimmer goes by the speed of the shaft's last step, and a step that's timed no later than the
-  one before is too fast for it. Every other speed, such as a record's peak, is a mean over at least
-  250 microseconds.
-- A broken pedal is a fault while the driver is following it. Between seams it just locks the driver.
+  one before is too fast for it. It leaves room for jitter, so a safe speed of 400 allows a
+  measured 390. Every other speed, such as a record's peak, is a mean over 250 microseconds or more.
+- Settings are refused if the cut is under 4 degrees, or a few more with a slow trimmer, or if the
+  reverse solenoid could land over 65 degrees from the needle's lowest point.
+- A broken pedal is a fault while the driver is following it. Between seams it just locks the
+  driver.
 - A seam's record comes once the shaft's sensor has been quiet for 10 ms, or for 100 ms in the last
   12 degrees before a stitch, which the shaft might still creep into. If that sensor has died, the
   record has only the stitches that it reported. A fault stays until it's cleared.

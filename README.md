@@ -40,8 +40,8 @@ preempt each other.
 - **Angles** are whole degrees from 0 to 359, and the needle is lowest at 0. **Speeds** are stitches
   a minute. The motor is taken to have a speed loop of its own, and to brake at a command of 0.
 - **The sensor's times** may have up to 10 microseconds of jitter, from the earliest to the latest.
-  That puts a measured speed out by up to 4%. More can turn the feed too early, which isn't
-  reported, and over 50 can end a seam in `too_fast`.
+  That puts the mean speed out by about 4%. More can turn the feed too early or let the trimmer fire
+  a little too fast, and neither is reported. Over 50 can end a seam in `too_fast`.
 - **The pedal** reads 32 to 199 heeled, 200 to 319 released and 320 to 991 pressed. Anything else is
   a broken wire. Pressing sews, releasing pauses, and heeling ends the seam.
 - **`Settings`** (control/settings.stet) has the machine's speeds, delays and angles. `Driver.new`
@@ -49,32 +49,51 @@ preempt each other.
 
 `stet run demo/main.stet` sews three seams and charts one. `stet build bench/main.stet -o tmp/bench`
 builds a program that sews an eight-hour shift of 1.8 million stitches. On a server's core, an
-interrupt takes about 14 ns on average, and 5,000 stitches a minute is 31,000 interrupts a second.
+interrupt takes about 8 ns on average, and 5,000 stitches a minute is 31,000 interrupts a second.
 
 ## What's proved
 These hold for any accepted settings, any readings and any order of calls. They're about the
-driver's outputs and what its sensors have told it.
-- The trimmer is on only while the last measured speed is below its safe speed, and the shaft's
-  last known angle is inside the permitted ones.
-- A counted seam whose record says `finished` has the requested stitches in that record. A seam with
-  no fault stopped within the tolerance of its needle position, and was trimmed if that was asked
-  for. The driver checks the stop and the trim on every seam, and reports a fault if it missed one.
-- From power-on until the pedal has read as released, the motor and both solenoids stay off.
-- They're also off between seams and while a fault stands. The motor is off in a pause, and is never
-  asked for more than the top speed.
-- A seam returns one record as it ends, and there's no record at any other time.
-- Both interrupts always return, and neither uses the heap. No arithmetic in the driver overflows,
-  short of a seam that lasts a million years.
+driver's outputs and what its sensors have told it. The claims are in needle.stet and laws/.
+- **The trimmer** is on only while the shaft's last reading is inside the permitted angles, and its
+  last step was forward, less than 10 ticks ago, and below the safe speed. That speed is worked out
+  from the readings and their times, even if those have 10 microseconds of jitter. A cut only starts
+  after the last stitch of a trimmed seam, with the motor on.
+- **The count** in a record is the number of times that the readings passed the needle's lowest
+  point, from the driver's angle at the seam's start. Rocking back over it adds none. The exception
+  is a reading that jumps by half a turn, and then the record has a fault. If a counted seam's
+  record says `finished`, that number is the selected seam's count.
+- **From power-on** until the pedal has read as released 50 times in a row, the motor and both
+  solenoids stay off. Those readings and 6 pressed ones do start the motor. After a seam or a fault,
+  the driver is only ready again once the last 50 readings were released.
+- **The reverse solenoid,** in a seam with no fault, is on for just the backward stitches of the
+  locks, wherever a heel ends the seam, and the record has their number. A command is for the stitch
+  that the shaft is forecast to be on after the solenoid's delay, at the driver's mean speed. It
+  only changes as that forecast passes the lowest point, or in a pause with the needle in the cloth.
+  That the mean speed is right, and the forecast comes true, is only tested.
+- **The stop** of a pause, or of a seam with no fault, is within the tolerance of its needle
+  position. That's by the driver's angle, which may be a degree ahead of the last reading. Such a
+  seam was trimmed if that was asked for.
+- **The outputs** are off between seams and while a fault stands, which is until it's cleared. The
+  motor is off in a pause, and is never asked for more than the top speed.
+- **A record** is returned as each seam ends, and at no other time.
+- **Both interrupts** always return, and neither uses the heap. No arithmetic in the driver
+  overflows, short of a seam that lasts a million years.
+
+A finished seam's count, the stops and the trim are checked at run time: the driver looks at where
+the shaft came to rest and whether it cut, and reports a fault if it missed. The proofs show that no
+miss gets past that check, and not that the machine never misses.
 
 The bound on an interrupt's work isn't proved, but is plain from the code: `on_shaft` has no loop,
 and `on_tick` has at most two square roots of 14 steps each.
 
 ## What's only tested
-These are tested on the simulator, with generated settings and pedal movements. Nothing has been
-tried on a real machine.
-- A sound machine starts, finishes its seams without a fault, and pauses where it should.
-- The record's count is the number of stitches in the cloth, and its other figures are right.
-- The feed reverses on just the stitches of the locks, while the needle is in the cloth.
+These are tested on the simulator. Its generated machines vary in their speeds, rates, delays,
+angles, tolerance and jitter. Their operators work the pedal, turn the handwheel, select other seams
+and sew several in a row. Nothing has been tried on a real machine.
+- A sound machine finishes its seams and makes its pauses without a fault, unless the handwheel
+  gives cause for one.
+- The record's count is the number of stitches in the cloth, and its time and peak speed are right.
+- The feed really reverses on the stitches of the locks, while the needle is in the cloth.
 - Each solenoid lands where it was aimed, so the blade itself keeps to the trimmer's limits. A
   command can't be called back, so that wouldn't hold if the motor ran away during the delay.
 - A jam, a runaway, a worn brake, a dead sensor and a broken pedal are reported as faults.
