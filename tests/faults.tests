@@ -62,6 +62,17 @@ test "a few lost readings cost no stitch" {
   expect only_record(machine).outcome == :finished and machine.stitches == 40
 }
 
+test "a sensor that drops out for whole turns is a fault, though it comes back at its old angle" {
+  (sewn, silence) = each((16ms, 63ms), (97ms, 24ms), (295ms, 49ms), (331ms, 98ms))
+  var machine = ready(Seam { stitches: 40 })
+  machine.hold(floored, sewn)
+  machine.trouble = :dead_sensor
+  machine.hold(floored, silence)
+  machine.trouble = none
+  machine.hold(floored, 2s)
+  expect only_record(machine).outcome == :faulted(:stalled)
+}
+
 test "a worn brake that overruns the end or a pause is a fault" {
   var machine = ready(Seam { stitches: 40 }, mechanics: Mechanics { braking: 20_000.0 })
   machine.hold(floored, each(300ms, 1s))
