@@ -132,6 +132,33 @@ test "jitter doesn't let the trimmer fire on a worn brake that's just over the s
   expect machine.trimmer.strokes == [] and record.outcome == :faulted(:missed_trim)
 }
 
+type Millis = Int where 0 <= it <= 600
+
+test "no dropout of the sensor, of any length, gives a wrong count without a fault" (
+  model: Model,
+  job: Job,
+  sewn_ms: Millis,
+) {
+  (settings, seam) = (model.settings(), job.seam())
+  var silent = model.ready(seam)
+  silent.hold(floored, 6ms + Duration.from_ms(sewn_ms))
+  silent.trouble = :dead_sensor
+
+  // Each millisecond, a copy gets its sensor back, until the driver has noticed or the seam is
+  // over.
+  while silent.driver.status() == :sewing {
+    silent.hold(floored, 1ms)
+    var machine = copy silent
+    machine.trouble = none
+    machine.hold(floored, 2ms)
+    if machine.driver.status() is :faulted(_) { continue }
+
+    record = finish(edit machine, seam)
+    expect record.outcome is :faulted(_) or record.stitches == machine.stitches
+    expect trimmed_safely(machine, settings.trimmer)
+  }
+}
+
 // Several seams in a row, in which the operator also uses the handwheel and selects other seams.
 
 type Turn = Int where -100 <= it <= 800
