@@ -39,8 +39,10 @@
   Turning it past the seam's end, or back by over 90 degrees, is a fault.
 - A reading of one degree back is taken as chatter, so the driver's angle can be a degree ahead of
   the sensor's. A seam's stitches are counted from the driver's angle at its start.
-- These are faults too: 100 ms under power with no progress, a shaft reading that jumps by more than
-  4 degrees, a speed a quarter over the top speed, and a pause that misses its angle.
+- A stall is 100 ms under power with no progress, or less if the shaft could have made half a turn
+  in that time, as it could in 6 ms at 5,000 stitches a minute. A silent sensor looks the same.
+- These are faults too: a shaft reading that jumps by more than 4 degrees, a speed a quarter over
+  the top speed, and a pause that misses its angle.
 - The trimmer goes by the speed of the shaft's last step, and a step that's timed no later than the
   one before is too fast for it. It leaves room for jitter, so a safe speed of 400 allows a
   measured 390. Every other speed, such as a record's peak, is a mean over 250 microseconds or more.

@@ -61,7 +61,12 @@ test "no seam starts while the handwheel turns" {
 
 test "the motor speeds up at the set rate" {
   var driver = ready()
-  driver.hold(floored, 5 + 40)
+  driver.hold(floored, 5)
+  for ms in 1..=40 {
+    driver.hold(floored, 1)
+    driver.on_shaft(u16(240 + ms), u32(ms * 1000))
+  }
+
   expect driver.outputs().motor == 1000
 }
 

@@ -12,6 +12,10 @@ const tick_us = 1000
 // The slowest machine that the settings allow turns its first degree in under half of this.
 const stall_ms = 100
 
+// A sensor that's silent for a whole turn comes back at its old angle, as if no stitch had been
+// made. So a stall is also a wait in which the shaft could have turned this far.
+const most_unseen = turn / 2
+
 // Enough for the operator to lift the needle out of the cloth by hand.
 const most_backward = 90
 
@@ -55,9 +59,11 @@ pub type Run {
   peak_speed: Speed = 0,
   duration_ms: Int = 0,
 
-  // The motor has been on for `stuck_ms` without getting the shaft past `stuck_at`.
+  // The motor has been on for `stuck_ms` without getting the shaft past `stuck_at`. If it's the
+  // sensor that has stopped, the shaft may have turned as fast as `unseen_speed` in that time.
   stuck_at: Position = 0,
-  stuck_ms: Int = 0,
+  stuck_ms: Size = 0,
+  unseen_speed: Speed = 0,
 }
 
 pub fn Run.new(plan: Plan, angle: Angle) -> Run {
@@ -106,7 +112,7 @@ pub spec fn Run.is_sound(self, tuning: Tuning, shaft: Shaft) -> Bool {
 pub fn Run.tick(edit self, tuning: Tuning, pedal: Pedal, shaft: Shaft) -> StitchRecord? {
   @duration_ms += 1
   if @wait_ms > 0 { @wait_ms -= 1 }
-  @watch_for_stall()
+  @watch_for_stall(shaft)
   if @trimmer() { @trim(tuning, shaft) }
 
   match @stage {
@@ -158,15 +164,19 @@ fn Run.trim(edit self, tuning: Tuning, shaft: Shaft) {
 
 // Judging the seam.
 
-fn Run.watch_for_stall(edit self) {
+fn Run.watch_for_stall(edit self, shaft: Shaft) {
   if @motor == 0 or @position > @stuck_at {
     @stuck_at = @position
     @stuck_ms = 0
+    @unseen_speed = shaft.mean_speed
     return
   }
 
   @stuck_ms += 1
-  if @stuck_ms >= stall_ms { @abort(:stalled) }
+  @unseen_speed = max(@unseen_speed, @motor)
+  if @stuck_ms >= stall_ms or travel(@unseen_speed, @stuck_ms * tick_us) >= most_unseen {
+    @abort(:stalled)
+  }
 }
 
 fn Run.shaft_fault(self, tuning: Tuning, shaft: Shaft, step: Step) -> Fault? {

@@ -1,5 +1,5 @@
 import ../needle { Fault, Outputs, Seam, Settings }
-import ../simulator { Machine, Mechanics, Trouble, floored, released }
+import ../simulator { Machine, Mechanics, Trouble, barely_pressed, floored, released }
 import ./rig { only_record, ready, rests_near }
 
 fn sewing() -> Machine {
@@ -157,13 +157,27 @@ test "the wheel may go back by 90 degrees, and no further" {
   expect_fault(machine, :ran_backward)
 }
 
-test "a stall is 100 ms under power with no progress" {
+test "a stall is 100 ms under power with no progress, or the time for half a turn" {
+  // After 35 ms floored, the motor is asked for 875 stitches a minute, or 184 degrees in that time.
+  (pedal, time) = each((barely_pressed, 100ms), (floored, 35ms))
   var machine = ready()
   machine.trouble = :jammed
-  while machine.driver.outputs().motor == 0 { machine.hold(floored, 1ms) }
-  machine.hold(floored, 99ms)
+  while machine.driver.outputs().motor == 0 { machine.hold(pedal, 1ms) }
+  machine.hold(pedal, time - 1ms)
   expect machine.driver.status() == :sewing
-  machine.hold(floored, 1ms)
+  machine.hold(pedal, 1ms)
+  expect_fault(machine, :stalled)
+}
+
+test "a dropout is timed at the shaft's own speed, where that's above the motor's command" {
+  var machine = ready(mechanics: Mechanics { braking: 5000.0 })
+  machine.hold(floored, 400ms)
+  while machine.driver.outputs().motor > 3000 { machine.hold(barely_pressed, 1ms) }
+  expect machine.speed > 4500.0
+
+  // Half a turn takes under 7 ms at that speed, and over 10 at the command's.
+  machine.trouble = :dead_sensor
+  machine.hold(barely_pressed, 8ms)
   expect_fault(machine, :stalled)
 }
 
