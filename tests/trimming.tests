@@ -77,6 +77,21 @@ test "the handwheel never fires the trimmer" {
   expect only_record(machine).outcome == :faulted(:missed_trim)
 }
 
+test "a press while the wheel is turning through the cut doesn't make the rest of it a trim" {
+  // This motor takes over from the wheel before the shaft counts as still.
+  settings = Settings { acceleration: 200_000, motor_delay_us: 500, reverse_delay_us: 0 }
+  mechanics = Mechanics { acceleration: 220_000.0, motor_delay_us: 500.0 }
+  var machine = ready(Seam { stitches: 2, trim: true }, settings, mechanics)
+  machine.hold(floored, 10ms)
+  machine.hold(released, 200ms)
+  expect machine.stitches == 1 and machine.driver.status() == :paused
+
+  machine.turn_handwheel(360 + each(172, 120, 80) - machine.angle())
+  machine.hold(floored, 500ms)
+  expect machine.trimmer.strokes == [] and not only_record(machine).is_trimmed
+  expect only_record(machine).outcome == :faulted(:missed_trim)
+}
+
 test "if the shaft jams or the sensor dies in a cut, the blade is out within its angles" {
   trouble = each(Trouble.jammed, Trouble.dead_sensor)
   for ms in 0..100 by 3 {
