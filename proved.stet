@@ -5,7 +5,7 @@
 // the driver, so that one slip can't change both.
 import ./control/run { Run }
 import ./control/shaft { Shaft, is_surely_below }
-import ./needle { Angle, Driver, Outputs, Seam, Settings, Speed, StitchRecord }
+import ./needle { Angle, Driver, Outputs, Seam, Settings, Speed, StitchRecord, Trimmer }
 
 part laws/starting, laws/counting, laws/trimming, laws/feeding
 

@@ -40,3 +40,11 @@ test "the law of the feed covers each stitch of a locked seam" {
   (feed, record) = feed_and_record(driver, rest) else panic("the seam should end")
   expect record.outcome == :finished and feed == Feed { stitch, is_reversed: [2, 5, 6].has(stitch) }
 }
+
+test "the law of the whole cut covers a trimmed seam" {
+  // At a degree a millisecond, the trimmer's delay is 12 degrees.
+  calls = turning(240, 8 * 360 + 240) + standing(10)
+  (switched, record) =
+    cut_and_record(about_to_start(), 320, calls) else panic("the seam should end")
+  expect record.is_trimmed and switched == Switched { on_at: 58, off_at: 178 }
+}

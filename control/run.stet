@@ -39,7 +39,7 @@ type Stage =
 pub type Run {
   pub readonly plan: Plan,
   stage: Stage = :following,
-  cut: Cut = :waiting,
+  pub readonly cut: Cut = :waiting,
   pub readonly position: Position,
 
   // Stitches are counted from this, so a shaft that rocks across 0 makes just one.
