@@ -36,7 +36,7 @@
 - A lock is at most 99 stitches each way, and a seam at most a billion, where a free one ends
   itself.
 - In a pause, stitches that are made with the handwheel count. The wheel never fires the trimmer.
-  Turning it past the seam's end, or back by over 90 degrees, is a fault.
+  Turning it past the seam's end, over 4 degrees into the cut, or back by over 90, is a fault.
 - A reading of one degree back is taken as chatter, so the driver's angle can be a degree ahead of
   the sensor's. A seam's stitches are counted from the driver's angle at its start.
 - A stall is 100 ms under power with no progress, or less if the shaft could have made half a turn

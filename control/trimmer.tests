@@ -14,6 +14,8 @@ test next {
   :waiting, 41, 399  => :missed
   :waiting, 41, 400  => :missed
   :waiting, 70, 0    => :missed
+  :waiting, 74, 200  => :cutting
+  :waiting, 75, 200  => :missed
   :waiting, 176, 200 => :missed
   :cutting, 175, 200 => :cutting
   :cutting, 176, 200 => :done
