@@ -65,6 +65,15 @@ test "heeling on the way to a pause ends the seam at that pause" {
   }
 }
 
+test "a short heel ends the seam, even while the shaft is coasting to a pause" {
+  var machine = ready()
+  machine.hold(floored, 300ms)
+  while machine.driver.outputs().motor > 0 { machine.hold(released, 1ms) }
+  machine.hold(heeled, each(5ms, 15ms))
+  machine.hold(released, 500ms)
+  expect only_record(machine).outcome == :finished and rests_near(machine, 20)
+}
+
 test "after a heel, the pedal can't pause the seam or fault it" {
   var machine = ready(Seam { end_lock: 5 })
   machine.hold(floored, 300ms)
