@@ -90,6 +90,29 @@ test "a sound machine sews what was asked, whatever the operator's foot does" (
   expect_good_seam(machine, settings, seam, moves.any(((foot, _)) => foot == :heel))
 }
 
+type Millis = Int where 0 <= it <= 600
+
+test "a heel of 5 ms ends a seam, at any moment on the way to a pause or in it" (
+  model: Model,
+  job: Job,
+  sewn_ms: Millis,
+) {
+  (settings, seam) = (model.settings(), job.seam())
+  var pausing = model.ready(seam), is_last = false
+  pausing.hold(floored, 6ms + Duration.from_ms(sewn_ms))
+
+  // Every seventh millisecond is enough to come upon each stage of the stop.
+  while pausing.records.is_empty() and not is_last {
+    is_last = pausing.driver.status() == :paused
+    var machine = copy pausing
+    machine.hold(heeled, 5ms)
+    expect sew(edit machine, released, 20s)
+    machine.hold(released, 100ms)
+    expect_good_seam(machine, settings, seam, was_heeled: true)
+    pausing.hold(released, 7ms)
+  }
+}
+
 type Percent = Int where 50 <= it <= 110
 
 test "a worn brake never gives a wrong count or an unsafe trim without a fault" (
@@ -131,8 +154,6 @@ test "jitter doesn't let the trimmer fire on a worn brake that's just over the s
   record = operate(edit machine, seam, [(:heel, :blip), (:light, :blip), (:release, :medium)])
   expect machine.trimmer.strokes == [] and record.outcome == :faulted(:missed_trim)
 }
-
-type Millis = Int where 0 <= it <= 600
 
 test "no dropout of the sensor, of any length, gives a wrong count without a fault" (
   model: Model,
