@@ -25,6 +25,7 @@
 - A pedal position counts after 5 ms, and until then the pedal is taken as released.
 - A released pedal pauses at the first stop that the brake can make, even in a lock, where the
   reverse solenoid stays on. If that stop is in a counted seam's last stitch, the seam ends instead.
+- Once the motor is off for a pause, a heel is kept until the shaft is still, but a tap isn't.
 - After a heel, the seam runs to its end whatever the pedal does: the rest of its start lock, its
   end lock and its trim. A counted seam that reaches its count that way is `finished`.
 - A lock of n is n stitches each way. A seam has at least 2 × its start lock + 3 × its end lock

@@ -49,6 +49,9 @@ pub type Run {
   // time. The solenoid is set for this position. It never falls, so slowing can't undo a command.
   pub readonly horizon: Forecast,
 
+  // A heel that comes while the shaft is settling is obeyed once it has paused.
+  was_heeled: Bool = false,
+
   // The motor waits this long for a reverse solenoid that was switched at a standstill.
   wait_ms: Int = 0,
 
@@ -112,6 +115,7 @@ pub spec fn Run.is_sound(self, tuning: Tuning, shaft: Shaft) -> Bool {
 pub fn Run.tick(edit self, tuning: Tuning, pedal: Pedal, shaft: Shaft) -> StitchRecord? {
   @duration_ms += 1
   if @wait_ms > 0 { @wait_ms -= 1 }
+  if pedal.position() == :heeled { @was_heeled = true }
   @watch_for_stall(shaft)
   if @trimmer() { @trim(tuning, shaft) }
 
@@ -213,7 +217,8 @@ fn Run.record(self, shaft: Shaft, outcome: Outcome) -> StitchRecord {
 // Choosing where to stop.
 
 fn Run.obey(edit self, tuning: Tuning, pedal: Pedal, shaft: Shaft) {
-  match pedal.position() {
+  wish = if @was_heeled { :heeled } else { pedal.position() }
+  match wish {
     :pressed => {
       @pace = pedal.speed(tuning.settings.creep_speed, tuning.settings.top_speed)
       @stage = :following
