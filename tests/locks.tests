@@ -1,4 +1,4 @@
-import ../needle { Needle, Seam, SeamTooShort, Settings, Trimmer }
+import ../needle { Driver, Needle, Seam, SeamTooShort, Settings, Trimmer }
 import ../simulator { Mechanics, cloth_degrees, floored, heeled, released }
 import ./rig { only_record, pattern, ready, worst_reversal }
 
@@ -93,6 +93,42 @@ test "from a needle-down stop that's out of the cloth, the end lock waits for th
 
   machine.hold(heeled, 800ms)
   expect machine.cloth == pattern(seam, stitches + 7) and worst_reversal(machine) < cloth_degrees
+}
+
+// A machine that only creeps, and whose settings allow for a brake that takes 44 degrees to stop.
+fn creeping(speed: Int, reverse_delay_us: Int, needle_up: Int) -> Settings {
+  Settings {
+    top_speed: speed,
+    creep_speed: speed,
+    lock_speed: speed,
+    acceleration: 1000,
+    braking: max(1000, (3 * speed * speed).ceil_div(43)),
+    reverse_delay_us,
+    needle_down: 44,
+    needle_up,
+    stop_tolerance: 44,
+    trimmer: Trimmer { permitted_from: 90, engage_at: 120 },
+  }
+}
+
+// Pauses with the needle up before each stitch of a lock, with a brake that's far better than that.
+fn worst_reversal_in_pauses(settings: Settings) -> Int {
+  mechanics = Mechanics { reverse_delay_us: settings.reverse_delay_us }
+  var machine = ready(Seam { start_lock: 1, needle: :up }, settings, mechanics)
+  for _ in 0..3 {
+    machine.hold(floored, 10ms)
+    while machine.driver.status() == :sewing { machine.hold(released, 1ms) }
+    machine.hold(released, 100ms)
+  }
+
+  expect machine.reverse.strokes.size == 2
+  worst_reversal(machine)
+}
+
+test "a solenoid so slow that a pause would turn the feed out of the cloth is refused" {
+  expect Driver(creeping(156, 97_000, 315), Seam {}, 0) fails :reverse_too_slow
+  expect worst_reversal_in_pauses(creeping(156, 80_000, 315)) < cloth_degrees
+  expect worst_reversal_in_pauses(creeping(156, 97_000, 300)) < cloth_degrees
 }
 
 test "a fault in a lock lets go of the reverse solenoid" {
