@@ -131,6 +131,20 @@ test "a solenoid so slow that a pause would turn the feed out of the cloth is re
   expect worst_reversal_in_pauses(creeping(156, 97_000, 300)) < cloth_degrees
 }
 
+type SlowSpeed = Int where 100 <= it <= 200
+type SlowDelayMs = Int where 60 <= it <= 100
+
+test "no accepted solenoid turns the feed out of the cloth, wherever a pause stops" (
+  speed: SlowSpeed,
+  delay_ms: SlowDelayMs,
+) {
+  for needle_up in 235..=315 by 8 {
+    settings = creeping(speed, delay_ms * 1000, needle_up)
+    _ = Driver(settings, Seam {}, 0) catch :reverse_too_slow { continue }
+    expect worst_reversal_in_pauses(settings) < cloth_degrees
+  }
+}
+
 test "a fault in a lock lets go of the reverse solenoid" {
   var machine = ready(locked)
   machine.hold(floored, 150ms)
