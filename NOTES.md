@@ -48,7 +48,7 @@
   one before is too fast for it. It leaves room for jitter, so a safe speed of 400 allows a
   measured 390. Every other speed, such as a record's peak, is a mean over 250 microseconds or more.
 - Settings are refused if the cut is under 4 degrees, or a few more with a slow trimmer, or if the
-  reverse solenoid could land over 65 degrees from the needle's lowest point.
+  reverse solenoid could land over 65 degrees from the needle's lowest point, even in a pause.
 - A broken pedal is a fault while the driver is following it. Between seams it just locks the
   driver.
 - A seam's record comes once the shaft's sensor has been quiet for 10 ms, or for 100 ms in the last

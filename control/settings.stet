@@ -1,7 +1,7 @@
 // Describes one machine. The defaults suit a single-needle lockstitch head.
 import ./braking { Curve }
 import ./trimmer { Trimmer }
-import ./units { Angle, Delay, Rate, travel }
+import ./units { Angle, Delay, Rate, travel, turn }
 
 // At the slowest speed, the sensor still reports several times before the shaft counts as still.
 pub type SewingSpeed = Int where 100 <= it <= 9000
@@ -52,7 +52,7 @@ pub table BadSettings | reason: Str {
   speeds_out_of_order | "the creep speed is above the lock speed or the top speed"
   stops_out_of_order  | "needle down must come before needle up, and neither may straddle 0 degrees"
   creep_too_fast      | "from the creep speed, the shaft coasts further than the stop tolerance"
-  reverse_too_slow    | "the reverse solenoid is too slow for the lock speed and the rates"
+  reverse_too_slow    | "the reverse solenoid is too slow for the speeds, the rates or the stops"
   trimmer_too_slow    | "the trimmer's safe speed must be a quarter above the creep speed"
   no_room_to_trim     | "the trimmer's angles must allow for its delay, and lie between the stops"
 }
@@ -70,6 +70,7 @@ fn Settings.problem(self) -> BadSettings? {
   if not stops_fit { return :stops_out_of_order }
   if @coast() > @stop_tolerance { return :creep_too_fast }
   if @reverse_drift() > most_reverse_drift { return :reverse_too_slow }
+  if @reverses_in_pause(:down) or @reverses_in_pause(:up) { return :reverse_too_slow }
   if @creep_speed * 5 > @trimmer.safe_speed * 4 { return :trimmer_too_slow }
 
   cuts_between_stops = @needle_down + @stop_tolerance < @trimmer.permitted_from
@@ -86,6 +87,14 @@ fn Settings.reverse_drift(self) -> Int {
   braking_speed = 2 * @braking * @reverse_delay_us / 1_000_000 - @lock_speed
   fastest = min(max(@lock_speed, braking_speed), @top_speed)
   travel(mean_change + fastest / 16, @reverse_delay_us)
+}
+
+// Whether the reverse solenoid could be fired for a stitch that a pause then stops short of, with
+// the needle out of the cloth. A good brake stops the shaft where the motor is switched off.
+fn Settings.reverses_in_pause(self, needle: Needle) -> Bool {
+  degrees_short = turn - (@stop_angle(needle) - @coast())
+  advance = travel(@creep_speed + @creep_speed / 16, @reverse_delay_us)
+  most_reverse_drift < degrees_short <= advance
 }
 
 pub fn Settings.stop_angle(self, needle: Needle) -> Angle {
