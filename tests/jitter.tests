@@ -42,3 +42,19 @@ test "a runaway is caught near a quarter over the top speed, with jitter or with
   while machine.driver.status() == :sewing { machine.hold(floored, 1ms) }
   expect machine.driver.status() == :faulted(:too_fast) and (machine.speed - 6250.0).abs() <= margin
 }
+
+test "jitter doesn't make the motor brake early" {
+  seam = Seam { stitches: 100 }
+  var exact = ready(seam)
+  mechanics = Mechanics { jitter_us: most_jitter_us, jitter_seed: u64(each(0..10)) }
+  var jittery = ready(seam, mechanics: mechanics)
+  for _ in 0..1500 {
+    exact.hold(floored, 1ms)
+    jittery.hold(floored, 1ms)
+
+    // Braking changes the speed by 30 a millisecond.
+    expect (jittery.driver.outputs().motor - exact.driver.outputs().motor).abs() <= 30
+  }
+
+  expect only_record(jittery).outcome == :finished
+}
