@@ -33,7 +33,8 @@ pub data StitchRecord {
   // The highest speed that was measured.
   peak_speed: Speed,
 
-  // From the press of the pedal until the shaft stood still, with any pauses.
+  // From the tick that started the seam to the one that returned this. That includes any pauses,
+  // and the 10 or 100 ms that it takes to be sure that the shaft has stopped.
   duration_ms: Int,
   stop_angle: Angle,
   is_trimmed: Bool,

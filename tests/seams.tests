@@ -1,4 +1,4 @@
-import ../needle { Needle, Seam }
+import ../needle { Needle, Seam, Settings }
 import ../simulator { barely_pressed, floored, heeled, released }
 import ./rig { only_record, ready, rests_near }
 
@@ -29,6 +29,16 @@ test "the record has the seam's time and peak speed" {
   machine.hold(floored, 2s)
   record = only_record(machine)
   expect 1400 <= record.duration_ms <= 1500 and 4900 <= record.peak_speed <= 5100
+}
+
+test "the record's time runs from the seam's first tick to its last, with any pause" {
+  var machine = ready(Seam { stitches: 20, needle: :up }, Settings { needle_up: each(240, 350) })
+  while machine.driver.status() == :ready { machine.hold(floored, 1ms) }
+  started_us = machine.now_us
+
+  machine.hold(released, each(0ms, 500ms))
+  while machine.records.is_empty() { machine.hold(floored, 1ms) }
+  expect only_record(machine).duration_ms * 1000 == machine.now_us - started_us
 }
 
 test "heeling ends a free seam, at any speed" {
