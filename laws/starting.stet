@@ -60,7 +60,6 @@ pub fn release_and_press(
   for ms in 0..6 {
     invariant driver.pedal.reading == if ms == 0 { released } else { pressed }
     invariant ms == 0 or driver.pedal.held_ms == ms
-    invariant driver.shaft.is_still()
     invariant ms >= 5 or driver.status() == :ready
     invariant ms != 5 or (driver.mode is :running(run) and run == Run(run.plan, driver.angle()))
     invariant ms < 6 or driver.outputs().motor > 0

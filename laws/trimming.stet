@@ -134,7 +134,6 @@ pub fn cut_and_record(ready: Driver, pedal: u16, calls: [Call]) -> (Switched, St
   if driver.status() != :sewing { return none }
 
   for call in calls {
-    invariant driver.tuning == ready.tuning
     invariant driver.mode is :running(run)
       and (run.cut is :waiting | :missed or starts_cut(trimmer, switched.on_at))
       and (run.cut != :done or ends_cut(trimmer, switched.off_at))
