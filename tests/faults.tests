@@ -81,6 +81,16 @@ test "a worn brake that overruns the end or a pause is a fault" {
   expect record.outcome == :faulted(:missed_stop) and record.stitches == machine.stitches
 }
 
+test "a sensor that dies as a worn brake overruns the end doesn't make that a stop" {
+  braking = each(18_000.0, 20_000.0, 22_000.0, 24_000.0)
+  var machine = ready(Seam { stitches: 40 }, mechanics: Mechanics { braking })
+  machine.hold(floored, 10ms)
+  while machine.driver.outputs().motor > 0 { machine.hold(floored, 1ms) }
+  machine.trouble = :dead_sensor
+  machine.hold(floored, 1s)
+  expect machine.stitches > 40 and only_record(machine).outcome == :faulted(:missed_stop)
+}
+
 test "a stitch that the shaft creeps into, after it seems still, is a fault and is counted" {
   var machine = ready(Seam { stitches: 3, needle: :up }, Settings { needle_up: each(240, 351) })
   machine.hold(floored, 10ms)
