@@ -180,6 +180,29 @@ test "no dropout of the sensor, of any length, gives a wrong count without a fau
   }
 }
 
+test "a sensor that dies as the motor is switched off doesn't hide a worn brake's overrun" (
+  model: Model,
+  job: Job,
+  brake: Percent,
+) {
+  (settings, seam) = (model.settings(), job.seam())
+  var machine = model.ready(seam)
+  machine.mechanics.braking = F64(settings.braking * brake) / 100.0
+  machine.hold(floored, 10ms)
+  for ms in 0..20_000 {
+    if machine.driver.outputs().motor == 0 { break }
+    machine.hold(if ms > 300 and seam.stitches is none { heeled } else { floored }, 1ms)
+  }
+
+  machine.trouble = :dead_sensor
+  record = finish(edit machine, seam)
+
+  // Some heads stop just short of a stitch. A worn brake can overrun that from the creep speed, and
+  // then the readings are the same as a sound machine's.
+  most_unseen = if model.head is none { 0 } else { 1 }
+  expect record.outcome is :faulted(_) or 0 <= machine.stitches - record.stitches <= most_unseen
+}
+
 // Several seams in a row, in which the operator also uses the handwheel and selects other seams.
 
 type Turn = Int where -100 <= it <= 800
