@@ -43,7 +43,7 @@
 - A stall is 100 ms under power with no progress, or less if the shaft could have made half a turn
   in that time, as it could in 6 ms at 5,000 stitches a minute. A silent sensor looks the same.
 - These are faults too: a shaft reading that jumps by more than 4 degrees, a speed a quarter over
-  the top speed, and a pause that misses its angle.
+  the top speed, a pause that misses its angle, and coming to any stop far too fast for the brake.
 - The trimmer goes by the speed of the shaft's last step, and a step that's timed no later than the
   one before is too fast for it. It leaves room for jitter, so a safe speed of 400 allows a
   measured 390. Every other speed, such as a record's peak, is a mean over 250 microseconds or more.

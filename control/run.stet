@@ -129,7 +129,7 @@ pub fn Run.tick(edit self, tuning: Tuning, pedal: Pedal, shaft: Shaft) -> Stitch
     :aborted(fault) => if shaft.has_stopped_sewing() { return @record(shaft, :faulted(fault)) }
   }
 
-  @stop_if_there(tuning)
+  @stop_if_there(tuning, shaft)
   @motor = @planned_speed(tuning, shaft)
   none
 }
@@ -151,7 +151,7 @@ pub fn Run.advance(edit self, tuning: Tuning, shaft: Shaft, step: Step) {
   // A cut only starts under power, and not while the operator's hands are turning the wheel.
   is_due = @plan.seam.trim and @motor > 0 and @position >= @plan.last * turn
   if is_due or @trimmer() { @trim(tuning, shaft) }
-  @stop_if_there(tuning)
+  @stop_if_there(tuning, shaft)
 }
 
 // Switches everything off. The first fault is the one that's reported.
@@ -300,7 +300,7 @@ fn Run.creep_angle(self, tuning: Tuning) -> Int {
 // Driving the motor.
 
 // Switches the motor off when the shaft is near enough to a stop to coast the rest of the way.
-fn Run.stop_if_there(edit self, tuning: Tuning) {
+fn Run.stop_if_there(edit self, tuning: Tuning, shaft: Shaft) {
   coasts_to = @position + tuning.coast
   @stage = match @stage {
     :pausing(stop) if coasts_to >= stop => :settling(stop)
@@ -309,6 +309,10 @@ fn Run.stop_if_there(edit self, tuning: Tuning) {
   }
 
   @motor = 0
+
+  // A shaft that's too fast to stop is a fault now, so that a sensor that dies can't hide the miss.
+  needs = tuning.curve.distance(shaft.mean_speed, 0)
+  if needs > tuning.approach + longest_step { @abort(:missed_stop) }
 }
 
 fn Run.planned_speed(self, tuning: Tuning, shaft: Shaft) -> Speed {
