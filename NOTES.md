@@ -8,6 +8,22 @@
   the command is advanced by the delay, but never to before the permitted angle.
 - **How exact are the shaft sensor's times?** Taken as within 10 microseconds of jitter. The driver
   can't tell if a sensor is worse, and then rules 1 and 5 may not hold.
+- **Does rule 1 have to hold if the motor runs away?** Taken as no, since a command can't be called
+  back. The blade can then be in at twice the safe speed, and the seam has a fault. Only an
+  interlock in the hardware could stop that.
+- **Should a reversal that lands out of the cloth be a fault?** Taken as no. A snag of a few
+  milliseconds during the solenoid's delay can cause one, against rule 5, and the seam is still
+  `finished`. The driver could report it afterward, but not prevent it.
+- **Can the sensor be trusted while the motor is off?** Taken as yes, since silence then looks like
+  a standstill. If it's dead, stitches go uncounted that are made with the handwheel, or by a worn
+  brake that slides past a stop just short of a stitch. That breaks rule 2, and would take a second
+  sensor to notice.
+- **Is 10 ms of quiet enough to judge a stop?** Taken as yes. A slow motor with a worn
+  brake, or lost readings, can leave the shaft up to 3 degrees past the tolerance with no fault. A
+  longer wait would catch the first, but delay every pause and record.
+- **Should a press count while a hand is on the wheel?** Taken as yes. In a pause it starts the
+  motor at once, and between seams as soon as the wheel has been still for 10 ms. The other way is
+  to ask for a new press.
 
 ## Rules that must always hold
 1. The trimmer fires only below its safe speed and inside its permitted shaft angle.

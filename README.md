@@ -56,12 +56,16 @@ These hold for any accepted settings, any readings and any order of calls. They'
 driver's outputs and what its sensors have told it. The claims are in needle.stet and laws/.
 - **The trimmer** is on only while the shaft's last reading is inside the permitted angles, and its
   last step was forward, less than 10 ticks ago, and below the safe speed. That speed is worked out
-  from the readings and their times, even if those have 10 microseconds of jitter. A cut only starts
-  after the last stitch of a trimmed seam, with the motor on.
+  from the readings and their times, even if those have 10 microseconds of jitter. A reading of one
+  degree back isn't a step. A cut only starts after the last stitch of a trimmed seam, with the
+  motor on.
+- **A record that says trimmed** had a whole cut: the trimmer was switched on by 4 degrees after the
+  blade should go in, and stayed on until it should come out, less its delay at the safe speed.
 - **The count** in a record is the number of times that the readings passed the needle's lowest
   point, from the driver's angle at the seam's start. Rocking back over it adds none. The exception
   is a reading that jumps by half a turn, and then the record has a fault. If a counted seam's
-  record says `finished`, that number is the selected seam's count.
+  record says `finished`, that number is the selected seam's count. That a silent sensor is noticed
+  before it hides a stitch is only tested.
 - **From power-on** until the pedal has read as released 50 times in a row, the motor and both
   solenoids stay off. Those readings and 6 pressed ones do start the motor. After a seam or a fault,
   the driver is only ready again once the last 50 readings were released.
@@ -71,8 +75,8 @@ driver's outputs and what its sensors have told it. The claims are in needle.ste
   only changes as that forecast passes the lowest point, or in a pause with the needle in the cloth.
   That the mean speed is right, and the forecast comes true, is only tested.
 - **The stop** of a pause, or of a seam with no fault, is within the tolerance of its needle
-  position. That's by the driver's angle, which may be a degree ahead of the last reading. Such a
-  seam was trimmed if that was asked for.
+  position. That's by the driver's angle, which may be a degree ahead of the last reading, and at
+  the moment that the shaft counts as still. Such a seam was trimmed if that was asked for.
 - **The outputs** are off between seams and while a fault stands, which is until it's cleared. The
   motor is off in a pause, and is never asked for more than the top speed.
 - **A record** is returned as each seam ends, and at no other time.
@@ -92,8 +96,11 @@ angles, tolerance and jitter. Their operators work the pedal, turn the handwheel
 and sew several in a row. Nothing has been tried on a real machine.
 - A sound machine finishes its seams and makes its pauses without a fault, unless the handwheel
   gives cause for one.
+- A heel of 5 ms ends a seam, at any stage of a pause.
 - The record's count is the number of stitches in the cloth, and its time and peak speed are right.
-- The feed really reverses on the stitches of the locks, while the needle is in the cloth.
+  If the sensor drops out with the motor on, the count is still right or the record has a fault.
+- The feed really reverses on the stitches of the locks, while the needle is in the cloth. That
+  wouldn't hold if the shaft snagged during the solenoid's delay.
 - Each solenoid lands where it was aimed, so the blade itself keeps to the trimmer's limits. A
   command can't be called back, so that wouldn't hold if the motor ran away during the delay.
 - A jam, a runaway, a worn brake, a dead sensor and a broken pedal are reported as faults.
