@@ -91,6 +91,7 @@ pub type Machine {
   // Since power-on.
   pub readonly now_us: Int = 0,
   pub readonly stitches: Int = 0,
+  pub readonly motor_on_ms: Int = 0,
 
   // In stitches a minute.
   pub readonly speed: F64 = 0.0,
@@ -137,16 +138,22 @@ pub fn Machine.change_cloth(edit self) {
 pub fn Machine.hold(edit self, pedal: u16, time: Duration) {
   for _ in 0..time.ms() {
     if @driver.on_tick(pedal) is some(record) { @records.push(record) }
+    if @driver.outputs().motor > 0 { @motor_on_ms += 1 }
     @power_solenoids()
     for _ in 0..steps_per_ms { @step() }
   }
 }
 
-// Turns the shaft by hand with the pedal released, a degree every 2 ms. Backward is negative.
-pub fn Machine.turn_handwheel(edit self, degrees: Int) {
+// Turns the shaft by hand, and holds the pedal for a time after each degree. Backward is negative.
+pub fn Machine.turn_handwheel(
+  edit self,
+  degrees: Int,
+  pedal: u16 = released,
+  per_degree: Duration = 2ms,
+) {
   for _ in 0..degrees.abs() {
     @move(degrees.sign())
-    @hold(released, 2ms)
+    @hold(pedal, per_degree)
   }
 }
 

@@ -1,0 +1,178 @@
+// The motor stays off while a hand is on the wheel.
+import ../needle { Seam }
+import ../simulator { Machine, floored, heeled, released }
+import ./rig { only_record, pattern, ready }
+
+const plain = Seam { stitches: 40 }
+
+fn between_seams(seam: Seam = plain) -> Machine {
+  var machine = ready(seam)
+  machine.hold(released, 50ms)
+  machine
+}
+
+fn paused(seam: Seam = plain) -> Machine {
+  var machine = between_seams(seam)
+  machine.hold(floored, 30ms)
+  machine.hold(released, 500ms)
+  expect machine.stitches == 1 and machine.driver.status() == :paused
+  machine
+}
+
+fn starts_motor(edit machine: Machine, pedal: u16, time: Duration = 2s) -> Bool {
+  before = machine.motor_on_ms
+  machine.hold(pedal, time)
+  machine.motor_on_ms > before
+}
+
+fn expect_new_press_to_finish(edit machine: Machine) {
+  expect not starts_motor(edit machine, released, 50ms)
+  machine.hold(floored, 2s)
+  expect only_record(machine).outcome == :finished and only_record(machine).stitches == 40
+}
+
+test "a press while the wheel is turned slowly starts no seam, even if it stays down" {
+  var machine = between_seams()
+  machine.turn_handwheel(29, released, 20ms)
+  machine.turn_handwheel(31, floored, 20ms)
+  machine.hold(floored, 2s)
+  expect machine.motor_on_ms == 0 and machine.records.is_empty()
+  expect_new_press_to_finish(edit machine)
+}
+
+test "a press while the wheel is turned back leaves a seam paused" {
+  var machine = paused()
+  before = machine.motor_on_ms
+  machine.turn_handwheel(-29)
+  machine.turn_handwheel(-31, floored)
+  machine.hold(floored, 2s)
+  expect machine.motor_on_ms == before and machine.driver.status() == :paused
+  expect_new_press_to_finish(edit machine)
+}
+
+test "a heel while the wheel is turned isn't kept" {
+  var machine = paused(Seam { ..plain, trim: true })
+  before = machine.motor_on_ms
+  machine.turn_handwheel(29, released, 20ms)
+  machine.turn_handwheel(11, heeled, 20ms)
+  machine.turn_handwheel(20, released, 20ms)
+  machine.hold(released, 1s)
+  expect machine.motor_on_ms == before and machine.driver.status() == :paused
+
+  machine.hold(heeled, 1s)
+  expect only_record(machine).outcome == :abandoned and only_record(machine).is_trimmed
+}
+
+test "a press only counts if it begins 250 ms after the wheel's last degree" {
+  (wait, counts) = each((200ms, false), (249ms, false), (250ms, true), (300ms, true))
+  var machine = paused()
+  machine.turn_handwheel(29)
+  machine.turn_handwheel(1, released, wait)
+  expect starts_motor(edit machine, floored) == counts
+  if counts {
+    expect only_record(machine).outcome == :finished and machine.stitches == 40
+  }
+}
+
+test "4 degrees may be creep, and 5 are a hand" {
+  // Backward, the driver's angle moves by two degrees at a time.
+  (degrees, starts) = each((4, true), (5, false), (-5, true), (-6, false))
+  var machine = if each(true, false) { paused() } else { between_seams() }
+  machine.turn_handwheel(degrees)
+  machine.hold(released, 20ms)
+  expect starts_motor(edit machine, floored) == starts
+}
+
+test "the shaft rests where the hand left it, even across the needle's lowest point" {
+  (degrees, starts) = each((4, true), (5, false))
+  var machine = between_seams()
+  machine.turn_handwheel(358 - machine.angle())
+  machine.hold(released, 250ms)
+  machine.turn_handwheel(degrees)
+  expect starts_motor(edit machine, floored) == starts
+}
+
+test "the pedal's 50 ms of release may overlap the wheel's 250" {
+  (release, starts) = each((49ms, false), (50ms, true))
+  var machine = paused()
+  machine.turn_handwheel(29)
+  machine.turn_handwheel(1, floored, each(200ms, 230ms, 400ms))
+  machine.hold(released, release)
+  expect machine.driver.status() == :paused and starts_motor(edit machine, floored) == starts
+}
+
+test "a pedal that breaks under a hand is still a fault" {
+  var machine = paused()
+  machine.turn_handwheel(10)
+  machine.turn_handwheel(3, 0)
+  expect machine.driver.status() == :faulted(:broken_pedal)
+}
+
+test "the record of a fault doesn't make the driver forget the hand that caused it" {
+  var machine = paused()
+  machine.turn_handwheel(-92)
+  machine.hold(released, 20ms)
+  expect only_record(machine).outcome == :faulted(:ran_backward) and machine.driver.clear_fault()
+  machine.hold(released, 50ms)
+  expect not starts_motor(edit machine, floored)
+}
+
+// A hand that's seen after the pedal has counted, but before the motor has started.
+
+test "a hand in a seam's first millisecond keeps the motor off until a new press" {
+  var machine = between_seams()
+  machine.turn_handwheel(4, released, 20ms)
+  machine.hold(floored, 5ms)
+  expect machine.driver.status() == :sewing
+
+  pedal = each(floored, released)
+  machine.turn_handwheel(30, pedal, 20ms)
+  machine.hold(pedal, 1s)
+  expect machine.motor_on_ms == 0 and machine.records.is_empty()
+  expect_new_press_to_finish(edit machine)
+}
+
+test "a heel that's waiting for the reverse solenoid has to be made anew if it's still down" {
+  seam = Seam { end_lock: 1 }
+  var machine = paused(seam)
+  before = machine.motor_on_ms
+  machine.hold(heeled, 5ms)
+  expect machine.driver.outputs().reverse
+
+  machine.turn_handwheel(30, heeled)
+  machine.hold(released, 1s)
+  expect machine.motor_on_ms == before and machine.records.is_empty()
+
+  var unplugged = copy machine
+  expect not starts_motor(edit unplugged, 0)
+  expect only_record(unplugged).outcome == :faulted(:broken_pedal)
+
+  machine.hold(each(heeled, floored), 5ms)
+  machine.hold(released, 1s)
+  expect only_record(machine).outcome == :finished and machine.cloth == pattern(seam, 3)
+}
+
+test "if that heel was over before the hand came, it waits until the hand is gone" {
+  seam = Seam { end_lock: 1 }
+  var machine = paused(seam)
+  before = machine.motor_on_ms
+  machine.hold(heeled, 5ms)
+  machine.turn_handwheel(30)
+  machine.hold(released, 240ms)
+  expect machine.motor_on_ms == before
+
+  machine.hold(released, 1s)
+  expect only_record(machine).outcome == :finished and machine.cloth == pattern(seam, 3)
+}
+
+test "a heel while the shaft coasts to a pause is kept until a hand is gone" {
+  var machine = between_seams(Seam { ..plain, trim: true })
+  machine.hold(floored, 30ms)
+  while machine.driver.outputs().motor > 0 { machine.hold(released, 1ms) }
+  while machine.driver.status() != :paused { machine.hold(heeled, 1ms) }
+  machine.turn_handwheel(5, per_degree: 0ms)
+  expect not starts_motor(edit machine, each(released, heeled), 240ms)
+
+  machine.hold(released, 1s)
+  expect only_record(machine).outcome == :abandoned and only_record(machine).is_trimmed
+}
