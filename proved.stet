@@ -5,9 +5,9 @@
 // the driver, so that one slip can't change both.
 import ./control/run { Run }
 import ./control/shaft { Shaft, is_surely_below }
-import ./needle { Angle, Driver, Outputs, Seam, Settings, Speed, StitchRecord, Trimmer }
+import ./needle { Angle, Driver, Outputs, Seam, Settings, Speed, Status, StitchRecord, Trimmer }
 
-part laws/starting, laws/counting, laws/trimming, laws/feeding
+part laws/starting, laws/handling, laws/counting, laws/trimming, laws/feeding
 
 pub type Call = tick(u16) | shaft(u16, u32) | select(Seam) | clear_fault
 

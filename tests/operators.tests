@@ -203,6 +203,42 @@ test "a sensor that dies as the motor is switched off doesn't hide a worn brake'
   expect record.outcome is :faulted(_) or 0 <= machine.stitches - record.stitches <= most_unseen
 }
 
+// Backward, the driver's angle only changes at every second degree, and that has to be in 250 ms.
+type MsPerDegree = Int where 1 <= it < 125
+
+test "nothing that the foot does under a hand starts the motor, or changes the seam" (
+  model: Model,
+  job: Job,
+  is_paused: Bool,
+  is_backward: Bool,
+  ms_per_degree: MsPerDegree,
+  moves: Moves,
+) {
+  // With two stitches to spare, the wheel can't reach the seam's end.
+  (settings, seam) = (model.settings(), Job { ..job, extra: job.extra.map(n => max(n, 2)) }.seam())
+  var machine = model.ready(seam)
+  if is_paused {
+    machine.hold(floored, 6ms)
+    machine.hold(released, 1s)
+  }
+
+  (status, motor_on_ms) = (machine.driver.status(), machine.motor_on_ms)
+  expect status == if is_paused { :paused } else { :ready }
+
+  six_degrees = if is_backward { -6 } else { 6 }
+  machine.turn_handwheel(six_degrees, released, Duration.from_ms(ms_per_degree))
+  for (foot, time) in moves {
+    machine.turn_handwheel(six_degrees, reading(foot), duration(time) / 2)
+  }
+
+  machine.hold(released, 1s)
+  expect machine.motor_on_ms == motor_on_ms and machine.driver.status() == status
+
+  if not is_paused { machine.change_cloth() }
+  _ = operate(edit machine, seam, [])
+  expect_good_seam(machine, settings, seam, was_heeled: false)
+}
+
 // Several seams in a row, in which the operator also uses the handwheel and selects other seams.
 
 type Turn = Int where -100 <= it <= 800

@@ -1,0 +1,68 @@
+// The motor, and a hand on the wheel.
+part of proved
+
+// What an onlooker can tell from the calls, and from the driver's angle, status and motor.
+pub data Onlooker {
+  // Where the shaft last rested, unless the motor has been on since.
+  rest: Angle?,
+  has_hand: Bool = false,
+
+  // From when a hand comes, until it's gone and the last 50 ticks have read the pedal as released.
+  is_pedal_void: Bool = false,
+
+  // Whether a pedal that wasn't void has been pressed since the last hand, or heeled in this seam.
+  was_pressed: Bool = false,
+  was_heeled: Bool = false,
+  unmoved_ms: Size = 0,
+  released_ms: Size = 0,
+}
+
+fn Onlooker.see_movement(edit self, angle: Angle) {
+  @unmoved_ms = 0
+  if @rest is some(rest) and 4 < (angle - rest).abs() < 356 {
+    @has_hand = true
+    @is_pedal_void = true
+    @was_pressed = false
+  }
+}
+
+fn Onlooker.see_tick(edit self, pedal: u16, angle: Angle, status: Status) {
+  @unmoved_ms = min(@unmoved_ms + 1, 250)
+  if @has_hand and @unmoved_ms == 250 {
+    @has_hand = false
+    @rest = angle
+  }
+
+  @released_ms = if 200 <= pedal <= 319 { min(@released_ms + 1, 50) } else { 0 }
+  if not @has_hand and @released_ms == 50 { @is_pedal_void = false }
+  if @is_pedal_void { return }
+
+  if 320 <= pedal <= 991 { @was_pressed = true }
+  if 32 <= pedal <= 199 and status is :sewing | :paused { @was_heeled = true }
+}
+
+fn Onlooker.watch(edit self, edit driver: Driver, call: Call) {
+  (angle, status) = (driver.angle(), driver.status())
+  has_ended = make_call(edit driver, call) is not none
+  has_paused = driver.status() == :paused and status != :paused
+
+  if driver.angle() != angle { @see_movement(driver.angle()) }
+  if call is :tick(pedal) { @see_tick(pedal, angle, status) }
+  if driver.outputs().motor > 0 { @rest = none }
+  if has_ended or has_paused { @rest = driver.angle() }
+  if has_ended { @was_heeled = false }
+}
+
+// Returns what the onlooker has seen, and the motor's speed. The calls may end anywhere.
+pub fn look_on(settings: Settings, seam: Seam, angle: Angle, calls: [Call]) -> (Onlooker, Speed) {
+  // The motor is off while a hand is on the wheel, and after it until the pedal has been released.
+  claim if succeeds and (result.0.has_hand or result.0.is_pedal_void) { result.1 == 0 }
+
+  // Nor does it start later from a press or a heel that was made then.
+  claim if succeeds and result.1 > 0 { result.0.was_pressed or result.0.was_heeled }
+
+  var driver = Driver(settings, seam, angle), onlooker = Onlooker { rest: angle }
+  for call in calls { onlooker.watch(edit driver, call) }
+
+  (onlooker, driver.outputs().motor)
+}
