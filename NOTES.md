@@ -21,9 +21,6 @@
 - **Is 10 ms of quiet enough to judge a stop?** Taken as yes. A slow motor with a worn
   brake, or lost readings, can leave the shaft up to 3 degrees past the tolerance with no fault. A
   longer wait would catch the first, but delay every pause and record.
-- **Should a press count while a hand is on the wheel?** Taken as yes. In a pause it starts the
-  motor at once, and between seams as soon as the wheel has been still for 10 ms. The other way is
-  to ask for a new press.
 
 ## Rules that must always hold
 1. The trimmer fires only below its safe speed and inside its permitted shaft angle.
@@ -34,10 +31,12 @@
    cloth.
 6. Every seam returns one stitch record, and a fault switches the motor and both solenoids off.
 7. Each sensor interrupt does bounded work.
+8. The motor never starts while a hand is on the wheel, nor later from a press or a heel that was
+   made then.
 
 ## Other rules
 - The pedal must be released for 50 ms before each seam, as at power-on, so a foot that stays down
-  sews one counted seam and not a second. A seam doesn't start while the shaft is turning.
+  sews one counted seam and not a second. A seam waits until the shaft has been still for 10 ms.
 - A pedal position counts after 5 ms, and until then the pedal is taken as released.
 - A released pedal pauses at the first stop that the brake can make, even in a lock, where the
   reverse solenoid stays on. If that stop is in a counted seam's last stitch, the seam ends instead.
@@ -52,6 +51,17 @@
   from a needle-down stop past 65 degrees, where the needle may be out of the cloth.
 - A lock is at most 99 stitches each way, and a seam at most a billion, where a free one ends
   itself.
+- The shaft rests at power-on, when a pause begins and when a record is returned. Once the driver's
+  angle is over 4 degrees from there, either way, a hand is on the wheel. The hand is gone once that
+  angle hasn't changed for 250 ms, and no sooner if a record comes. The shaft then rests where it is.
+- A pedal that's pressed or heeled under a hand does nothing. It must be released for 50 ms, which
+  may overlap the 250, and worked anew after the hand is gone. One reading that isn't released
+  starts the 50 again. A hand is no fault and changes no status, and a broken pedal is still noticed.
+- A hand may come after the pedal has counted but before the motor has started: in a seam's first
+  millisecond, or while a heel waits for the reverse solenoid. The seam is then `sewing`, with the
+  motor off until a new press or heel. But that heel is kept if the pedal stays released under the
+  hand, and one that came while the shaft coasted always is. A kept heel starts the motor by itself,
+  once the hand is gone and the pedal has been released for 50 ms.
 - In a pause, stitches that are made with the handwheel count. The wheel never fires the trimmer.
   Turning it past the seam's end, over 4 degrees into the cut, or back by over 90, is a fault.
 - A reading of one degree back is taken as chatter, so the driver's angle can be a degree ahead of

@@ -44,6 +44,10 @@ preempt each other.
   a little too fast, and neither is reported. Over 50 can end a seam in `too_fast`.
 - **The pedal** reads 32 to 199 heeled, 200 to 319 released and 320 to 991 pressed. Anything else is
   a broken wire. Pressing sews, releasing pauses, and heeling ends the seam.
+- **A hand on the wheel** is seen once it has turned a resting shaft by over 4 degrees, and is gone
+  when the shaft hasn't moved for 250 ms. A press or a heel in that time does nothing, even if it
+  stays down: release the pedal for 50 ms, and work it anew. **A hand that holds the wheel still
+  can't be seen,** and the pedal will start the motor under it.
 - **`Settings`** (control/settings.stet) has the machine's speeds, delays and angles. `Driver.new`
   refuses ones that don't fit together, and says why.
 
@@ -69,6 +73,9 @@ driver's outputs and what its sensors have told it. The claims are in needle.ste
 - **From power-on** until the pedal has read as released 50 times in a row, the motor and both
   solenoids stay off. Those readings and 6 pressed ones do start the motor. After a seam or a fault,
   the driver is only ready again once the last 50 readings were released.
+- **Once a hand is seen on the wheel,** the motor is off until that hand is gone and the last 50
+  readings of the pedal were released. After that it only runs if the pedal has been pressed since,
+  or was heeled in that seam outside such a time. That a new press does start it is only tested.
 - **The reverse solenoid,** in a seam with no fault, is on for just the backward stitches of the
   locks, wherever a heel ends the seam, and the record has their number. A command is for the stitch
   that the shaft is forecast to be on after the solenoid's delay, at the driver's mean speed. It
@@ -96,7 +103,8 @@ angles, tolerance and jitter. Their operators work the pedal, turn the handwheel
 and sew several in a row. Nothing has been tried on a real machine.
 - A sound machine finishes its seams and makes its pauses without a fault, unless the handwheel
   gives cause for one.
-- A heel of 5 ms ends a seam, at any stage of a pause.
+- A heel of 5 ms ends a seam, at any stage of a pause, unless a hand is on the wheel.
+- Whatever the pedal did under a hand, a new press sews the seam as it was asked for.
 - The record's count is the number of stitches in the cloth, and its time and peak speed are right.
   If the sensor drops out with the motor on, the count is still right or the record has a fault.
 - The feed really reverses on the stitches of the locks, while the needle is in the cloth. That

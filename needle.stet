@@ -16,6 +16,7 @@ import ./control/settings { Tuning }
 import ./control/shaft { Shaft }
 import ./control/trimmer
 import ./control/units
+import ./control/wheel { Wheel }
 
 pub type Settings = settings.Settings
 pub type Trimmer = trimmer.Trimmer
@@ -41,7 +42,8 @@ pub type LockLength = seams.LockLength
 // `motor` is the speed to turn at, and 0 means to brake. A solenoid is true when it's on.
 pub data Outputs { motor: Speed = 0, reverse: Bool = false, trimmer: Bool = false }
 
-// A driver is `locked` until the pedal has been released, and only a `ready` one starts a seam.
+// A driver is `locked` until the pedal has been released, and only a `ready` one starts a seam. A
+// hand on the wheel keeps the motor off, but doesn't change the status.
 pub type Status = locked | ready | sewing | paused | faulted(Fault)
 
 internal type Mode = locked | ready | running(Run) | faulted(Fault)
@@ -52,6 +54,7 @@ pub type Driver {
   internal readonly next: Plan,
   internal readonly pedal: Pedal,
   internal readonly shaft: Shaft,
+  internal readonly wheel: Wheel,
   internal readonly mode: Mode,
 }
   // The trimmer is only ever on below its safe speed and inside its permitted angles.
@@ -64,6 +67,7 @@ pub type Driver {
   // Nothing moves outside a seam, or after a fault.
   claim if @status() is :locked | :ready | :faulted(_) { @outputs() == Outputs {} }
   claim if @status() == :paused { @outputs().motor == 0 }
+  claim if @outputs().motor > 0 { @wheel.state == :driven and not @wheel.bars_motor() }
   claim @outputs().motor <= @tuning.settings.top_speed
   claim if @mode is :running(run) { run.is_sound(@tuning, @shaft) }
 
@@ -111,6 +115,7 @@ pub fn Driver.new(machine: Settings, seam: Seam, angle: Angle) -> Driver
     next: Plan(seam),
     pedal: Pedal(),
     shaft: Shaft(angle),
+    wheel: Wheel(angle),
     mode: :locked,
   }
 }
@@ -184,17 +189,20 @@ pub fn Driver.on_tick(edit self, pedal_reading: u16) -> StitchRecord? {
 
   @pedal.read(pedal_reading)
   @shaft.tick()
+  @wheel.tick(@pedal, @shaft.angle)
 
   match edit @mode {
     :locked => if @pedal.is_at_rest() { @mode = :ready }
     :ready => match @pedal.position() {
-      // A shaft that's turning has someone's hand on its wheel.
-      :pressed => if @shaft.is_still() { @mode = :running(Run(@next, @shaft.angle)) }
+      :pressed => if @shaft.is_still() and not @wheel.bars_motor() {
+        @mode = :running(Run(@next, @shaft.angle))
+      }
       :broken => @mode = :locked
       :released | :heeled => {}
     }
     :running(run) => {
-      record = try run.tick(@tuning, @pedal, @shaft)
+      record = try run.tick(@tuning, @pedal, @shaft, edit @wheel)
+      @wheel.rest_at(@shaft.angle)
       @mode = if record.outcome is :faulted(fault) { :faulted(fault) } else { :locked }
       return record
     }
@@ -218,6 +226,7 @@ pub fn Driver.on_shaft(edit self, reading: u16, now_us: u32) {
   }
 
   step = @shaft.read(angle, now_us)
+  if step != 0 { @wheel.move_to(angle) }
   if edit @mode is :running(run) { run.advance(@tuning, @shaft, step) }
 }
 

@@ -48,3 +48,14 @@ test "the law of the whole cut covers a trimmed seam" {
     cut_and_record(about_to_start(), 320, calls) else panic("the seam should end")
   expect record.is_trimmed and switched == Switched { on_at: 58, off_at: 178 }
 }
+
+test "the law of the wheel sees a hand come and go, and then a new press" {
+  turned = List.filled(50, Call.tick(260)) + turning(240, 245)
+  (onlooker, motor) = look_on(Settings {}, hem, 240, turned + standing(249))
+  expect onlooker.has_hand and motor == 0
+
+  (released_ms, starts) = each((49, false), (50, true))
+  calls = turned + standing(250) + List.filled(released_ms, Call.tick(260)) + standing(6)
+  (later, speed) = look_on(Settings {}, hem, 240, calls)
+  expect not later.has_hand and later.was_pressed == starts and (speed > 0) == starts
+}

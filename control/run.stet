@@ -6,6 +6,7 @@ import ./settings { Tuning, most_reverse_drift }
 import ./shaft { Shaft, Step, is_surely_below, longest_step }
 import ./trimmer { Cut, next_cut }
 import ./units { Angle, Speed, travel, turn }
+import ./wheel { Wheel }
 
 const tick_us = 1000
 
@@ -32,6 +33,7 @@ type Stage =
   | pausing(Position)
   | settling(Position)  // The motor is off, and the shaft may still be coasting to the pause.
   | paused
+  | held            // A hand came before the motor had started, so the pedal has to be worked anew.
   | ending          // The seam runs to its end, whatever the pedal does.
   | landing         // The motor is off, and the shaft may still be coasting to the end.
   | aborted(Fault)  // Everything is off, and the record waits for the shaft to stand still.
@@ -111,18 +113,44 @@ pub spec fn Run.is_sound(self, tuning: Tuning, shaft: Shaft) -> Bool {
     }
 }
 
+// Whether a press or a heel accounts for all that the seam would do with the pedal released.
+pub spec fn Run.is_asked_for(self, by_press: Bool, by_heel: Bool, wheel: Wheel) -> Bool {
+  (by_heel or not @was_heeled or @stage is :aborted(_)) and match @stage {
+    // The tick after a hand has come calls off a press.
+    :following | :pausing(_) | :ending => by_press or @was_heeled or wheel.state == :in_hand(0)
+    else => @motor == 0
+  }
+}
+
 // Runs once a millisecond, and returns the record when the seam is over.
-pub fn Run.tick(edit self, tuning: Tuning, pedal: Pedal, shaft: Shaft) -> StitchRecord? {
+pub fn Run.tick(
+  edit self,
+  tuning: Tuning,
+  pedal: Pedal,
+  shaft: Shaft,
+  edit wheel: Wheel,
+) -> StitchRecord? {
   @duration_ms += 1
   if @wait_ms > 0 { @wait_ms -= 1 }
-  if pedal.position() == :heeled { @was_heeled = true }
+  if pedal.position() == :heeled and not wheel.bars_motor() { @was_heeled = true }
   @watch_for_stall(shaft)
   if @trimmer() { @trim(tuning, shaft) }
 
   match @stage {
+    :following | :pausing(_) | :paused | :held | :ending if wheel.bars_motor() => {
+      @hold_back(pedal)
+      return none
+    }
     :following | :pausing(_) | :paused => @obey(tuning, pedal, shaft)
+    :held if pedal.position() is :pressed | :heeled => @obey(tuning, pedal, shaft)
+    :held => @hold_back(pedal)
     :settling(stop) => if shaft.is_still() {
-      if @rests_at(tuning, stop) { @stage = :paused } else { @abort(:missed_stop) }
+      if @rests_at(tuning, stop) {
+        @stage = :paused
+        wheel.rest_at(shaft.angle)
+      } else {
+        @abort(:missed_stop)
+      }
     }
     :ending => {}
     :landing => if shaft.has_stopped_sewing() { return @record(shaft, @outcome(tuning)) }
@@ -131,6 +159,7 @@ pub fn Run.tick(edit self, tuning: Tuning, pedal: Pedal, shaft: Shaft) -> Stitch
 
   @stop_if_there(tuning, shaft)
   @motor = @planned_speed(tuning, shaft)
+  if @motor > 0 { wheel.drive() }
   none
 }
 
@@ -229,6 +258,16 @@ fn Run.obey(edit self, tuning: Tuning, pedal: Pedal, shaft: Shaft) {
   }
 }
 
+// Stands in for `obey` while the motor may not start. A press that was about to start it is called
+// off, and so is a heel if the pedal is still down.
+fn Run.hold_back(edit self, pedal: Pedal) {
+  match pedal.position() {
+    :broken => @abort(:broken_pedal)
+    :released if @was_heeled => {}
+    :released | :pressed | :heeled => if not @is_paused() { @stage = :held }
+  }
+}
+
 // Picks the first stop that the brake can make. If that's in the last stitch, the seam just ends.
 fn Run.pause(edit self, tuning: Tuning, shaft: Shaft) {
   creep_speed = tuning.settings.creep_speed
@@ -321,7 +360,7 @@ fn Run.planned_speed(self, tuning: Tuning, shaft: Shaft) -> Speed {
   creep_from = match @stage {
     :following | :ending => @plan.last * turn + @creep_angle(tuning)
     :pausing(stop) => stop - tuning.approach
-    :settling(_) | :paused | :landing | :aborted(_) => return 0
+    :settling(_) | :paused | :held | :landing | :aborted(_) => return 0
   }
 
   here = @motor_position(tuning, shaft)

@@ -113,7 +113,7 @@ pub fn is_surely_below(speed: Speed, limit: Speed) -> Bool {
   speed * degree_us < limit * (degree_us - most_jitter_us * speed)
 }
 
-fn step_between(from: Angle, to: Angle) -> Step {
+pub fn step_between(from: Angle, to: Angle) -> Step {
   difference = to - from
   if difference >= 180 { return difference - turn }
   if difference < -180 { difference + turn } else { difference }

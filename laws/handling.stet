@@ -41,7 +41,27 @@ fn Onlooker.see_tick(edit self, pedal: u16, angle: Angle, status: Status) {
   if 32 <= pedal <= 199 and status is :sewing | :paused { @was_heeled = true }
 }
 
+// The driver knows what the onlooker does, and has no wish that the pedal hasn't given it.
+spec fn Onlooker.agrees_with(self, driver: Driver) -> Bool {
+  is_same_wheel = match driver.wheel.state {
+    :driven => not @has_hand and @rest is none
+    :resting(angle) => not @has_hand and @rest == angle
+    :in_hand(ms) => @has_hand and @unmoved_ms == ms
+  }
+
+  is_same_wheel
+    and @is_pedal_void == driver.wheel.bars_motor()
+    and @released_ms == (if 200 <= driver.pedal.reading <= 319 { driver.pedal.held_ms } else { 0 })
+    and if driver.mode is :running(run) {
+      run.is_asked_for(@was_pressed, @was_heeled, driver.wheel)
+    } else {
+      true
+    }
+}
+
 fn Onlooker.watch(edit self, edit driver: Driver, call: Call) {
+  claim if (old self).agrees_with(old driver) { @agrees_with(driver) }
+
   (angle, status) = (driver.angle(), driver.status())
   has_ended = make_call(edit driver, call) is not none
   has_paused = driver.status() == :paused and status != :paused
@@ -62,7 +82,11 @@ pub fn look_on(settings: Settings, seam: Seam, angle: Angle, calls: [Call]) -> (
   claim if succeeds and result.1 > 0 { result.0.was_pressed or result.0.was_heeled }
 
   var driver = Driver(settings, seam, angle), onlooker = Onlooker { rest: angle }
-  for call in calls { onlooker.watch(edit driver, call) }
+  for call in calls {
+    invariant onlooker.agrees_with(driver)
+
+    onlooker.watch(edit driver, call)
+  }
 
   (onlooker, driver.outputs().motor)
 }

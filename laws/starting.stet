@@ -53,6 +53,7 @@ pub fn release_and_press(
   for ms in 0..50 {
     invariant driver.pedal.held_ms == ms and (ms == 0 or driver.pedal.reading == released)
     invariant driver.status() == if ms < 50 { :locked } else { :ready }
+    invariant not driver.wheel.bars_motor()
 
     _ = driver.on_tick(released)
   }
@@ -60,6 +61,7 @@ pub fn release_and_press(
   for ms in 0..6 {
     invariant driver.pedal.reading == if ms == 0 { released } else { pressed }
     invariant ms == 0 or driver.pedal.held_ms == ms
+    invariant not driver.wheel.bars_motor()
     invariant ms >= 5 or driver.status() == :ready
     invariant ms != 5 or (driver.mode is :running(run) and run == Run(run.plan, driver.angle()))
     invariant ms < 6 or driver.outputs().motor > 0

@@ -128,6 +128,7 @@ test "stitches that are made by hand count, and rocking the wheel makes no more"
   for degrees in [-60, 60, -60, 60, 720] { machine.turn_handwheel(degrees) }
   expect machine.stitches == 3 and machine.driver.outputs() == Outputs {}
 
+  machine.hold(released, 250ms)
   machine.hold(floored, 1s)
   expect only_record(machine).outcome == :finished and machine.stitches == 6
   expect rests_near(machine, 20)

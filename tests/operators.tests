@@ -242,7 +242,7 @@ test "nothing that the foot does under a hand starts the motor, or changes the s
 // Several seams in a row, in which the operator also uses the handwheel and selects other seams.
 
 type Turn = Int where -100 <= it <= 800
-type Action = pedal(Foot, Time) | wheel(Turn) | select(Job)
+type Action = pedal(Foot, Time) | wheel(Turn) | let_go | select(Job)
 type Actions = List<Action> where it.size <= 8
 
 // The wheel is turned first, to get the cloth under the needle. With no job, the seam is the last
@@ -277,7 +277,7 @@ test "seam after seam comes out right, unless the handwheel gives cause for a fa
   pieces: Pieces,
 ) {
   settings = model.settings()
-  var selected = first.seam(), machine = model.ready(selected)
+  var selected = first.seam(), machine = model.ready(selected), rest = model.starts_at
   for piece in pieces {
     machine.turn_handwheel(piece.wheel)
     machine.change_cloth()
@@ -287,7 +287,8 @@ test "seam after seam comes out right, unless the handwheel gives cause for a fa
     }
 
     seam = selected
-    machine.hold(released, 50ms)
+    has_hand = 4 < (machine.driver.angle() - rest).abs() < 356 or piece.wheel > 4
+    machine.hold(released, if has_hand { 250ms } else { 50ms })
     machine.hold(floored, 6ms)
     expect machine.driver.status() == :sewing
 
@@ -296,6 +297,7 @@ test "seam after seam comes out right, unless the handwheel gives cause for a fa
       match action {
         :pedal(foot, time) => _ = sew(edit machine, reading(foot), duration(time))
         :wheel(turn) => causes += turn_in_pause(edit machine, settings, seam, turn)
+        :let_go => _ = sew(edit machine, released, 250ms)
         :select(job) => {
           selected = job.seam()
           machine.driver.select(selected)
@@ -303,7 +305,9 @@ test "seam after seam comes out right, unless the handwheel gives cause for a fa
       }
     }
 
+    if machine.driver.status() == :paused { machine.hold(released, 250ms) }
     record = finish(edit machine, seam)
+    rest = record.stop_angle
     if record.outcome is :faulted(fault) {
       expect causes.has(fault) and record.stitches == machine.cloth.size
       expect trimmed_safely(machine, settings.trimmer) and machine.driver.clear_fault()

@@ -125,7 +125,7 @@ test "a needle that's wheeled back from its lowest point makes a new stitch ther
   var machine = ready(Seam { stitches: 3 })
   machine.turn_handwheel(120)
   machine.turn_handwheel(degrees)
-  machine.hold(released, 10ms)
+  machine.hold(released, 250ms)
 
   // With the cloth left in place, the simulator counts just the whole turns.
   machine.hold(floored, 1s)

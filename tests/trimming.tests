@@ -71,7 +71,7 @@ test "the handwheel never fires the trimmer" {
   machine.hold(floored, 30ms)
   machine.hold(released, 200ms)
   machine.turn_handwheel(each(460, 580))
-  machine.hold(released, 20ms)
+  machine.hold(released, 250ms)
   machine.hold(floored, 500ms)
   expect machine.trimmer.strokes.is_empty()
   expect only_record(machine).outcome == :faulted(:missed_trim)
@@ -86,7 +86,10 @@ test "a press while the wheel is turning through the cut doesn't make the rest o
   machine.hold(released, 200ms)
   expect machine.stitches == 1 and machine.driver.status() == :paused
 
-  machine.turn_handwheel(360 + each(172, 120, 80) - machine.angle())
+  // The last 4 degrees are too few to be taken for a hand.
+  machine.turn_handwheel(356 + each(172, 120, 80) - machine.angle())
+  machine.hold(released, 250ms)
+  machine.turn_handwheel(4)
   machine.hold(floored, 500ms)
   expect machine.trimmer.strokes == [] and not only_record(machine).is_trimmed
   expect only_record(machine).outcome == :faulted(:missed_trim)

@@ -1,0 +1,53 @@
+// Tells from the shaft's movement whether a hand is on the wheel.
+import ./pedal { Pedal }
+import ./shaft { step_between }
+import ./units { Angle }
+
+// A shaft may get this far from its rest by itself.
+const most_creep = 4
+
+// A hand is gone once the shaft hasn't moved for this long.
+const let_go_ms = 250
+
+pub type UnmovedMs = Int where 0 <= it < let_go_ms
+
+// The wheel is `driven` from when the motor comes on until the shaft rests again.
+pub type State = driven | resting(Angle) | in_hand(UnmovedMs)
+
+pub type Wheel {
+  pub readonly state: State,
+
+  // The pedal hasn't been at rest since the last hand.
+  awaits_release: Bool = false,
+}
+
+pub fn Wheel.new(angle: Angle) -> Wheel { Wheel { state: :resting(angle) } }
+
+// Whether the motor has to stay off, and a press or a heel counts for nothing.
+pub fn Wheel.bars_motor(self) -> Bool { @state is :in_hand(_) or @awaits_release }
+
+// Notes that the driver's angle has changed to this one.
+pub fn Wheel.move_to(edit self, angle: Angle) {
+  is_hand = match @state {
+    :driven => false
+    :resting(rest) => step_between(rest, angle).abs() > most_creep
+    :in_hand(_) => true
+  }
+
+  if is_hand { @state = :in_hand(0) }
+}
+
+// Notes that a millisecond has passed.
+pub fn Wheel.tick(edit self, pedal: Pedal, angle: Angle) {
+  @awaits_release = @bars_motor() and not pedal.is_at_rest()
+  if @state is :in_hand(ms) {
+    @state = if ms + 1 < let_go_ms { :in_hand(ms + 1) } else { :resting(angle) }
+  }
+}
+
+pub fn Wheel.drive(edit self) { @state = :driven }
+
+// A record can come while a hand is on the wheel, and that hand isn't gone any sooner.
+pub fn Wheel.rest_at(edit self, angle: Angle) {
+  if @state is not :in_hand(_) { @state = :resting(angle) }
+}
