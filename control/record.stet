@@ -2,14 +2,15 @@
 import ./seam { Seam }
 import ./units { Angle, Speed }
 
-pub table Fault | reason: Str {
-  broken_pedal  | "the pedal's reading is off its scale"
-  broken_sensor | "the shaft sensor jumped, or gave a reading that's no angle"
-  stalled       | "the motor is on, but the shaft sensor shows no progress"
-  ran_backward  | "the shaft turned backward by more than a quarter turn"
-  too_fast      | "the shaft turned a quarter faster than the top speed"
-  missed_trim   | "the shaft's speed or angle didn't allow the trimmer a whole cut"
-  missed_stop   | "the shaft didn't stop where it should have"
+pub table Fault  | reason: Str {
+  broken_pedal   | "the pedal's reading is off its scale"
+  broken_sensor  | "the shaft sensor jumped, or gave a reading that's no angle"
+  stalled        | "the motor is on, but the shaft sensor shows no progress"
+  ran_backward   | "the shaft turned backward by more than a quarter turn"
+  too_fast       | "the shaft turned a quarter faster than the top speed"
+  missed_trim    | "the shaft's speed or angle didn't allow the trimmer a whole cut"
+  missed_stop    | "the shaft didn't stop where it should have"
+  missed_reverse | "the feed turned too far from the needle's lowest point"
 }
 
 Fault is Shown {

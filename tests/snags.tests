@@ -1,0 +1,103 @@
+// A shaft that isn't where it was forecast to be when the reverse solenoid moves.
+import ../needle { Driver, Outcome, Outputs, Seam }
+import ../simulator { Machine, floored, heeled, released }
+import ./rig { only_record, ready }
+
+const hem = Seam { stitches: 20, start_lock: 2, end_lock: 2, trim: true }
+
+// Jams the shaft for a millisecond, this long after the one that switched the solenoid on.
+fn snagged(after: Duration) -> Machine {
+  var machine = ready(hem)
+  machine.hold(released, 50ms)
+  while not machine.driver.outputs().reverse { machine.hold(floored, 1ms) }
+  machine.hold(floored, after)
+  machine.trouble = :jammed
+  machine.hold(floored, 1ms)
+  machine.trouble = none
+  machine
+}
+
+test "a snag that turns the feed out of the cloth is a fault at once" {
+  var machine = snagged(0ms)
+  while not machine.reverse.is_on {
+    expect machine.driver.status() == :sewing
+    machine.hold(floored, 1ms)
+  }
+
+  expect machine.reverse.strokes[0].angle == 238
+  for _ in 0..2000 {
+    machine.hold(floored, 1ms)
+    expect machine.driver.status() is :faulted(_) and machine.driver.outputs() == Outputs {}
+  }
+
+  record = only_record(machine)
+  expect record.outcome == :faulted(:missed_reverse) and not record.is_trimmed
+  expect machine.driver.clear_fault()
+  machine.hold(released, 50ms)
+  machine.hold(floored, 2s)
+  expect machine.records[1].outcome == :finished
+}
+
+test "a snag that still turns the feed in the cloth is none" {
+  var machine = snagged(10ms)
+  machine.hold(floored, 2s)
+  expect machine.reverse.strokes[0].angle == 323 and machine.cloth == ">><<>>>>>>>>>>>><<>>"
+  expect only_record(machine).outcome == :finished and only_record(machine).stitches == 20
+}
+
+test "a fault that comes before the solenoid has moved is the one that's reported" {
+  var machine = snagged(0ms)
+  machine.hold(0, 1s)
+  expect only_record(machine).outcome == :faulted(:broken_pedal)
+}
+
+// Turns the shaft evenly with the pedal floored, so that its last degree comes at `to_ms`.
+fn turn(edit driver: Driver, degrees: Int, from_ms: Int, to_ms: Int) {
+  var next_tick_ms = from_ms
+  for degree in 1..=degrees {
+    now_us = from_ms * 1000 + (to_ms - from_ms) * 1000 * degree / degrees
+    while next_tick_ms * 1000 < now_us {
+      _ = driver.on_tick(floored)
+      next_tick_ms += 1
+    }
+
+    driver.on_shaft(u16((driver.angle() + 1) % 360), u32.wrap(now_us))
+  }
+}
+
+test "the feed may turn 70 degrees from the lowest point that it was meant for, and no further" {
+  (miss, is_fault) = each((70, false), (71, true), (-70, false), (-71, true), (340, true))
+  var driver = copy ready(hem).driver
+  for _ in 0..6 { _ = driver.on_tick(floored) }
+
+  // The last of these degrees switches the solenoid, 150 ahead. The timer wraps in its delay.
+  turn(edit driver, 330, -40, -7)
+  expect driver.outputs().reverse
+
+  keeps_turning = each(true, false)
+  if keeps_turning {
+    turn(edit driver, 150 + miss + 1, -7, 8)
+  } else {
+    turn(edit driver, 150 + miss, -7, 7)
+    _ = driver.on_tick(floored)
+    expect driver.status() == :sewing
+    _ = driver.on_tick(floored)
+  }
+
+  expect driver.status() == if is_fault { :faulted(:missed_reverse) } else { :sewing }
+}
+
+test "a command from a pause is judged too" {
+  (angle, outcome) = each((70, Outcome.finished), (71, Outcome.faulted(:missed_reverse)))
+  var machine = ready(Seam { end_lock: 1 })
+  machine.hold(floored, 30ms)
+  machine.hold(released, 500ms)
+  machine.hold(heeled, 5ms)
+  while machine.angle() < angle {
+    machine.turn_handwheel(min(4, angle - machine.angle()), per_degree: 0ms)
+    machine.hold(released, 1ms)
+  }
+
+  machine.hold(released, 1s)
+  expect machine.reverse.strokes[0].angle == angle and only_record(machine).outcome == outcome
+}
