@@ -5,9 +5,11 @@
 // the driver, so that one slip can't change both.
 import ./control/run { Run }
 import ./control/shaft { Shaft, is_surely_below }
-import ./needle { Angle, Driver, Outputs, Seam, Settings, Speed, Status, StitchRecord, Trimmer }
+import ./needle {
+  Angle, Delay, Driver, Outputs, Seam, Settings, Speed, Status, StitchRecord, Trimmer,
+}
 
-part laws/starting, laws/handling, laws/counting, laws/trimming, laws/feeding
+part laws/starting, laws/handling, laws/counting, laws/trimming, laws/feeding, laws/reversing
 
 pub type Call = tick(u16) | shaft(u16, u32) | select(Seam) | clear_fault
 

@@ -203,6 +203,36 @@ test "a sensor that dies as the motor is switched off doesn't hide a worn brake'
   expect record.outcome is :faulted(_) or 0 <= machine.stitches - record.stitches <= most_unseen
 }
 
+type SnagMs = Int where 1 <= it <= 12
+
+test "a snag is a missed reversal just if it turns the feed out of the cloth" (
+  model: Model,
+  job: Job,
+  snag_ms: SnagMs,
+) {
+  seam = Job { ..job, extra: job.extra else 0 }.seam()
+  var sound = model.ready(seam)
+  while not sew(edit sound, floored, 2ms) {
+    // A copy snags at each of these times that a command is on its way.
+    if sound.driver.outputs().reverse == sound.reverse.is_on { continue }
+
+    var machine = copy sound
+    machine.trouble = :jammed
+    for ms in 0..20_000 {
+      if machine.driver.status() != :sewing { break }
+      if ms == snag_ms { machine.trouble = none }
+      machine.hold(floored, 1ms)
+    }
+
+    if machine.driver.status() == :faulted(:stalled) { continue }
+    if worst_reversal(machine) > cloth_degrees {
+      expect finish(edit machine, seam).outcome == :faulted(:missed_reverse)
+    } else {
+      expect finish(edit machine, seam).outcome == :finished
+    }
+  }
+}
+
 // Backward, the driver's angle only changes at every second degree, and that has to be in 250 ms.
 type MsPerDegree = Int where 1 <= it < 125
 
