@@ -11,9 +11,6 @@
 - **Does rule 1 have to hold if the motor runs away?** Taken as no, since a command can't be called
   back. The blade can then be in at twice the safe speed, and the seam has a fault. Only an
   interlock in the hardware could stop that.
-- **Should a reversal that lands out of the cloth be a fault?** Taken as no. A snag of a few
-  milliseconds during the solenoid's delay can cause one, against rule 5, and the seam is still
-  `finished`. The driver could report it afterward, but not prevent it.
 - **Can the sensor be trusted while the motor is off?** Taken as yes, since silence then looks like
   a standstill. If it's dead, stitches go uncounted that are made with the handwheel, or by a worn
   brake that slides past a stop just short of a stitch. That breaks rule 2, and would take a second
@@ -28,11 +25,14 @@
 3. A pedal already pressed at power-on never starts the motor.
 4. The machine stops with the needle where it was asked to, up or down, or reports a fault.
 5. The feed reverses on the stitches of a lock and no others, and turns while the needle is in the
-   cloth.
+   cloth, or reports a fault. A seam whose feed turned over 75 degrees from the needle's lowest point
+   has a fault in its record.
 6. Every seam returns one stitch record, and a fault switches the motor and both solenoids off.
 7. Each sensor interrupt does bounded work.
 8. The motor never starts while a hand is on the wheel, nor later from a press or a heel that was
    made then.
+9. A sound machine with no hand on its wheel sews without a fault, and loses no press or heel to the
+   watch for a hand.
 
 ## Other rules
 - The pedal must be released for 50 ms before each seam, as at power-on, so a foot that stays down
@@ -75,6 +75,8 @@
   measured 390. Every other speed, such as a record's peak, is a mean over 250 microseconds or more.
 - Settings are refused if the cut is under 4 degrees, or a few more with a slow trimmer, or if the
   reverse solenoid could land over 65 degrees from the needle's lowest point, even in a pause.
+- `missed_reverse` covers each time that the solenoid is switched before any fault, even by the
+  handwheel. A seam with no fault doesn't end until they've all been judged.
 - A broken pedal is a fault while the driver is following it. Between seams it just locks the
   driver.
 - A seam's record comes once the shaft's sensor has been quiet for 10 ms, or for 100 ms in the last

@@ -48,12 +48,16 @@ preempt each other.
   when the shaft hasn't moved for 250 ms. A press or a heel in that time does nothing, even if it
   stays down: release the pedal for 50 ms, and work it anew. **A hand that holds the wheel still
   can't be seen,** and the pedal will start the motor under it.
+- **A reversal** is judged when the solenoid's set delay has passed. If the readings then put the
+  shaft over **70 degrees** from the lowest point that the command was for, the seam ends in
+  `missed_reverse`. That's raised by the next reading, or within 2 ms if none comes. The feed has
+  turned by then, so the lock is spoiled.
 - **`Settings`** (control/settings.stet) has the machine's speeds, delays and angles. `Driver.new`
   refuses ones that don't fit together, and says why.
 
 `stet run demo/main.stet` sews three seams and charts one. `stet build bench/main.stet -o tmp/bench`
 builds a program that sews an eight-hour shift of 1.8 million stitches. On a server's core, an
-interrupt takes about 8 ns on average, and 5,000 stitches a minute is 31,000 interrupts a second.
+interrupt takes about 12 ns on average, and 5,000 stitches a minute is 31,000 interrupts a second.
 
 ## What's proved
 These hold for any accepted settings, any readings and any order of calls. They're about the
@@ -81,6 +85,10 @@ driver's outputs and what its sensors have told it. The claims are in needle.ste
   that the shaft is forecast to be on after the solenoid's delay, at the driver's mean speed. It
   only changes as that forecast passes the lowest point, or in a pause with the needle in the cloth.
   That the mean speed is right, and the forecast comes true, is only tested.
+- **A missed reversal** is a fault. Each time that the solenoid is switched in a seam with no fault,
+  the driver's position is within 70 degrees of the forecast lowest point when a call first shows
+  that the delay has passed, or else there's a fault by the end of that call. The seam can't end
+  sooner without one. That a good reversal is never a fault is only tested.
 - **The stop** of a pause, or of a seam with no fault, is within the tolerance of its needle
   position. That's by the driver's angle, which may be a degree ahead of the last reading, and at
   the moment that the shaft counts as still. Such a seam was trimmed if that was asked for.
@@ -90,12 +98,12 @@ driver's outputs and what its sensors have told it. The claims are in needle.ste
 - **Both interrupts** always return, and neither uses the heap. No arithmetic in the driver
   overflows, short of a seam that lasts a million years.
 
-A finished seam's count, the stops and the trim are checked at run time: the driver looks at where
-the shaft came to rest and whether it cut, and reports a fault if it missed. The proofs show that no
-miss gets past that check, and not that the machine never misses.
+A finished seam's count, the stops, the reversals and the trim are checked at run time: the driver
+looks at where the shaft was and whether it cut, and reports a fault if it missed. The proofs show
+that no miss gets past that check, and not that the machine never misses.
 
-The bound on an interrupt's work isn't proved, but is plain from the code: `on_shaft` has no loop,
-and `on_tick` has at most two square roots of 14 steps each.
+The bound on an interrupt's work isn't proved, but is plain from the code: each looks at no more than
+four commands of the reverse solenoid, and `on_tick` has at most two square roots of 14 steps each.
 
 ## What's only tested
 These are tested on the simulator. Its generated machines vary in their speeds, rates, delays,
@@ -107,8 +115,9 @@ and sew several in a row. Nothing has been tried on a real machine.
 - Whatever the pedal did under a hand, a new press sews the seam as it was asked for.
 - The record's count is the number of stitches in the cloth, and its time and peak speed are right.
   If the sensor drops out with the motor on, the count is still right or the record has a fault.
-- The feed really reverses on the stitches of the locks, while the needle is in the cloth. That
-  wouldn't hold if the shaft snagged during the solenoid's delay.
+- The feed really reverses on the stitches of the locks, while the needle is in the cloth. A snag
+  during the solenoid's delay is a `missed_reverse` just if the feed turned out of the cloth, unless
+  it's a stall first.
 - Each solenoid lands where it was aimed, so the blade itself keeps to the trimmer's limits. A
   command can't be called back, so that wouldn't hold if the motor ran away during the delay.
 - A jam, a runaway, a worn brake, a dead sensor and a broken pedal are reported as faults.

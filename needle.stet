@@ -182,7 +182,7 @@ pub fn Driver.on_tick(edit self, pedal_reading: u16) -> StitchRecord? {
   // No seam ends without a record, and there's no record unless one ends.
   claim (result is not none) == (old @mode is :running(_) and @mode is not :running(_))
 
-  // The only loop is a square root's, of 14 steps, and there are at most two of those.
+  // It loops over the reverse solenoid's four commands, and at most two square roots of 14 steps.
   claim terminates
   claim never allocates
   claim never frees
@@ -215,7 +215,7 @@ pub fn Driver.on_tick(edit self, pedal_reading: u16) -> StitchRecord? {
 // Call this whenever the shaft sensor's reading changes. `now_us` is the time of the change, from a
 // microsecond timer that may wrap.
 pub fn Driver.on_shaft(edit self, reading: u16, now_us: u32) {
-  // It runs no loop at all.
+  // Its only loop is over the reverse solenoid's four commands.
   claim terminates
   claim never allocates
   claim never frees
@@ -227,7 +227,7 @@ pub fn Driver.on_shaft(edit self, reading: u16, now_us: u32) {
 
   step = @shaft.read(angle, now_us)
   if step != 0 { @wheel.move_to(angle) }
-  if edit @mode is :running(run) { run.advance(@tuning, @shaft, step) }
+  if edit @mode is :running(run) { run.advance(@tuning, @shaft, step, now_us) }
 }
 
 // Whether the next seams, and any that's being sewn, are this one.

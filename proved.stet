@@ -4,6 +4,7 @@
 // The spec functions in laws/ say what a list of calls means. They share no code or constants with
 // the driver, so that one slip can't change both.
 import ./control/run { Run }
+import ./control/seam { Switch }
 import ./control/shaft { Shaft, is_surely_below }
 import ./needle {
   Angle, Delay, Driver, Outputs, Seam, Settings, Speed, Status, StitchRecord, Trimmer,

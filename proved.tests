@@ -59,3 +59,15 @@ test "the law of the wheel sees a hand come and go, and then a new press" {
   (later, speed) = look_on(Settings {}, hem, 240, calls)
   expect not later.has_hand and later.was_pressed == starts and (speed > 0) == starts
 }
+
+test "the law of reversals covers one that lands well, and one that doesn't" {
+  // At a degree a millisecond, the solenoid's delay is 15 degrees.
+  driver = power_on(Settings {}, hem, 240, first_calls + turning(240, 344))
+  command = Call.shaft(345, 345_000)
+  expect follow_command(driver, command, turning(345, 400))
+    == Reversal { miss: -1, status: :sewing }
+
+  pulled_back = List.filled_by(14, at => Call.shaft(u16(341 - 4 * at), 346_000))
+  expect follow_command(driver, command, pulled_back + standing(16))
+    == Reversal { miss: -71, status: :faulted(:missed_reverse) }
+}

@@ -1,11 +1,12 @@
 // One seam, from the press of the pedal that starts it until the shaft stands still at its end.
 import ./pedal { Pedal }
 import ./record { Fault, Outcome, StitchRecord }
+import ./reverser { Command, Now, Reverser }
 import ./seam { Plan }
 import ./settings { Tuning, most_reverse_drift }
 import ./shaft { Shaft, Step, is_surely_below, longest_step }
 import ./trimmer { Cut, next_cut }
-import ./units { Angle, Speed, travel, turn }
+import ./units { Angle, Forecast, Position, Speed, travel, turn }
 import ./wheel { Wheel }
 
 const tick_us = 1000
@@ -19,13 +20,6 @@ const most_unseen = turn / 2
 
 // Enough for the operator to lift the needle out of the cloth by hand.
 const most_backward = 90
-
-// A position is the shaft's angle, plus 360 for each turn of this seam. So stitch n is made at
-// position 360 * n. The range would take a million years to use up.
-type Position = Int where -(1 << 60) <= it <= 1 << 60
-
-// A position that the shaft is expected to reach.
-type Forecast = Int where -(1 << 61) <= it <= 1 << 61
 
 // What the motor is doing. A position here is that of a pause.
 type Stage =
@@ -50,6 +44,7 @@ pub type Run {
   // The furthest that the shaft has been, plus the reverse solenoid's delay at the speed of that
   // time. The solenoid is set for this position. It never falls, so slowing can't undo a command.
   pub readonly horizon: Forecast,
+  pub readonly reverser: Reverser,
 
   // A heel that comes while the shaft is settling is obeyed once it has paused.
   was_heeled: Bool = false,
@@ -62,7 +57,7 @@ pub type Run {
   pub readonly motor: Speed = 0,
   reversed: Int = 0,
   peak_speed: Speed = 0,
-  duration_ms: Int = 0,
+  pub readonly duration_ms: Size = 0,
 
   // The motor has been on for `stuck_ms` without getting the shaft past `stuck_at`. If it's the
   // sensor that has stopped, the shaft may have turned as fast as `unseen_speed` in that time.
@@ -72,7 +67,7 @@ pub type Run {
 }
 
 pub fn Run.new(plan: Plan, angle: Angle) -> Run {
-  Run { plan, position: angle, furthest: angle, horizon: angle }
+  Run { plan, position: angle, furthest: angle, horizon: angle, reverser: Reverser() }
 }
 
 pub fn Run.is_paused(self) -> Bool { @stage is :paused }
@@ -133,6 +128,7 @@ pub fn Run.tick(
   @duration_ms += 1
   if @wait_ms > 0 { @wait_ms -= 1 }
   if pedal.position() == :heeled and not wheel.bars_motor() { @was_heeled = true }
+  @judge_reverse(tuning, :tick(@duration_ms))
   @watch_for_stall(shaft)
   if @trimmer() { @trim(tuning, shaft) }
 
@@ -153,7 +149,9 @@ pub fn Run.tick(
       }
     }
     :ending => {}
-    :landing => if shaft.has_stopped_sewing() { return @record(shaft, @outcome(tuning)) }
+    :landing => if shaft.has_stopped_sewing() and @reverser.is_idle {
+      return @record(shaft, @outcome(tuning))
+    }
     :aborted(fault) => if shaft.has_stopped_sewing() { return @record(shaft, :faulted(fault)) }
   }
 
@@ -164,7 +162,10 @@ pub fn Run.tick(
 }
 
 // Runs each time that the shaft moves.
-pub fn Run.advance(edit self, tuning: Tuning, shaft: Shaft, step: Step) {
+pub fn Run.advance(edit self, tuning: Tuning, shaft: Shaft, step: Step, now_us: u32) {
+  // A solenoid that's due by now moved before this step did.
+  @judge_reverse(tuning, :reading(now_us))
+
   @position = Position.of(@position + step) else panic("no seam lasts a million years")
   if @position > @furthest {
     is_new_stitch = @position / turn > @stitches()
@@ -172,7 +173,7 @@ pub fn Run.advance(edit self, tuning: Tuning, shaft: Shaft, step: Step) {
     if is_new_stitch and @fault() is none and @plan.is_reversed(@stitches()) { @reversed += 1 }
   }
 
-  @horizon = max(@horizon, @position + travel(shaft.mean_speed, tuning.settings.reverse_delay_us))
+  @look_ahead(tuning, shaft, now_us)
   @peak_speed = max(@peak_speed, shaft.mean_speed)
 
   if @shaft_fault(tuning, shaft, step) is some(fault) { @abort(fault) }
@@ -190,12 +191,33 @@ pub fn Run.abort(edit self, fault: Fault) {
   @motor = 0
 }
 
+// Moves the horizon on, which switches the reverse solenoid if it's now in or out of a lock.
+fn Run.look_ahead(edit self, tuning: Tuning, shaft: Shaft, now_us: u32) {
+  stitch = @horizon / turn + 1
+  @horizon = max(@horizon, @position + travel(shaft.mean_speed, tuning.settings.reverse_delay_us))
+  if @horizon < stitch * turn or @fault() is not none { return }
+  if @reverse() != @plan.is_reversed(stitch) { @follow_reverse(now_us) }
+}
+
 fn Run.trim(edit self, tuning: Tuning, shaft: Shaft) {
   @cut = next_cut(tuning.settings.trimmer, @cut, shaft.angle, shaft.speed)
   if @cut == :missed { @abort(:missed_trim) }
 }
 
 // Judging the seam.
+
+// Call this when the reverse solenoid has just been switched.
+fn Run.follow_reverse(edit self, sent_us: u32?) {
+  stitch = @horizon / turn
+  command = Command { aim: stitch * turn, sent_ms: @duration_ms, sent_us }
+  @reverser.follow(@plan.switch_for(stitch + 1), command)
+}
+
+fn Run.judge_reverse(edit self, tuning: Tuning, now: Now) {
+  if @reverser.is_idle { return }
+  has_missed = @reverser.judge(@position, now, tuning.settings.reverse_delay_us)
+  if has_missed { @abort(:missed_reverse) }
+}
 
 fn Run.watch_for_stall(edit self, shaft: Shaft) {
   if @motor == 0 or @position > @stuck_at {
@@ -289,7 +311,10 @@ fn Run.end_soon(edit self, tuning: Tuning, shaft: Shaft) {
   @plan.shorten(last)
   @stage = :ending
   @pace = max(@motor, min(settings.lock_speed, settings.top_speed))
-  if @reverse() != was_reversing { @wait_ms = settings.reverse_delay_us.ceil_div(1000) }
+  if @reverse() != was_reversing {
+    @wait_ms = settings.reverse_delay_us.ceil_div(1000)
+    @follow_reverse(none)
+  }
 }
 
 // The first stitch that the end lock can turn back from.

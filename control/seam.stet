@@ -62,6 +62,16 @@ pub fn Plan.is_reversed(self, stitch: Int) -> Bool {
     or @turning_stitch() < stitch <= @last - @seam.end_lock
 }
 
+// The reverse solenoid is switched on and off for each lock, and those are numbered in order.
+pub type Switch = Int where 0 <= it < 4
+
+// The switch that sets the feed for this stitch, unless that comes before them all.
+pub fn Plan.switch_for(self, stitch: Int) -> Switch {
+  if stitch <= 2 * @seam.start_lock { return 0 }
+  if stitch <= @turning_stitch() { return 1 }
+  if stitch <= @last - @seam.end_lock { 2 } else { 3 }
+}
+
 // How many of the first stitches are reversed.
 pub spec fn Plan.reversed_in(self, stitches: Int) -> Int {
   min(max(stitches - @seam.start_lock, 0), @seam.start_lock)

@@ -105,7 +105,7 @@ fn Shaft.forget_speed(edit self) {
 }
 
 // This is negative if jitter has swapped two times, which mustn't look like a very slow step.
-fn time_between(from_us: u32, to_us: u32) -> i32 { i32.wrap(to_us -% from_us) }
+pub fn time_between(from_us: u32, to_us: u32) -> i32 { i32.wrap(to_us -% from_us) }
 
 // Whether a step that was measured at `speed` was below `limit`, even if jitter lengthened its
 // time.

@@ -6,6 +6,13 @@ pub const turn = 360
 // The needle is at its lowest at 0, which is where a stitch is counted, and at its highest at 180.
 pub type Angle = Int where 0 <= it < turn
 
+// A position is the shaft's angle, plus 360 for each turn of a seam. So stitch n is made at
+// position 360 * n. The range would take a million years to use up.
+pub type Position = Int where -(1 << 60) <= it <= 1 << 60
+
+// A position that the shaft is expected to reach.
+pub type Forecast = Int where -(1 << 61) <= it <= 1 << 61
+
 // Speeds are in stitches a minute. The fastest industrial machines sew about 9,000, and the limit
 // leaves room to measure one that runs away.
 pub const speed_limit = 12_000

@@ -29,7 +29,7 @@ pub fn Wheel.bars_motor(self) -> Bool { @state is :in_hand(_) or @awaits_release
 // Notes that the driver's angle has changed to this one.
 pub fn Wheel.move_to(edit self, angle: Angle) {
   is_hand = match @state {
-    :driven => false
+    :driven => return
     :resting(rest) => step_between(rest, angle).abs() > most_creep
     :in_hand(_) => true
   }

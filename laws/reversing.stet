@@ -25,7 +25,7 @@ pub fn follow_command(sewing: Driver, command: Call, calls: [Call]) -> Reversal?
   }
 
   var driver = copy sewing, ticks: Size = 0
-  _ = make_call(edit driver, command)
+  send(edit driver, command)
   :running(first) = driver.mode else return none
   if first.fault() is not none or driver.outputs().reverse == sewing.outputs().reverse {
     return none
@@ -33,16 +33,81 @@ pub fn follow_command(sewing: Driver, command: Call, calls: [Call]) -> Reversal?
 
   lowest = first.horizon / 360 * 360
   delay_us = driver.tuning.settings.reverse_delay_us
+  spec sent = sent_by(command, first)
   for call in calls {
+    invariant driver.tuning.settings.reverse_delay_us == delay_us
+    invariant sent.is_followed(driver, ticks)
+
     :running(run) = driver.mode else return Reversal { miss: none, status: driver.status() }
     miss = run.position - lowest
 
-    _ = make_call(edit driver, call)
     if call is :tick(_) { ticks += 1 }
+    wait_on(edit driver, call, ticks)
     if is_past_delay(command, delay_us, ticks, call) {
       return Reversal { miss, status: driver.status() }
     }
   }
 
   none
+}
+
+// A call that switched the solenoid, and what that was for.
+spec data Sent { command: Call, switch: Switch, lowest: Int }
+
+spec fn sent_by(command: Call, run: Run) -> Sent {
+  stitch = run.horizon / 360
+  Sent { command, switch: run.plan.switch_for(stitch + 1), lowest: stitch * 360 }
+}
+
+// Whether the driver has a fault, or else keeps this command in a place that no later one will
+// take.
+spec fn Sent.is_followed(self, driver: Driver, ticks: Int) -> Bool {
+  if driver.status() is :faulted(_) { return true }
+  :running(run) = driver.mode else return false
+  pending = run.reverser.pending[@switch] else return false
+
+  stitch = run.horizon / 360 + 1
+  is_timed = match @command {
+    :shaft(_, sent_us) => pending.sent_us == sent_us
+    :tick(_) => pending.sent_us is none
+    else => false
+  }
+
+  is_timed
+    and run.duration_ms - pending.sent_ms == ticks
+    and pending.aim == @lowest
+    and stitch > run.plan.seam.start_lock
+    and run.plan.switch_for(stitch) >= @switch
+}
+
+// Makes a call that may switch the solenoid.
+fn send(edit driver: Driver, call: Call) {
+  claim if driver.mode is :running(run) and run.reverse() != (old driver).outputs().reverse {
+    sent_by(call, run).is_followed(driver, 0)
+  } by {
+    cases call
+  }
+
+  _ = make_call(edit driver, call)
+}
+
+// Makes a call while a command is on its way. `ticks` have come since the command, with this call.
+fn wait_on(edit driver: Driver, call: Call, ticks: Size) {
+  require driver.mode is :running(_)
+  spec ticks_before = if call is :tick(_) { ticks - 1 } else { ticks }
+
+  claim driver.tuning == old driver.tuning
+  claim every sent: Sent {
+    if sent.is_followed(old driver, ticks_before) and driver.status() is not :faulted(_) {
+      if is_past_delay(sent.command, driver.tuning.settings.reverse_delay_us, ticks, call) {
+        old driver.mode is :running(run) and (run.position - sent.lowest).abs() <= 70
+      } else {
+        sent.is_followed(driver, ticks)
+      }
+    }
+  } by {
+    cases call
+  }
+
+  _ = make_call(edit driver, call)
 }

@@ -1,5 +1,5 @@
 // A shaft that isn't where it was forecast to be when the reverse solenoid moves.
-import ../needle { Driver, Outcome, Outputs, Seam }
+import ../needle { Driver, Outcome, Outputs, Seam, Settings, Trimmer }
 import ../simulator { Machine, floored, heeled, released }
 import ./rig { only_record, ready }
 
@@ -100,4 +100,50 @@ test "a command from a pause is judged too" {
 
   machine.hold(released, 1s)
   expect machine.reverse.strokes[0].angle == angle and only_record(machine).outcome == outcome
+}
+
+// A driver whose solenoid takes 100 ms, at the start of a seam.
+fn with_slow_solenoid(seam: Seam) -> Driver {
+  settings = Settings {
+    creep_speed: 100,
+    lock_speed: 800,
+    acceleration: 1000,
+    braking: 1000,
+    reverse_delay_us: 100_000,
+    needle_down: 31,
+    stop_tolerance: 31,
+    trimmer: Trimmer { permitted_from: 90, engage_at: 120 },
+  }
+
+  var driver = copy ready(seam, settings).driver
+  for _ in 0..6 { _ = driver.on_tick(floored) }
+  driver
+}
+
+test "two commands that are on their way at once are each judged" {
+  (first_miss, second_miss) = each((0, 0), (-80, 0), (0, -80))
+  var driver = with_slow_solenoid(Seam { stitches: 5, end_lock: 1 })
+
+  // At 5 degrees a millisecond, they're given 500 ahead of stitches 3 and 4, at 68 and 140 ms.
+  turn(edit driver, 340, 0, 68)
+  expect driver.outputs().reverse
+  turn(edit driver, 360, 68, 140)
+  expect not driver.outputs().reverse and driver.status() == :sewing
+
+  turn(edit driver, 140 + first_miss, 140, 168)
+  turn(edit driver, 360 - first_miss + second_miss, 168, 240)
+  is_fault = first_miss != 0 or second_miss != 0
+  expect driver.status() == if is_fault { :faulted(:missed_reverse) } else { :sewing }
+}
+
+test "a seam's record waits for a command that's still on its way" {
+  var driver = with_slow_solenoid(Seam { stitches: 5, end_lock: 1 })
+  turn(edit driver, 840, 0, 168)
+
+  // The shaft races to the seam's end, and counts as still before 240 ms.
+  turn(edit driver, 715, 168, 196)
+  turn(edit driver, 10, 196, 210)
+  expect driver.angle() == 5 and driver.status() == :sewing
+  for _ in 210..240 { expect driver.on_tick(floored) is none }
+  expect driver.on_tick(floored)?.outcome == :faulted(:missed_reverse)
 }
