@@ -1,27 +1,11 @@
 # Notes
 
-## Open questions
-- **Do the lock stitches count toward a counted seam?** Taken as yes: a seam of 40 makes 40 holes.
-- **May the operator give up on a counted seam?** Taken as yes. Heeling the pedal ends it early, and
-  its record says `abandoned`, never `finished`.
-- **Does the trimmer "fire" when its coil is switched on, or when its blade lands?** Taken as both:
-  the command is advanced by the delay, but never to before the permitted angle.
-- **How exact are the shaft sensor's times?** Taken as within 10 microseconds of jitter. The driver
-  can't tell if a sensor is worse, and then rules 1 and 5 may not hold.
-- **Does rule 1 have to hold if the motor runs away?** Taken as no, since a command can't be called
-  back. The blade can then be in at twice the safe speed, and the seam has a fault. Only an
-  interlock in the hardware could stop that.
-- **Can the sensor be trusted while the motor is off?** Taken as yes, since silence then looks like
-  a standstill. If it's dead, stitches go uncounted that are made with the handwheel, or by a worn
-  brake that slides past a stop just short of a stitch. That breaks rule 2, and would take a second
-  sensor to notice.
-- **Is 10 ms of quiet enough to judge a stop?** Taken as yes. A slow motor with a worn
-  brake, or lost readings, can leave the shaft up to 3 degrees past the tolerance with no fault. A
-  longer wait would catch the first, but delay every pause and record.
-
 ## Rules that must always hold
-1. The trimmer fires only below its safe speed and inside its permitted shaft angle.
-2. A counted seam that finishes without a fault has exactly the requested stitches.
+These hold within the limits that README.md gives a machine's builder.
+1. The trimmer fires only below its safe speed and inside its permitted shaft angle. That's both its
+   command and its blade, but not the blade if the motor runs away.
+2. A counted seam that finishes without a fault has exactly the requested stitches. Its locks count
+   toward them, so a seam of 40 makes 40 holes.
 3. A pedal already pressed at power-on never starts the motor.
 4. The machine stops with the needle where it was asked to, up or down, or reports a fault.
 5. The feed reverses on the stitches of a lock and no others, and turns while the needle is in the
@@ -42,7 +26,7 @@
   reverse solenoid stays on. If that stop is in a counted seam's last stitch, the seam ends instead.
 - Once the motor is off for a pause, a heel is kept until the shaft is still, but a tap isn't.
 - After a heel, the seam runs to its end whatever the pedal does: the rest of its start lock, its
-  end lock and its trim. A counted seam that reaches its count that way is `finished`.
+  end lock and its trim. A counted seam is then `abandoned`, or `finished` if it reaches its count.
 - A lock of n is n stitches each way. A seam has at least 2 × its start lock + 3 × its end lock
   stitches, so that the end lock never sews back past the start. A shorter counted seam is refused,
   and a heeled one is sewn on to that length.

@@ -39,15 +39,11 @@ preempt each other.
 
 - **Angles** are whole degrees from 0 to 359, and the needle is lowest at 0. **Speeds** are stitches
   a minute. The motor is taken to have a speed loop of its own, and to brake at a command of 0.
-- **The sensor's times** may have up to 10 microseconds of jitter, from the earliest to the latest.
-  That puts the mean speed out by about 4%. More can turn the feed too early or let the trimmer fire
-  a little too fast, and neither is reported. Over 50 can end a seam in `too_fast`.
 - **The pedal** reads 32 to 199 heeled, 200 to 319 released and 320 to 991 pressed. Anything else is
   a broken wire. Pressing sews, releasing pauses, and heeling ends the seam.
 - **A hand on the wheel** is seen once it has turned a resting shaft by over 4 degrees, and is gone
   when the shaft hasn't moved for 250 ms. A press or a heel in that time does nothing, even if it
-  stays down: release the pedal for 50 ms, and work it anew. **A hand that holds the wheel still
-  can't be seen,** and the pedal will start the motor under it.
+  stays down: release the pedal for 50 ms, and work it anew.
 - **A reversal** is judged when the solenoid's set delay has passed. If the readings then put the
   shaft over **70 degrees** from the lowest point that the command was for, the seam ends in
   `missed_reverse`. That's raised by the next reading, or within 2 ms if none comes. The feed has
@@ -58,6 +54,24 @@ preempt each other.
 `stet run demo/main.stet` sews three seams and charts one. `stet build bench/main.stet -o tmp/bench`
 builds a program that sews an eight-hour shift of 1.8 million stitches. On a server's core, an
 interrupt takes about 12 ns on average, and 5,000 stitches a minute is 31,000 interrupts a second.
+
+## Warnings for a machine's builder
+- **A hand that holds the wheel still can't be seen,** nor one that has moved it by 4 degrees or
+  less. The pedal will start the motor under it.
+- **If the motor runs away in a cut,** the blade can be in at over twice its safe speed, since a
+  command can't be called back. The seam has a fault, but only a hardware interlock can prevent it.
+- **The sensor is trusted while the motor is off,** when a dead one looks like a standstill. Stitches
+  then go uncounted if they're made with the handwheel, or by a worn brake that slides past a stop
+  just short of a stitch. It would take a second sensor to notice.
+- **A stop is judged after 10 ms of quiet.** A slow motor with a worn brake, or lost readings, can
+  then leave the shaft a few degrees past the tolerance with no fault. If the sensor only reports
+  every third or fourth degree, that creep can read as a hand, and cost a press.
+- **The sensor's times** may have at most 10 microseconds of jitter, from the earliest to the latest,
+  which puts the mean speed out by about 4%. The driver can't tell if there's more. That can turn the
+  feed too early, or let the trimmer fire a little too fast with no fault. Over 50 can end a seam in
+  `too_fast`.
+- **The solenoids have no sensors.** If the reverse solenoid's real delay isn't the one in
+  `Settings`, the feed can turn out of the cloth with no fault.
 
 ## What's proved
 These hold for any accepted settings, any readings and any order of calls. They're about the
