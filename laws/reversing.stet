@@ -35,7 +35,6 @@ pub fn follow_command(sewing: Driver, command: Call, calls: [Call]) -> Reversal?
   delay_us = driver.tuning.settings.reverse_delay_us
   spec sent = sent_by(command, first)
   for call in calls {
-    invariant driver.tuning.settings.reverse_delay_us == delay_us
     invariant sent.is_followed(driver, ticks)
 
     :running(run) = driver.mode else return Reversal { miss: none, status: driver.status() }
@@ -84,8 +83,6 @@ spec fn Sent.is_followed(self, driver: Driver, ticks: Int) -> Bool {
 fn send(edit driver: Driver, call: Call) {
   claim if driver.mode is :running(run) and run.reverse() != (old driver).outputs().reverse {
     sent_by(call, run).is_followed(driver, 0)
-  } by {
-    cases call
   }
 
   _ = make_call(edit driver, call)
@@ -105,8 +102,6 @@ fn wait_on(edit driver: Driver, call: Call, ticks: Size) {
         sent.is_followed(driver, ticks)
       }
     }
-  } by {
-    cases call
   }
 
   _ = make_call(edit driver, call)

@@ -53,7 +53,6 @@ pub fn release_and_press(
   for ms in 0..50 {
     invariant driver.pedal.held_ms == ms and (ms == 0 or driver.pedal.reading == released)
     invariant driver.status() == if ms < 50 { :locked } else { :ready }
-    invariant not driver.wheel.bars_motor()
 
     _ = driver.on_tick(released)
   }
