@@ -130,8 +130,8 @@ and sew several in a row. Nothing has been tried on a real machine.
 - The record's count is the number of stitches in the cloth, and its time and peak speed are right.
   If the sensor drops out with the motor on, the count is still right or the record has a fault.
 - The feed really reverses on the stitches of the locks, while the needle is in the cloth. A snag
-  during the solenoid's delay is a `missed_reverse` just if the feed turned out of the cloth, unless
-  it's a stall first.
+  during the solenoid's delay is a `missed_reverse` just if the feed turned out of the cloth or on
+  the wrong stitch, unless it's a stall first.
 - Each solenoid lands where it was aimed, so the blade itself keeps to the trimmer's limits. A
   command can't be called back, so that wouldn't hold if the motor ran away during the delay.
 - A jam, a runaway, a worn brake, a dead sensor and a broken pedal are reported as faults.
