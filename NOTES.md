@@ -9,8 +9,8 @@ These hold within the limits that README.md gives a machine's builder.
 3. A pedal already pressed at power-on never starts the motor.
 4. The machine stops with the needle where it was asked to, up or down, or reports a fault.
 5. The feed reverses on the stitches of a lock and no others, and turns while the needle is in the
-   cloth, or reports a fault. A seam whose feed turned over 75 degrees from the needle's lowest point
-   has a fault in its record.
+   cloth, or reports a fault. A seam whose feed turned over 75 degrees from the needle's lowest
+   point has a fault in its record.
 6. Every seam returns one stitch record, and a fault switches the motor and both solenoids off.
 7. Each sensor interrupt does bounded work.
 8. The motor never starts while a hand is on the wheel, nor later from a press or a heel that was
@@ -37,10 +37,12 @@ These hold within the limits that README.md gives a machine's builder.
   itself.
 - The shaft rests at power-on, when a pause begins and when a record is returned. Once the driver's
   angle is over 4 degrees from there, either way, a hand is on the wheel. The hand is gone once that
-  angle hasn't changed for 250 ms, and no sooner if a record comes. The shaft then rests where it is.
+  angle hasn't changed for 250 ms, and no sooner if a record comes. The shaft then rests where it
+  is.
 - A pedal that's pressed or heeled under a hand does nothing. It must be released for 50 ms, which
   may overlap the 250, and worked anew after the hand is gone. One reading that isn't released
-  starts the 50 again. A hand is no fault and changes no status, and a broken pedal is still noticed.
+  starts the 50 again. A hand is no fault and changes no status, and a broken pedal is still
+  noticed.
 - A hand may come after the pedal has counted but before the motor has started: in a seam's first
   millisecond, or while a heel waits for the reverse solenoid. The seam is then `sewing`, with the
   motor off until a new press or heel. But that heel is kept if the pedal stays released under the

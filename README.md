@@ -60,16 +60,16 @@ interrupt takes about 12 ns on average, and 5,000 stitches a minute is 31,000 in
   less. The pedal will start the motor under it.
 - **If the motor runs away in a cut,** the blade can be in at over twice its safe speed, since a
   command can't be called back. The seam has a fault, but only a hardware interlock can prevent it.
-- **The sensor is trusted while the motor is off,** when a dead one looks like a standstill. Stitches
-  then go uncounted if they're made with the handwheel, or by a worn brake that slides past a stop
-  just short of a stitch. It would take a second sensor to notice.
+- **The sensor is trusted while the motor is off,** when a dead one looks like a standstill.
+  Stitches then go uncounted if they're made with the handwheel, or by a worn brake that slides past
+  a stop just short of a stitch. It would take a second sensor to notice.
 - **A stop is judged after 10 ms of quiet.** A slow motor with a worn brake, or lost readings, can
   then leave the shaft a few degrees past the tolerance with no fault. If the sensor only reports
   every third or fourth degree, that creep can read as a hand, and cost a press.
-- **The sensor's times** may have at most 10 microseconds of jitter, from the earliest to the latest,
-  which puts the mean speed out by about 4%. The driver can't tell if there's more. That can turn the
-  feed too early, or let the trimmer fire a little too fast with no fault. Over 50 can end a seam in
-  `too_fast`.
+- **The sensor's times** may have at most 10 microseconds of jitter, from the earliest to the
+  latest, which puts the mean speed out by about 4%. The driver can't tell if there's more. That can
+  turn the feed too early, or let the trimmer fire a little too fast with no fault. Over 50 can end
+  a seam in `too_fast`.
 - **The solenoids have no sensors.** If the reverse solenoid's real delay isn't the one in
   `Settings`, the feed can turn out of the cloth with no fault.
 
@@ -102,7 +102,8 @@ driver's outputs and what its sensors have told it. The claims are in needle.ste
 - **A missed reversal** is a fault. Each time that the solenoid is switched in a seam with no fault,
   the driver's position is within 70 degrees of the forecast lowest point when a call first shows
   that the delay has passed, or else there's a fault by the end of that call. The seam can't end
-  sooner without one. That a good reversal is never a fault is only tested.
+  sooner without one. That a good reversal is never a fault, and that the record keeps the first
+  fault, are only tested.
 - **The stop** of a pause, or of a seam with no fault, is within the tolerance of its needle
   position. That's by the driver's angle, which may be a degree ahead of the last reading, and at
   the moment that the shaft counts as still. Such a seam was trimmed if that was asked for.
@@ -116,8 +117,9 @@ A finished seam's count, the stops, the reversals and the trim are checked at ru
 looks at where the shaft was and whether it cut, and reports a fault if it missed. The proofs show
 that no miss gets past that check, and not that the machine never misses.
 
-The bound on an interrupt's work isn't proved, but is plain from the code: each looks at no more than
-four commands of the reverse solenoid, and `on_tick` has at most two square roots of 14 steps each.
+The bound on an interrupt's work isn't proved, but is plain from the code: each looks at no more
+than four commands of the reverse solenoid, and `on_tick` has at most two square roots of 14 steps
+each.
 
 ## What's only tested
 These are tested on the simulator. Its generated machines vary in their speeds, rates, delays,

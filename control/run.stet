@@ -108,7 +108,7 @@ pub spec fn Run.is_sound(self, tuning: Tuning, shaft: Shaft) -> Bool {
     }
 }
 
-// Whether a press or a heel accounts for all that the seam would do with the pedal released.
+// Whether a press or a heel that counted is behind any wish of the seam's to run the motor.
 pub spec fn Run.is_asked_for(self, by_press: Bool, by_heel: Bool, wheel: Wheel) -> Bool {
   (by_heel or not @was_heeled or @stage is :aborted(_)) and match @stage {
     // The tick after a hand has come calls off a press.
