@@ -11,12 +11,15 @@ These hold within the limits that README.md gives a machine's builder.
 5. The feed reverses on the stitches of a lock and no others, and turns while the needle is in the
    cloth, or reports a fault. A seam whose feed turned over 75 degrees from the needle's lowest
    point has a fault in its record.
-6. Every seam returns one stitch record, and a fault switches the motor and both solenoids off.
+6. Every seam returns one stitch record, and a fault switches the motor and all three solenoids off.
 7. Each sensor interrupt does bounded work.
 8. The motor never starts while a hand is on the wheel, nor later from a press or a heel that was
-   made then.
+   made then or before.
 9. A sound machine with no hand on its wheel sews without a fault, and loses no press or heel to the
    watch for a hand.
+10. A finished seam has exactly the stitches asked for on every counted side, and the motor never
+    begins the next side without a stop and a new press.
+11. The motor is never on while the presser foot is up or still falling.
 
 ## Other rules
 - The pedal must be released for 50 ms before each seam, as at power-on, so a foot that stays down
@@ -41,13 +44,10 @@ These hold within the limits that README.md gives a machine's builder.
   is.
 - A pedal that's pressed or heeled under a hand does nothing. It must be released for 50 ms, which
   may overlap the 250, and worked anew after the hand is gone. One reading that isn't released
-  starts the 50 again. A hand is no fault and changes no status, and a broken pedal is still
-  noticed.
-- A hand may come after the pedal has counted but before the motor has started: in a seam's first
-  millisecond, or while a heel waits for the reverse solenoid. The seam is then `sewing`, with the
-  motor off until a new press or heel. But that heel is kept if the pedal stays released under the
-  hand, and one that came while the shaft coasted always is. A kept heel starts the motor by itself,
-  once the hand is gone and the pedal has been released for 50 ms.
+  starts the 50 again. A hand is no fault, and a broken pedal is still noticed.
+- A hand calls off every press or heel that hasn't yet started the motor, and the seam is then
+  `paused` or at its `corner`. It has its whole length again, and a reverse solenoid that the heel
+  had switched on goes off. A heel that needs no motor has ended the seam as soon as it's obeyed.
 - In a pause, stitches that are made with the handwheel count. The wheel never fires the trimmer.
   Turning it past the seam's end, over 4 degrees into the cut, or back by over 90, is a fault.
 - A reading of one degree back is taken as chatter, so the driver's angle can be a degree ahead of
@@ -68,3 +68,20 @@ These hold within the limits that README.md gives a machine's builder.
 - A seam's record comes once the shaft's sensor has been quiet for 10 ms, or for 100 ms in the last
   12 degrees before a stitch, which the shaft might still creep into. If that sensor has died, the
   record has only the stitches that it reported. A fault stays until it's cleared.
+
+### Sides and corners
+- A seam has a count or sides, and not both. One with no sides is reported as a single side. Sides
+  are numbered from 1. A free last side must have room for its locks within the billion.
+- A seam at a corner is on the side just sewn, with 0 left. It's on the next once a press starts the
+  motor, or the wheel makes a stitch. After a heel, what's left runs to the seam's new end.
+- A press that began before the status turned to `corner` doesn't count. The 50 ms of release are
+  needed once at each corner, so a press that only dropped the foot needn't be followed by 50 more.
+- A corner's stitch has no other stop. So a tap at a corner sews a stitch, even with needle up.
+- The status stays `corner` or `paused` while the foot falls. A heel is kept through that time,
+  however short it was, and only then switches the reverse solenoid.
+- A heel that's too late for the feed to turn on the corner's stitch stops at the corner first, with
+  the foot down, and is then a heel at a corner. So that no earlier one is too late, a seam with an
+  end lock comes to each corner's stitch no faster than the lock speed.
+- A heel on a later side leaves it with at least 3 × the end lock stitches, and at least one.
+- Stitches that are made after a fault, as when a corner is missed, count in the side that the seam
+  was on. If a fault drops the foot, the record waits until it has fallen.
