@@ -43,7 +43,7 @@ pub type LockLength = seams.LockLength
 pub data Outputs { motor: Speed = 0, reverse: Bool = false, trimmer: Bool = false }
 
 // A driver is `locked` until the pedal has been released, and only a `ready` one starts a seam. A
-// hand on the wheel keeps the motor off, but doesn't change the status.
+// hand on the wheel keeps the motor off, and has no status of its own.
 pub type Status = locked | ready | sewing | paused | faulted(Fault)
 
 internal type Mode = locked | ready | running(Run) | faulted(Fault)
@@ -70,6 +70,11 @@ pub type Driver {
   claim if @outputs().motor > 0 { @wheel.state == :driven and not @wheel.bars_motor() }
   claim @outputs().motor <= @tuning.settings.top_speed
   claim if @mode is :running(run) { run.is_sound(@tuning, @shaft) }
+
+  // No press or heel outlasts a hand.
+  claim if @mode is :running(run) and @wheel.bars_motor() {
+    run.is_asked_for(by_press: false, by_heel: false)
+  }
 
   // Only a tick starts or ends a seam, so no other call can lose a record.
   claim every method except [on_tick] { (@mode is :running(_)) == (old @mode is :running(_)) }
@@ -227,7 +232,10 @@ pub fn Driver.on_shaft(edit self, reading: u16, now_us: u32) {
 
   step = @shaft.read(angle, now_us)
   if step != 0 { @wheel.move_to(angle) }
-  if edit @mode is :running(run) { run.advance(@tuning, @shaft, step, now_us) }
+  if edit @mode is :running(run) {
+    run.advance(@tuning, @shaft, step, now_us)
+    if @wheel.bars_motor() { run.call_off(now_us) }
+  }
 }
 
 // Whether the next seams, and any that's being sewn, are this one.

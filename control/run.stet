@@ -27,7 +27,6 @@ type Stage =
   | pausing(Position)
   | settling(Position)  // The motor is off, and the shaft may still be coasting to the pause.
   | paused
-  | held            // A hand came before the motor had started, so the pedal has to be worked anew.
   | ending          // The seam runs to its end, whatever the pedal does.
   | landing         // The motor is off, and the shaft may still be coasting to the end.
   | aborted(Fault)  // Everything is off, and the record waits for the shaft to stand still.
@@ -109,10 +108,9 @@ pub spec fn Run.is_sound(self, tuning: Tuning, shaft: Shaft) -> Bool {
 }
 
 // Whether a press or a heel that counted is behind any wish of the seam's to run the motor.
-pub spec fn Run.is_asked_for(self, by_press: Bool, by_heel: Bool, wheel: Wheel) -> Bool {
+pub spec fn Run.is_asked_for(self, by_press: Bool, by_heel: Bool) -> Bool {
   (by_heel or not @was_heeled or @stage is :aborted(_)) and match @stage {
-    // The tick after a hand has come calls off a press.
-    :following | :pausing(_) | :ending => by_press or @was_heeled or wheel.state == :in_hand(0)
+    :following | :pausing(_) | :ending => by_press or @was_heeled
     else => @motor == 0
   }
 }
@@ -133,13 +131,8 @@ pub fn Run.tick(
   if @trimmer() { @trim(tuning, shaft) }
 
   match @stage {
-    :following | :pausing(_) | :paused | :held | :ending if wheel.bars_motor() => {
-      @hold_back(pedal)
-      return none
-    }
+    :paused if wheel.bars_motor() => if pedal.position() == :broken { @abort(:broken_pedal) }
     :following | :pausing(_) | :paused => @obey(tuning, pedal, shaft)
-    :held if pedal.position() is :pressed | :heeled => @obey(tuning, pedal, shaft)
-    :held => @hold_back(pedal)
     :settling(stop) => if shaft.is_still() {
       if @rests_at(tuning, stop) {
         @stage = :paused
@@ -184,6 +177,16 @@ pub fn Run.advance(edit self, tuning: Tuning, shaft: Shaft, step: Step, now_us: 
   @stop_if_there(tuning, shaft)
 }
 
+// Runs when a hand moves the wheel, and calls off any press or heel that hasn't started the motor.
+pub fn Run.call_off(edit self, now_us: u32) {
+  @was_heeled = false
+  match @stage {
+    :following | :pausing(_) => @stage = :paused
+    :ending => @take_back_heel(now_us)
+    :settling(_) | :paused | :landing | :aborted(_) => {}
+  }
+}
+
 // Switches everything off. The first fault is the one that's reported.
 pub fn Run.abort(edit self, fault: Fault) {
   if @stage is not :aborted(_) { @stage = :aborted(fault) }
@@ -210,7 +213,11 @@ fn Run.trim(edit self, tuning: Tuning, shaft: Shaft) {
 fn Run.follow_reverse(edit self, sent_us: u32?) {
   stitch = @horizon / turn
   command = Command { aim: stitch * turn, sent_ms: @duration_ms, sent_us }
-  @reverser.follow(@plan.switch_for(stitch + 1), command)
+  switch = @plan.switch_for(stitch + 1)
+
+  // A heel that's called off lets a switch be made twice, and the first is long overdue by then.
+  if @reverser.pending[switch] is not none { @abort(:missed_reverse) }
+  @reverser.follow(switch, command)
 }
 
 fn Run.judge_reverse(edit self, tuning: Tuning, now: Now) {
@@ -280,16 +287,6 @@ fn Run.obey(edit self, tuning: Tuning, pedal: Pedal, shaft: Shaft) {
   }
 }
 
-// Stands in for `obey` while the motor may not start. A press that was about to start it is called
-// off, and so is a heel if the pedal is still down.
-fn Run.hold_back(edit self, pedal: Pedal) {
-  match pedal.position() {
-    :broken => @abort(:broken_pedal)
-    :released if @was_heeled => {}
-    :released | :pressed | :heeled => if not @is_paused() { @stage = :held }
-  }
-}
-
 // Picks the first stop that the brake can make. If that's in the last stitch, the seam just ends.
 fn Run.pause(edit self, tuning: Tuning, shaft: Shaft) {
   creep_speed = tuning.settings.creep_speed
@@ -315,6 +312,17 @@ fn Run.end_soon(edit self, tuning: Tuning, shaft: Shaft) {
     @wait_ms = settings.reverse_delay_us.ceil_div(1000)
     @follow_reverse(none)
   }
+}
+
+// Undoes `end_soon`, while the motor is still waiting for the reverse solenoid.
+fn Run.take_back_heel(edit self, now_us: u32) {
+  // A shaft that was flung toward its next stitch can't have its feed turned back in time.
+  if @horizon / turn > @plan.turning_stitch() { return @abort(:missed_reverse) }
+
+  was_reversing = @reverse()
+  @plan.restore()
+  @stage = :paused
+  if @reverse() != was_reversing { @follow_reverse(now_us) }
 }
 
 // The first stitch that the end lock can turn back from.
@@ -385,7 +393,7 @@ fn Run.planned_speed(self, tuning: Tuning, shaft: Shaft) -> Speed {
   creep_from = match @stage {
     :following | :ending => @plan.last * turn + @creep_angle(tuning)
     :pausing(stop) => stop - tuning.approach
-    :settling(_) | :paused | :held | :landing | :aborted(_) => return 0
+    :settling(_) | :paused | :landing | :aborted(_) => return 0
   }
 
   here = @motor_position(tuning, shaft)

@@ -38,18 +38,21 @@ SeamTooShort is Shown {
 pub fn Seam.shortest(self) -> StitchCount { max(1, 2 * @start_lock + 3 * @end_lock) }
 
 // Stitches are numbered from 1. A free seam is planned as the longest one, and then shortened.
-pub type Plan { pub readonly seam: Seam, pub readonly last: StitchCount }
-  where last >= seam.shortest()
+pub type Plan { pub readonly seam: Seam, whole: StitchCount, pub readonly last: StitchCount }
+  where seam.shortest() <= last <= whole
 
 pub fn Plan.new(seam: Seam) -> Plan fails SeamTooShort {
   last = seam.stitches else max_stitches
   if last < seam.shortest() { fail SeamTooShort { shortest: seam.shortest() } }
-  Plan { seam, last }
+  Plan { seam, whole: last, last }
 }
 
 // Ends the seam on the given stitch, or as soon after as its locks allow, unless it ends sooner
 // already.
 pub fn Plan.shorten(edit self, stitch: Int) { @last = min(@last, max(stitch, @seam.shortest())) }
+
+// Undoes `shorten`.
+pub fn Plan.restore(edit self) { @last = @whole }
 
 pub fn Plan.is_abandoned(self) -> Bool { @seam.stitches is some(count) and count != @last }
 

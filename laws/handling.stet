@@ -10,7 +10,7 @@ pub data Onlooker {
   // From when a hand comes, until it's gone and the last 50 ticks have read the pedal as released.
   is_pedal_void: Bool = false,
 
-  // Whether a pedal that wasn't void has been pressed since the last hand, or heeled in this seam.
+  // Whether a pedal that wasn't void has been pressed, or heeled in this seam, since the last hand.
   was_pressed: Bool = false,
   was_heeled: Bool = false,
   unmoved_ms: Size = 0,
@@ -23,6 +23,7 @@ fn Onlooker.see_movement(edit self, angle: Angle) {
     @has_hand = true
     @is_pedal_void = true
     @was_pressed = false
+    @was_heeled = false
   }
 }
 
@@ -53,7 +54,7 @@ spec fn Onlooker.agrees_with(self, driver: Driver) -> Bool {
     and @is_pedal_void == driver.wheel.bars_motor()
     and @released_ms == (if 200 <= driver.pedal.reading <= 319 { driver.pedal.held_ms } else { 0 })
     and if driver.mode is :running(run) {
-      run.is_asked_for(@was_pressed, @was_heeled, driver.wheel)
+      run.is_asked_for(@was_pressed, @was_heeled)
     } else {
       true
     }
@@ -78,7 +79,7 @@ pub fn look_on(settings: Settings, seam: Seam, angle: Angle, calls: [Call]) -> (
   // The motor is off while a hand is on the wheel, and after it until the pedal has been released.
   claim if succeeds and (result.0.has_hand or result.0.is_pedal_void) { result.1 == 0 }
 
-  // Nor does it start later from a press or a heel that was made then.
+  // Nor does it start later from a press or a heel that was made then or before.
   claim if succeeds and result.1 > 0 { result.0.was_pressed or result.0.was_heeled }
 
   var driver = Driver(settings, seam, angle), onlooker = Onlooker { rest: angle }

@@ -129,50 +129,70 @@ test "a hand in a seam's first millisecond keeps the motor off until a new press
   machine.turn_handwheel(30, pedal, 20ms)
   machine.hold(pedal, 1s)
   expect machine.motor_on_ms == 0 and machine.records.is_empty()
+  expect machine.driver.status() == :paused
   expect_new_press_to_finish(edit machine)
 }
 
-test "a heel that's waiting for the reverse solenoid has to be made anew if it's still down" {
-  seam = Seam { end_lock: 1 }
+// The heel has switched the reverse solenoid on, and the motor is waiting for that to move.
+fn just_heeled(seam: Seam) -> Machine {
   var machine = paused(seam)
-  before = machine.motor_on_ms
   machine.hold(heeled, 5ms)
-  expect machine.driver.outputs().reverse
+  expect machine.driver.outputs().reverse and machine.driver.outputs().motor == 0
+  machine
+}
 
-  machine.turn_handwheel(30, heeled)
+test "a heel that's waiting for the reverse solenoid has to be made anew" {
+  seam = Seam { end_lock: 1 }
+  var machine = just_heeled(seam)
+  before = machine.motor_on_ms
+  machine.turn_handwheel(30, each(heeled, released))
   machine.hold(released, 1s)
   expect machine.motor_on_ms == before and machine.records.is_empty()
+  expect machine.driver.status() == :paused and not machine.reverse.is_on
 
   var unplugged = copy machine
   expect not starts_motor(edit unplugged, 0)
   expect only_record(unplugged).outcome == :faulted(:broken_pedal)
 
-  machine.hold(each(heeled, floored), 5ms)
-  machine.hold(released, 1s)
-  expect only_record(machine).outcome == :finished and machine.cloth == pattern(seam, 3)
-}
-
-test "if that heel was over before the hand came, it waits until the hand is gone" {
-  seam = Seam { end_lock: 1 }
-  var machine = paused(seam)
-  before = machine.motor_on_ms
+  // The hand has taken the needle past its stop, so the new heel turns back a stitch later.
   machine.hold(heeled, 5ms)
-  machine.turn_handwheel(30)
-  machine.hold(released, 240ms)
-  expect machine.motor_on_ms == before
-
   machine.hold(released, 1s)
-  expect only_record(machine).outcome == :finished and machine.cloth == pattern(seam, 3)
+  expect only_record(machine).outcome == :finished and machine.cloth == pattern(seam, 4)
 }
 
-test "a heel while the shaft coasts to a pause is kept until a hand is gone" {
+test "once that heel is called off, the wheel and a press sew on as if it had never come" {
+  seam = Seam { ..plain, end_lock: 1 }
+  var machine = just_heeled(seam)
+  machine.turn_handwheel(each(-30, 30, 800))
+  machine.hold(released, 250ms)
+  expect_new_press_to_finish(edit machine)
+  expect machine.cloth == pattern(seam, 40)
+}
+
+test "it's a fault if the needle leaves the cloth before that heel's feed has turned back" {
+  var machine = just_heeled(Seam { end_lock: 1 })
+  machine.hold(released, 12ms)
+  for _ in 0..20 {
+    machine.turn_handwheel(4, per_degree: 0ms)
+    machine.hold(released, 1ms)
+  }
+
+  expect machine.reverse.strokes.map(stroke => stroke.angle > 70) == [false, true]
+  expect machine.driver.status() == :faulted(:missed_reverse)
+}
+
+test "a heel while the shaft coasts to a pause is called off by a hand" {
   var machine = between_seams(Seam { ..plain, trim: true })
   machine.hold(floored, 30ms)
   while machine.driver.outputs().motor > 0 { machine.hold(released, 1ms) }
   while machine.driver.status() != :paused { machine.hold(heeled, 1ms) }
   machine.turn_handwheel(5, per_degree: 0ms)
   expect not starts_motor(edit machine, each(released, heeled), 240ms)
+  expect not starts_motor(edit machine, released) and machine.driver.status() == :paused
 
-  machine.hold(released, 1s)
+  var pressing = copy machine
+  expect_new_press_to_finish(edit pressing)
+
+  machine.hold(heeled, 1s)
   expect only_record(machine).outcome == :abandoned and only_record(machine).is_trimmed
 }

@@ -99,6 +99,7 @@ test "a command from a pause is judged too" {
   }
 
   machine.hold(released, 1s)
+  machine.hold(heeled, 1s)
   expect machine.reverse.strokes[0].angle == angle and only_record(machine).outcome == outcome
 }
 
