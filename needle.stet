@@ -14,6 +14,7 @@ import ./control/run { Run }
 import ./control/seam as seams { Plan }
 import ./control/settings { Tuning }
 import ./control/shaft { Shaft }
+import ./control/sides
 import ./control/trimmer
 import ./control/units
 import ./control/wheel { Wheel }
@@ -23,6 +24,9 @@ pub type Trimmer = trimmer.Trimmer
 pub type BadSettings = settings.BadSettings
 pub type Seam = seams.Seam
 pub type SeamTooShort = seams.SeamTooShort
+pub type Side = sides.Side
+pub type Sides = sides.Sides
+pub type BadSides = sides.BadSides
 pub type Needle = settings.Needle
 pub type StitchRecord = records.StitchRecord
 pub type Outcome = records.Outcome
@@ -36,7 +40,8 @@ pub type Delay = units.Delay
 pub type SewingSpeed = settings.SewingSpeed
 pub type MotorDelay = settings.MotorDelay
 pub type Tolerance = settings.Tolerance
-pub type StitchCount = seams.StitchCount
+pub type StitchCount = sides.StitchCount
+pub type SideNumber = sides.SideNumber
 pub type LockLength = seams.LockLength
 
 // `motor` is the speed to turn at, and 0 means to brake. A solenoid is true when it's on.

@@ -1,17 +1,17 @@
 // What the operator asks for, and the plan of stitches that it comes to.
 import ./settings { Needle }
-
-// Over four months of sewing at 5,000 stitches a minute.
-pub const max_stitches = 1_000_000_000
-pub type StitchCount = Int where 1 <= it <= max_stitches
+import ./sides { Side, SideNumber, Sides, StitchCount, max_stitches }
 
 // The stitches in each direction of a lock. 0 is no lock.
 pub type LockLength = Int where 0 <= it <= 99
 
 pub data Seam {
-  // The count includes the locks. With no count, the seam is free, and goes on until the pedal is
-  // heeled.
+  // The count includes the locks. With no count and no sides, the seam is free, and goes on until
+  // the pedal is heeled.
   stitches: StitchCount? = none,
+
+  // In place of a count. The machine stops at the corner between each side and the next.
+  sides: Sides? = none,
 
   // The seam starts with this many stitches forward and as many back.
   start_lock: LockLength = 0,
@@ -24,26 +24,53 @@ pub data Seam {
 
   // Whether the thread is cut at the end. If so, the seam ends with the needle up.
   trim: Bool = false,
-}
+} where stitches is none or sides is none
 
-pub data SeamTooShort { shortest: StitchCount }
+// If the seam was given as sides, this is about the first that's too short.
+pub data SeamTooShort { shortest: StitchCount, side: SideNumber? = none }
 
 SeamTooShort is Shown {
   fn text(self) -> Text {
-    "a seam with these locks needs at least {@shortest} stitches"
+    side = @side else return "a seam with these locks needs at least {@shortest} stitches"
+    "with these locks, side {side} needs at least {@shortest.with_noun("stitch", "stitches")}"
   }
 }
 
 // The end lock needs its own length of seam to sew back over.
 pub fn Seam.shortest(self) -> StitchCount { max(1, 2 * @start_lock + 3 * @end_lock) }
 
+// A seam that wasn't given as sides has just one.
+pub fn Seam.last_side(self) -> SideNumber { @sides?.size else 1 }
+
+pub fn Seam.side(self, number: SideNumber) -> Side {
+  require number <= @last_side()
+
+  if @sides is some(given) { given.all()[number - 1] } else { Side { stitches: @stitches } }
+}
+
+// A heel can put the end lock on any side.
+fn Seam.shortest_side(self, number: SideNumber) -> StitchCount {
+  for_start = if number == 1 { 2 * @start_lock } else { 0 }
+  for_end = if number == @last_side() { 2 * @end_lock } else { 0 }
+  max(1, for_start + @end_lock + for_end)
+}
+
 // Stitches are numbered from 1. A free seam is planned as the longest one, and then shortened.
 pub type Plan { pub readonly seam: Seam, whole: StitchCount, pub readonly last: StitchCount }
   where seam.shortest() <= last <= whole
 
 pub fn Plan.new(seam: Seam) -> Plan fails SeamTooShort {
-  last = seam.stitches else max_stitches
-  if last < seam.shortest() { fail SeamTooShort { shortest: seam.shortest() } }
+  var last = 0
+  for side in 1..=seam.last_side() {
+    count = seam.side(side).stitches else (max_stitches - last)
+    shortest = seam.shortest_side(side)
+    if count < shortest {
+      fail SeamTooShort { shortest, side: seam.sides.map(_ => side) }
+    }
+
+    last += count
+  }
+
   Plan { seam, whole: last, last }
 }
 
@@ -54,7 +81,9 @@ pub fn Plan.shorten(edit self, stitch: Int) { @last = min(@last, max(stitch, @se
 // Undoes `shorten`.
 pub fn Plan.restore(edit self) { @last = @whole }
 
-pub fn Plan.is_abandoned(self) -> Bool { @seam.stitches is some(count) and count != @last }
+pub fn Plan.is_abandoned(self) -> Bool {
+  @seam.side(@seam.last_side()).stitches is not none and @last != @whole
+}
 
 // The last stitch before the end lock.
 pub fn Plan.turning_stitch(self) -> Int { @last - 2 * @seam.end_lock }

@@ -1,5 +1,5 @@
 // Helpers for the tests that run the driver on the simulated machine.
-import ../needle { Driver, Seam, Settings, StitchRecord, Trimmer }
+import ../needle { Driver, Seam, Settings, Side, Sides, StitchRecord, Trimmer }
 import ../simulator { Machine, Mechanics, released }
 
 // The limit that README.md gives.
@@ -15,6 +15,8 @@ pub fn ready(
   machine.hold(released, 50ms)
   machine
 }
+
+pub fn counted(counts: [Int]) -> Sides { Sides(counts.map(stitches => Side { stitches })) }
 
 pub fn rests_near(machine: Machine, angle: Int, tolerance: Int = 3) -> Bool {
   machine.speed == 0.0 and (machine.angle() - angle).abs() <= tolerance
