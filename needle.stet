@@ -29,6 +29,7 @@ pub type Sides = sides.Sides
 pub type BadSides = sides.BadSides
 pub type Needle = settings.Needle
 pub type StitchRecord = records.StitchRecord
+pub type Progress = records.Progress
 pub type Outcome = records.Outcome
 pub type Fault = records.Fault
 
@@ -49,7 +50,7 @@ pub data Outputs { motor: Speed = 0, reverse: Bool = false, trimmer: Bool = fals
 
 // A driver is `locked` until the pedal has been released, and only a `ready` one starts a seam. A
 // hand on the wheel keeps the motor off, and has no status of its own.
-pub type Status = locked | ready | sewing | paused | faulted(Fault)
+pub type Status = locked | ready | sewing | paused | corner | faulted(Fault)
 
 internal type Mode = locked | ready | running(Run) | faulted(Fault)
 
@@ -71,7 +72,7 @@ pub type Driver {
 
   // Nothing moves outside a seam, or after a fault.
   claim if @status() is :locked | :ready | :faulted(_) { @outputs() == Outputs {} }
-  claim if @status() == :paused { @outputs().motor == 0 }
+  claim if @status() is :paused | :corner { @outputs().motor == 0 }
   claim if @outputs().motor > 0 { @wheel.state == :driven and not @wheel.bars_motor() }
   claim @outputs().motor <= @tuning.settings.top_speed
   claim if @mode is :running(run) { run.is_sound(@tuning, @shaft) }
@@ -147,9 +148,15 @@ pub fn Driver.status(self) -> Status {
     :locked => :locked
     :ready => :ready
     :running(run) if run.fault() is some(fault) => :faulted(fault)
+    :running(run) if run.is_at_corner() => :corner
     :running(run) => if run.is_paused() { :paused } else { :sewing }
     :faulted(fault) => :faulted(fault)
   }
+}
+
+// Where a seam has got to, for a display. At a corner, it's on the side just sewn.
+pub fn Driver.progress(self) -> Progress? {
+  if @mode is :running(run) { run.progress() } else { none }
 }
 
 pub fn Driver.angle(self) -> Angle { @shaft.angle }
@@ -182,10 +189,13 @@ pub fn Driver.on_tick(edit self, pedal_reading: u16) -> StitchRecord? {
       and record.stitches >= 2 * record.seam.start_lock + 3 * record.seam.end_lock
   }
 
-  // A pause begins with the needle where it was asked to stop.
-  claim if @mode is :running(run) and run.is_paused() and (old self).status() != :paused {
+  // A pause begins with the needle where it was asked to stop, and a corner with it down.
+  claim if @mode is :running(run)
+      and run.is_paused()
+      and (old self).status() is not :paused | :corner {
     machine = @tuning.settings
-    wanted = if run.plan.seam.needle == :up { machine.needle_up } else { machine.needle_down }
+    is_up = @status() == :paused and run.plan.seam.needle == :up
+    wanted = if is_up { machine.needle_up } else { machine.needle_down }
     (@angle() - wanted).abs() <= machine.stop_tolerance
   }
 

@@ -1,5 +1,6 @@
-// What a seam reports when it's over.
+// What a seam reports as it goes, and when it's over.
 import ./seam { Seam }
+import ./sides { SideNumber, max_sides }
 import ./units { Angle, Speed }
 
 pub table Fault  | reason: Str {
@@ -17,7 +18,8 @@ Fault is Shown {
   fn text(self) -> Text { @reason }
 }
 
-// A counted seam is `abandoned` if the operator heeled the pedal to end it before its count.
+// A seam is `abandoned` if the operator heeled the pedal to end it before its count or its last
+// side.
 pub type Outcome = finished | abandoned | faulted(Fault)
 
 pub data StitchRecord {
@@ -28,7 +30,10 @@ pub data StitchRecord {
   // coasted after a fault.
   stitches: Int,
 
-  // How many of those were sewn in reverse, up to any fault.
+  // How many of those were on each side. `sides` leaves out the places that the seam doesn't use.
+  stitches_by_side: [Int; max_sides],
+
+  // How many were sewn in reverse, up to any fault.
   reversed: Int,
 
   // The highest speed that was measured.
@@ -40,3 +45,8 @@ pub data StitchRecord {
   stop_angle: Angle,
   is_trimmed: Bool,
 }
+
+pub fn StitchRecord.sides(self) -> [Int] { @stitches_by_side[..@seam.last_side()] }
+
+// A free side has no number left, until a heel gives it an end.
+pub data Progress { side: SideNumber, stitches_left: Int? }

@@ -1,6 +1,6 @@
 // One seam, from the press of the pedal that starts it until the shaft stands still at its end.
 import ./pedal { Pedal }
-import ./record { Fault, Outcome, StitchRecord }
+import ./record { Fault, Outcome, Progress, StitchRecord }
 import ./reverser { Command, Now, Reverser }
 import ./seam { Plan }
 import ./settings { Tuning, most_reverse_drift }
@@ -21,7 +21,7 @@ const most_unseen = turn / 2
 // Enough for the operator to lift the needle out of the cloth by hand.
 const most_backward = 90
 
-// What the motor is doing. A position here is that of a pause.
+// What the motor is doing. A position here is that of a pause, and a corner is a kind of pause.
 type Stage =
   | following
   | pausing(Position)
@@ -48,6 +48,9 @@ pub type Run {
   // A heel that comes while the shaft is settling is obeyed once it has paused.
   was_heeled: Bool = false,
 
+  // The seam is at a corner, and the pedal has been at rest since it stopped there.
+  may_leave_corner: Bool = false,
+
   // The motor waits this long for a reverse solenoid that was switched at a standstill.
   wait_ms: Int = 0,
 
@@ -71,6 +74,8 @@ pub fn Run.new(plan: Plan, angle: Angle) -> Run {
 
 pub fn Run.is_paused(self) -> Bool { @stage is :paused }
 
+pub fn Run.is_at_corner(self) -> Bool { @is_paused() and @plan.corner == @stitches() }
+
 pub fn Run.fault(self) -> Fault? {
   if @stage is :aborted(fault) { fault } else { none }
 }
@@ -80,6 +85,13 @@ pub fn Run.stitches(self) -> Int { @furthest / turn }
 pub fn Run.reverse(self) -> Bool { @fault() is none and @plan.is_reversed(@horizon / turn + 1) }
 
 pub fn Run.trimmer(self) -> Bool { @cut == :cutting }
+
+pub fn Run.progress(self) -> Progress {
+  Progress {
+    side: @plan.side,
+    stitches_left: @plan.side_end().map(end => max(end - @stitches(), 0)),
+  }
+}
 
 // What holds between any two interrupts.
 pub spec fn Run.is_sound(self, tuning: Tuning, shaft: Shaft) -> Bool {
@@ -133,14 +145,7 @@ pub fn Run.tick(
   match @stage {
     :paused if wheel.bars_motor() => if pedal.position() == :broken { @abort(:broken_pedal) }
     :following | :pausing(_) | :paused => @obey(tuning, pedal, shaft)
-    :settling(stop) => if shaft.is_still() {
-      if @rests_at(tuning, stop) {
-        @stage = :paused
-        wheel.rest_at(shaft.angle)
-      } else {
-        @abort(:missed_stop)
-      }
-    }
+    :settling(stop) => if shaft.is_still() { @come_to_rest(tuning, shaft, stop, edit wheel) }
     :ending => {}
     :landing => if shaft.has_stopped_sewing() and @reverser.is_idle {
       return @record(shaft, @outcome(tuning))
@@ -148,6 +153,7 @@ pub fn Run.tick(
     :aborted(fault) => if shaft.has_stopped_sewing() { return @record(shaft, :faulted(fault)) }
   }
 
+  @may_leave_corner = @is_at_corner() and (@may_leave_corner or pedal.is_at_rest())
   @stop_if_there(tuning, shaft)
   @motor = @planned_speed(tuning, shaft)
   if @motor > 0 { wheel.drive() }
@@ -162,6 +168,7 @@ pub fn Run.advance(edit self, tuning: Tuning, shaft: Shaft, step: Step, now_us: 
   @position = Position.of(@position + step) else panic("no seam lasts a million years")
   if @position > @furthest {
     is_new_stitch = @position / turn > @stitches()
+    if is_new_stitch and @is_at_corner() { @plan.turn_corner() }
     @furthest = @position
     if is_new_stitch and @fault() is none and @plan.is_reversed(@stitches()) { @reversed += 1 }
   }
@@ -245,7 +252,24 @@ fn Run.shaft_fault(self, tuning: Tuning, shaft: Shaft, step: Step) -> Fault? {
   if step.abs() > longest_step { return :broken_sensor }
   if shaft.mean_speed * 4 > tuning.settings.top_speed * 5 { return :too_fast }
   if @furthest - @position > most_backward { return :ran_backward }
-  if @position > @end(tuning) + tuning.settings.stop_tolerance { :missed_stop } else { none }
+
+  // Only the handwheel may take the shaft past a corner.
+  latest_stop = if @corner_stop(tuning) is some(stop) and not @is_paused() {
+    stop
+  } else {
+    @end(tuning)
+  }
+
+  if @position > latest_stop + tuning.settings.stop_tolerance { :missed_stop } else { none }
+}
+
+fn Run.come_to_rest(edit self, tuning: Tuning, shaft: Shaft, stop: Position, edit wheel: Wheel) {
+  // An earlier pause can only have made the corner's stitch by overrunning, and rocking back.
+  has_overrun = @plan.corner == @stitches() and @corner_stop(tuning) != stop
+  if has_overrun or not @rests_at(tuning, stop) { return @abort(:missed_stop) }
+
+  @stage = :paused
+  wheel.rest_at(shaft.angle)
 }
 
 fn Run.rests_at(self, tuning: Tuning, stop: Position) -> Bool {
@@ -264,6 +288,7 @@ fn Run.record(self, shaft: Shaft, outcome: Outcome) -> StitchRecord {
     seam: @plan.seam,
     outcome,
     stitches: @stitches(),
+    stitches_by_side: @plan.stitches_by_side(@stitches()),
     reversed: @reversed,
     peak_speed: @peak_speed,
     duration_ms: @duration_ms,
@@ -277,22 +302,37 @@ fn Run.record(self, shaft: Shaft, outcome: Outcome) -> StitchRecord {
 fn Run.obey(edit self, tuning: Tuning, pedal: Pedal, shaft: Shaft) {
   wish = if @was_heeled { :heeled } else { pedal.position() }
   match wish {
-    :pressed => {
-      @pace = pedal.speed(tuning.settings.creep_speed, tuning.settings.top_speed)
-      @stage = :following
-    }
+    :pressed => if @may_leave_corner or not @is_at_corner() { @follow(tuning, pedal) }
     :released => if @stage is :following { @pause(tuning, shaft) }
     :heeled => @end_soon(tuning, shaft)
     :broken => @abort(:broken_pedal)
   }
 }
 
-// Picks the first stop that the brake can make. If that's in the last stitch, the seam just ends.
+fn Run.follow(edit self, tuning: Tuning, pedal: Pedal) {
+  if @is_at_corner() { @plan.turn_corner() }
+  @pace = pedal.speed(tuning.settings.creep_speed, tuning.settings.top_speed)
+  @stage = :following
+}
+
+// Picks the first stop that the brake can make. If that's in the side's last stitch, the seam stops
+// at the corner, or just ends.
 fn Run.pause(edit self, tuning: Tuning, shaft: Shaft) {
   creep_speed = tuning.settings.creep_speed
   angle = tuning.settings.stop_angle(@plan.seam.needle)
-  stitch = (@slowed_at(tuning, shaft, creep_speed) + tuning.approach - angle).ceil_div(turn)
-  @stage = if stitch < @plan.last { :pausing(stitch * turn + angle) } else { :ending }
+  var stitch = (@slowed_at(tuning, shaft, creep_speed) + tuning.approach - angle).ceil_div(turn)
+
+  // The corner that has just been left isn't stopped at again, with the needle up.
+  if @plan.side > 1 { stitch = max(stitch, @plan.side_start + 1) }
+
+  @stage = if @corner_stop(tuning) is some(stop) and stitch >= stop / turn {
+    :pausing(stop)
+  } else if stitch < @plan.last {
+    :pausing(stitch * turn + angle)
+  } else {
+    :ending
+  }
+
   @pace = max(@motor, creep_speed)
 }
 
@@ -362,6 +402,10 @@ fn Run.end_angle(self, tuning: Tuning) -> Angle {
 
 fn Run.end(self, tuning: Tuning) -> Int { @plan.last * turn + @end_angle(tuning) }
 
+fn Run.corner_stop(self, tuning: Tuning) -> Position? {
+  (try @plan.corner) * turn + tuning.settings.needle_down
+}
+
 // The angle of the last stitch at which the shaft has to be down to the creep speed. It's negative
 // if that's before the stitch is made.
 fn Run.creep_angle(self, tuning: Tuning) -> Int {
@@ -376,6 +420,7 @@ fn Run.stop_if_there(edit self, tuning: Tuning, shaft: Shaft) {
   coasts_to = @position + tuning.coast
   @stage = match @stage {
     :pausing(stop) if coasts_to >= stop => :settling(stop)
+    :following if @corner_stop(tuning) is some(stop) and coasts_to >= stop => :settling(stop)
     :following | :ending if coasts_to >= @end(tuning) => :landing
     else => return
   }
@@ -391,6 +436,7 @@ fn Run.planned_speed(self, tuning: Tuning, shaft: Shaft) -> Speed {
   if @wait_ms > 0 { return 0 }
 
   creep_from = match @stage {
+    :following if @corner_stop(tuning) is some(stop) => stop - tuning.approach
     :following | :ending => @plan.last * turn + @creep_angle(tuning)
     :pausing(stop) => stop - tuning.approach
     :settling(_) | :paused | :landing | :aborted(_) => return 0

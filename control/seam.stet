@@ -1,6 +1,6 @@
 // What the operator asks for, and the plan of stitches that it comes to.
 import ./settings { Needle }
-import ./sides { Side, SideNumber, Sides, StitchCount, max_stitches }
+import ./sides { Side, SideNumber, Sides, StitchCount, max_sides, max_stitches }
 
 // The stitches in each direction of a lock. 0 is no lock.
 pub type LockLength = Int where 0 <= it <= 99
@@ -42,10 +42,17 @@ pub fn Seam.shortest(self) -> StitchCount { max(1, 2 * @start_lock + 3 * @end_lo
 // A seam that wasn't given as sides has just one.
 pub fn Seam.last_side(self) -> SideNumber { @sides?.size else 1 }
 
+pub fn Seam.is_free(self) -> Bool { @side(@last_side()).stitches is none }
+
 pub fn Seam.side(self, number: SideNumber) -> Side {
   require number <= @last_side()
 
   if @sides is some(given) { given.all()[number - 1] } else { Side { stitches: @stitches } }
+}
+
+// The last stitch of a side that follows `start` others, unless it's the last side.
+fn Seam.corner_after(self, number: SideNumber, start: Size) -> StitchCount? {
+  if number < @last_side() { start + (try @side(number).stitches) } else { none }
 }
 
 // A heel can put the end lock on any side.
@@ -56,8 +63,18 @@ fn Seam.shortest_side(self, number: SideNumber) -> StitchCount {
 }
 
 // Stitches are numbered from 1. A free seam is planned as the longest one, and then shortened.
-pub type Plan { pub readonly seam: Seam, whole: StitchCount, pub readonly last: StitchCount }
-  where seam.shortest() <= last <= whole
+pub type Plan {
+  pub readonly seam: Seam,
+  whole: StitchCount,
+  pub readonly last: StitchCount,
+
+  // The side that the seam is on, and the stitches of those before it.
+  pub readonly side: SideNumber = 1,
+  pub readonly side_start: Size = 0,
+
+  // That side's last stitch, unless the seam ends on it.
+  pub readonly corner: StitchCount?,
+} where seam.shortest() <= last <= whole
 
 pub fn Plan.new(seam: Seam) -> Plan fails SeamTooShort {
   var last = 0
@@ -71,19 +88,47 @@ pub fn Plan.new(seam: Seam) -> Plan fails SeamTooShort {
     last += count
   }
 
-  Plan { seam, whole: last, last }
+  Plan { seam, whole: last, last, corner: seam.corner_after(1, 0) }
+}
+
+// Goes on to the next side, if there is one.
+pub fn Plan.turn_corner(edit self) {
+  side_start = @corner else return
+  side = @side + 1
+  self = Plan { ..self, side, side_start, corner: @seam.corner_after(side, side_start) }
+}
+
+// Shares out a seam's stitches so far. The side that it's on gets all since the last corner.
+pub fn Plan.stitches_by_side(self, stitches: Int) -> [Int; max_sides] {
+  var counts = [0; max_sides]
+  for side in 1..@side {
+    counts[side - 1] = @seam.side(side).stitches else panic("only the last side is free")
+  }
+
+  counts[@side - 1] = stitches - @side_start
+  counts
 }
 
 // Ends the seam on the given stitch, or as soon after as its locks allow, unless it ends sooner
 // already.
-pub fn Plan.shorten(edit self, stitch: Int) { @last = min(@last, max(stitch, @seam.shortest())) }
+pub fn Plan.shorten(edit self, stitch: Int) {
+  @last = min(@last, max(stitch, @seam.shortest()))
+  @corner = none
+}
 
 // Undoes `shorten`.
-pub fn Plan.restore(edit self) { @last = @whole }
-
-pub fn Plan.is_abandoned(self) -> Bool {
-  @seam.side(@seam.last_side()).stitches is not none and @last != @whole
+pub fn Plan.restore(edit self) {
+  @last = @whole
+  @corner = @seam.corner_after(@side, @side_start)
 }
+
+// The last stitch of the side that the seam is on, unless that's free and hasn't been shortened.
+pub fn Plan.side_end(self) -> StitchCount? {
+  is_open = @side == @seam.last_side() and @seam.is_free() and @last == @whole
+  if is_open { none } else { @corner else @last }
+}
+
+pub fn Plan.is_abandoned(self) -> Bool { not @seam.is_free() and @last != @whole }
 
 // The last stitch before the end lock.
 pub fn Plan.turning_stitch(self) -> Int { @last - 2 * @seam.end_lock }

@@ -1,6 +1,6 @@
 // Helpers for the tests that run the driver on the simulated machine.
 import ../needle { Driver, Seam, Settings, Side, Sides, StitchRecord, Trimmer }
-import ../simulator { Machine, Mechanics, released }
+import ../simulator { Machine, Mechanics, floored, released }
 
 // The limit that README.md gives.
 pub const most_jitter_us: u16 = 10
@@ -17,6 +17,20 @@ pub fn ready(
 }
 
 pub fn counted(counts: [Int]) -> Sides { Sides(counts.map(stitches => Side { stitches })) }
+
+pub const label = Seam { sides: counted([14, 6, 10, 10]), start_lock: 2, end_lock: 2, trim: true }
+
+pub fn press_anew(edit machine: Machine, time: Duration = 2s) {
+  machine.hold(released, 50ms)
+  machine.hold(floored, time)
+}
+
+// A machine at the seam's first corner, with the pedal still floored.
+pub fn at_corner(seam: Seam = label, settings: Settings = Settings {}) -> Machine {
+  var machine = ready(seam, settings)
+  press_anew(edit machine)
+  machine
+}
 
 pub fn rests_near(machine: Machine, angle: Int, tolerance: Int = 3) -> Bool {
   machine.speed == 0.0 and (machine.angle() - angle).abs() <= tolerance
