@@ -345,6 +345,17 @@ fn Run.end_soon(edit self, tuning: Tuning, shaft: Shaft) {
     last = max(last, @earliest_turn(tuning, shaft) + 2 * @plan.seam.end_lock)
   }
 
+  if @plan.corner is some(corner) and not @is_at_corner() {
+    // If it's too late to turn the feed on the corner's stitch, the heel waits for the stop there.
+    if @plan.seam.end_lock > 0 and @horizon >= corner * turn {
+      @stage = :pausing(corner * turn + settings.needle_down)
+      @pace = max(@motor, settings.creep_speed)
+      return
+    }
+
+    last = min(last, corner + 2 * @plan.seam.end_lock)
+  }
+
   @plan.shorten(last)
   @stage = :ending
   @pace = max(@motor, min(settings.lock_speed, settings.top_speed))
@@ -447,14 +458,16 @@ fn Run.planned_speed(self, tuning: Tuning, shaft: Shaft) -> Speed {
   tuning.curve.limit(speed, tuning.settings.creep_speed, creep_from - here)
 }
 
-// Keeps to the lock speed in the start lock, and from the command that begins the end lock.
+// Keeps to the lock speed in the start lock, and from the command that begins the end lock. A heel
+// may begin that at a corner.
 fn Run.limit_for_locks(self, tuning: Tuning, wanted: Speed, here: Forecast) -> Speed {
   lock_speed = tuning.settings.lock_speed
   start_lock = @plan.seam.start_lock
   if start_lock > 0 and @position < 2 * start_lock * turn { return min(wanted, lock_speed) }
   if @plan.seam.end_lock == 0 { return wanted }
 
-  command_at = @plan.turning_stitch() * turn - travel(lock_speed, tuning.settings.reverse_delay_us)
+  turns_from = @plan.corner else @plan.turning_stitch()
+  command_at = turns_from * turn - travel(lock_speed, tuning.settings.reverse_delay_us)
   tuning.curve.limit(wanted, lock_speed, command_at - here)
 }
 

@@ -109,10 +109,11 @@ pub fn Plan.stitches_by_side(self, stitches: Int) -> [Int; max_sides] {
   counts
 }
 
-// Ends the seam on the given stitch, or as soon after as its locks allow, unless it ends sooner
-// already.
+// Ends the seam on the given stitch, or as soon after as its locks allow on this side, unless it
+// ends sooner already.
 pub fn Plan.shorten(edit self, stitch: Int) {
-  @last = min(@last, max(stitch, @seam.shortest()))
+  earliest = max(@seam.shortest(), @side_start + max(1, 3 * @seam.end_lock))
+  @last = min(@last, max(stitch, earliest))
   @corner = none
 }
 
@@ -128,7 +129,9 @@ pub fn Plan.side_end(self) -> StitchCount? {
   if is_open { none } else { @corner else @last }
 }
 
-pub fn Plan.is_abandoned(self) -> Bool { not @seam.is_free() and @last != @whole }
+pub fn Plan.is_abandoned(self) -> Bool {
+  @side < @seam.last_side() or (@last != @whole and not @seam.is_free())
+}
 
 // The last stitch before the end lock.
 pub fn Plan.turning_stitch(self) -> Int { @last - 2 * @seam.end_lock }
