@@ -454,8 +454,13 @@ fn Run.planned_speed(self, tuning: Tuning, shaft: Shaft) -> Speed {
   }
 
   here = @motor_position(tuning, shaft)
-  speed = @limit_for_locks(tuning, @ramp(tuning), here)
+  speed = @limit_for_locks(tuning, @limit_for_side(tuning, @ramp(tuning)), here)
   tuning.curve.limit(speed, tuning.settings.creep_speed, creep_from - here)
+}
+
+fn Run.limit_for_side(self, tuning: Tuning, wanted: Speed) -> Speed {
+  limit = @plan.seam.side(@plan.side).speed_limit else return wanted
+  min(wanted, max(limit, tuning.settings.creep_speed))
 }
 
 // Keeps to the lock speed in the start lock, and from the command that begins the end lock. A heel

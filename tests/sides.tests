@@ -1,7 +1,7 @@
-// Which sides are accepted.
+// Which sides are accepted, and their speed limits.
 import ../needle { Driver, Seam, SeamTooShort, Settings, Side, Sides }
-import ../simulator { floored }
-import ./rig { counted, only_record, ready }
+import ../simulator { Machine, floored, heeled, released }
+import ./rig { counted, only_record, pattern, ready, rests_near }
 
 const locked = Seam { start_lock: 2, end_lock: 2 }
 
@@ -37,4 +37,38 @@ test "a free side needs room for its locks within the billion" {
   var driver = Driver(Settings {}, locked, 240)
   expect refusal(edit driver, seam)
     == if is_refused { SeamTooShort { shortest: 6, side: 2 } } else { none }
+}
+
+// Holds the pedal, and returns the most that the motor was asked for.
+fn top_command(edit machine: Machine, pedal: u16, time: Duration) -> Int {
+  var most = 0
+  for _ in 0..time.ms() {
+    machine.hold(pedal, 1ms)
+    most = max(most, machine.driver.outputs().motor)
+  }
+
+  most
+}
+
+test "a speed limit holds on its own side, and not on the next" {
+  sides = Sides([Side { stitches: 30, speed_limit: 1000 }, Side {}])
+  var machine = ready(Seam { sides, needle: :up })
+  machine.hold(released, 50ms)
+  expect top_command(edit machine, floored, 3s) == 1000
+  expect machine.driver.status() == :corner and machine.stitches == 30 and rests_near(machine, 20)
+
+  machine.hold(released, 50ms)
+  expect top_command(edit machine, floored, 1s) == 5000
+  machine.hold(heeled, 1s)
+  expect only_record(machine).outcome == :finished and rests_near(machine, 240)
+  expect only_record(machine).sides() == [30, machine.stitches - 30]
+}
+
+test "it holds in locks and after a heel, and is never under the creep speed" {
+  (speed_limit, most) = each((0, 200), (199, 200), (600, 600), (12_000, 1800))
+  seam = Seam { ..locked, sides: Sides([Side { stitches: 20, speed_limit }, Side {}]), trim: true }
+  var machine = ready(seam)
+  machine.hold(floored, 6ms)
+  expect top_command(edit machine, heeled, 4s) == most
+  expect only_record(machine).outcome == :abandoned and machine.cloth == pattern(seam, 10)
 }
