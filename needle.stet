@@ -8,6 +8,7 @@ pub module
 
 must only panic explicitly
 
+import ./control/foot
 import ./control/pedal { Pedal }
 import ./control/record as records
 import ./control/run { Run }
@@ -40,13 +41,20 @@ pub type Rate = units.Rate
 pub type Delay = units.Delay
 pub type SewingSpeed = settings.SewingSpeed
 pub type MotorDelay = settings.MotorDelay
+pub type FallMs = foot.FallMs
 pub type Tolerance = settings.Tolerance
 pub type StitchCount = sides.StitchCount
 pub type SideNumber = sides.SideNumber
 pub type LockLength = seams.LockLength
 
-// `motor` is the speed to turn at, and 0 means to brake. A solenoid is true when it's on.
-pub data Outputs { motor: Speed = 0, reverse: Bool = false, trimmer: Bool = false }
+// `motor` is the speed to turn at, and 0 means to brake. A solenoid is true when it's on, and
+// `foot` then lifts the presser foot.
+pub data Outputs {
+  motor: Speed = 0,
+  reverse: Bool = false,
+  trimmer: Bool = false,
+  foot: Bool = false,
+}
 
 // A driver is `locked` until the pedal has been released, and only a `ready` one starts a seam. A
 // hand on the wheel keeps the motor off, and has no status of its own.
@@ -140,7 +148,12 @@ pub fn Driver.select(edit self, seam: Seam) fails SeamTooShort {
 
 pub fn Driver.outputs(self) -> Outputs {
   :running(run) = @mode else return Outputs {}
-  Outputs { motor: run.motor, reverse: run.reverse(), trimmer: run.trimmer() }
+  Outputs {
+    motor: run.motor,
+    reverse: run.reverse(),
+    trimmer: run.trimmer(),
+    foot: run.foot.is_lifted,
+  }
 }
 
 pub fn Driver.status(self) -> Status {

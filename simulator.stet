@@ -32,6 +32,7 @@ pub data Mechanics {
   motor_delay_us: F64 = 4000.0,
   reverse_delay_us: Int = 15_000,
   trimmer_delay_us: Int = 12_000,
+  foot_delay_us: Int = 60_000,
 
   // The share of its speed that the motor gives up while the needle is in the cloth.
   cloth_drag: F64 = 0.05,
@@ -87,11 +88,15 @@ pub type Machine {
   pub cloth: Text = "",
   pub reverse: Solenoid = Solenoid {},
   pub trimmer: Solenoid = Solenoid {},
+  pub foot: Solenoid = Solenoid {},
 
   // Since power-on.
   pub readonly now_us: Int = 0,
   pub readonly stitches: Int = 0,
   pub readonly motor_on_ms: Int = 0,
+
+  // The part of that time in which the presser foot was up or on its way, which should be none.
+  pub readonly unheld_ms: Int = 0,
 
   // In stitches a minute.
   pub readonly speed: F64 = 0.0,
@@ -127,6 +132,7 @@ pub fn Machine.change_cloth(edit self) {
   @records.clear()
   @reverse.strokes.clear()
   @trimmer.strokes.clear()
+  @foot.strokes.clear()
   @is_feeding_backward = false
 
   // A degree back from 0 can't be told from chatter, so that needle has made its stitch already.
@@ -138,8 +144,12 @@ pub fn Machine.change_cloth(edit self) {
 pub fn Machine.hold(edit self, pedal: u16, time: Duration) {
   for _ in 0..time.ms() {
     if @driver.on_tick(pedal) is some(record) { @records.push(record) }
-    if @driver.outputs().motor > 0 { @motor_on_ms += 1 }
     @power_solenoids()
+    if @driver.outputs().motor > 0 {
+      @motor_on_ms += 1
+      if @foot.is_on or not @foot.due_us.is_empty() { @unheld_ms += 1 }
+    }
+
     for _ in 0..steps_per_ms { @step() }
   }
 }
@@ -219,11 +229,13 @@ fn Machine.power_solenoids(edit self) {
   outputs = @driver.outputs()
   @reverse.power(outputs.reverse, @now_us + @mechanics.reverse_delay_us)
   @trimmer.power(outputs.trimmer, @now_us + @mechanics.trimmer_delay_us)
+  @foot.power(outputs.foot, @now_us + @mechanics.foot_delay_us)
 }
 
 fn Machine.move_solenoids(edit self) {
   @reverse.catch_up(@now_us, @angle(), @speed)
   @trimmer.catch_up(@now_us, @angle(), @speed)
+  @foot.catch_up(@now_us, @angle(), @speed)
 }
 
 fn whole(number: F64) -> Int {

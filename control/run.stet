@@ -1,4 +1,5 @@
 // One seam, from the press of the pedal that starts it until the shaft stands still at its end.
+import ./foot { Foot }
 import ./pedal { Pedal }
 import ./record { Fault, Outcome, Progress, StitchRecord }
 import ./reverser { Command, Now, Reverser }
@@ -35,6 +36,7 @@ pub type Run {
   pub readonly plan: Plan,
   stage: Stage = :following,
   pub readonly cut: Cut = :waiting,
+  pub readonly foot: Foot = Foot(),
   pub readonly position: Position,
 
   // Stitches are counted from this, so a shaft that rocks across 0 makes just one.
@@ -45,7 +47,7 @@ pub type Run {
   pub readonly horizon: Forecast,
   pub readonly reverser: Reverser,
 
-  // A heel that comes while the shaft is settling is obeyed once it has paused.
+  // A heel that comes while the shaft is settling, or the foot is falling, is obeyed after that.
   was_heeled: Bool = false,
 
   // The seam is at a corner, and the pedal has been at rest since it stopped there.
@@ -137,6 +139,7 @@ pub fn Run.tick(
 ) -> StitchRecord? {
   @duration_ms += 1
   if @wait_ms > 0 { @wait_ms -= 1 }
+  @foot.tick()
   if pedal.position() == :heeled and not wheel.bars_motor() { @was_heeled = true }
   @judge_reverse(tuning, :tick(@duration_ms))
   @watch_for_stall(shaft)
@@ -150,7 +153,10 @@ pub fn Run.tick(
     :landing => if shaft.has_stopped_sewing() and @reverser.is_idle {
       return @record(shaft, @outcome(tuning))
     }
-    :aborted(fault) => if shaft.has_stopped_sewing() { return @record(shaft, :faulted(fault)) }
+    // The next seam knows nothing of this one's foot.
+    :aborted(fault) => if shaft.has_stopped_sewing() and @foot.is_down() {
+      return @record(shaft, :faulted(fault))
+    }
   }
 
   @may_leave_corner = @is_at_corner() and (@may_leave_corner or pedal.is_at_rest())
@@ -198,6 +204,7 @@ pub fn Run.call_off(edit self, now_us: u32) {
 pub fn Run.abort(edit self, fault: Fault) {
   if @stage is not :aborted(_) { @stage = :aborted(fault) }
   if @trimmer() { @cut = :missed }
+  @foot.lower()
   @motor = 0
 }
 
@@ -269,6 +276,10 @@ fn Run.come_to_rest(edit self, tuning: Tuning, shaft: Shaft, stop: Position, edi
   if has_overrun or not @rests_at(tuning, stop) { return @abort(:missed_stop) }
 
   @stage = :paused
+  if @is_at_corner() and @plan.seam.lift_foot and wheel.state == :driven and not @was_heeled {
+    @foot.lift(tuning.settings.foot_fall_ms)
+  }
+
   wheel.rest_at(shaft.angle)
 }
 
@@ -302,9 +313,15 @@ fn Run.record(self, shaft: Shaft, outcome: Outcome) -> StitchRecord {
 fn Run.obey(edit self, tuning: Tuning, pedal: Pedal, shaft: Shaft) {
   wish = if @was_heeled { :heeled } else { pedal.position() }
   match wish {
-    :pressed => if @may_leave_corner or not @is_at_corner() { @follow(tuning, pedal) }
+    :pressed => if @may_leave_corner or not @is_at_corner() {
+      @foot.lower()
+      if @foot.is_down() { @follow(tuning, pedal) }
+    }
     :released => if @stage is :following { @pause(tuning, shaft) }
-    :heeled => @end_soon(tuning, shaft)
+    :heeled => {
+      @foot.lower()
+      if @foot.is_down() { @end_soon(tuning, shaft) }
+    }
     :broken => @abort(:broken_pedal)
   }
 }

@@ -24,6 +24,9 @@ pub data Seam {
 
   // Whether the thread is cut at the end. If so, the seam ends with the needle up.
   trim: Bool = false,
+
+  // Whether the presser foot lifts at each corner.
+  lift_foot: Bool = false,
 } where stitches is none or sides is none
 
 // If the seam was given as sides, this is about the first that's too short.

@@ -1,5 +1,6 @@
 // Describes one machine. The defaults suit a single-needle lockstitch head.
 import ./braking { Curve }
+import ./foot { FallMs }
 import ./trimmer { Trimmer }
 import ./units { Angle, Delay, Rate, travel, turn }
 
@@ -38,6 +39,9 @@ pub data Settings {
 
   // The time from switching a solenoid on or off until it has moved.
   reverse_delay_us: Delay = 15_000,
+
+  // The motor stays off for this long after the presser foot's solenoid is switched off.
+  foot_fall_ms: FallMs = 60,
 
   // Where the shaft stops.
   needle_down: Angle = 20,

@@ -1,19 +1,20 @@
 // Seams with several sides.
 import ../needle { Needle, Progress, Seam, Settings, Side, Sides }
 import ../simulator { Machine, barely_pressed, floored, heeled, released }
-import ./rig { at_corner, counted, label, only_record, press_anew, ready, rests_near }
+import ./rig { at_corner, counted, label, lifts, only_record, press_anew, ready, rests_near }
 
 test "a label stops at each corner, and is one seam" {
   var machine = at_corner(Seam { ..label, needle: each(Needle.all) })
   for corner in [14, 20, 30] {
     expect machine.driver.status() == :corner and machine.stitches == corner
-    expect rests_near(machine, 20, 8) and machine.records.is_empty()
+    expect rests_near(machine, 20, 8) and machine.foot.is_on and machine.records.is_empty()
     press_anew(edit machine)
   }
 
   record = only_record(machine)
   expect record.outcome == :finished and record.is_trimmed and record.stitches == 40
   expect record.sides() == [14, 6, 10, 10] and machine.cloth == ">><<{">".repeat(32)}<<>>"
+  expect lifts(machine) == 3 and machine.unheld_ms == 0
 }
 
 test "a seam with no sides is reported as one" {
@@ -99,7 +100,7 @@ test "a worn brake that overruns a corner is a missed stop, on that side" {
 }
 
 test "the wheel's stitches carry on into the next side" {
-  var machine = ready(Seam { sides: counted([2, 5]) })
+  var machine = ready(Seam { sides: counted([2, 5]), lift_foot: true })
   press_anew(edit machine, 30ms)
   machine.hold(released, 500ms)
   expect machine.driver.status() == :paused and machine.stitches == 1
@@ -114,4 +115,5 @@ test "the wheel's stitches carry on into the next side" {
   machine.hold(floored, 2s)
   record = only_record(machine)
   expect record.outcome == :finished and record.stitches == 7 and record.sides() == [2, 5]
+  expect lifts(machine) == 0
 }

@@ -1,7 +1,9 @@
 // A heel in a seam with several sides.
 import ../needle { Progress, Seam, Settings, Side, Sides, Trimmer }
 import ../simulator { Machine, barely_pressed, cloth_degrees, floored, heeled, released }
-import ./rig { at_corner, counted, label, only_record, pattern, press_anew, ready, worst_reversal }
+import ./rig {
+  at_corner, counted, label, lifts, only_record, pattern, press_anew, ready, worst_reversal,
+}
 
 fn expect_ended_at_first_corner(machine: Machine) {
   record = only_record(machine)
@@ -24,6 +26,7 @@ test "a heel in the stitch before a corner sews no further forward than that" {
     machine.hold(heeled, 10ms)
     machine.hold(released, 1s)
     expect_ended_at_first_corner(machine)
+    expect lifts(machine) == 0
     if sewing.stitches == 14 { break }
     sewing.hold(floored, 1ms)
   }
@@ -41,6 +44,7 @@ test "a heel just after a corner sews on, so that its lock stays on that side" {
   record = only_record(machine)
   expect record.outcome == :abandoned and record.is_trimmed and record.stitches == 20
   expect record.sides() == [14, 6, 0, 0] and machine.cloth == ">><<{">".repeat(12)}<<>>"
+  expect lifts(machine) == 1
 }
 
 test "a heel before the last side abandons a seam, even one that it takes to its count" {

@@ -18,7 +18,13 @@ pub fn ready(
 
 pub fn counted(counts: [Int]) -> Sides { Sides(counts.map(stitches => Side { stitches })) }
 
-pub const label = Seam { sides: counted([14, 6, 10, 10]), start_lock: 2, end_lock: 2, trim: true }
+pub const label = Seam {
+  sides: counted([14, 6, 10, 10]),
+  start_lock: 2,
+  end_lock: 2,
+  trim: true,
+  lift_foot: true,
+}
 
 pub fn press_anew(edit machine: Machine, time: Duration = 2s) {
   machine.hold(released, 50ms)
@@ -35,6 +41,8 @@ pub fn at_corner(seam: Seam = label, settings: Settings = Settings {}) -> Machin
 pub fn rests_near(machine: Machine, angle: Int, tolerance: Int = 3) -> Bool {
   machine.speed == 0.0 and (machine.angle() - angle).abs() <= tolerance
 }
+
+pub fn lifts(machine: Machine) -> Int { machine.foot.strokes.count(stroke => stroke.is_on) }
 
 pub fn only_record(machine: Machine) -> StitchRecord {
   expect machine.records.size == 1

@@ -1,7 +1,7 @@
 // Which sides are accepted, and their speed limits.
 import ../needle { Driver, Seam, SeamTooShort, Settings, Side, Sides }
 import ../simulator { Machine, floored, heeled, released }
-import ./rig { counted, only_record, pattern, ready, rests_near }
+import ./rig { counted, lifts, only_record, pattern, ready, rests_near }
 
 const locked = Seam { start_lock: 2, end_lock: 2 }
 
@@ -56,6 +56,7 @@ test "a speed limit holds on its own side, and not on the next" {
   machine.hold(released, 50ms)
   expect top_command(edit machine, floored, 3s) == 1000
   expect machine.driver.status() == :corner and machine.stitches == 30 and rests_near(machine, 20)
+  expect lifts(machine) == 0
 
   machine.hold(released, 50ms)
   expect top_command(edit machine, floored, 1s) == 5000
