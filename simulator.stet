@@ -147,6 +147,7 @@ pub fn Machine.hold(edit self, pedal: u16, time: Duration) {
     @power_solenoids()
     if @driver.outputs().motor > 0 {
       @motor_on_ms += 1
+      @foot.catch_up(@now_us, @angle(), @speed)
       if @foot.is_on or not @foot.due_us.is_empty() { @unheld_ms += 1 }
     }
 

@@ -1,6 +1,6 @@
 // Seams with several sides.
-import ../needle { Needle, Progress, Seam, Settings, Side, Sides }
-import ../simulator { Machine, barely_pressed, floored, heeled, released }
+import ../needle { Needle, Progress, Seam, Side, Sides }
+import ../simulator { floored, released }
 import ./rig { at_corner, counted, label, lifts, only_record, press_anew, ready, rests_near }
 
 test "a label stops at each corner, and is one seam" {

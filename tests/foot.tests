@@ -120,7 +120,9 @@ test "the foot stays down if the seam doesn't ask for it, or the corner is misse
 }
 
 test "the simulator shows a foot that's slower than its setting" {
-  var machine = at_corner(label, Settings { foot_fall_ms: 50 })
+  (foot_fall_ms, real_ms) = each((50, 60), (0, 1), (0, 0))
+  var machine = at_corner(label, Settings { foot_fall_ms })
+  machine.mechanics.foot_delay_us = real_ms * 1000
   press_anew(edit machine)
-  expect machine.unheld_ms == 10
+  expect machine.unheld_ms == real_ms - foot_fall_ms
 }

@@ -54,6 +54,7 @@ pub fn Model.settings(self) -> Settings {
     braking: 22_000 + 5000 * @brake,
     motor_delay_us: 1000 + 1000 * @delay,
     reverse_delay_us: 2000 + 4000 * @delay,
+    foot_fall_ms: 50 * @delay,
     trimmer: Trimmer { delay_us: 4000 * @delay },
   }
 
@@ -69,6 +70,7 @@ pub fn Model.ready(self, seam: Seam) -> Machine {
     motor_delay_us: F64(settings.motor_delay_us),
     reverse_delay_us: settings.reverse_delay_us,
     trimmer_delay_us: settings.trimmer.delay_us,
+    foot_delay_us: settings.foot_fall_ms * 1000,
     jitter_us: most_jitter_us * u16(@jitter) / 4,
     jitter_seed: @jitter_seed,
   }

@@ -1,0 +1,219 @@
+// Generated seams with corners, on generated machines. Each millisecond is judged from the
+// simulator's cloth, shaft and foot.
+import ../needle { Needle, Seam, Settings, Side, Sides, Speed }
+import ../simulator { Machine, cloth_degrees, floored, heeled, released }
+import ./models { Grade, Model }
+import ./rig { only_record, pattern, rests_near, trimmed_safely, worst_reversal }
+
+type Lock = Int where 0 <= it <= 2
+data Edge { extra: Grade, speed_limit: Speed? }
+type Edges = List<Edge> where 2 <= it.size <= 4
+
+data Job {
+  edges: Edges,
+  is_free: Bool,
+  start_lock: Lock,
+  end_lock: Lock,
+  needle: Needle,
+  trim: Bool,
+  lift_foot: Bool,
+}
+
+fn Job.counts(self) -> List<Int> {
+  var counts = @edges.map(edge => @end_lock + edge.extra * edge.extra)
+  counts[0] += 2 * @start_lock
+  counts[counts.size - 1] += 2 * @end_lock
+  counts.map(count => max(count, 1))
+}
+
+fn Job.corners(self) -> List<Int> {
+  List.filled_by(@edges.size - 1, at => @counts()[..at + 1].sum())
+}
+
+fn Job.seam(self) -> Seam {
+  var sides = List<Side>()
+  for at, stitches in @counts() {
+    sides.push(Side { stitches, speed_limit: @edges[at].speed_limit })
+  }
+
+  if @is_free { sides[sides.size - 1].stitches = none }
+  Seam {
+    sides: Sides(sides),
+    start_lock: @start_lock,
+    end_lock: @end_lock,
+    needle: @needle,
+    trim: @trim,
+    lift_foot: @lift_foot,
+  }
+}
+
+type Station {
+  job: Job,
+  corners: List<Int>,
+  settings: Settings,
+  machine: Machine,
+
+  // The corners that the seam has gone on from.
+  turned: Int = 0,
+  released_ms: Int = 0,
+  heeled_ms: Int = 0,
+  may_go_on: Bool = false,
+  is_heeled: Bool = false,
+
+  // Whether a heel has found the seam at a corner.
+  is_heeled_at_corner: Bool = false,
+}
+
+fn Station.new(model: Model, job: Job) -> Station {
+  var station = Station {
+    job,
+    corners: job.corners(),
+    settings: model.settings(),
+    machine: model.ready(job.seam()),
+  }
+
+  station.hold(floored, 6)
+  station
+}
+
+fn Station.is_over(self) -> Bool { not @machine.records.is_empty() }
+
+fn Station.hold(edit self, pedal: u16, ms: Int) {
+  for _ in 0..ms {
+    if not @is_over() { @tick(pedal) }
+  }
+}
+
+fn Station.tick(edit self, pedal: u16) {
+  (before, was_lifted) = (@machine.driver.status(), @machine.driver.outputs().foot)
+  @machine.hold(pedal, 1ms)
+  (status, outputs) = (@machine.driver.status(), @machine.driver.outputs())
+
+  @released_ms = if pedal == released { @released_ms + 1 } else { 0 }
+  @heeled_ms = if pedal == heeled { @heeled_ms + 1 } else { 0 }
+  if @heeled_ms == 5 { @is_heeled = true }
+  if before == :corner and @is_heeled { @is_heeled_at_corner = true }
+  if before == :corner and status != :corner and not @is_heeled {
+    expect @may_go_on and pedal == floored
+    @turned += 1
+  }
+
+  @may_go_on = status == :corner and (@may_go_on or @released_ms >= 50)
+
+  has_arrived = before == :sewing and status == :corner
+  if has_arrived {
+    expect (@machine.angle() - @settings.needle_down).abs() <= @settings.stop_tolerance
+  }
+
+  expect (outputs.foot and not was_lifted) == (has_arrived and @job.lift_foot and not @is_heeled)
+  if @job.edges[@turned].speed_limit is some(limit) {
+    expect outputs.motor <= max(limit, @settings.creep_speed)
+  }
+
+  @expect_right_display()
+}
+
+fn Station.expect_right_display(self) {
+  progress = @machine.driver.progress() else return
+  (status, stitches) = (@machine.driver.status(), @machine.stitches)
+  expect progress.side == @turned + 1
+  expect status == :sewing or status == if @corners.has(stitches) { :corner } else { :paused }
+  if @corners.get(@turned) is some(corner) and not @is_heeled {
+    expect progress.stitches_left == corner - stitches
+  }
+}
+
+// Stops the seam and turns the wheel, unless that could be a fault.
+fn Station.wheel(edit self, degrees: Int) {
+  while @machine.driver.status() == :sewing { @tick(released) }
+  stays_inside =
+    @machine.stitches + 3 < @job.counts().sum() and @machine.degrees_back() - degrees < 90
+  if @is_over() or not stays_inside { return }
+
+  @machine.turn_handwheel(degrees)
+  @turned = max(@turned, @corners.count(corner => corner < @machine.stitches))
+  @hold(released, 250)
+}
+
+fn Station.finish(edit self) {
+  for _ in 0..100 {
+    is_open = @job.is_free and @turned == @corners.size
+    @hold(released, 50)
+    @hold(if is_open { heeled } else { floored }, 1000)
+  }
+
+  @machine.hold(released, 100ms)
+  (record, seam) = (only_record(@machine), @job.seam())
+  is_whole = @turned == @corners.size and (@job.is_free or record.sides() == @job.counts())
+  expect record.outcome == if is_whole { :finished } else { :abandoned }
+  expect is_whole or @is_heeled
+  @expect_right_sides(record.sides())
+
+  expect @machine.cloth == pattern(seam, record.stitches)
+    and worst_reversal(@machine) < cloth_degrees
+  expect record.is_trimmed == seam.trim and trimmed_safely(@machine, @settings.trimmer)
+  expect @machine.unheld_ms == 0 and not @machine.foot.is_on
+
+  end_angle = @settings.stop_angle(if seam.trim { :up } else { seam.needle })
+  expect rests_near(@machine, end_angle, @settings.stop_tolerance)
+}
+
+fn Station.expect_right_sides(self, sides: [Int]) {
+  expect sides.size == @job.edges.size and sides[..@turned + 1].sum() == @machine.stitches
+  expect sides[..@turned] == @job.counts()[..@turned] and sides[@turned + 1..].all(n => n == 0)
+
+  // The end lock stayed between the side's corners.
+  forward = sides[@turned] - 2 * @job.end_lock
+  expect forward >= max(@job.end_lock, 1)
+  if @turned < @corners.size {
+    expect forward <= @job.counts()[@turned] + if @is_heeled_at_corner { 1 } else { 0 }
+  }
+}
+
+type Ms = Int where 1 <= it <= 300
+type Action = press(Ms) | release(Ms) | go_on(Ms) | forward(Ms) | back
+type Actions = List<Action> where it.size <= 10
+
+fn Station.act(edit self, actions: Actions) {
+  for action in actions {
+    match action {
+      :press(ms) => @hold(floored, ms)
+      :release(ms) => @hold(released, ms)
+      :go_on(ms) => {
+        while @machine.driver.status() == :sewing { @tick(released) }
+        @hold(released, 50)
+        @hold(floored, 3 * ms)
+      }
+      :forward(far) => @wheel(5 + 2 * far)
+      :back => @wheel(-40)
+    }
+  }
+}
+
+test "a sound machine sews each side as asked, whatever the pedal and the wheel do" (
+  model: Model,
+  job: Job,
+  actions: Actions,
+) {
+  var station = Station(model, job)
+  station.act(actions)
+  station.finish()
+}
+
+test "a heel at any moment on the way to a corner, or at it, ends the seam on its side" (
+  model: Model,
+  job: Job,
+  actions: Actions,
+) {
+  set_time_limit(120s)
+  var sewing = Station(model, job)
+  sewing.act(actions)
+  for _ in 0..15 {
+    var station = copy sewing
+    station.hold(heeled, 5)
+    station.hold(released, 20_000)
+    expect station.is_over()
+    station.finish()
+    sewing.hold(floored, 17)
+  }
+}
