@@ -1,5 +1,5 @@
 // Sews a few seams on the simulated machine, and shows what became of each.
-import needle { Driver, Seam, Settings }
+import needle { Driver, Seam, Settings, Side, Sides }
 import ../simulator { Machine, floored, heeled, released }
 
 // Holds the pedal, and prints a bar for the shaft's speed every 50 ms.
@@ -25,6 +25,17 @@ fn report(edit machine: Machine) {
   machine.cloth.clear()
 }
 
+// Floors the pedal anew for each side, until the seam is over.
+fn sew_round(edit machine: Machine) {
+  machine.hold(floored, 2s)
+  while machine.driver.progress() is some(progress) {
+    foot = if machine.foot.is_on { "up" } else { "down" }
+    Console.print("  {machine.driver.status()} after side {progress.side}, with the foot {foot}")
+    machine.hold(released, 300ms)
+    machine.hold(floored, 2s)
+  }
+}
+
 fn main() {
   pocket = Seam { stitches: 40, start_lock: 3, end_lock: 3, trim: true }
   var machine = Machine(Driver(Settings {}, pocket, 240))
@@ -45,6 +56,12 @@ fn main() {
   Console.print("  {machine.driver.status()} at {machine.angle()} degrees, with the needle down")
   machine.hold(floored, 200ms)
   machine.hold(heeled, 800ms)
+  report(edit machine)
+
+  Console.print("A label, with sides of 14, 6, 10 and 10.")
+  sides = Sides([14, 6, 10, 10].map(stitches => Side { stitches }))
+  machine.driver.select(Seam { sides, start_lock: 2, end_lock: 2, trim: true, lift_foot: true })
+  sew_round(edit machine)
   report(edit machine)
 
   Console.print("The counted seam again, with a worn brake.")
