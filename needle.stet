@@ -84,8 +84,15 @@ pub type Driver {
   claim if @outputs().motor > 0 { @wheel.state == :driven and not @wheel.bars_motor() }
   claim @outputs().motor <= @tuning.settings.top_speed
   claim if @mode is :running(run) { run.is_sound(@tuning, @shaft) }
+  claim @next.side == 1 and (@next.corner is not none or @next.seam.last_side() == 1)
+
+  // A side's speed limit always holds, down to the creep speed.
+  claim if @mode is :running(run) and run.plan.seam.side(run.plan.side).speed_limit is some(limit) {
+    @outputs().motor <= max(limit, @tuning.settings.creep_speed)
+  }
 
   // No press or heel outlasts a hand.
+  claim if @mode is :running(run) and @wheel.state != :driven { run.can_be_called_off() }
   claim if @mode is :running(run) and @wheel.bars_motor() {
     run.is_asked_for(by_press: false, by_heel: false)
   }
@@ -190,6 +197,16 @@ pub fn Driver.on_tick(edit self, pedal_reading: u16) -> StitchRecord? {
     record.seam.stitches is none or record.seam.stitches == record.stitches
   }
 
+  // So has each of its sides.
+  claim if result is some(record) and record.outcome == :finished {
+    every at in 0..record.seam.last_side() {
+      asked = record.seam.side(at + 1).stitches
+      asked is none or asked == record.sides()[at]
+    }
+  }
+
+  claim if result is some(record) { record.sides().sum() == record.stitches }
+
   // A seam with no fault stops where it should, and is locked and trimmed if that was asked for.
   claim if result is some(record) and record.outcome is not :faulted(_) {
     machine = @tuning.settings
@@ -248,6 +265,10 @@ pub fn Driver.on_tick(edit self, pedal_reading: u16) -> StitchRecord? {
 // Call this whenever the shaft sensor's reading changes. `now_us` is the time of the change, from a
 // microsecond timer that may wrap.
 pub fn Driver.on_shaft(edit self, reading: u16, now_us: u32) {
+  claim if old @mode is :running(before) and @mode is :running(run) {
+    run.follows_switch(before, now_us)
+  }
+
   // Its only loop is over the reverse solenoid's four commands.
   claim terminates
   claim never allocates

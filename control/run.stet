@@ -68,7 +68,7 @@ pub type Run {
   stuck_at: Position = 0,
   stuck_ms: Size = 0,
   unseen_speed: Speed = 0,
-}
+} where furthest >= 0
 
 pub fn Run.new(plan: Plan, angle: Angle) -> Run {
   Run { plan, position: angle, furthest: angle, horizon: angle, reverser: Reverser() }
@@ -102,22 +102,38 @@ pub spec fn Run.is_sound(self, tuning: Tuning, shaft: Shaft) -> Bool {
     and is_surely_below(shaft.speed, limits.safe_speed)
     and limits.permitted_from < shaft.angle <= limits.permitted_to
   is_aimed = match @stage {
-    :pausing(stop) | :settling(stop) =>
-      (stop - tuning.settings.stop_angle(@plan.seam.needle)) % turn == 0
+    :pausing(stop) | :settling(stop) => (stop - tuning.settings.stop_angle(@plan.seam.needle))
+          % turn
+        == 0
+      or @corner_stop(tuning) == stop
     else => true
+  }
+
+  keeps_corner = match @stage {
+    :following | :pausing(_) | :settling(_) | :paused => if @plan.corner is some(corner) {
+      @stitches() <= corner
+    } else {
+      @plan.side == @plan.seam.last_side()
+    }
+    :ending | :landing => @plan.corner is none
+    :aborted(_) => true
   }
 
   (@position - shaft.angle) % turn == 0
     and is_aimed
+    and keeps_corner
+    and (@wait_ms <= 0 or @stage is :ending | :landing | :aborted(_))
     and max(@position, 0) <= @furthest <= @horizon
     and max(@motor, @pace) <= tuning.settings.top_speed
     and (is_safe or not @trimmer())
     and (@motor == 0 or not @is_paused())
     and (@cut == :waiting or @plan.seam.trim)
     and if @stage is :aborted(_) {
-      @motor == 0 and not @trimmer()
+      @motor == 0 and not @trimmer() and not @foot.is_lifted
     } else {
-      @stitches() <= @plan.last and @reversed == @plan.reversed_in(@stitches())
+      @stitches() <= @plan.last
+        and @reversed == @plan.reversed_in(@stitches())
+        and (@foot.is_down() or @is_paused())
     }
 }
 
@@ -129,6 +145,46 @@ pub spec fn Run.is_asked_for(self, by_press: Bool, by_heel: Bool) -> Bool {
   }
 }
 
+// A heel that hasn't started the motor is waiting to begin an end lock, inside its own side.
+pub spec fn Run.can_be_called_off(self) -> Bool {
+  is_inside = @plan.side == @plan.seam.last_side()
+    or @plan.turning_stitch() <= @plan.seam.stitches_in(@plan.side)
+  @stage is not :ending or (@plan.seam.end_lock > 0 and is_inside)
+}
+
+// No call changes the seam, or undoes a fault.
+pub spec fn Run.continues(self, before: Run) -> Bool {
+  identical(@plan.seam, before.plan.seam) and (before.fault() is none or @fault() == before.fault())
+}
+
+// If the reverse solenoid has been switched without a fault, that command is waiting to be judged.
+pub spec fn Run.follows_switch(self, before: Run, sent_us: u32?) -> Bool {
+  stitch = @horizon / turn
+  is_followed = @reverser.pending[@plan.switch_for(stitch + 1)] is some(command)
+    and command.aim == stitch * turn
+    and command.sent_ms == @duration_ms
+    and command.sent_us == sent_us
+  @reverse() == before.reverse() or @fault() is not none or is_followed
+}
+
+// The end lock turns back beyond the horizon, or else from the hole that the needle is paused in.
+pub spec fn Run.is_shortened_in_time(self, before: Run) -> Bool {
+  end_lock = before.plan.seam.end_lock
+  (turns_from, reached) = (@plan.last - 2 * end_lock, before.horizon / 360)
+  is_in_hole = before.is_paused() and 0 <= before.position - 360 * reached < 70
+
+  @plan.last < before.plan.last
+    and (end_lock == 0 or turns_from > reached or (turns_from == reached and is_in_hole))
+}
+
+// A heel is only taken back before its end lock has made a stitch, or is forecast to.
+pub spec fn Run.is_restored_in_time(self, before: Run) -> Bool {
+  @plan.last > before.plan.last
+    and before.stage is :ending
+    and @stage is :paused | :aborted(_)
+    and @horizon / 360 <= before.plan.last - 2 * before.plan.seam.end_lock
+}
+
 // Runs once a millisecond, and returns the record when the seam is over.
 pub fn Run.tick(
   edit self,
@@ -137,6 +193,17 @@ pub fn Run.tick(
   shaft: Shaft,
   edit wheel: Wheel,
 ) -> StitchRecord? {
+  claim @continues(old self) and @follows_switch(old self, none)
+  claim @position == old @position and @furthest == old @furthest and @horizon == old @horizon
+  claim if @horizon >= 0 and @plan.last != old @plan.last { @is_shortened_in_time(old self) }
+  claim if result is some(record) {
+    identical(record.seam, old @plan.seam) and record.stitches == (old self).stitches()
+  }
+
+  claim if result is some(record) and record.outcome is not :faulted(_) {
+    (old self).fault() is none and @position / turn == old @plan.last
+  }
+
   @duration_ms += 1
   if @wait_ms > 0 { @wait_ms -= 1 }
   @foot.tick()
@@ -168,6 +235,12 @@ pub fn Run.tick(
 
 // Runs each time that the shaft moves.
 pub fn Run.advance(edit self, tuning: Tuning, shaft: Shaft, step: Step, now_us: u32) {
+  claim @continues(old self)
+  claim @position == old @position + step and @furthest == max(old @furthest, @position)
+  claim @horizon >= old @horizon and @plan.last == old @plan.last
+  claim if @stage is :ending { old @stage is :ending }
+  claim step.abs() <= longest_step or @fault() is not none
+
   // A solenoid that's due by now moved before this step did.
   @judge_reverse(tuning, :reading(now_us))
 
@@ -192,6 +265,10 @@ pub fn Run.advance(edit self, tuning: Tuning, shaft: Shaft, step: Step, now_us: 
 
 // Runs when a hand moves the wheel, and calls off any press or heel that hasn't started the motor.
 pub fn Run.call_off(edit self, now_us: u32) {
+  claim @continues(old self)
+  claim @position == old @position and @furthest == old @furthest and @horizon == old @horizon
+  claim @plan.last == old @plan.last or @is_restored_in_time(old self)
+
   @was_heeled = false
   match @stage {
     :following | :pausing(_) => @stage = :paused
@@ -389,6 +466,7 @@ fn Run.take_back_heel(edit self, now_us: u32) {
 
   was_reversing = @reverse()
   @plan.restore()
+  @wait_ms = 0
   @stage = :paused
   if @reverse() != was_reversing { @follow_reverse(now_us) }
 }

@@ -1,6 +1,9 @@
 // What the operator asks for, and the plan of stitches that it comes to.
 import ./settings { Needle }
-import ./sides { Side, SideNumber, Sides, StitchCount, max_sides, max_stitches }
+import ./sides {
+  Side, SideNumber, Sides, StitchCount, max_sides, max_stitches, more_sides_more_stitches,
+  stitches_in,
+}
 
 // The stitches in each direction of a lock. 0 is no lock.
 pub type LockLength = Int where 0 <= it <= 99
@@ -50,11 +53,27 @@ pub fn Seam.is_free(self) -> Bool { @side(@last_side()).stitches is none }
 pub fn Seam.side(self, number: SideNumber) -> Side {
   require number <= @last_side()
 
-  if @sides is some(given) { given.all()[number - 1] } else { Side { stitches: @stitches } }
+  if @sides is some(given) { given.items[number - 1] } else { Side { stitches: @stitches } }
+}
+
+// The sum of the counts of the first `number` sides.
+pub spec fn Seam.stitches_in(self, number: Int) -> Int {
+  if @sides is some(given) { return stitches_in(given.items, number) }
+  if number == 1 { @stitches else 0 } else { 0 }
 }
 
 // The last stitch of a side that follows `start` others, unless it's the last side.
 fn Seam.corner_after(self, number: SideNumber, start: Size) -> StitchCount? {
+  proved require start == @stitches_in(number - 1)
+  claim (result is none) == (number >= @last_side())
+  claim if result is some(corner) {
+    corner == @stitches_in(number) and start < corner <= @stitches_in(@last_side() - 1)
+  }
+
+  proof if @sides is some(given) {
+    more_sides_more_stitches(given.items, number, given.size - 1)
+  }
+
   if number < @last_side() { start + (try @side(number).stitches) } else { none }
 }
 
@@ -77,11 +96,31 @@ pub type Plan {
 
   // That side's last stitch, unless the seam ends on it.
   pub readonly corner: StitchCount?,
-} where seam.shortest() <= last <= whole
+} where seam.shortest() <= last <= whole and side <= seam.last_side()
+  claim @whole == if @seam.is_free() { max_stitches } else { @seam.stitches_in(@seam.last_side()) }
+  claim @whole > @seam.stitches_in(@seam.last_side() - 1)
+  claim @side_start == @seam.stitches_in(@side - 1)
+  claim if @corner is some(corner) {
+    @side < @seam.last_side()
+      and corner == @seam.stitches_in(@side)
+      and @side_start < corner < @last == @whole
+  }
 
 pub fn Plan.new(seam: Seam) -> Plan fails SeamTooShort {
   var last = 0
-  for side in 1..=seam.last_side() {
+  for side in 1..seam.last_side() + 1 {
+    invariant 0 <= last
+    invariant last
+      == if side > seam.last_side() and seam.is_free() {
+        max_stitches
+      } else {
+        seam.stitches_in(side - 1)
+      }
+
+    invariant side == 1 or last > seam.stitches_in(side - 2)
+    invariant side == 1 or last >= 2 * seam.start_lock
+    invariant side <= seam.last_side() or last >= seam.shortest()
+
     count = seam.side(side).stitches else (max_stitches - last)
     shortest = seam.shortest_side(side)
     if count < shortest {
@@ -102,9 +141,17 @@ pub fn Plan.turn_corner(edit self) {
 }
 
 // Shares out a seam's stitches so far. The side that it's on gets all since the last corner.
-pub fn Plan.stitches_by_side(self, stitches: Int) -> [Int; max_sides] {
+pub fn Plan.stitches_by_side(self, stitches: Size) -> [Int; max_sides] {
+  claim every at in 0..@side - 1 { @seam.side(at + 1).stitches == result[at] }
+  claim result[@side - 1] == stitches - @side_start
+  claim result[..@seam.last_side()].sum() == stitches
+
   var counts = [0; max_sides]
   for side in 1..@side {
+    invariant every at in 0..side - 1 { @seam.side(at + 1).stitches == counts[at] }
+    invariant every at in side - 1..max_sides { counts[at] == 0 }
+    invariant counts[..@seam.last_side()].sum() == @seam.stitches_in(side - 1)
+
     counts[side - 1] = @seam.side(side).stitches else panic("only the last side is free")
   }
 

@@ -27,22 +27,46 @@ BadSides is Shown {
 }
 
 // They're in an array, since the interrupts copy a seam and can't use the heap.
-pub type Sides { pub readonly size: SideNumber, items: [Side; max_sides] }
+pub type Sides { pub readonly size: SideNumber, pub readonly items: [Side; max_sides] }
+  claim every at in 0..@size - 1 { @items[at].stitches is not none }
+  claim stitches_in(@items, @size) <= max_stitches
 
 Sides is Equal
 
 pub fn Sides.new(sides: [Side]) -> Sides fails BadSides {
+  claim if succeeds { result.all() == sides }
+
   size = SideNumber.of(sides.size) else fail :wrong_number
 
   var items = [Side {}; max_sides], total = 0
-  for at, side in sides {
-    if side.stitches is none and at < size - 1 { fail :free_too_soon }
-    if side.stitches is some(count) { total += count }
+  for at, side in sides { items[at] = side }
+  for at in 0..size {
+    invariant total == stitches_in(items, at) <= max_stitches
+    invariant every done in 0..min(at, size - 1) { items[done].stitches is not none }
+
+    match items[at].stitches {
+      some(count) => total += count
+      none => if at < size - 1 { fail :free_too_soon }
+    }
+
     if total > max_stitches { fail :too_many_stitches }
-    items[at] = side
   }
 
   Sides { size, items }
 }
 
 pub fn Sides.all(self) -> [Side] { @items[..@size] }
+
+// The sum of the counts of the first `number` sides.
+pub spec fn stitches_in(sides: [Side; max_sides], number: Int) -> Int {
+  claim result >= 0
+
+  if not (1 <= number <= max_sides) { return 0 }
+  stitches_in(sides, number - 1) + (sides[number - 1].stitches else 0)
+}
+
+pub proof fn more_sides_more_stitches(sides: [Side; max_sides], fewer: Int, more: Int) {
+  claim if fewer <= more <= max_sides { stitches_in(sides, fewer) <= stitches_in(sides, more) }
+
+  if 0 <= fewer < more { more_sides_more_stitches(sides, fewer, more - 1) }
+}

@@ -62,17 +62,46 @@ pub fn sew_one(ready: Driver, pedal: u16, calls: [Call]) -> (StitchRecord, Size)
 
   spec start = ready.angle()
   for at, call in calls {
-    invariant driver.mode is :running(run) and run.plan.seam == ready.next.seam
+    invariant driver.mode is :running(run) and identical(run.plan.seam, ready.next.seam)
     invariant if is_ambiguous(start, calls[..at]) { driver.status() is :faulted(_) }
     invariant if driver.mode is :running(run) and not is_ambiguous(start, calls[..at]) {
       0 <= run.position - position(start, calls[..at]) <= 1
         and run.stitches() == passes(start, calls[..at])
     }
 
-    if make_call(edit driver, call) is some(record) { return (record, at) }
+    if count_on(edit driver, call) is some(record) { return (record, at) }
   }
 
   none
+}
+
+// Makes one call in a seam.
+fn count_on(edit driver: Driver, call: Call) -> StitchRecord? {
+  claim if old driver.mode is :running(before) and result is none {
+    step = if call is :shaft(reading, _) and reading < 360 {
+      degrees_to(before.position, reading)
+    } else {
+      0
+    }
+
+    driver.mode is :running(after)
+      and identical(after.plan.seam, before.plan.seam)
+      and after.position == before.position + (if step == -1 { 0 } else { step })
+      and after.stitches() == max(before.stitches(), after.position / 360)
+      and (after.fault() is not none or (before.fault() is none and step.abs() <= 4))
+  }
+
+  claim if old driver.mode is :running(before) and result is some(record) {
+    identical(record.seam, before.plan.seam)
+      and record.stitches == before.stitches()
+      and (before.fault() is none or record.outcome is :faulted(_))
+  }
+
+  claim if result is some(record) and record.outcome == :finished {
+    record.seam.stitches is none or record.seam.stitches == record.stitches
+  }
+
+  make_call(edit driver, call)
 }
 
 // Each seam that finishes has the count that the driver was given. This returns their stitches.

@@ -32,14 +32,23 @@ pub fn feed_and_record(sewing: Driver, calls: [Call]) -> (Feed, StitchRecord)? {
         or is_reversed == is_backward(run.plan.seam, run.plan.last, stitch))
 
     // A command may only be changed from a pause with the needle in the cloth, before its feed.
-    may_change = driver.status() == :paused
+    may_change = driver.status() is :paused | :corner
       and driver.mode is :running(run)
       and stitch == run.horizon / 360 + 1
       and 0 <= run.position - 360 * (stitch - 1) < 70
 
+    was_sewing = driver.status() == :sewing
     if sew_on(edit driver, call) is some(record) { return (Feed { stitch, is_reversed }, record) }
 
     if may_change and call is :tick(_) { is_reversed = driver.outputs().reverse }
+
+    // Or by a hand that calls off the heel that gave it, before the next command is due.
+    is_called_off = was_sewing
+      and call is :shaft(_, _)
+      and driver.mode is :running(run)
+      and run.is_paused()
+      and stitch == run.horizon / 360 + 1
+    if is_called_off { is_reversed = driver.outputs().reverse }
   }
 
   none
@@ -48,32 +57,28 @@ pub fn feed_and_record(sewing: Driver, calls: [Call]) -> (Feed, StitchRecord)? {
 // Makes one call in a seam.
 fn sew_on(edit driver: Driver, call: Call) -> StitchRecord? {
   claim if old driver.mode is :running(before) and driver.mode is :running(after) {
-    after.plan.seam == before.plan.seam
-      and after.horizon >= before.horizon
-      and (before.fault() is none or after.fault() is not none)
-      and (call is :tick(_) or after.plan.last == before.plan.last)
-      and (after.plan.last == before.plan.last or is_shortened_in_time(before, after))
+    after.continues(before) and after.horizon >= before.horizon
+  }
+
+  claim if old driver.mode is :running(before)
+      and driver.mode is :running(after)
+      and after.plan.last != before.plan.last {
+    match call {
+      :tick(_) => after.is_shortened_in_time(before)
+      :shaft(_, _) => after.is_restored_in_time(before)
+      else => false
+    }
   }
 
   claim if old driver.mode is :running(before)
       and result is some(record)
       and record.outcome is not :faulted(_) {
     before.fault() is none
-      and record.seam == before.plan.seam
+      and identical(record.seam, before.plan.seam)
       and record.stitches == before.plan.last
   }
 
   make_call(edit driver, call)
-}
-
-// The end lock turns back beyond the horizon, or else from the hole that the needle is paused in.
-spec fn is_shortened_in_time(before: Run, after: Run) -> Bool {
-  end_lock = before.plan.seam.end_lock
-  (turns_from, reached) = (after.plan.last - 2 * end_lock, before.horizon / 360)
-  is_in_hole = before.is_paused() and 0 <= before.position - 360 * reached < 70
-
-  after.plan.last < before.plan.last
-    and (end_lock == 0 or turns_from > reached or (turns_from == reached and is_in_hole))
 }
 
 // The horizon is the furthest that any reading has forecast: its position, plus the degrees that

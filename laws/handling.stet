@@ -39,7 +39,7 @@ fn Onlooker.see_tick(edit self, pedal: u16, angle: Angle, status: Status) {
   if @is_pedal_void { return }
 
   if 320 <= pedal <= 991 { @was_pressed = true }
-  if 32 <= pedal <= 199 and status is :sewing | :paused { @was_heeled = true }
+  if 32 <= pedal <= 199 and status is :sewing | :paused | :corner { @was_heeled = true }
 }
 
 // The driver knows what the onlooker does, and has no wish that the pedal hasn't given it.
@@ -65,7 +65,7 @@ fn Onlooker.watch(edit self, edit driver: Driver, call: Call) {
 
   (angle, status) = (driver.angle(), driver.status())
   has_ended = make_call(edit driver, call) is not none
-  has_paused = driver.status() == :paused and status != :paused
+  has_paused = driver.status() is :paused | :corner and status == :sewing and call is :tick(_)
 
   if driver.angle() != angle { @see_movement(driver.angle()) }
   if call is :tick(pedal) { @see_tick(pedal, angle, status) }

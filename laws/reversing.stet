@@ -58,25 +58,19 @@ spec fn sent_by(command: Call, run: Run) -> Sent {
   Sent { command, switch: run.plan.switch_for(stitch + 1), lowest: stitch * 360 }
 }
 
-// Whether the driver has a fault, or else keeps this command in a place that no later one will
-// take.
+// Whether the driver has a fault, or else still keeps this command.
 spec fn Sent.is_followed(self, driver: Driver, ticks: Int) -> Bool {
   if driver.status() is :faulted(_) { return true }
   :running(run) = driver.mode else return false
   pending = run.reverser.pending[@switch] else return false
 
-  stitch = run.horizon / 360 + 1
   is_timed = match @command {
     :shaft(_, sent_us) => pending.sent_us == sent_us
     :tick(_) => pending.sent_us is none
     else => false
   }
 
-  is_timed
-    and run.duration_ms - pending.sent_ms == ticks
-    and pending.aim == @lowest
-    and stitch > run.plan.seam.start_lock
-    and run.plan.switch_for(stitch) >= @switch
+  is_timed and run.duration_ms - pending.sent_ms == ticks and pending.aim == @lowest
 }
 
 // Makes a call that may switch the solenoid.

@@ -20,7 +20,7 @@ spec fn has_rested(calls: [Call]) -> Bool {
 pub fn power_on(settings: Settings, seam: Seam, angle: Angle, calls: [Call]) -> Driver {
   // Until the pedal has been released for 50 ms, nothing moves.
   claim if succeeds and not has_rested(calls) {
-    result.outputs() == Outputs { motor: 0, reverse: false, trimmer: false }
+    result.outputs() == Outputs { motor: 0, reverse: false, trimmer: false, foot: false }
   }
 
   // Driver's own claims ask for a pedal at rest before every later seam too.
