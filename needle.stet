@@ -86,6 +86,12 @@ pub type Driver {
   claim if @mode is :running(run) { run.is_sound(@tuning, @shaft) }
   claim @next.side == 1 and (@next.corner is not none or @next.seam.last_side() == 1)
 
+  // The motor is off by the side's corner, unless a heel is ending the seam on that side.
+  claim if @mode is :running(run) { run.keeps_to_side(@tuning) }
+  claim if @mode is :running(run) and @status() == :corner {
+    run.stitches() == run.plan.seam.stitches_in(run.plan.side)
+  }
+
   // A side's speed limit always holds, down to the creep speed.
   claim if @mode is :running(run) and run.plan.seam.side(run.plan.side).speed_limit is some(limit) {
     @outputs().motor <= max(limit, @tuning.settings.creep_speed)
@@ -265,8 +271,9 @@ pub fn Driver.on_tick(edit self, pedal_reading: u16) -> StitchRecord? {
 // Call this whenever the shaft sensor's reading changes. `now_us` is the time of the change, from a
 // microsecond timer that may wrap.
 pub fn Driver.on_shaft(edit self, reading: u16, now_us: u32) {
+  // A reading never moves the foot, short of a fault, and any reversal that it makes is judged.
   claim if old @mode is :running(before) and @mode is :running(run) {
-    run.follows_switch(before, now_us)
+    run.leaves_foot(before) and run.follows_switch(before, now_us)
   }
 
   // Its only loop is over the reverse solenoid's four commands.

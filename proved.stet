@@ -7,10 +7,11 @@ import ./control/run { Run }
 import ./control/seam { Switch }
 import ./control/shaft { Shaft, is_surely_below }
 import ./needle {
-  Angle, Delay, Driver, Outputs, Seam, Settings, Speed, Status, StitchRecord, Trimmer,
+  Angle, Delay, Driver, Outputs, Seam, Settings, SideNumber, Speed, Status, StitchRecord, Trimmer,
 }
 
 part laws/starting, laws/handling, laws/counting, laws/trimming, laws/feeding, laws/reversing
+part laws/cornering, laws/lifting
 
 pub type Call = tick(u16) | shaft(u16, u32) | select(Seam) | clear_fault
 

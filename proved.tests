@@ -1,4 +1,5 @@
 // A law about records or cuts would hold if none ever came, so these check that they do.
+import ./needle { Side, Sides }
 
 const hem = Seam { stitches: 8, start_lock: 1, end_lock: 2, trim: true }
 
@@ -70,4 +71,29 @@ test "the law of reversals covers one that lands well, and one that doesn't" {
   pulled_back = List.filled_by(14, at => Call.shaft(u16(341 - 4 * at), 346_000))
   expect follow_command(driver, command, pulled_back + standing(16))
     == Reversal { miss: -71, status: :faulted(:missed_reverse) }
+}
+
+const pocket = Seam { sides: Sides([Side { stitches: 2 }, Side { stitches: 3 }]), lift_foot: true }
+
+fn to_corner() -> List<Call> { turning(240, 2 * 360 + 20) + standing(10) }
+
+test "the law of the corner sees the stop, the release and the press, or else the wheel" {
+  rested = List.filled(50, Call.tick(260))
+  (calls, passage, side) = each(
+    (standing(100), Passage.stopped, 1),
+    (rested, Passage.released, 1),
+    (rested + standing(65), Passage.pressed, 2),
+    (turning(2 * 360 + 20, 3 * 360), Passage.wheeled_past, 2),
+  )
+
+  driver = power_on(Settings {}, pocket, 240, first_calls)
+  expect pass_corner(driver, 320, 1, to_corner() + calls) == (passage, side)
+}
+
+test "the law of the foot sees it lift and fall, and the motor start" {
+  (pressed_ms, is_lifted, to_fall_ms, motor) =
+    each((4, true, 60, 0), (64, false, 1, 0), (65, false, 0, 25))
+  calls = first_calls + to_corner() + List.filled(50, Call.tick(260)) + standing(pressed_ms)
+  expect watch_foot(Settings {}, pocket, 240, calls)
+    == (FootWatch { to_fall_ms }, Outputs { motor, foot: is_lifted })
 }

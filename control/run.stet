@@ -48,10 +48,10 @@ pub type Run {
   pub readonly reverser: Reverser,
 
   // A heel that comes while the shaft is settling, or the foot is falling, is obeyed after that.
-  was_heeled: Bool = false,
+  pub readonly was_heeled: Bool = false,
 
   // The seam is at a corner, and the pedal has been at rest since it stopped there.
-  may_leave_corner: Bool = false,
+  pub readonly may_leave_corner: Bool = false,
 
   // The motor waits this long for a reverse solenoid that was switched at a standstill.
   wait_ms: Int = 0,
@@ -101,11 +101,11 @@ pub spec fn Run.is_sound(self, tuning: Tuning, shaft: Shaft) -> Bool {
   is_safe = 0 < shaft.speed < limits.safe_speed
     and is_surely_below(shaft.speed, limits.safe_speed)
     and limits.permitted_from < shaft.angle <= limits.permitted_to
+  pause_angle = tuning.settings.stop_angle(@plan.seam.needle)
   is_aimed = match @stage {
-    :pausing(stop) | :settling(stop) => (stop - tuning.settings.stop_angle(@plan.seam.needle))
-          % turn
-        == 0
-      or @corner_stop(tuning) == stop
+    :pausing(stop) | :settling(stop) => {
+      (stop - pause_angle) % turn == 0 or @corner_stop(tuning) == stop
+    }
     else => true
   }
 
@@ -152,9 +152,33 @@ pub spec fn Run.can_be_called_off(self) -> Bool {
   @stage is not :ending or (@plan.seam.end_lock > 0 and is_inside)
 }
 
+// Whether the motor is headed no further than the side's corner, unless it's to end a heeled seam.
+pub spec fn Run.keeps_to_side(self, tuning: Tuning) -> Bool {
+  corner = @plan.seam.stitches_in(@plan.side) * 360 + tuning.settings.needle_down
+  @plan.side == @plan.seam.last_side() or match @stage {
+    :following => @motor == 0 or @position < corner
+    :pausing(stop) => @position < stop <= corner
+    :ending => @was_heeled
+    else => @motor == 0
+  }
+}
+
 // No call changes the seam, or undoes a fault.
 pub spec fn Run.continues(self, before: Run) -> Bool {
   identical(@plan.seam, before.plan.seam) and (before.fault() is none or @fault() == before.fault())
+}
+
+// Only the trimmer's own rule, or a fault, changes the cut.
+spec fn Run.cuts_on(self, before: Run, tuning: Tuning, shaft: Shaft) -> Bool {
+  @cut == before.cut
+    or @cut == :missed
+    or @cut == next_cut(tuning.settings.trimmer, before.cut, shaft.angle, shaft.speed)
+}
+
+// Whether the foot is as it was, unless a fault has let it go.
+pub spec fn Run.leaves_foot(self, before: Run) -> Bool {
+  @foot.to_fall_ms == before.foot.to_fall_ms
+    and (@foot.is_lifted == before.foot.is_lifted or (@fault() is not none and not @foot.is_lifted))
 }
 
 // If the reverse solenoid has been switched without a fault, that command is waiting to be judged.
@@ -193,7 +217,22 @@ pub fn Run.tick(
   shaft: Shaft,
   edit wheel: Wheel,
 ) -> StitchRecord? {
-  claim @continues(old self) and @follows_switch(old self, none)
+  claim @continues(old self)
+    and @follows_switch(old self, none)
+    and @cuts_on(old self, tuning, shaft)
+  claim if old @foot.is_lifted and (old self).is_paused() {
+    @foot.to_fall_ms == old @foot.to_fall_ms
+  }
+
+  claim if not old @foot.is_lifted {
+    @foot.to_fall_ms
+      == if @foot.is_lifted {
+        tuning.settings.foot_fall_ms
+      } else {
+        max(old @foot.to_fall_ms - 1, 0)
+      }
+  }
+
   claim @position == old @position and @furthest == old @furthest and @horizon == old @horizon
   claim if @horizon >= 0 and @plan.last != old @plan.last { @is_shortened_in_time(old self) }
   claim if result is some(record) {
@@ -235,7 +274,7 @@ pub fn Run.tick(
 
 // Runs each time that the shaft moves.
 pub fn Run.advance(edit self, tuning: Tuning, shaft: Shaft, step: Step, now_us: u32) {
-  claim @continues(old self)
+  claim @continues(old self) and @leaves_foot(old self) and @cuts_on(old self, tuning, shaft)
   claim @position == old @position + step and @furthest == max(old @furthest, @position)
   claim @horizon >= old @horizon and @plan.last == old @plan.last
   claim if @stage is :ending { old @stage is :ending }
@@ -247,7 +286,7 @@ pub fn Run.advance(edit self, tuning: Tuning, shaft: Shaft, step: Step, now_us: 
   @position = Position.of(@position + step) else panic("no seam lasts a million years")
   if @position > @furthest {
     is_new_stitch = @position / turn > @stitches()
-    if is_new_stitch and @is_at_corner() { @plan.turn_corner() }
+    if is_new_stitch and @is_at_corner() { @leave_corner() }
     @furthest = @position
     if is_new_stitch and @fault() is none and @plan.is_reversed(@stitches()) { @reversed += 1 }
   }
@@ -265,7 +304,7 @@ pub fn Run.advance(edit self, tuning: Tuning, shaft: Shaft, step: Step, now_us: 
 
 // Runs when a hand moves the wheel, and calls off any press or heel that hasn't started the motor.
 pub fn Run.call_off(edit self, now_us: u32) {
-  claim @continues(old self)
+  claim @continues(old self) and @leaves_foot(old self) and (@cut == old @cut or @cut == :missed)
   claim @position == old @position and @furthest == old @furthest and @horizon == old @horizon
   claim @plan.last == old @plan.last or @is_restored_in_time(old self)
 
@@ -404,9 +443,14 @@ fn Run.obey(edit self, tuning: Tuning, pedal: Pedal, shaft: Shaft) {
 }
 
 fn Run.follow(edit self, tuning: Tuning, pedal: Pedal) {
-  if @is_at_corner() { @plan.turn_corner() }
+  if @is_at_corner() { @leave_corner() }
   @pace = pedal.speed(tuning.settings.creep_speed, tuning.settings.top_speed)
   @stage = :following
+}
+
+fn Run.leave_corner(edit self) {
+  @plan.turn_corner()
+  @may_leave_corner = false
 }
 
 // Picks the first stop that the brake can make. If that's in the side's last stitch, the seam stops
