@@ -1,0 +1,116 @@
+// The terms that the claims about a run are stated in.
+part of run
+
+// What holds between any two interrupts.
+pub spec fn Run.is_sound(self, tuning: Tuning, shaft: Shaft) -> Bool {
+  limits = tuning.settings.trimmer
+  is_safe = 0 < shaft.speed < limits.safe_speed
+    and is_surely_below(shaft.speed, limits.safe_speed)
+    and limits.permitted_from < shaft.angle <= limits.permitted_to
+  pause_angle = tuning.settings.stop_angle(@plan.seam.needle)
+  is_aimed = match @stage {
+    :pausing(stop) | :settling(stop) => {
+      (stop - pause_angle) % turn == 0 or @corner_stop(tuning) == stop
+    }
+    else => true
+  }
+
+  keeps_corner = match @stage {
+    :following | :pausing(_) | :settling(_) | :paused => if @plan.corner is some(corner) {
+      @stitches() <= corner
+    } else {
+      @plan.side == @plan.seam.last_side()
+    }
+    :ending | :landing => @plan.corner is none
+    :aborted(_) => true
+  }
+
+  (@position - shaft.angle) % turn == 0
+    and is_aimed
+    and keeps_corner
+    and (@wait_ms <= 0 or @stage is :ending | :landing | :aborted(_))
+    and max(@position, 0) <= @furthest <= @horizon
+    and max(@motor, @pace) <= tuning.settings.top_speed
+    and (is_safe or not @trimmer())
+    and (@motor == 0 or not @is_paused())
+    and (@cut == :waiting or @plan.seam.trim)
+    and if @stage is :aborted(_) {
+      @motor == 0 and not @trimmer() and not @foot.is_lifted
+    } else {
+      @stitches() <= @plan.last
+        and @reversed == @plan.reversed_in(@stitches())
+        and (@foot.is_down() or @is_paused())
+    }
+}
+
+// Whether a press or a heel that counted is behind any wish of the seam's to run the motor.
+pub spec fn Run.is_asked_for(self, by_press: Bool, by_heel: Bool) -> Bool {
+  (by_heel or not @was_heeled or @stage is :aborted(_)) and match @stage {
+    :following | :pausing(_) | :ending => by_press or @was_heeled
+    else => @motor == 0
+  }
+}
+
+// A heel that hasn't started the motor is waiting to begin an end lock, inside its own side.
+pub spec fn Run.can_be_called_off(self) -> Bool {
+  is_inside = @plan.side == @plan.seam.last_side()
+    or @plan.turning_stitch() <= @plan.seam.stitches_in(@plan.side)
+  @stage is not :ending or (@plan.seam.end_lock > 0 and is_inside)
+}
+
+// Whether the motor is headed no further than the side's corner, unless it's to end a heeled seam.
+pub spec fn Run.keeps_to_side(self, tuning: Tuning) -> Bool {
+  corner = @plan.seam.stitches_in(@plan.side) * 360 + tuning.settings.needle_down
+  @plan.side == @plan.seam.last_side() or match @stage {
+    :following => @motor == 0 or @position < corner
+    :pausing(stop) => @position < stop <= corner
+    :ending => @was_heeled
+    else => @motor == 0
+  }
+}
+
+// No call changes the seam, or undoes a fault.
+pub spec fn Run.continues(self, before: Run) -> Bool {
+  identical(@plan.seam, before.plan.seam) and (before.fault() is none or @fault() == before.fault())
+}
+
+// Only the trimmer's own rule, or a fault, changes the cut.
+spec fn Run.cuts_on(self, before: Run, tuning: Tuning, shaft: Shaft) -> Bool {
+  @cut == before.cut
+    or @cut == :missed
+    or @cut == next_cut(tuning.settings.trimmer, before.cut, shaft.angle, shaft.speed)
+}
+
+// Whether the foot is as it was, unless a fault has let it go.
+pub spec fn Run.leaves_foot(self, before: Run) -> Bool {
+  @foot.to_fall_ms == before.foot.to_fall_ms
+    and (@foot.is_lifted == before.foot.is_lifted or (@fault() is not none and not @foot.is_lifted))
+}
+
+// If the reverse solenoid has been switched without a fault, that command is waiting to be judged.
+pub spec fn Run.follows_switch(self, before: Run, sent_us: u32?) -> Bool {
+  stitch = @horizon / turn
+  is_followed = @reverser.pending[@plan.switch_for(stitch + 1)] is some(command)
+    and command.aim == stitch * turn
+    and command.sent_ms == @duration_ms
+    and command.sent_us == sent_us
+  @reverse() == before.reverse() or @fault() is not none or is_followed
+}
+
+// The end lock turns back beyond the horizon, or else from the hole that the needle is paused in.
+pub spec fn Run.is_shortened_in_time(self, before: Run) -> Bool {
+  end_lock = before.plan.seam.end_lock
+  (turns_from, reached) = (@plan.last - 2 * end_lock, before.horizon / 360)
+  is_in_hole = before.is_paused() and 0 <= before.position - 360 * reached < 70
+
+  @plan.last < before.plan.last
+    and (end_lock == 0 or turns_from > reached or (turns_from == reached and is_in_hole))
+}
+
+// A heel is only taken back before its end lock has made a stitch, or is forecast to.
+pub spec fn Run.is_restored_in_time(self, before: Run) -> Bool {
+  @plan.last > before.plan.last
+    and before.stage is :ending
+    and @stage is :paused | :aborted(_)
+    and @horizon / 360 <= before.plan.last - 2 * before.plan.seam.end_lock
+}
