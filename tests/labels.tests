@@ -1,6 +1,6 @@
 // Generated seams with corners, on generated machines. Each millisecond is judged from the
 // simulator's cloth, shaft and foot.
-import ../needle { Needle, Seam, Settings, Side, Sides, Speed }
+import ../needle { Needle, Outputs, Seam, Settings, Side, Sides, Speed }
 import ../simulator { Machine, cloth_degrees, floored, heeled, released }
 import ./models { Grade, Model }
 import ./rig { only_record, pattern, rests_near, trimmed_safely, worst_reversal }
@@ -135,6 +135,27 @@ fn Station.wheel(edit self, degrees: Int) {
   @hold(released, 250)
 }
 
+// Stops the seam and heels, but takes the wheel before that can start the motor.
+fn Station.call_off_heel(edit self, ms: Int) {
+  while @machine.driver.status() == :sewing { @tick(released) }
+  if @is_over() or @machine.degrees_back() > 80 { return }
+
+  for _ in 0..ms {
+    var ahead = copy @machine.driver
+    _ = ahead.on_tick(heeled)
+    is_waiting = ahead.status() != :sewing or ahead.outputs() == Outputs { reverse: true }
+    if is_waiting { @tick(heeled) }
+  }
+
+  @machine.turn_handwheel(-6, per_degree: 0ms)
+  @is_heeled = false
+  @is_heeled_at_corner = false
+
+  before = @machine.motor_on_ms
+  @hold(released, 500)
+  expect @machine.motor_on_ms == before
+}
+
 fn Station.finish(edit self) {
   for _ in 0..100 {
     is_open = @job.is_free and @turned == @corners.size
@@ -171,7 +192,7 @@ fn Station.expect_right_sides(self, sides: [Int]) {
 }
 
 type Ms = Int where 1 <= it <= 300
-type Action = press(Ms) | release(Ms) | go_on(Ms) | forward(Ms) | back
+type Action = press(Ms) | release(Ms) | go_on(Ms) | forward(Ms) | back | called_off(Ms)
 type Actions = List<Action> where it.size <= 10
 
 fn Station.act(edit self, actions: Actions) {
@@ -186,6 +207,7 @@ fn Station.act(edit self, actions: Actions) {
       }
       :forward(far) => @wheel(5 + 2 * far)
       :back => @wheel(-40)
+      :called_off(ms) => @call_off_heel(ms)
     }
   }
 }

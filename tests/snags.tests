@@ -148,3 +148,33 @@ test "a seam's record waits for a command that's still on its way" {
   for _ in 210..240 { expect driver.on_tick(floored) is none }
   expect driver.on_tick(floored)?.outcome == :faulted(:missed_reverse)
 }
+
+// A driver that has paused on stitch 1, and has just switched the solenoid on for a heel.
+fn just_heeled() -> Driver {
+  var machine = ready(Seam { stitches: 4, end_lock: 1 })
+  machine.hold(floored, 30ms)
+  machine.hold(released, 500ms)
+  machine.hold(heeled, 5ms)
+  machine.driver
+}
+
+// Turns the shaft by hand, with no tick.
+fn fling(edit driver: Driver, degrees: Int, us_per_degree: Int, from_us: Int = 0) {
+  for degree in 1..=degrees {
+    driver.on_shaft(u16((driver.angle() + 1) % 360), u32(from_us + degree * us_per_degree))
+  }
+}
+
+test "a wheel that's flung at 4,000 stitches a minute is too fast to call a heel off" {
+  var driver = just_heeled()
+  for degree in [1, 4, 8] { driver.on_shaft(u16(20 + degree), u32(degree * 41)) }
+  expect driver.status() == :faulted(:missed_reverse)
+}
+
+test "so is one that reaches the real end lock while the heel's command is still on its way" {
+  var driver = just_heeled()
+  fling(edit driver, 5, 200)
+  expect driver.status() == :paused
+  fling(edit driver, 40, 41, from_us: 1000)
+  expect driver.status() == :faulted(:missed_reverse)
+}
