@@ -31,7 +31,12 @@ pub type Sides { pub readonly size: SideNumber, pub readonly items: [Side; max_s
   claim every at in 0..@size - 1 { @items[at].stitches is not none }
   claim stitches_in(@items, @size) <= max_stitches
 
+// With these, callers can compare and print a seam or a record.
 Sides is Equal
+
+Sides is Shown {
+  fn text(self) -> Text { "{@all()}" }
+}
 
 pub fn Sides.new(sides: [Side]) -> Sides fails BadSides {
   claim if succeeds { result.all() == sides }

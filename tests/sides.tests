@@ -39,6 +39,12 @@ test "a free side needs room for its locks within the billion" {
     == if is_refused { SeamTooShort { shortest: 6, side: 2 } } else { none }
 }
 
+test "a record can be printed, with its seam's sides" {
+  var machine = ready(Seam { sides: Sides([Side { stitches: 3, speed_limit: 777 }]) })
+  machine.hold(floored, 1s)
+  expect "{only_record(machine)}".contains("777")
+}
+
 // Holds the pedal, and returns the most that the motor was asked for.
 fn top_command(edit machine: Machine, pedal: u16, time: Duration) -> Int {
   var most = 0
