@@ -47,7 +47,8 @@ These hold within the limits that README.md gives a machine's builder.
   starts the 50 again. A hand is no fault, and a broken pedal is still noticed.
 - A hand calls off every press or heel that hasn't yet started the motor, and the seam is then
   `paused` or at its `corner`. It has its whole length again, and a reverse solenoid that the heel
-  had switched on goes off. A heel that needs no motor has ended the seam as soon as it's obeyed.
+  had switched on goes off. If the hand has the needle out of the cloth before that lands, it's
+  `missed_reverse`. A heel that needs no motor has ended the seam as soon as it's obeyed.
 - In a pause, stitches that are made with the handwheel count. The wheel never fires the trimmer.
   Turning it past the seam's end, over 4 degrees into the cut, or back by over 90, is a fault.
 - A reading of one degree back is taken as chatter, so the driver's angle can be a degree ahead of

@@ -1,7 +1,8 @@
 # needle
 Needle control for an industrial sewing machine. The driver follows a pedal, sews free or counted
 seams, locks their ends with short reversals, trims the thread and stops with the needle up or down.
-It uses no floating point, no heap and no hardware of its own, and comes with a simulated machine.
+A seam can have corners, where it stops and lifts the presser foot. It uses no floating point, no
+heap and no hardware of its own, and comes with a simulated machine.
 
 ## Using it
 Add this folder to your program with `stet add DIR factory/needle`.
@@ -33,9 +34,10 @@ preempt each other.
 |-|-|
 | `on_tick(pedal)` | Every millisecond. It returns a `StitchRecord` when a seam is over. |
 | `on_shaft(angle, now_us)` | Whenever the shaft's angle changes, with the time that the sensor's timer captured. |
-| `outputs()` | After each of those, for the motor's speed and the two solenoids. |
+| `outputs()` | After each of those, for the motor's speed and the three solenoids. |
 | `select(seam)` | To choose the next seams. |
 | `status()`, `clear_fault()` | To show the driver's state, and to let it sew again after a fault. |
+| `progress()` | To show which side a seam is on, and how many stitches that has left. |
 
 - **Angles** are whole degrees from 0 to 359, and the needle is lowest at 0. **Speeds** are stitches
   a minute. The motor is taken to have a speed loop of its own, and to brake at a command of 0.
@@ -43,7 +45,8 @@ preempt each other.
   a broken wire. Pressing sews, releasing pauses, and heeling ends the seam.
 - **A hand on the wheel** is seen once it has turned a resting shaft by over 4 degrees, and is gone
   when the shaft hasn't moved for 250 ms. A press or a heel in that time does nothing, even if it
-  stays down: release the pedal for 50 ms, and work it anew.
+  stays down: release the pedal for 50 ms, and work it anew. A hand also calls off any earlier press
+  or heel that hasn't yet started the motor.
 - **A reversal** is judged when the solenoid's set delay has passed. If the readings then put the
   shaft over **70 degrees** from the lowest point that the command was for, the seam ends in
   `missed_reverse`. That's raised by the next reading, or within 2 ms if none comes. The feed has
@@ -51,7 +54,26 @@ preempt each other.
 - **`Settings`** (control/settings.stet) has the machine's speeds, delays and angles. `Driver.new`
   refuses ones that don't fit together, and says why.
 
-`stet run demo/main.stet` sews three seams and charts one. `stet build bench/main.stet -o tmp/bench`
+### Seams with corners
+In place of `stitches`, give a seam 1 to 16 `sides`. Only the last may have no count.
+
+```stet
+sides = Sides([Side { stitches: 14 }, Side { stitches: 6, speed_limit: 1000 }, Side {}])
+pocket = Seam { sides, start_lock: 2, end_lock: 2, trim: true, lift_foot: true }
+```
+
+- **Each side** needs as many stitches as the end lock, and at least one. The first needs 2 × the
+  start lock more, and the last 2 × the end lock more. `SeamTooShort` names the first that's short.
+- **At a corner** the machine stops needle down, with the status `corner`. Release the pedal for
+  50 ms, and press it anew. That drops the foot, and the motor starts after `foot_fall_ms`. A press
+  that's released sooner only drops the foot.
+- **A heel** ends the whole seam on the side that it's on, with the end lock and the trim. Before
+  the last side, the seam is `abandoned`. At a corner, it ends the side just sewn. **The driver
+  can't tell if the cloth was turned,** so turn it back first, or the lock will be off the seam.
+- **The record's** `sides()` has each side's stitches.
+
+### The demo and the benchmark
+`stet run demo/main.stet` sews four seams and charts one. `stet build bench/main.stet -o tmp/bench`
 builds a program that sews an eight-hour shift of 1.8 million stitches. On a server's core, an
 interrupt takes about 12 ns on average, and 5,000 stitches a minute is 31,000 interrupts a second.
 
@@ -65,13 +87,14 @@ interrupt takes about 12 ns on average, and 5,000 stitches a minute is 31,000 in
   a stop just short of a stitch. It would take a second sensor to notice.
 - **A stop is judged after 10 ms of quiet.** A slow motor with a worn brake, or lost readings, can
   then leave the shaft a few degrees past the tolerance with no fault. If the sensor only reports
-  every third or fourth degree, that creep can read as a hand, and cost a press.
+  every third or fourth degree, that creep can read as a hand, and cost a press or a heel.
 - **The sensor's times** may have at most 10 microseconds of jitter, from the earliest to the
   latest, which puts the mean speed out by about 4%. The driver can't tell if there's more. That can
   turn the feed too early, or let the trimmer fire a little too fast with no fault. Over 50 can end
   a seam in `too_fast`.
 - **The solenoids have no sensors.** If the reverse solenoid's real delay isn't the one in
-  `Settings`, the feed can turn out of the cloth with no fault.
+  `Settings`, the feed can turn out of the cloth with no fault. If the foot takes longer to fall
+  than its setting, the motor starts before the cloth is held.
 
 ## What's proved
 These hold for any accepted settings, any readings and any order of calls. They're about the
@@ -88,27 +111,37 @@ driver's outputs and what its sensors have told it. The claims are in needle.ste
   is a reading that jumps by half a turn, and then the record has a fault. If a counted seam's
   record says `finished`, that number is the selected seam's count. That a silent sensor is noticed
   before it hides a stitch is only tested.
-- **From power-on** until the pedal has read as released 50 times in a row, the motor and both
+- **The sides** in a record add up to its count, and in a finished seam each counted one is as
+  asked. A seam is only at a corner with exactly the stitches of its sides so far. It only gets to
+  the next side after it has stopped there, and then had 50 released readings and a pressed one, or
+  made a stitch with the motor off. The motor is off by the corner's stop, unless a heel is ending
+  the seam. That a new press does go on, and where a heel ends, are only tested.
+- **The motor is off while the foot is lifted,** and for its falling time after, even into the next
+  seam. No reading of the shaft moves the foot, short of a fault. When it lifts is only tested.
+- **From power-on** until the pedal has read as released 50 times in a row, the motor and the
   solenoids stay off. Those readings and 6 pressed ones do start the motor. After a seam or a fault,
   the driver is only ready again once the last 50 readings were released.
 - **Once a hand is seen on the wheel,** the motor is off until that hand is gone and the last 50
-  readings of the pedal were released. After that it only runs if the pedal has been pressed since,
-  or was heeled in that seam outside such a time. That a new press does start it is only tested.
+  readings of the pedal were released. After that it only runs if the pedal has been pressed or
+  heeled since. That a new press does start it is only tested.
 - **The reverse solenoid,** in a seam with no fault, is on for just the backward stitches of the
   locks, wherever a heel ends the seam, and the record has their number. A command is for the stitch
   that the shaft is forecast to be on after the solenoid's delay, at the driver's mean speed. It
-  only changes as that forecast passes the lowest point, or in a pause with the needle in the cloth.
-  That the mean speed is right, and the forecast comes true, is only tested.
+  only changes as that forecast passes the lowest point, or in a pause with the needle in the cloth,
+  or as a hand calls off the heel that changed it there. That the mean speed is right, and the
+  forecast comes true, is only tested.
 - **A missed reversal** is a fault. Each time that the solenoid is switched in a seam with no fault,
   the driver's position is within 70 degrees of the forecast lowest point when a call first shows
   that the delay has passed, or else there's a fault by the end of that call. The seam can't end
   sooner without one. That a good reversal is never a fault, and that the record keeps the first
   fault, are only tested.
 - **The stop** of a pause, or of a seam with no fault, is within the tolerance of its needle
-  position. That's by the driver's angle, which may be a degree ahead of the last reading, and at
-  the moment that the shaft counts as still. Such a seam was trimmed if that was asked for.
+  position, which at a corner is down. That's by the driver's angle, which may be a degree ahead of
+  the last reading, and at the moment that the shaft counts as still. It leaves out a pause that a
+  hand begins. Such a seam was trimmed if that was asked for.
 - **The outputs** are off between seams and while a fault stands, which is until it's cleared. The
-  motor is off in a pause, and is never asked for more than the top speed.
+  motor is off in a pause and at a corner. It's never asked for more than the top speed, nor for
+  more than the higher of its side's limit and the creep speed.
 - **A record** is returned as each seam ends, and at no other time.
 - **Both interrupts** always return, and neither uses the heap. No arithmetic in the driver
   overflows, short of a seam that lasts a million years.
@@ -119,7 +152,7 @@ that no miss gets past that check, and not that the machine never misses.
 
 The bound on an interrupt's work isn't proved, but is plain from the code: each looks at no more
 than four commands of the reverse solenoid, and `on_tick` has at most two square roots of 14 steps
-each.
+each, or one pass over 16 sides for a record.
 
 ## What's only tested
 These are tested on the simulator. Its generated machines vary in their speeds, rates, delays,
@@ -129,6 +162,9 @@ and sew several in a row. Nothing has been tried on a real machine.
   gives cause for one.
 - A heel of 5 ms ends a seam, at any stage of a pause, unless a hand is on the wheel.
 - Whatever the pedal did under a hand, a new press sews the seam as it was asked for.
+- A heel's end lock stays between its side's corners, but for the extra stitch from a corner.
+- The foot lifts just when the motor stops at a corner with no heel waiting. The status and
+  `progress()` agree with the cloth.
 - The record's count is the number of stitches in the cloth, and its time and peak speed are right.
   If the sensor drops out with the motor on, the count is still right or the record has a fault.
 - The feed really reverses on the stitches of the locks, while the needle is in the cloth. A snag
