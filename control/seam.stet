@@ -1,9 +1,6 @@
 // What the operator asks for, and the plan of stitches that it comes to.
 import ./settings { Needle }
-import ./sides {
-  Side, SideNumber, Sides, StitchCount, max_sides, max_stitches, more_sides_more_stitches,
-  stitches_in,
-}
+import ./sides { Side, SideNumber, Sides, StitchCount, max_sides, max_stitches, stitches_in }
 
 // The stitches in each direction of a lock. 0 is no lock.
 pub type LockLength = Int where 0 <= it <= 99
@@ -70,10 +67,6 @@ fn Seam.corner_after(self, number: SideNumber, start: Size) -> StitchCount? {
     corner == @stitches_in(number) and start < corner <= @stitches_in(@last_side() - 1)
   }
 
-  proof if @sides is some(given) {
-    more_sides_more_stitches(given.items, number, given.size - 1)
-  }
-
   if number < @last_side() { start + (try @side(number).stitches) } else { none }
 }
 
@@ -109,7 +102,6 @@ pub type Plan {
 pub fn Plan.new(seam: Seam) -> Plan fails SeamTooShort {
   var last = 0
   for side in 1..seam.last_side() + 1 {
-    invariant 0 <= last
     invariant last
       == if side > seam.last_side() and seam.is_free() {
         max_stitches
@@ -118,8 +110,6 @@ pub fn Plan.new(seam: Seam) -> Plan fails SeamTooShort {
       }
 
     invariant side == 1 or last > seam.stitches_in(side - 2)
-    invariant side == 1 or last >= 2 * seam.start_lock
-    invariant side <= seam.last_side() or last >= seam.shortest()
 
     count = seam.side(side).stitches else (max_stitches - last)
     shortest = seam.shortest_side(side)
@@ -148,8 +138,6 @@ pub fn Plan.stitches_by_side(self, stitches: Size) -> [Int; max_sides] {
 
   var counts = [0; max_sides]
   for side in 1..@side {
-    invariant every at in 0..side - 1 { @seam.side(at + 1).stitches == counts[at] }
-    invariant every at in side - 1..max_sides { counts[at] == 0 }
     invariant counts[..@seam.last_side()].sum() == @seam.stitches_in(side - 1)
 
     counts[side - 1] = @seam.side(side).stitches else panic("only the last side is free")

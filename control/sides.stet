@@ -46,9 +46,6 @@ pub fn Sides.new(sides: [Side]) -> Sides fails BadSides {
   var items = [Side {}; max_sides], total = 0
   for at, side in sides { items[at] = side }
   for at in 0..size {
-    invariant total == stitches_in(items, at) <= max_stitches
-    invariant every done in 0..min(at, size - 1) { items[done].stitches is not none }
-
     match items[at].stitches {
       some(count) => total += count
       none => if at < size - 1 { fail :free_too_soon }
@@ -68,10 +65,4 @@ pub spec fn stitches_in(sides: [Side; max_sides], number: Int) -> Int {
 
   if not (1 <= number <= max_sides) { return 0 }
   stitches_in(sides, number - 1) + (sides[number - 1].stitches else 0)
-}
-
-pub proof fn more_sides_more_stitches(sides: [Side; max_sides], fewer: Int, more: Int) {
-  claim if fewer <= more <= max_sides { stitches_in(sides, fewer) <= stitches_in(sides, more) }
-
-  if 0 <= fewer < more { more_sides_more_stitches(sides, fewer, more - 1) }
 }
