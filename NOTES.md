@@ -1,5 +1,13 @@
 # Notes
 
+## Open questions
+The stitch button's ticket has every push in a pause start the motor by the next tick. Where that
+would break rule 8, 11 or 12, the push isn't taken. Two of those cases could go another way:
+- Should a push drop a foot that's still up, and sew once it has fallen? That's only after the wheel
+  has taken a seam past a corner. Today it isn't taken, and a short press drops the foot.
+- Should a push sew its stitch once a hand is gone, if the pedal that went down under that hand is
+  still down? Today it isn't taken until the pedal has been released for 50 ms.
+
 ## Rules that must always hold
 These hold within the limits that README.md gives a machine's builder.
 1. The trimmer fires only below its safe speed and inside its permitted shaft angle. That's both its
@@ -13,13 +21,15 @@ These hold within the limits that README.md gives a machine's builder.
    point has a fault in its record.
 6. Every seam returns one stitch record, and a fault switches the motor and all three solenoids off.
 7. Each sensor interrupt does bounded work.
-8. The motor never starts while a hand is on the wheel, nor later from a press or a heel that was
-   made then or before.
+8. The motor never starts while a hand is on the wheel, nor later from a press, a heel or a push of
+   the button that was made then or before.
 9. A sound machine with no hand on its wheel sews without a fault, and loses no press or heel to the
    watch for a hand.
 10. A finished seam has exactly the stitches asked for on every counted side, and the motor never
     begins the next side without a stop and a new press.
 11. The motor is never on while the presser foot is up or still falling.
+12. With the pedal left released, one push of the button never sews more than one stitch, nor asks
+    the motor for more than the creep speed.
 
 ## Other rules
 - The pedal must be released for 50 ms before each seam, as at power-on, so a foot that stays down
@@ -86,3 +96,13 @@ These hold within the limits that README.md gives a machine's builder.
 - A heel on a later side leaves it with at least 3 × the end lock stitches, and at least one.
 - Stitches that are made after a fault, as when a corner is missed, count in the side that the seam
   was on. If a fault drops the foot, the record waits until it has fallen.
+
+### The stitch button
+- A push isn't taken in the millisecond in which a seam shows `paused` with a kept heel, since that
+  heel is about to end the seam.
+- A hand calls off a push that hasn't yet started the motor, and the seam is `paused` again.
+- A push goes by the seam's count, wherever the wheel has left the shaft. If the wheel took the
+  needle back over its lowest point, the push passes that again on the way to its new stitch.
+- If the wheel has made a seam's last stitch, a push adds none, and ends the seam as a press would.
+- In a seam's last stitch the pedal does nothing, as when a pause would have fallen in that stitch.
+- If the wheel has begun the next side, a push sews on in it with no press, once the foot is down.
