@@ -2,7 +2,7 @@
 //
 // A Driver touches no hardware. Call `on_tick` from a 1 kHz timer and `on_shaft` from the shaft
 // sensor's interrupt, and write `outputs()` to the motor and the solenoids after each call. The two
-// interrupts must not preempt each other.
+// interrupts, and any call of `on_button`, must not preempt each other.
 
 pub module
 
@@ -292,6 +292,13 @@ pub fn Driver.on_shaft(edit self, reading: u16, now_us: u32) {
     run.advance(@tuning, @shaft, step, now_us)
     if @wheel.bars_motor() { run.call_off(now_us) }
   }
+}
+
+// Call this once for each push of the stitch button, after debouncing it. In a pause, the next tick
+// starts the motor for one more stitch. It returns false, and does nothing, if the push isn't
+// taken.
+pub fn Driver.on_button(edit self) -> Bool {
+  if edit @mode is :running(run) { run.push(@tuning) } else { false }
 }
 
 // Whether the next seams, and any that's being sewn, are this one.

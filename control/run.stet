@@ -190,6 +190,14 @@ pub fn Run.advance(edit self, tuning: Tuning, shaft: Shaft, step: Step, now_us: 
   @stop_if_there(tuning, shaft)
 }
 
+// Runs when the stitch button is pushed, and returns whether the push is taken.
+pub fn Run.push(edit self, tuning: Tuning) -> Bool {
+  if not @is_paused() or @is_at_corner() { return false }
+
+  @pause_after(tuning, @stitches() + 1)
+  true
+}
+
 // Runs when a hand moves the wheel, and calls off any press or heel that hasn't started the motor.
 pub fn Run.call_off(edit self, now_us: u32) {
   claim @continues(old self) and @leaves_foot(old self) and (@cut == old @cut or @cut == :missed)
@@ -341,8 +349,7 @@ fn Run.leave_corner(edit self) {
   @may_leave_corner = false
 }
 
-// Picks the first stop that the brake can make. If that's in the side's last stitch, the seam stops
-// at the corner, or just ends.
+// Picks the first stop that the brake can make.
 fn Run.pause(edit self, tuning: Tuning, shaft: Shaft) {
   creep_speed = tuning.settings.creep_speed
   angle = tuning.settings.stop_angle(@plan.seam.needle)
@@ -350,16 +357,21 @@ fn Run.pause(edit self, tuning: Tuning, shaft: Shaft) {
 
   // The corner that has just been left isn't stopped at again, with the needle up.
   if @plan.side > 1 { stitch = max(stitch, @plan.side_start + 1) }
+  @pause_after(tuning, stitch)
+}
 
+// Heads for the stop after this stitch. If that's the side's last, the seam stops at the corner, or
+// just ends.
+fn Run.pause_after(edit self, tuning: Tuning, stitch: Int) {
   @stage = if @corner_stop(tuning) is some(stop) and stitch >= stop / turn {
     :pausing(stop)
   } else if stitch < @plan.last {
-    :pausing(stitch * turn + angle)
+    :pausing(stitch * turn + tuning.settings.stop_angle(@plan.seam.needle))
   } else {
     :ending
   }
 
-  @pace = max(@motor, creep_speed)
+  @pace = max(@motor, tuning.settings.creep_speed)
 }
 
 fn Run.end_soon(edit self, tuning: Tuning, shaft: Shaft) {

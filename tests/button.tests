@@ -1,0 +1,163 @@
+// The button for one more stitch.
+import ../needle { Needle, Outputs, Progress, Seam, Side, Sides }
+import ../simulator { Machine, floored, heeled, released }
+import ./rig { counted, only_record, ready, rests_near }
+
+fn paused(seam: Seam = Seam {}) -> Machine {
+  var machine = ready(seam)
+  machine.hold(released, 50ms)
+  pause(edit machine)
+  machine
+}
+
+fn pause(edit machine: Machine) {
+  machine.hold(floored, 30ms)
+  machine.hold(released, 500ms)
+  expect is_paused_on(machine, 1)
+}
+
+fn is_paused_on(machine: Machine, stitch: Int) -> Bool {
+  machine.driver.status() == :paused and machine.stitches == stitch
+}
+
+// Makes a push that starts the motor, and leaves the pedal released for a time.
+fn push(edit machine: Machine, time: Duration = 1s) {
+  expect machine.driver.on_button() and machine.driver.status() == :sewing
+  for ms in 0..time.ms() {
+    machine.hold(released, 1ms)
+    motor = machine.driver.outputs().motor
+    expect motor <= 200 and (ms > 0 or motor > 0)
+  }
+}
+
+fn expect_push_refused(edit machine: Machine) {
+  before = copy machine
+  expect not machine.driver.on_button()
+  machine.hold(released, 1s)
+  expect machine.motor_on_ms == before.motor_on_ms and machine.angle() == before.angle()
+}
+
+test "each push sews one stitch at the creep speed, and stops with the needle as the seam asks" {
+  (needle, angle) = each((Needle.down, 20), (Needle.up, 240))
+  var machine = paused(Seam { needle })
+  for stitch in 2..=4 {
+    push(edit machine)
+    expect is_paused_on(machine, stitch) and rests_near(machine, angle, 8)
+  }
+}
+
+test "pushes sew the locks, and the last one ends the seam with its trim and its record" {
+  var machine = paused(Seam { stitches: 10, start_lock: 2, end_lock: 2, trim: true })
+  for _ in 0..8 { push(edit machine) }
+  expect is_paused_on(machine, 9) and machine.records.is_empty()
+  expect machine.driver.progress() == Progress { side: 1, stitches_left: 1 }
+
+  push(edit machine)
+  record = only_record(machine)
+  expect record.outcome == :finished and record.is_trimmed
+  expect record.stitches == 10 and record.reversed == 4 and machine.cloth == ">><<>><<>>"
+}
+
+test "a push stops at a corner as usual, and none is taken there" {
+  var machine = paused(Seam { sides: counted([3, 4]), needle: :up, lift_foot: true })
+  push(edit machine)
+  expect is_paused_on(machine, 2) and rests_near(machine, 240, 8)
+
+  push(edit machine)
+  expect machine.driver.status() == :corner and machine.stitches == 3
+  expect rests_near(machine, 20, 8) and machine.foot.is_on
+
+  expect_push_refused(edit machine)
+  expect machine.foot.is_on and machine.foot.strokes.size == 1
+
+  machine.hold(floored, 2s)
+  record = only_record(machine)
+  expect record.outcome == :finished and record.stitches == 7 and record.sides() == [3, 4]
+}
+
+test "a push isn't taken before a seam, nor during another push's stitch" {
+  var machine = ready()
+  machine.hold(released, 50ms)
+  expect machine.driver.status() == :ready
+  expect_push_refused(edit machine)
+
+  pause(edit machine)
+  push(edit machine, each(0ms, 100ms))
+  expect not machine.driver.on_button()
+  machine.hold(released, 1s)
+  expect is_paused_on(machine, 2)
+}
+
+test "a push isn't kept from the way to a pause" {
+  var machine = ready()
+  machine.hold(floored, 30ms)
+  while machine.driver.status() == :sewing {
+    expect not machine.driver.on_button()
+    machine.hold(released, 1ms)
+  }
+
+  machine.hold(released, 1s)
+  expect is_paused_on(machine, 1)
+}
+
+test "a push isn't taken after a fault, nor while the driver is locked" {
+  var machine = paused()
+  machine.hold(0, 5ms)
+  expect machine.driver.status() == :faulted(:broken_pedal) and machine.records.is_empty()
+  expect not machine.driver.on_button()
+
+  machine.hold(0, 20ms)
+  expect machine.records.size == 1 and not machine.driver.on_button()
+  expect machine.driver.clear_fault() and machine.driver.status() == :locked
+  expect_push_refused(edit machine)
+}
+
+test "a press during the stitch sews on" {
+  var machine = paused(Seam { stitches: 40 })
+  push(edit machine, 100ms)
+  machine.hold(floored, 2s)
+  expect only_record(machine).outcome == :finished and only_record(machine).stitches == 40
+}
+
+test "a heel during the stitch ends the seam" {
+  var machine = paused(Seam { end_lock: 2, trim: true })
+  push(edit machine, 100ms)
+  machine.hold(heeled, 2s)
+  record = only_record(machine)
+  expect record.outcome == :finished and record.is_trimmed
+  expect record.stitches == 6 and machine.cloth == ">><<>>"
+}
+
+test "a jam or a broken pedal during the stitch is a fault" {
+  var machine = paused()
+  push(edit machine, 100ms)
+
+  var unplugged = copy machine
+  unplugged.hold(0, 200ms)
+  expect only_record(unplugged).outcome == :faulted(:broken_pedal)
+
+  machine.trouble = :jammed
+  machine.hold(released, 200ms)
+  expect only_record(machine).outcome == :faulted(:stalled)
+}
+
+test "a push makes the count's next stitch, wherever the wheel has left the shaft" {
+  (needle, angle) = each((Needle.down, 20), (Needle.up, 240))
+  var machine = paused(Seam { needle })
+  machine.turn_handwheel(each(-80, 10, 359 - machine.angle(), 360 - machine.angle(), 500))
+  machine.hold(released, 250ms)
+
+  before = machine.stitches
+  push(edit machine)
+  expect is_paused_on(machine, before + 1) and rests_near(machine, angle, 8)
+}
+
+test "once the wheel has made a seam's last stitch, a push only ends the seam" {
+  var machine = paused(Seam { stitches: 2, trim: each(false, true) })
+  machine.turn_handwheel(each(360, 380) - machine.angle())
+  machine.hold(released, 250ms)
+  expect is_paused_on(machine, 2) and machine.driver.on_button()
+
+  machine.hold(released, 1s)
+  expect only_record(machine).outcome == :finished and machine.stitches == 2
+}
