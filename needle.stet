@@ -295,10 +295,9 @@ pub fn Driver.on_shaft(edit self, reading: u16, now_us: u32) {
 }
 
 // Call this once for each push of the stitch button, after debouncing it. In a pause, the next tick
-// starts the motor for one more stitch. It returns false, and does nothing, if the push isn't
-// taken.
+// starts the motor for one more stitch. A push that isn't taken returns false, and does nothing.
 pub fn Driver.on_button(edit self) -> Bool {
-  if edit @mode is :running(run) { run.push(@tuning) } else { false }
+  if edit @mode is :running(run) { run.push(@tuning, @wheel) } else { false }
 }
 
 // Whether the next seams, and any that's being sewn, are this one.

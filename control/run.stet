@@ -191,25 +191,29 @@ pub fn Run.advance(edit self, tuning: Tuning, shaft: Shaft, step: Step, now_us: 
 }
 
 // Runs when the stitch button is pushed, and returns whether the push is taken.
-pub fn Run.push(edit self, tuning: Tuning) -> Bool {
+pub fn Run.push(edit self, tuning: Tuning, wheel: Wheel) -> Bool {
   if not @is_paused() or @is_at_corner() { return false }
+
+  // The motor mustn't start, or else a kept heel is about to sew more than the one stitch.
+  if wheel.bars_motor() or not @foot.is_down() or @was_heeled { return false }
 
   @pause_after(tuning, @stitches() + 1)
   true
 }
 
-// Runs when a hand moves the wheel, and calls off any press or heel that hasn't started the motor.
+// A hand on the wheel calls off any press, heel or push that hasn't started the motor.
 pub fn Run.call_off(edit self, now_us: u32) {
   claim @continues(old self) and @leaves_foot(old self) and (@cut == old @cut or @cut == :missed)
   claim @position == old @position and @furthest == old @furthest and @horizon == old @horizon
   claim @plan.last == old @plan.last or @is_restored_in_time(old self)
 
-  @was_heeled = false
   match @stage {
-    :following | :pausing(_) => @stage = :paused
-    :ending => @take_back_heel(now_us)
+    :ending if @was_heeled => @take_back_heel(now_us)
+    :following | :pausing(_) | :ending => @stage = :paused
     :settling(_) | :paused | :landing | :aborted(_) => {}
   }
+
+  @was_heeled = false
 }
 
 // Switches everything off. The first fault is the one that's reported.

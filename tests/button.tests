@@ -1,7 +1,7 @@
 // The button for one more stitch.
-import ../needle { Needle, Outputs, Progress, Seam, Side, Sides }
+import ../needle { Needle, Progress, Seam }
 import ../simulator { Machine, floored, heeled, released }
-import ./rig { counted, only_record, ready, rests_near }
+import ./rig { at_corner, counted, only_record, pattern, ready, rests_near }
 
 fn paused(seam: Seam = Seam {}) -> Machine {
   var machine = ready(seam)
@@ -160,4 +160,77 @@ test "once the wheel has made a seam's last stitch, a push only ends the seam" {
 
   machine.hold(released, 1s)
   expect only_record(machine).outcome == :finished and machine.stitches == 2
+}
+
+// A push, where another rule keeps the motor off.
+
+test "a push isn't taken, or kept, until a hand has been gone from the wheel for 250 ms" {
+  (wait, is_taken) = each((1ms, false), (249ms, false), (250ms, true))
+  var machine = paused()
+  machine.turn_handwheel(29)
+  machine.turn_handwheel(1, released, wait)
+  if is_taken { push(edit machine) } else { expect_push_refused(edit machine) }
+  expect is_paused_on(machine, if is_taken { 2 } else { 1 })
+}
+
+test "a push doesn't hand the motor to a pedal that went down under a hand" {
+  pedal = each(floored, heeled)
+  var machine = paused()
+  before = machine.motor_on_ms
+  machine.turn_handwheel(10)
+  machine.turn_handwheel(20, pedal)
+  machine.hold(pedal, 1s)
+  expect not machine.driver.on_button()
+
+  machine.hold(pedal, 1s)
+  machine.hold(released, 50ms)
+  expect machine.motor_on_ms == before
+  push(edit machine)
+  expect is_paused_on(machine, 2)
+}
+
+test "a hand calls off a push that hasn't started the motor, even for a seam's last stitch" {
+  seam = Seam { stitches: 6, end_lock: each(0, 1, 2) }
+  stitch = each(1..=5)
+  var machine = paused(seam)
+  for _ in 1..stitch { push(edit machine) }
+  before = machine.motor_on_ms
+  expect machine.driver.on_button()
+
+  machine.turn_handwheel(each(-6, 5), per_degree: 0ms)
+  machine.hold(released, 1s)
+  expect is_paused_on(machine, stitch) and machine.motor_on_ms == before
+
+  for _ in stitch..6 { push(edit machine) }
+  expect only_record(machine).outcome == :finished and machine.cloth == pattern(seam, 6)
+}
+
+test "past a corner, a push isn't taken while the foot is up or still falling" {
+  var machine = at_corner(Seam { sides: counted([3, 4]), lift_foot: true })
+  machine.turn_handwheel(360)
+  machine.hold(released, 250ms)
+  expect is_paused_on(machine, 4)
+  expect_push_refused(edit machine)
+  expect machine.foot.is_on
+
+  machine.hold(floored, 5ms)
+  machine.hold(released, 59ms)
+  expect not machine.driver.on_button()
+
+  machine.hold(released, 1ms)
+  push(edit machine)
+  expect is_paused_on(machine, 5) and machine.unheld_ms == 0
+  expect machine.driver.progress() == Progress { side: 2, stitches_left: 2 }
+}
+
+test "a push isn't taken while a kept heel is about to end the seam" {
+  var machine = ready(Seam { end_lock: 1 })
+  machine.hold(floored, 30ms)
+  while machine.driver.outputs().motor > 0 { machine.hold(released, 1ms) }
+  machine.hold(heeled, 5ms)
+  while machine.driver.status() != :paused { machine.hold(released, 1ms) }
+  expect not machine.driver.on_button()
+
+  machine.hold(released, 1s)
+  expect only_record(machine).outcome == :finished and machine.cloth == "><>"
 }
