@@ -156,6 +156,22 @@ fn Station.call_off_heel(edit self, ms: Int) {
   expect @machine.motor_on_ms == before
 }
 
+// Stops the seam and pushes the button, which sews one stitch unless it's at a corner.
+fn Station.push(edit self) {
+  while @machine.driver.status() == :sewing { @tick(released) }
+  @hold(released, @settings.foot_fall_ms)
+
+  before = @machine.stitches
+  is_taken = @machine.driver.status() == :paused and not @machine.driver.outputs().foot
+  expect @machine.driver.on_button() == is_taken
+  while @machine.driver.status() == :sewing {
+    @tick(released)
+    expect @machine.driver.outputs().motor <= @settings.creep_speed
+  }
+
+  expect @machine.stitches == before + if is_taken { 1 } else { 0 }
+}
+
 fn Station.finish(edit self) {
   for _ in 0..100 {
     is_open = @job.is_free and @turned == @corners.size
@@ -192,7 +208,7 @@ fn Station.expect_right_sides(self, sides: [Int]) {
 }
 
 type Ms = Int where 1 <= it <= 300
-type Action = press(Ms) | release(Ms) | go_on(Ms) | forward(Ms) | back | called_off(Ms)
+type Action = press(Ms) | release(Ms) | go_on(Ms) | forward(Ms) | back | called_off(Ms) | push
 type Actions = List<Action> where it.size <= 10
 
 fn Station.act(edit self, actions: Actions) {
@@ -208,11 +224,12 @@ fn Station.act(edit self, actions: Actions) {
       :forward(far) => @wheel(5 + 2 * far)
       :back => @wheel(-40)
       :called_off(ms) => @call_off_heel(ms)
+      :push => @push()
     }
   }
 }
 
-test "a sound machine sews each side as asked, whatever the pedal and the wheel do" (
+test "a sound machine sews each side as asked, whatever the pedal, wheel and button do" (
   model: Model,
   job: Job,
   actions: Actions,

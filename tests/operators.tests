@@ -314,10 +314,72 @@ test "nothing that the foot does under a hand starts the motor, or changes the s
   expect_good_seam(machine, settings, seam, was_heeled: false)
 }
 
+// Holds the pedal released until the seam has paused or ended. Returns the motor's highest speed.
+fn come_to_rest(edit machine: Machine) -> Int {
+  var fastest = 0
+  while machine.driver.status() == :sewing {
+    machine.hold(released, 1ms)
+    fastest = max(fastest, machine.driver.outputs().motor)
+  }
+
+  fastest
+}
+
+type Nudge = Int where -80 <= it <= 359
+
+test "the button sews a seam a stitch at a time, from wherever the wheel leaves the shaft" (
+  model: Model,
+  job: Job,
+  nudges: [Nudge?; 4],
+) {
+  (settings, seam) = (model.settings(), Job { ..job, extra: min(job.extra else 0, 5) }.seam())
+  count = seam.stitches else panic("the seam is counted")
+  var machine = model.ready(seam)
+  machine.hold(floored, 6ms)
+  _ = come_to_rest(edit machine)
+
+  while machine.records.is_empty() {
+    if nudges[machine.stitches % 4] is some(degrees) and machine.stitches + 1 < count {
+      machine.turn_handwheel(degrees)
+      machine.hold(released, 250ms)
+    }
+
+    before = machine.stitches
+    expect machine.driver.on_button()
+    expect 0 < come_to_rest(edit machine) <= settings.creep_speed
+    expect machine.stitches == before + 1
+    if machine.stitches < count {
+      off_by = machine.angle() - settings.stop_angle(seam.needle)
+      expect machine.driver.status() == :paused and off_by.abs() <= settings.stop_tolerance
+    }
+  }
+
+  machine.hold(released, 100ms)
+  expect_good_seam(machine, settings, seam, was_heeled: false)
+}
+
+test "a push at any time leaves the seam right, whatever the operator's foot does next" (
+  model: Model,
+  job: Job,
+  moves: Moves,
+) {
+  (settings, seam) = (model.settings(), job.seam())
+  var machine = model.ready(seam)
+  machine.hold(floored, 6ms)
+  for (foot, time) in moves {
+    if foot == :release { _ = come_to_rest(edit machine) }
+    _ = machine.driver.on_button()
+    _ = sew(edit machine, reading(foot), duration(time))
+  }
+
+  _ = finish(edit machine, seam)
+  expect_good_seam(machine, settings, seam, moves.any(((foot, _)) => foot == :heel))
+}
+
 // Several seams in a row, in which the operator also uses the handwheel and selects other seams.
 
 type Turn = Int where -100 <= it <= 800
-type Action = pedal(Foot, Time) | wheel(Turn) | let_go | select(Job)
+type Action = pedal(Foot, Time) | wheel(Turn) | let_go | select(Job) | push
 type Actions = List<Action> where it.size <= 8
 
 // The wheel is turned first, to get the cloth under the needle. With no job, the seam is the last
@@ -372,6 +434,7 @@ test "seam after seam comes out right, unless the handwheel gives cause for a fa
       match action {
         :pedal(foot, time) => _ = sew(edit machine, reading(foot), duration(time))
         :wheel(turn) => causes += turn_in_pause(edit machine, settings, seam, turn)
+        :push => _ = machine.driver.on_button()
         :let_go => _ = sew(edit machine, released, 250ms)
         :select(job) => {
           selected = job.seam()
