@@ -97,10 +97,10 @@ pub type Driver {
     @outputs().motor <= max(limit, @tuning.settings.creep_speed)
   }
 
-  // No press or heel outlasts a hand.
+  // No press, heel or push outlasts a hand.
   claim if @mode is :running(run) and @wheel.state != :driven { run.can_be_called_off() }
   claim if @mode is :running(run) and @wheel.bars_motor() {
-    run.is_asked_for(by_press: false, by_heel: false)
+    run.is_asked_for(by_press: false, by_heel: false, by_push: false)
   }
 
   // Only a tick starts or ends a seam, so no other call can lose a record.
@@ -297,6 +297,20 @@ pub fn Driver.on_shaft(edit self, reading: u16, now_us: u32) {
 // Call this once for each push of the stitch button, after debouncing it. In a pause, the next tick
 // starts the motor for one more stitch. A push that isn't taken returns false, and does nothing.
 pub fn Driver.on_button(edit self) -> Bool {
+  // Each push in a pause is taken, unless a hand or the foot bars the motor, or a heel is waiting.
+  claim result
+    == ((old self).status() == :paused
+      and not old @wheel.bars_motor()
+      and old @mode is :running(run)
+      and run.foot.is_down()
+      and not run.was_heeled)
+
+  claim if result { @status() == :sewing } else { identical(self, old self) }
+  claim @outputs() == (old self).outputs()
+  claim terminates
+  claim never allocates
+  claim never frees
+
   if edit @mode is :running(run) { run.push(@tuning, @wheel) } else { false }
 }
 

@@ -367,6 +367,9 @@ fn Run.pause(edit self, tuning: Tuning, shaft: Shaft) {
 // Heads for the stop after this stitch. If that's the side's last, the seam stops at the corner, or
 // just ends.
 fn Run.pause_after(edit self, tuning: Tuning, stitch: Int) {
+  proved require stitch > 0
+    or stitch * turn + tuning.settings.stop_angle(@plan.seam.needle) >= @position
+
   @stage = if @corner_stop(tuning) is some(stop) and stitch >= stop / turn {
     :pausing(stop)
   } else if stitch < @plan.last {

@@ -28,7 +28,7 @@ pub spec fn Run.is_sound(self, tuning: Tuning, shaft: Shaft) -> Bool {
   (@position - shaft.angle) % turn == 0
     and is_aimed
     and keeps_corner
-    and (@wait_ms <= 0 or @stage is :ending | :landing | :aborted(_))
+    and (@wait_ms <= 0 or (@stage is :ending and @was_heeled) or @stage is :landing | :aborted(_))
     and max(@position, 0) <= @furthest <= @horizon
     and max(@motor, @pace) <= tuning.settings.top_speed
     and (is_safe or not @trimmer())
@@ -43,19 +43,22 @@ pub spec fn Run.is_sound(self, tuning: Tuning, shaft: Shaft) -> Bool {
     }
 }
 
-// Whether a press or a heel that counted is behind any wish of the seam's to run the motor.
-pub spec fn Run.is_asked_for(self, by_press: Bool, by_heel: Bool) -> Bool {
+// Whether a press, a heel or a push that counted is behind any wish of the seam's to run the motor.
+pub spec fn Run.is_asked_for(self, by_press: Bool, by_heel: Bool, by_push: Bool) -> Bool {
   (by_heel or not @was_heeled or @stage is :aborted(_)) and match @stage {
-    :following | :pausing(_) | :ending => by_press or @was_heeled
+    :following => by_press or @was_heeled
+    :pausing(_) | :ending => by_press or by_push or @was_heeled
     else => @motor == 0
   }
 }
 
-// A heel that hasn't started the motor is waiting to begin an end lock, inside its own side.
+// A heel that hasn't started the motor is waiting to begin an end lock, inside its own side. A push
+// for the seam's last stitch starts it at the next tick.
 pub spec fn Run.can_be_called_off(self) -> Bool {
   is_inside = @plan.side == @plan.seam.last_side()
     or @plan.turning_stitch() <= @plan.seam.stitches_in(@plan.side)
-  @stage is not :ending or (@plan.seam.end_lock > 0 and is_inside)
+  @stage is not :ending
+    or if @was_heeled { @plan.seam.end_lock > 0 and is_inside } else { @pace > 0 }
 }
 
 // Whether the motor is headed no further than the side's corner, unless it's to end a heeled seam.

@@ -118,6 +118,7 @@ pub fn sew_counted(settings: Settings, seam: Seam, angle: Angle, calls: [Call]) 
         counts.push(record.stitches)
       }
       :shaft(reading, now_us) => driver.on_shaft(reading, now_us)
+      :button => _ = driver.on_button()
       :select(_) => driver.select(seam)
       :clear_fault => _ = driver.clear_fault()
     }

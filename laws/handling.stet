@@ -13,6 +13,9 @@ pub data Onlooker {
   // Whether a pedal that wasn't void has been pressed, or heeled in this seam, since the last hand.
   was_pressed: Bool = false,
   was_heeled: Bool = false,
+
+  // Whether the button has been pushed in a pause since then, and not while the pedal was void.
+  was_pushed: Bool = false,
   unmoved_ms: Size = 0,
   released_ms: Size = 0,
 }
@@ -24,6 +27,7 @@ fn Onlooker.see_movement(edit self, angle: Angle) {
     @is_pedal_void = true
     @was_pressed = false
     @was_heeled = false
+    @was_pushed = false
   }
 }
 
@@ -42,7 +46,7 @@ fn Onlooker.see_tick(edit self, pedal: u16, angle: Angle, status: Status) {
   if 32 <= pedal <= 199 and status is :sewing | :paused | :corner { @was_heeled = true }
 }
 
-// The driver knows what the onlooker does, and has no wish that the pedal hasn't given it.
+// The driver knows what the onlooker does, and has no wish that the operator hasn't given it.
 spec fn Onlooker.agrees_with(self, driver: Driver) -> Bool {
   is_same_wheel = match driver.wheel.state {
     :driven => not @has_hand and @rest is none
@@ -54,7 +58,7 @@ spec fn Onlooker.agrees_with(self, driver: Driver) -> Bool {
     and @is_pedal_void == driver.wheel.bars_motor()
     and @released_ms == (if 200 <= driver.pedal.reading <= 319 { driver.pedal.held_ms } else { 0 })
     and if driver.mode is :running(run) {
-      run.is_asked_for(@was_pressed, @was_heeled)
+      run.is_asked_for(@was_pressed, @was_heeled, @was_pushed)
     } else {
       true
     }
@@ -69,6 +73,7 @@ fn Onlooker.watch(edit self, edit driver: Driver, call: Call) {
 
   if driver.angle() != angle { @see_movement(driver.angle()) }
   if call is :tick(pedal) { @see_tick(pedal, angle, status) }
+  if call is :button and status == :paused and not @is_pedal_void { @was_pushed = true }
   if driver.outputs().motor > 0 { @rest = none }
   if has_ended or has_paused { @rest = driver.angle() }
   if has_ended { @was_heeled = false }
@@ -79,8 +84,10 @@ pub fn look_on(settings: Settings, seam: Seam, angle: Angle, calls: [Call]) -> (
   // The motor is off while a hand is on the wheel, and after it until the pedal has been released.
   claim if succeeds and (result.0.has_hand or result.0.is_pedal_void) { result.1 == 0 }
 
-  // Nor does it start later from a press or a heel that was made then or before.
-  claim if succeeds and result.1 > 0 { result.0.was_pressed or result.0.was_heeled }
+  // Nor does it start later from a press, a heel or a push that was made then or before.
+  claim if succeeds and result.1 > 0 {
+    result.0.was_pressed or result.0.was_heeled or result.0.was_pushed
+  }
 
   var driver = Driver(settings, seam, angle), onlooker = Onlooker { rest: angle }
   for call in calls {

@@ -96,6 +96,8 @@ fn wait_on(edit driver: Driver, call: Call, ticks: Size) {
         sent.is_followed(driver, ticks)
       }
     }
+  } by {
+    cases call
   }
 
   _ = make_call(edit driver, call)
