@@ -97,3 +97,16 @@ test "the law of the foot sees it lift and fall, and the motor start" {
   expect watch_foot(Settings {}, pocket, 240, calls)
     == (FootWatch { to_fall_ms }, Outputs { motor, foot: is_lifted })
 }
+
+// A shaft that turns with the pedal released, and then stands still.
+fn creeping(from: Int, to: Int) -> List<Call> {
+  calls = turning(from, to) + standing(10)
+  calls.map(call => if call is :tick(_) { Call.tick(260) } else { call })
+}
+
+test "the law of the button sees a stitch at the creep speed, and the pause or the end after it" {
+  seam = Seam { stitches: each(2, 3) }
+  paused = power_on(Settings {}, seam, 240, first_calls + standing(1) + creeping(240, 380))
+  expect push_once(paused, creeping(380, 740))
+    == Stitching { fastest: 200, driven_on: 2, stopped_on: 2 }
+}

@@ -72,6 +72,19 @@ pub spec fn Run.keeps_to_side(self, tuning: Tuning) -> Bool {
   }
 }
 
+// Whether the motor is off for good, or else only creeping to the stop after this stitch.
+pub spec fn Run.creeps_to(self, tuning: Tuning, stitch: Int) -> Bool {
+  is_creeping = max(@motor, @pace) <= tuning.settings.creep_speed and @stitches() <= stitch
+  not @was_heeled and match @stage {
+    :following => false
+    :pausing(stop) => is_creeping and stop / turn == stitch and stitch > 0
+    :ending => is_creeping and @plan.last == stitch
+    :settling(stop) => @motor == 0 and stop / turn == stitch and stitch > 0
+    :landing => @motor == 0 and @plan.last == stitch
+    :paused | :aborted(_) => true
+  }
+}
+
 // No call changes the seam, or undoes a fault.
 pub spec fn Run.continues(self, before: Run) -> Bool {
   identical(@plan.seam, before.plan.seam) and (before.fault() is none or @fault() == before.fault())

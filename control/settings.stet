@@ -126,6 +126,7 @@ pub type Tuning {
   pub readonly coast: Size,
   pub readonly approach: Size,
 } where settings.problem() is none
+  claim @coast <= @settings.stop_tolerance
 
 pub fn Tuning.new(settings: Settings) -> Tuning fails BadSettings {
   if settings.problem() is some(problem) { fail problem }
