@@ -27,14 +27,15 @@ finished: 20 stitches
 >><<>>>>>>>>>>>><<>>
 ```
 
-On a machine of your own, make these calls in place of the simulator. The two interrupts must not
-preempt each other.
+On a machine of your own, make these calls in place of the simulator. The two interrupts, and any
+call of `on_button`, must not preempt each other.
 
 | Call | When |
 |-|-|
 | `on_tick(pedal)` | Every millisecond. It returns a `StitchRecord` when a seam is over. |
 | `on_shaft(angle, now_us)` | Whenever the shaft's angle changes, with the time that the sensor's timer captured. |
 | `outputs()` | After each of those, for the motor's speed and the three solenoids. |
+| `on_button()` | Once for each push of a stitch button, if there is one. It returns whether the push was taken. |
 | `select(seam)` | To choose the next seams. |
 | `status()`, `clear_fault()` | To show the driver's state, and to let it sew again after a fault. |
 | `progress()` | To show which side a seam is on, and how many stitches that has left. |
@@ -45,8 +46,8 @@ preempt each other.
   a broken wire. Pressing sews, releasing pauses, and heeling ends the seam.
 - **A hand on the wheel** is seen once it has turned a resting shaft by over 4 degrees, and is gone
   when the shaft hasn't moved for 250 ms. A press or a heel in that time does nothing, even if it
-  stays down: release the pedal for 50 ms, and work it anew. A hand also calls off any earlier press
-  or heel that hasn't yet started the motor.
+  stays down: release the pedal for 50 ms, and work it anew. A hand also calls off any earlier
+  press, heel or push that hasn't yet started the motor.
 - **A reversal** is judged when the solenoid's set delay has passed. If the readings then put the
   shaft over **70 degrees** from the lowest point that the command was for, the seam ends in
   `missed_reverse`. That's raised by the next reading, or within 2 ms if none comes. The feed has
@@ -72,6 +73,21 @@ pocket = Seam { sides, start_lock: 2, end_lock: 2, trim: true, lift_foot: true }
   can't tell if the cloth was turned,** so turn it back first, or the lock will be off the seam.
 - **The record's** `sides()` has each side's stitches.
 
+### The stitch button
+A push sews one more stitch in a pause. Debounce the button yourself, and call `on_button()` once
+for each push. On the simulator, that's `machine.driver.on_button()`.
+
+- **While a seam is `paused`,** the status turns to `sewing`, and the next tick starts the motor. It
+  sews at the creep speed until the count has gone up by one, and pauses with the needle as the seam
+  asks.
+- **It's an ordinary stitch,** which counts, and is fed as a lock requires. A corner's stitch stops
+  at that corner, and a counted seam's last ends the seam, with its trim and its record. A press or
+  a heel acts as it does on the way to any pause.
+- **With any other status,** `corner` included, a push returns false and does nothing. It isn't kept
+  for later, so a second push during the stitch adds none.
+- **Nor is one taken in a pause** while a hand is on the wheel, or after that until the pedal has
+  been released for 50 ms, or while the foot is up or falling, or a heel is about to end the seam.
+
 ### The demo and the benchmark
 `stet run demo/main.stet` sews four seams and charts one. `stet build bench/main.stet -o tmp/bench`
 builds a program that sews an eight-hour shift of 1.8 million stitches. On a server's core, an
@@ -79,7 +95,7 @@ interrupt takes about 12 ns on average, and 5,000 stitches a minute is 31,000 in
 
 ## Warnings for a machine's builder
 - **A hand that holds the wheel still can't be seen,** nor one that has moved it by 4 degrees or
-  less. The pedal will start the motor under it.
+  less. The pedal or the button will start the motor under it.
 - **If the motor runs away in a cut,** the blade can be in at over twice its safe speed, since a
   command can't be called back. The seam has a fault, but only a hardware interlock can prevent it.
 - **The sensor is trusted while the motor is off,** when a dead one looks like a standstill.
@@ -123,7 +139,13 @@ driver's outputs and what its sensors have told it. The claims are in needle.ste
   the driver is only ready again once the last 50 readings were released.
 - **Once a hand is seen on the wheel,** the motor is off until that hand is gone and the last 50
   readings of the pedal were released. After that it only runs if the pedal has been pressed or
-  heeled since. That a new press does start it is only tested.
+  heeled since, or the button pushed in a pause. That a new press does start it is only tested.
+- **A push of the button** is taken just when the list above says, and one that isn't changes
+  nothing. If the next call is a tick with the pedal released, the motor is then on, short of a
+  fault or a seam with no stitch left. While the pedal stays released, and until another push is
+  taken, the motor is never asked for more than the creep speed, nor on once the count has gone up
+  by more than one. A pause or an end with no fault is then on that stitch, unless a hand called the
+  push off. That the shaft does get there, and doesn't coast on into another stitch, is only tested.
 - **The reverse solenoid,** in a seam with no fault, is on for just the backward stitches of the
   locks, wherever a heel ends the seam, and the record has their number. A command is for the stitch
   that the shaft is forecast to be on after the solenoid's delay, at the driver's mean speed. It
@@ -156,12 +178,14 @@ each, or one pass over 16 sides for a record.
 
 ## What's only tested
 These are tested on the simulator. Its generated machines vary in their speeds, rates, delays,
-angles, tolerance and jitter. Their operators work the pedal, turn the handwheel, select other seams
-and sew several in a row. Nothing has been tried on a real machine.
+angles, tolerance and jitter. Their operators work the pedal, turn the handwheel, push the button,
+select other seams and sew several in a row. Nothing has been tried on a real machine.
 - A sound machine finishes its seams and makes its pauses without a fault, unless the handwheel
   gives cause for one.
 - A heel of 5 ms ends a seam, at any stage of a pause, unless a hand is on the wheel.
 - Whatever the pedal did under a hand, a new press sews the seam as it was asked for.
+- Each push that's taken puts one stitch in the cloth, wherever the wheel left the shaft, unless the
+  seam has none left. A press or a heel during that stitch leaves the seam right.
 - A heel's end lock stays between its side's corners, but for the extra stitch from a corner.
 - The foot lifts just when the motor stops at a corner with no heel waiting. The status and
   `progress()` agree with the cloth.
