@@ -52,6 +52,8 @@ pub fn release_and_press(
   var driver = Driver(settings, seam, angle)
   for ms in 0..50 {
     invariant driver.pedal.held_ms == ms and (ms == 0 or driver.pedal.reading == released)
+
+    // The fiftieth released reading is the one that unlocks the driver.
     invariant driver.status() == if ms < 50 { :locked } else { :ready }
 
     _ = driver.on_tick(released)
