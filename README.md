@@ -114,53 +114,53 @@ interrupt takes about 12 ns on average, and 5,000 stitches a minute is 31,000 in
 
 ## What's proved
 These hold for any accepted settings, any readings and any order of calls. They're about the
-driver's outputs and what its sensors have told it. The claims are in needle.stet and laws/.
+driver's commands and what its sensors have told it, and not about the real shaft, blade or foot.
+The driver takes a reading of one degree back as no movement, so its angle may be a degree ahead of
+the sensor's. The claims are in needle.stet and laws/.
 - **The trimmer** is on only while the shaft's last reading is inside the permitted angles, and its
-  last step was forward, less than 10 ticks ago, and below the safe speed. That speed is worked out
-  from the readings and their times, even if those have 10 microseconds of jitter. A reading of one
-  degree back isn't a step. A cut only starts after the last stitch of a trimmed seam, with the
-  motor on.
-- **A record that says trimmed** had a whole cut: the trimmer was switched on by 4 degrees after the
-  blade should go in, and stayed on until it should come out, less its delay at the safe speed.
+  last step was forward, less than 10 ticks ago, and below the safe speed. That allows for 10
+  microseconds of jitter. A cut only starts after the last stitch of a trimmed seam, with the motor
+  on.
+- **A seam with no fault was trimmed** if that was asked for. If a record says trimmed, the trimmer
+  was switched on no later than 4 degrees into the cut, and stayed on to the cut's end, less its
+  delay at the safe speed.
 - **The count** in a record is the number of times that the readings passed the needle's lowest
-  point, from the driver's angle at the seam's start. Rocking back over it adds none. The exception
-  is a reading that jumps by half a turn, and then the record has a fault. If a counted seam's
-  record says `finished`, that number is the selected seam's count. That a silent sensor is noticed
-  before it hides a stitch is only tested.
+  point. Rocking back over it adds none. The exception is a reading that jumps by half a turn, and
+  then the record has a fault. If a counted seam's record says `finished`, that number is the
+  selected seam's count. That a silent sensor is noticed before it hides a stitch is only tested.
 - **The sides** in a record add up to its count, and in a finished seam each counted one is as
-  asked. A seam is only at a corner with exactly the stitches of its sides so far. It only gets to
-  the next side after it has stopped there, and then had 50 released readings and a pressed one, or
-  made a stitch with the motor off. The motor is off by the corner's stop, unless a heel is ending
-  the seam. That a new press does go on, and where a heel ends, are only tested.
+  asked. A seam is only at a corner with exactly the stitches of its sides so far, and the motor is
+  off by the corner's stop, unless a heel is ending the seam.
+- **The pedal only begins the next side** with a press after the stop at the corner. That press must
+  follow 50 ms of release, which may begin before the stop. The handwheel can begin the next side
+  too, and that it takes a stitch to do so is only tested.
 - **The motor is off while the foot is lifted,** and for its falling time after, even into the next
   seam. No reading of the shaft moves the foot, short of a fault. When it lifts is only tested.
-- **From power-on** until the pedal has read as released 50 times in a row, the motor and the
-  solenoids stay off. Those readings and 6 pressed ones do start the motor. After a seam or a fault,
-  the driver is only ready again once the last 50 readings were released.
-- **Once a hand is seen on the wheel,** the motor is off until that hand is gone and the last 50
-  readings of the pedal were released. After that it only runs if the pedal has been pressed or
-  heeled since, or the button pushed in a pause. That a new press does start it is only tested.
-- **A push of the button** is taken just when the list above says, and one that isn't changes
+- **From power-on** until the pedal has been released for 50 ms, the motor and the solenoids stay
+  off. With the shaft still, that release and a press of 6 ms do start the motor. After a seam or a
+  fault, the driver is only ready again once the pedal has been released for the last 50 ms.
+- **Once a hand is seen on the wheel,** the motor is off until the driver's angle hasn't changed for
+  250 ms, and the pedal has been released for the last 50. After that it takes a new press, heel or
+  push. **The hand may still be there:** turning back at 125 ms a degree or slower looks like rest.
+- **A push of the button** is taken just when "The stitch button" says, and one that isn't changes
   nothing. If the next call is a tick with the pedal released, the motor is then on, short of a
-  fault or a seam with no stitch left. While the pedal stays released, and until another push is
-  taken, the motor is never asked for more than the creep speed, nor on once the count has gone up
-  by more than one. A pause or an end with no fault is then on that stitch, unless a hand called the
-  push off. That the shaft does get there, and doesn't coast on into another stitch, is only tested.
-- **The reverse solenoid,** in a seam with no fault, is on for just the backward stitches of the
-  locks, wherever a heel ends the seam, and the record has their number. A command is for the stitch
-  that the shaft is forecast to be on after the solenoid's delay, at the driver's mean speed. It
-  only changes as that forecast passes the lowest point, or in a pause with the needle in the cloth,
-  or as a hand calls off the heel that changed it there. That the mean speed is right, and the
-  forecast comes true, is only tested.
-- **A missed reversal** is a fault. Each time that the solenoid is switched in a seam with no fault,
-  the driver's position is within 70 degrees of the forecast lowest point when a call first shows
-  that the delay has passed, or else there's a fault by the end of that call. The seam can't end
-  sooner without one. That a good reversal is never a fault, and that the record keeps the first
-  fault, are only tested.
+  fault or a seam with no stitch left.
+- **One push, with the pedal left released,** never asks for more than the creep speed, and the
+  motor is never on once a second stitch is counted. If the seam then pauses or ends with no fault,
+  it's one stitch further on, unless it had none left or a hand called the push off. That the shaft
+  does get there, and doesn't run on into a second stitch, is only tested, with a working sensor.
+- **The reverse solenoid,** in a seam with no fault, is switched on for just the backward stitches
+  of the locks, wherever a heel ends the seam, and the record has their number. It's switched ahead
+  of time, when the driver forecasts that it will land at the needle's lowest point. Otherwise it's
+  only switched in a pause with the needle in the cloth, or as a hand calls off a heel. That the
+  forecast comes true is only tested.
+- **A missed reversal** is a fault, at the first call after the solenoid's set delay. A miss is over
+  70 degrees from the lowest point that the command was for. A seam can't end before that call
+  without a fault. That a good reversal is never a fault, and that the record keeps the first fault,
+  are only tested.
 - **The stop** of a pause, or of a seam with no fault, is within the tolerance of its needle
-  position, which at a corner is down. That's by the driver's angle, which may be a degree ahead of
-  the last reading, and at the moment that the shaft counts as still. It leaves out a pause that a
-  hand begins. Such a seam was trimmed if that was asked for.
+  position, which is down at a corner and up after a trim. That's judged once, when the shaft first
+  counts as still. It leaves out a pause that comes from a hand calling off a press, heel or push.
 - **The outputs** are off between seams and while a fault stands, which is until it's cleared. The
   motor is off in a pause and at a corner. It's never asked for more than the top speed, nor for
   more than the higher of its side's limit and the creep speed.
@@ -171,6 +171,10 @@ driver's outputs and what its sensors have told it. The claims are in needle.ste
 A finished seam's count, the stops, the reversals and the trim are checked at run time: the driver
 looks at where the shaft was and whether it cut, and reports a fault if it missed. The proofs show
 that no miss gets past that check, and not that the machine never misses.
+
+That a seam obeys the pedal is only tested: that a release pauses it, that it then waits for the
+operator, that a new press sews on, and that a heel ends it, and where. No proof says that a seam
+ever ends.
 
 The bound on an interrupt's work isn't proved, but is plain from the code: each looks at no more
 than four commands of the reverse solenoid, and `on_tick` has at most two square roots of 14 steps
