@@ -56,3 +56,68 @@ README.md, NOTES.md or a claim allows each of these, but it could hurt a user. I
   and a foot of 100 ms left the motor on for 40 ms with the cloth unheld. Both seams `finished`.
 - **A sensor that reports every fourth degree** cost a heel on some slow machines. With a tolerance
   of 2 degrees, it also left the shaft outside that with no fault. The defaults had neither.
+
+## 2027-01-08, a second review, at ef79d4e
+The first review tried unusual settings and the handwheel apart, so I tried them together, and
+watched the blade itself in every millisecond. That was about 1.1 million random seams, up to five
+in a row on each machine, from any angle, with up to 16 sides and `select` during a seam. None had a
+wrong count, a wrong lock with no fault, the blade in too fast, or the motor on with the foot up.
+None had a fault unless the wheel was turned. I also tried a pedal whose reading drifts, trouble
+while the motor is off, and the simulator's own calls. The demo and the benchmark run as described.
+
+The cases begin as in the first review, and to "pause" means the same.
+
+### Bugs, worst first
+1. **The blade fires outside its permitted angles on a sound machine, with no fault.**
+   - Input: `Settings { creep_speed: 250, trimmer: Trimmer { engage_at: 170, delay_us: 40_000 } }`,
+     which is accepted, and `Mechanics { trimmer_delay_us: 40_000 }`. Pause a trimmed seam of 2,
+     turn the wheel on to 168 degrees of stitch 2, and wait 1 s. Push, press or heel.
+   - Right: the blade stays within the permitted 30 to 220 degrees, or isn't fired, or the settings
+     are refused. That's SPEC.md's first rule, and rule 1 of NOTES.md extends it to the blade, short
+     of a runaway. The wheel stopped before the cut, and the solenoid's delay is as set.
+   - Seen: the blade goes in at 225 degrees and comes out at 227, so it also misses the whole cut,
+     170 to 190. The record is `finished` and trimmed. From 160 degrees, it comes out at 221.
+   - It can happen with no hand, too. Take a creep of 250, an acceleration of 1,000, stops at 60 and
+     335, and a trimmer that's safe below 313, is permitted from 69 to 295, cuts from 257 to 274 and
+     takes 100 ms. Floor a free trimmed seam for 30 ms, release for 2 s, and heel. The blade is in
+     from 284 to 299, and the record is `finished` and trimmed.
+   - 32 of the random seams had the blade outside its angles. The cases that I looked at all had a
+     delay of 25 ms or more, and a cut of under 60 degrees.
+2. **The motor speeds up at as little as half of the set acceleration.**
+   - Input: `Settings { acceleration: 1999 }`. Floor a free seam for 1,004 ms.
+   - Right: the motor is asked for about 1,997. The setting is in "stitches a minute each second",
+     any whole number from 1,000 is accepted, and 2,000 gives 1,998.
+   - Seen: 999, as with a setting of 1,500 or 1,000. Nothing says that only whole thousands count.
+3. **The simulator silently drops a time of under a millisecond, and so reports a false fault.**
+   - Input: pause a seam of 10, call `turn_handwheel(360, released, 900us)`, and wait 1 s.
+   - Right: `paused` on stitch 2, as with `1ms`, or a refusal of that time. It's a turn of 324 ms,
+     or 185 stitches a minute.
+   - Seen: the turn takes no time, and the record is `too_fast`, with a peak of 12,000. Likewise,
+     4,000 calls of `hold(floored, 500us)` pass no time and sew nothing.
+
+The first review's third bug reaches further than it says. With other settings, a wheel left short
+of the cut gives `missed_trim` too: 3 degrees short of a cut from 90 to 96, or 8 short with a
+trimmer of 100 ms.
+
+### Gaps for the owner to decide
+README.md, NOTES.md or a claim allows each of these, but it could hurt a user. I saw them all.
+- **A pedal wire that breaks can start the motor,** if its reading takes a few milliseconds to leave
+  the scale, as it would behind a filter. Pause a free seam with an end lock of 2 and a trim, and
+  let the reading decay from 260 to 0 with a time constant of 3 ms. That's taken as a heel: five
+  stitches at up to 1,800, a cut, `finished`, and no fault. On a `ready` machine, a rise to 1,023
+  with a constant of 20 ms sews a stitch before `broken_pedal`.
+- **A short runaway at a corner is taken for the handwheel.** With sides of 5 and 20, a runaway of
+  150 ms at the corner sewed 14 stitches of the next side, at up to 6,000, with the foot up and the
+  pedal released. There was no fault, and after a press the record was `finished`.
+- **A reading that's no angle is ignored between seams.** Turn the wheel 60 degrees while the sensor
+  reports 999 for each. The status stays `ready`, and a press 2 ms later starts the motor under that
+  hand. It made a stitch before `stalled`. In a seam, one such reading is `broken_sensor`.
+- **A pedal that's pressed at power-on starts the motor if its converter is slow to rise.** A
+  reading that rose from 0 toward 340 with a time constant of 30 ms sewed a whole seam, and with
+  20 ms it didn't. README.md's warnings give the builder no limit for this.
+- **Turning the wheel back between seams counts one hole twice,** if the cloth isn't moved. Sew 10
+  with a start lock of 2, needle down, turn the wheel back 30 degrees, wait 1 s and sew again. Both
+  records are `finished` with 10, but the simulator's second seam has 9, and its lock is `><<`.
+- **A slow motor enters the end lock above the lock speed.** With a motor delay of 20 ms (and the
+  tolerance of 24 that needs), a reverse solenoid of 5 ms and a lock speed of 500, the feed turned
+  at 600. With the default delays it kept to the lock speed.
