@@ -117,6 +117,34 @@ test "the record of a fault doesn't make the driver forget the hand that caused 
   expect not starts_motor(edit machine, floored)
 }
 
+test "a push isn't taken until 250 ms after the last degree of a slow turn backward" {
+  var machine = paused(Seam {})
+  machine.turn_handwheel(each(-20, -21), released, each(150ms, 240ms))
+  expect not machine.driver.on_button() and not starts_motor(edit machine, released, 150ms)
+
+  expect machine.driver.on_button() and starts_motor(edit machine, released, 1s)
+  expect machine.driver.status() == :paused and machine.stitches == 2
+}
+
+test "nor does a press start the motor in that turn" {
+  var machine = if each(true, false) { paused(Seam {}) } else { between_seams(Seam {}) }
+  machine.turn_handwheel(each(-20, -21), released, each(150ms, 240ms))
+  expect not starts_motor(edit machine, floored, 30ms)
+}
+
+test "a reading that flickers between two degrees is rest" {
+  var machine = paused(Seam {})
+  degrees = each(20, -20, -21)
+  machine.turn_handwheel(degrees)
+  for _ in 0..25 {
+    machine.turn_handwheel(-degrees.sign(), released, 20ms)
+    machine.turn_handwheel(degrees.sign(), released, 20ms)
+  }
+
+  expect machine.driver.on_button() and starts_motor(edit machine, released, 1s)
+  expect machine.driver.status() == :paused and machine.stitches == 2
+}
+
 // A hand that's seen after the pedal has counted, but before the motor has started.
 
 test "a hand in a seam's first millisecond keeps the motor off until a new press" {
