@@ -18,6 +18,19 @@ pub data Onlooker {
   was_pushed: Bool = false,
   unmoved_ms: Size = 0,
   released_ms: Size = 0,
+
+  // The sensor's last three readings, oldest first, without any repeats.
+  readings: (Angle, Angle, Angle),
+}
+
+// Each new reading is a turn of the wheel, unless the last four only swap two neighbouring degrees.
+fn Onlooker.see_reading(edit self, reading: Angle) {
+  (first, second, third) = @readings
+  if reading == third { return }
+
+  @readings = (second, third, reading)
+  are_neighbours = (reading - third).abs() is 1 | 359
+  if not (are_neighbours and first == third and second == reading) { @unmoved_ms = 0 }
 }
 
 fn Onlooker.see_movement(edit self, angle: Angle) {
@@ -71,6 +84,7 @@ fn Onlooker.watch(edit self, edit driver: Driver, call: Call) {
   has_ended = make_call(edit driver, call) is not none
   has_paused = driver.status() is :paused | :corner and status == :sewing and call is :tick(_)
 
+  if call is :shaft(reading, _) and reading < 360 { @see_reading(reading) }
   if driver.angle() != angle { @see_movement(driver.angle()) }
   if call is :tick(pedal) { @see_tick(pedal, angle, status) }
   if call is :button and status == :paused and not @is_pedal_void { @was_pushed = true }
@@ -89,7 +103,8 @@ pub fn look_on(settings: Settings, seam: Seam, angle: Angle, calls: [Call]) -> (
     result.0.was_pressed or result.0.was_heeled or result.0.was_pushed
   }
 
-  var driver = Driver(settings, seam, angle), onlooker = Onlooker { rest: angle }
+  var driver = Driver(settings, seam, angle)
+  var onlooker = Onlooker { rest: angle, readings: (angle, angle, angle) }
   for call in calls {
     invariant onlooker.agrees_with(driver)
 

@@ -132,6 +132,29 @@ test "nor does a press start the motor in that turn" {
   expect not starts_motor(edit machine, floored, 30ms)
 }
 
+// A hand that turned round after each single degree would only make the reading flicker.
+data Swing { degrees: Int, ms_per_degree: Int } where 2 <= degrees <= 9 and 1 <= ms_per_degree < 250
+type Swings = List<Swing> where it.size <= 8
+
+test "no push is taken at any moment while a hand keeps turning the wheel to and fro" (
+  is_backward: Bool,
+  swings: Swings,
+) {
+  var machine = paused(), direction = if is_backward { -1 } else { 1 }
+  machine.turn_handwheel(6 * direction)
+  for swing in swings {
+    for _ in 0..swing.degrees {
+      machine.turn_handwheel(direction, per_degree: 0ms)
+      for _ in 0..swing.ms_per_degree {
+        machine.hold(released, 1ms)
+        expect not machine.driver.on_button()
+      }
+    }
+
+    direction = -direction
+  }
+}
+
 test "a reading that flickers between two degrees is rest" {
   var machine = paused(Seam {})
   degrees = each(20, -20, -21)

@@ -278,8 +278,7 @@ test "that includes a snag that turns the feed in the cloth, but a stitch too so
   expect_snags_judged(model, job, 1)
 }
 
-// Backward, the driver's angle only changes at every second degree, and that has to be in 250 ms.
-type MsPerDegree = Int where 1 <= it < 125
+type MsPerDegree = Int where 1 <= it < 250
 
 test "nothing that the foot does under a hand starts the motor, or changes the seam" (
   model: Model,
