@@ -1,12 +1,7 @@
 # Notes
 
 ## Open questions
-The stitch button's ticket has every push in a pause start the motor by the next tick. Where that
-would break rule 8, 11 or 12, the push isn't taken. Two of those cases could go another way:
-- Should a push drop a foot that's still up, and sew once it has fallen? That's only after the wheel
-  has taken a seam past a corner. Today it isn't taken, and a short press drops the foot.
-- Should a push sew its stitch once a hand is gone, if the pedal that went down under that hand is
-  still down? Today it isn't taken until the pedal has been released for 50 ms.
+None.
 
 ## Rules that must always hold
 These hold within the limits that README.md gives a machine's builder.
@@ -21,8 +16,8 @@ These hold within the limits that README.md gives a machine's builder.
    point has a fault in its record.
 6. Every seam returns one stitch record, and a fault switches the motor and all three solenoids off.
 7. Each sensor interrupt does bounded work.
-8. The motor never starts while a hand is on the wheel, nor later from a press, a heel or a push of
-   the button that was made then or before.
+8. The motor never starts under a hand that has been seen and is still turning the wheel, either
+   way, nor later from a press, a heel or a push of the button that was made then or before.
 9. A sound machine with no hand on its wheel sews without a fault, and loses no press or heel to the
    watch for a hand.
 10. A finished seam has exactly the stitches asked for on every counted side, and the motor never
@@ -49,9 +44,11 @@ These hold within the limits that README.md gives a machine's builder.
 - A lock is at most 99 stitches each way, and a seam at most a billion, where a free one ends
   itself.
 - The shaft rests at power-on, when a pause begins and when a record is returned. Once the driver's
-  angle is over 4 degrees from there, either way, a hand is on the wheel. The hand is gone once that
-  angle hasn't changed for 250 ms, and no sooner if a record comes. The shaft then rests where it
-  is.
+  angle is over 4 degrees from there, either way, a hand is on the wheel. The hand is gone once the
+  sensor's reading hasn't changed for 250 ms, apart from flicker, and no sooner if a record comes.
+  The shaft then rests where it is.
+- A reading flickers from the third time in a row that it crosses the line between the same two
+  degrees. The first two count as turning, since a hand that turns round makes them.
 - A pedal that's pressed or heeled under a hand does nothing. It must be released for 50 ms, which
   may overlap the 250, and worked anew after the hand is gone. One reading that isn't released
   starts the 50 again. A hand is no fault, and a broken pedal is still noticed.
@@ -100,6 +97,7 @@ These hold within the limits that README.md gives a machine's builder.
 ### The stitch button
 - A push isn't taken in the millisecond in which a seam shows `paused` with a kept heel, since that
   heel is about to end the seam.
+- A push doesn't drop a lifted foot. A short press does.
 - A hand calls off a push that hasn't yet started the motor, and the seam is `paused` again.
 - A push goes by the seam's count, wherever the wheel has left the shaft. If the wheel took the
   needle back over its lowest point, the push passes that again on the way to its new stitch.

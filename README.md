@@ -45,7 +45,8 @@ call of `on_button`, must not preempt each other.
 - **The pedal** reads 32 to 199 heeled, 200 to 319 released and 320 to 991 pressed. Anything else is
   a broken wire. Pressing sews, releasing pauses, and heeling ends the seam.
 - **A hand on the wheel** is seen once it has turned a resting shaft by over 4 degrees, and is gone
-  when the shaft hasn't moved for 250 ms. A press or a heel in that time does nothing, even if it
+  when the shaft hasn't moved by a degree, either way, for 250 ms. A reading that only flickers
+  between two neighbouring degrees is rest. A press or a heel under a hand does nothing, even if it
   stays down: release the pedal for 50 ms, and work it anew. A hand also calls off any earlier
   press, heel or push that hasn't yet started the motor.
 - **A reversal** is judged when the solenoid's set delay has passed. If the readings then put the
@@ -139,9 +140,10 @@ the sensor's. The claims are in needle.stet and laws/.
 - **From power-on** until the pedal has been released for 50 ms, the motor and the solenoids stay
   off. With the shaft still, that release and a press of 6 ms do start the motor. After a seam or a
   fault, the driver is only ready again once the pedal has been released for the last 50 ms.
-- **Once a hand is seen on the wheel,** the motor is off until the driver's angle hasn't changed for
-  250 ms, and the pedal has been released for the last 50. After that it takes a new press, heel or
-  push. **The hand may still be there:** turning back at 125 ms a degree or slower looks like rest.
+- **Once a hand is seen on the wheel,** the motor is off until the sensor's reading hasn't changed
+  for 250 ms, either way, and the pedal has been released for the last 50. After that it takes a new
+  press, heel or push. A change is left out only if it's at least the third in a row between the
+  same two neighbouring degrees.
 - **A push of the button** is taken just when "The stitch button" says, and one that isn't changes
   nothing. If the next call is a tick with the pedal released, the motor is then on, short of a
   fault or a seam with no stitch left.

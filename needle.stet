@@ -287,6 +287,7 @@ pub fn Driver.on_shaft(edit self, reading: u16, now_us: u32) {
   }
 
   step = @shaft.read(angle, now_us)
+  @wheel.read(angle)
   if step != 0 { @wheel.move_to(angle) }
   if edit @mode is :running(run) {
     run.advance(@tuning, @shaft, step, now_us)

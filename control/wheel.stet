@@ -19,12 +19,31 @@ pub type Wheel {
 
   // The pedal hasn't been at rest since the last hand.
   awaits_release: Bool = false,
+
+  // The sensor's reading after each of its last three changes, oldest first.
+  pub readonly readings: (Angle, Angle, Angle),
 }
 
-pub fn Wheel.new(angle: Angle) -> Wheel { Wheel { state: :resting(angle) } }
+pub fn Wheel.new(angle: Angle) -> Wheel {
+  Wheel { state: :resting(angle), readings: (angle, angle, angle) }
+}
 
 // Whether the motor has to stay off, and a press or a heel counts for nothing.
 pub fn Wheel.bars_motor(self) -> Bool { @state is :in_hand(_) or @awaits_release }
+
+// Takes one of the sensor's readings. The driver's angle can stay the same for three degrees of a
+// hand that turns round, so it's these that show that the hand is still there.
+pub fn Wheel.read(edit self, reading: Angle) {
+  (oldest, previous, latest) = @readings
+  if reading == latest { return }
+
+  @readings = (previous, latest, reading)
+  if @state is not :in_hand(_) { return }
+
+  // A hand that turns round crosses the line between two degrees twice. A third time is flicker.
+  is_flicker = reading == previous and latest == oldest and step_between(latest, reading).abs() == 1
+  if not is_flicker { @state = :in_hand(0) }
+}
 
 // Notes that the driver's angle has changed to this one.
 pub fn Wheel.move_to(edit self, angle: Angle) {

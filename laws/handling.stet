@@ -68,6 +68,7 @@ spec fn Onlooker.agrees_with(self, driver: Driver) -> Bool {
   }
 
   is_same_wheel
+    and @readings == driver.wheel.readings
     and @is_pedal_void == driver.wheel.bars_motor()
     and @released_ms == (if 200 <= driver.pedal.reading <= 319 { driver.pedal.held_ms } else { 0 })
     and if driver.mode is :running(run) {
