@@ -1,19 +1,13 @@
 // The button for one more stitch.
 import ../needle { Needle, Progress, Seam }
 import ../simulator { Machine, floored, heeled, released }
-import ./rig { at_corner, counted, only_record, pattern, ready, rests_near }
+import ./rig { at_corner, counted, only_record, pattern, pause, ready, rests_near }
 
 fn paused(seam: Seam = Seam {}) -> Machine {
   var machine = ready(seam)
   machine.hold(released, 50ms)
   pause(edit machine)
   machine
-}
-
-fn pause(edit machine: Machine) {
-  machine.hold(floored, 30ms)
-  machine.hold(released, 500ms)
-  expect is_paused_on(machine, 1)
 }
 
 fn is_paused_on(machine: Machine, stitch: Int) -> Bool {

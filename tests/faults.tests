@@ -1,6 +1,6 @@
 import ../needle { Fault, Outputs, Seam, Settings }
-import ../simulator { Machine, Mechanics, Trouble, barely_pressed, floored, released }
-import ./rig { only_record, ready, rests_near }
+import ../simulator { Machine, Mechanics, Trouble, barely_pressed, floored, heeled, released }
+import ./rig { only_record, pause, ready, rests_near }
 
 fn sewing() -> Machine {
   var machine = ready(Seam { stitches: 100 })
@@ -196,4 +196,37 @@ test "a pedal that breaks in a pause is a fault" {
   var machine = paused(6)
   machine.hold(each(u16(0), 1023), 5ms)
   expect_fault(machine, :broken_pedal)
+}
+
+test "a reading that falls off the scale through the heel's band neither sews nor cuts" {
+  var machine = ready(Seam { end_lock: 2, trim: true })
+  pause(edit machine)
+  before = machine.motor_on_ms
+  for reading in [186, 133, 95, 68, 49, 35, 25] { machine.hold(u16(reading), 1ms) }
+  machine.hold(0, 2s)
+
+  record = only_record(machine)
+  expect record.outcome == :faulted(:broken_pedal) and record.stitches == 1
+  expect machine.motor_on_ms == before and not record.is_trimmed
+}
+
+test "a broken pedal stops a heeled seam, though a released one doesn't" {
+  var machine = ready(Seam { start_lock: 4, end_lock: 4, trim: true })
+  pause(edit machine)
+  machine.hold(heeled, 100ms)
+
+  var sound = copy machine
+  sound.hold(released, 3s)
+  whole = only_record(sound)
+  expect whole.outcome == :finished and whole.is_trimmed and whole.stitches == 20
+
+  machine.hold(0, 5ms)
+  for _ in 5..3000 {
+    expect_fault(machine, :broken_pedal)
+    machine.hold(0, 1ms)
+  }
+
+  record = only_record(machine)
+  expect record.outcome == :faulted(:broken_pedal) and not record.is_trimmed
+  expect record.stitches == machine.cloth.size
 }

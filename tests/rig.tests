@@ -16,6 +16,13 @@ pub fn ready(
   machine
 }
 
+// Starts a seam, and pauses it on its first stitch.
+pub fn pause(edit machine: Machine) {
+  machine.hold(floored, 30ms)
+  machine.hold(released, 500ms)
+  expect machine.stitches == 1 and machine.driver.status() == :paused
+}
+
 pub fn counted(counts: [Int]) -> Sides { Sides(counts.map(stitches => Side { stitches })) }
 
 pub const label = Seam {
