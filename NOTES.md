@@ -25,6 +25,7 @@ These hold within the limits that README.md gives a machine's builder.
 11. The motor is never on while the presser foot is up or still falling.
 12. With the pedal left released, one push of the button never sews more than one stitch, nor asks
     the motor for more than the creep speed.
+13. The motor is never on if the pedal has read as broken for the last 5 ms.
 
 ## Other rules
 - The pedal must be released for 50 ms before each seam, as at power-on, so a foot that stays down
@@ -33,8 +34,9 @@ These hold within the limits that README.md gives a machine's builder.
 - A released pedal pauses at the first stop that the brake can make, even in a lock, where the
   reverse solenoid stays on. If that stop is in a counted seam's last stitch, the seam ends instead.
 - Once the motor is off for a pause, a heel is kept until the shaft is still, but a tap isn't.
-- After a heel, the seam runs to its end whatever the pedal does: the rest of its start lock, its
-  end lock and its trim. A counted seam is then `abandoned`, or `finished` if it reaches its count.
+- After a heel, the seam runs to its end whatever a sound pedal does: the rest of its start lock,
+  its end lock and its trim. A counted seam is then `abandoned`, or `finished` if it reaches its
+  count.
 - A lock of n is n stitches each way. A seam has at least 2 × its start lock + 3 × its end lock
   stitches, so that the end lock never sews back past the start. A shorter counted seam is refused,
   and a heeled one is sewn on to that length.
@@ -71,7 +73,7 @@ These hold within the limits that README.md gives a machine's builder.
   reverse solenoid could land over 65 degrees from the needle's lowest point, even in a pause.
 - `missed_reverse` covers each time that the solenoid is switched before any fault, even by the
   handwheel. A seam with no fault doesn't end until they've all been judged.
-- A broken pedal is a fault while the driver is following it. Between seams it just locks the
+- Once the motor has gone off at a seam's end, a broken pedal is no fault, and just locks the
   driver.
 - A seam's record comes once the shaft's sensor has been quiet for 10 ms, or for 100 ms in the last
   12 degrees before a stitch, which the shaft might still creep into. If that sensor has died, the
@@ -102,5 +104,5 @@ These hold within the limits that README.md gives a machine's builder.
 - A push goes by the seam's count, wherever the wheel has left the shaft. If the wheel took the
   needle back over its lowest point, the push passes that again on the way to its new stitch.
 - If the wheel has made a seam's last stitch, a push adds none, and ends the seam as a press would.
-- In a seam's last stitch the pedal does nothing, as when a pause would have fallen in that stitch.
+- In a seam's last stitch a sound pedal does nothing, as when a pause would have fallen there.
 - If the wheel has begun the next side, a push sews on in it with no press, once the foot is down.

@@ -43,7 +43,8 @@ call of `on_button`, must not preempt each other.
 - **Angles** are whole degrees from 0 to 359, and the needle is lowest at 0. **Speeds** are stitches
   a minute. The motor is taken to have a speed loop of its own, and to brake at a command of 0.
 - **The pedal** reads 32 to 199 heeled, 200 to 319 released and 320 to 991 pressed. Anything else is
-  a broken wire. Pressing sews, releasing pauses, and heeling ends the seam.
+  a broken wire. Pressing sews, releasing pauses, and heeling ends the seam. From a seam's start
+  until the motor goes off at its end, 5 ms of a broken wire is `broken_pedal`, even after a heel.
 - **A hand on the wheel** is seen once it has turned a resting shaft by over 4 degrees, and is gone
   when the shaft hasn't moved by a degree, either way, for 250 ms. A reading that only flickers
   between two neighbouring degrees is rest. A press or a heel under a hand does nothing, even if it
@@ -97,6 +98,10 @@ interrupt takes about 12 ns on average, and 5,000 stitches a minute is 31,000 in
 ## Warnings for a machine's builder
 - **A hand that holds the wheel still can't be seen,** nor one that has moved it by 4 degrees or
   less. The pedal or the button will start the motor under it.
+- **A pedal's reading that fades slowly can't be told from a heel or a press until it leaves the
+  scale.** If a broken wire spends 5 ms or more in either band, that's obeyed, so the machine can
+  sew and cut until the reading has been off the scale for 5 ms. A seam that has ended by then has
+  no fault. Wire the pedal so that a break takes it off the scale in under 5 ms.
 - **If the motor runs away in a cut,** the blade can be in at over twice its safe speed, since a
   command can't be called back. The seam has a fault, but only a hardware interlock can prevent it.
 - **The sensor is trusted while the motor is off,** when a dead one looks like a standstill.
@@ -144,6 +149,8 @@ the sensor's. The claims are in needle.stet and laws/.
   for 250 ms, either way, and the pedal has been released for the last 50. After that it takes a new
   press, heel or push. A change is left out only if it's at least the third in a row between the
   same two neighbouring degrees.
+- **The motor is off** whenever the last five ticks have read the pedal as broken. That the record
+  then says `broken_pedal` is only tested.
 - **A push of the button** is taken just when "The stitch button" says, and one that isn't changes
   nothing. If the next call is a tick with the pedal released, the motor is then on, short of a
   fault or a seam with no stitch left.

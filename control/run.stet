@@ -30,7 +30,7 @@ type Stage =
   | pausing(Position)
   | settling(Position)  // The motor is off, and the shaft may still be coasting to the pause.
   | paused
-  | ending          // The seam runs to its end, whatever the pedal does.
+  | ending          // The seam runs to its end, whatever a sound pedal does.
   | landing         // The motor is off, and the shaft may still be coasting to the end.
   | aborted(Fault)  // Everything is off, and the record waits for the shaft to stand still.
 
@@ -140,7 +140,10 @@ pub fn Run.tick(
   if @trimmer() { @trim(tuning, shaft) }
 
   match @stage {
-    :paused if wheel.bars_motor() => if pedal.position() == :broken { @abort(:broken_pedal) }
+    :following | :pausing(_) | :settling(_) | :paused | :ending if pedal.position() == :broken => {
+      @abort(:broken_pedal)
+    }
+    :paused if wheel.bars_motor() => {}
     :following | :pausing(_) | :paused => @obey(tuning, pedal, shaft)
     :settling(stop) => if shaft.is_still() { @come_to_rest(tuning, shaft, stop, edit wheel) }
     :ending => {}
@@ -338,7 +341,7 @@ fn Run.obey(edit self, tuning: Tuning, pedal: Pedal, shaft: Shaft) {
       @foot.lower()
       if @foot.is_down() { @end_soon(tuning, shaft) }
     }
-    :broken => @abort(:broken_pedal)
+    :broken => {}  // `tick` has made that a fault.
   }
 }
 

@@ -1,4 +1,4 @@
-import ../needle { Needle, Seam, Settings }
+import ../needle { Needle, Outcome, Seam, Settings }
 import ../simulator { barely_pressed, floored, heeled, released }
 import ./rig { only_record, ready, rests_near }
 
@@ -84,12 +84,13 @@ test "a short heel ends the seam, even while the shaft is coasting to a pause" {
   expect only_record(machine).outcome == :finished and rests_near(machine, 20)
 }
 
-test "after a heel, the pedal can't pause the seam or fault it" {
+test "after a heel, a sound pedal can't pause the seam, and only a broken one faults it" {
+  (last, outcome) = each((released, Outcome.finished), (u16(0), Outcome.faulted(:broken_pedal)))
   var machine = ready(Seam { end_lock: 5 })
   machine.hold(floored, 300ms)
-  for pedal in [heeled, floored, each(released, 0)] { machine.hold(pedal, 10ms) }
+  for pedal in [heeled, floored, last] { machine.hold(pedal, 10ms) }
   machine.hold(released, 1s)
-  expect only_record(machine).outcome == :finished
+  expect only_record(machine).outcome == outcome
 }
 
 test "a counted seam that's heeled early is abandoned" {
