@@ -101,7 +101,8 @@ interrupt takes about 12 ns on average, and 5,000 stitches a minute is 31,000 in
 - **A pedal's reading that fades slowly can't be told from a heel or a press until it leaves the
   scale.** If a broken wire spends 5 ms or more in either band, that's obeyed, so the machine can
   sew and cut until the reading has been off the scale for 5 ms. A seam that has ended by then has
-  no fault. Wire the pedal so that a break takes it off the scale in under 5 ms.
+  no fault. The one exception is a heel in a pause, which waits while the reading is falling fast
+  enough to leave the scale in 5 ms. So wire the pedal for a break to leave the scale in under 5 ms.
 - **If the motor runs away in a cut,** the blade can be in at over twice its safe speed, since a
   command can't be called back. The seam has a fault, but only a hardware interlock can prevent it.
 - **The sensor is trusted while the motor is off,** when a dead one looks like a standstill.

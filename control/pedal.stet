@@ -4,6 +4,7 @@ import ./units { Speed }
 // `heeled` is tipped backward, which ends a seam.
 pub type Position = heeled | released | pressed | broken
 
+const first_heeled = 32
 const first_pressed = 320
 const fully_pressed = 960
 
@@ -24,7 +25,7 @@ table position_of(reading: u16) -> Position {
 
 type HeldMs = Int where 0 <= it <= rest_ms
 
-pub type Pedal { pub readonly reading: u16, pub readonly held_ms: HeldMs }
+pub type Pedal { pub readonly reading: u16, pub readonly held_ms: HeldMs, previous: u16 = 0 }
 
 pub fn Pedal.new() -> Pedal { Pedal { reading: 0, held_ms: 0 } }
 
@@ -32,12 +33,20 @@ pub fn Pedal.new() -> Pedal { Pedal { reading: 0, held_ms: 0 } }
 pub fn Pedal.read(edit self, reading: u16) {
   is_same = position_of(reading) == position_of(@reading)
   @held_ms = if is_same { min(@held_ms + 1, rest_ms) } else { 1 }
+  @previous = @reading
   @reading = reading
 }
 
 // A pedal that hasn't settled counts as released, so noise can only slow the machine.
 pub fn Pedal.position(self) -> Position {
   if @held_ms >= settle_ms { position_of(@reading) } else { :released }
+}
+
+// Whether the reading is below the scale, or falling through the heel's band fast enough to be there
+// in 5 ms. A cut wire's does that behind a filter, and can stay in the band long enough to count.
+pub fn Pedal.is_falling_off(self) -> Bool {
+  fall = max(Int(@previous) - @reading, 0)
+  position_of(@reading) is :heeled | :broken and @reading - settle_ms * fall < first_heeled
 }
 
 pub fn Pedal.is_at_rest(self) -> Bool {

@@ -41,6 +41,20 @@ test "the pedal is at rest after 50 released readings in a row" {
   expect pedal.is_at_rest()
 }
 
+test "a reading is falling off if five more such falls would take it below the scale" {
+  (from, to, is_falling) = each(
+    (92, 82, false),
+    (91, 81, true),
+    (32, 32, false),
+    (0, 31, true),
+    (980, 260, false),
+  )
+
+  var pedal = held(u16(from), 5)
+  pedal.read(u16(to))
+  expect pedal.is_falling_off() == is_falling
+}
+
 expect held(320, 5).speed(200, 5000) == 200
 expect held(640, 5).speed(200, 5000) == 2600
 expect held(960, 5).speed(200, 5000) == 5000

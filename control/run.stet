@@ -50,6 +50,7 @@ pub type Run {
   pub readonly reverser: Reverser,
 
   // A heel that comes while the shaft is settling, or the foot is falling, is obeyed after that.
+  // So is one in a pause while the pedal's reading looks like a breaking wire's.
   pub readonly was_heeled: Bool = false,
 
   // The seam is at a corner, and the pedal has been at rest since it stopped there.
@@ -143,7 +144,7 @@ pub fn Run.tick(
     :following | :pausing(_) | :settling(_) | :paused | :ending if pedal.position() == :broken => {
       @abort(:broken_pedal)
     }
-    :paused if wheel.bars_motor() => {}
+    :paused if wheel.bars_motor() or (@was_heeled and pedal.is_falling_off()) => {}
     :following | :pausing(_) | :paused => @obey(tuning, pedal, shaft)
     :settling(stop) => if shaft.is_still() { @come_to_rest(tuning, shaft, stop, edit wheel) }
     :ending => {}

@@ -210,6 +210,17 @@ test "a reading that falls off the scale through the heel's band neither sews no
   expect machine.motor_on_ms == before and not record.is_trimmed
 }
 
+test "a heel that falls as fast, but stays on the scale, is obeyed a millisecond later" {
+  var machine = ready(Seam { end_lock: 2, trim: true })
+  pause(edit machine)
+  for reading in [186, 133, 95, 68, 49] { machine.hold(u16(reading), 1ms) }
+  machine.hold(each(u16(49), released), 1ms)
+  expect machine.driver.outputs().motor > 0
+
+  machine.hold(released, 2s)
+  expect only_record(machine).outcome == :finished and machine.stitches == 6
+}
+
 test "a broken pedal stops a heeled seam, though a released one doesn't" {
   var machine = ready(Seam { start_lock: 4, end_lock: 4, trim: true })
   pause(edit machine)
