@@ -1,4 +1,4 @@
-import ../needle { Fault, Outputs, Seam, Settings }
+import ../needle { Driver, Fault, Outputs, Seam, Settings }
 import ../simulator { Machine, Mechanics, Trouble, barely_pressed, floored, heeled, released }
 import ./rig { only_record, pause, ready, rests_near }
 
@@ -105,6 +105,17 @@ test "a stitch that the shaft creeps into, after it seems still, is a fault and 
 
   record = only_record(machine)
   expect record.outcome == :faulted(:missed_stop) and record.stitches == machine.stitches == 4
+}
+
+test "a fault just as the motor starts doesn't hide the stitch that the shaft then coasts into" {
+  settings = Settings { creep_speed: 100, acceleration: 14_000, motor_delay_us: 5000 }
+  var machine = Machine(Driver(settings, Seam {}, 359), Mechanics { motor_delay_us: 5000.0 })
+  machine.hold(released, 50ms)
+  machine.hold(floored, 6ms)
+  machine.hold(0, 1s)
+
+  record = only_record(machine)
+  expect record.outcome == :faulted(:broken_pedal) and record.stitches == machine.stitches == 1
 }
 
 test "a fault stays until it's cleared and the pedal is released" {
