@@ -80,8 +80,9 @@ These hold within the limits that README.md gives a machine's builder.
 - Once the motor has gone off at a seam's end, a broken pedal is no fault, and just locks the
   driver.
 - A seam's record comes once the shaft's sensor has been quiet for 10 ms, or for 100 ms in the last
-  12 degrees before a stitch, which the shaft might still creep into. If that sensor has died, the
-  record has only the stitches that it reported. A fault stays until it's cleared.
+  12 degrees before a stitch, which the shaft might still creep into. After a fault, that's counted
+  from no sooner than the motor's last start. If that sensor has died, the record has only the
+  stitches that it reported. A fault stays until it's cleared.
 
 ### Sides and corners
 - A seam has a count or sides, and not both. One with no sides is reported as a single side. Sides

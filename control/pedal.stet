@@ -42,8 +42,9 @@ pub fn Pedal.position(self) -> Position {
   if @held_ms >= settle_ms { position_of(@reading) } else { :released }
 }
 
-// Whether the reading is below the scale, or falling through the heel's band fast enough to be there
-// in 5 ms. A cut wire's does that behind a filter, and can stay in the band long enough to count.
+// Whether the reading is below the scale, or falling through the heel's band fast enough to be
+// there in 5 ms. A cut wire's does that behind a filter, and can stay in the band long enough to
+// count.
 pub fn Pedal.is_falling_off(self) -> Bool {
   fall = max(Int(@previous) - @reading, 0)
   position_of(@reading) is :heeled | :broken and @reading - settle_ms * fall < first_heeled

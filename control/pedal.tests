@@ -42,13 +42,8 @@ test "the pedal is at rest after 50 released readings in a row" {
 }
 
 test "a reading is falling off if five more such falls would take it below the scale" {
-  (from, to, is_falling) = each(
-    (92, 82, false),
-    (91, 81, true),
-    (32, 32, false),
-    (0, 31, true),
-    (980, 260, false),
-  )
+  (from, to, is_falling) =
+    each((92, 82, false), (91, 81, true), (32, 32, false), (0, 31, true), (980, 260, false))
 
   var pedal = held(u16(from), 5)
   pedal.read(u16(to))

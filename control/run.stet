@@ -66,6 +66,9 @@ pub type Run {
   peak_speed: Speed = 0,
   pub readonly duration_ms: Size = 0,
 
+  // What `duration_ms` was when the motor last came on.
+  started_ms: Size = 0,
+
   // The motor has been on for `stuck_ms` without getting the shaft past `stuck_at`. If it's the
   // sensor that has stopped, the shaft may have turned as fast as `unseen_speed` in that time.
   stuck_at: Position = 0,
@@ -152,14 +155,16 @@ pub fn Run.tick(
       return @record(shaft, @outcome(tuning))
     }
     // The next seam knows nothing of this one's foot.
-    :aborted(fault) => if shaft.has_stopped_sewing() and @foot.is_down() {
+    :aborted(fault) => if shaft.has_stopped_sewing(@duration_ms - @started_ms) and @foot.is_down() {
       return @record(shaft, :faulted(fault))
     }
   }
 
   @may_leave_corner = @is_at_corner() and (@may_leave_corner or pedal.is_at_rest())
   @stop_if_there(tuning, shaft)
-  @motor = @planned_speed(tuning, shaft)
+  speed = @planned_speed(tuning, shaft)
+  if @motor == 0 and speed > 0 { @started_ms = @duration_ms }
+  @motor = speed
   if @motor > 0 { wheel.drive() }
   none
 }
