@@ -107,3 +107,34 @@ test "if the shaft jams or the sensor dies in a cut, the blade is out within its
     expect only_record(machine).outcome == :faulted(:missed_trim)
   }
 }
+
+test "a runaway just after the trimmer goes off is a missed trim, if it passes the safe speed" {
+  (time, is_safe) = each((12ms, false), (10ms, false), (4ms, true))
+  var machine = ready(Seam { stitches: 5, trim: true })
+  while not machine.driver.outputs().trimmer { machine.hold(floored, 1ms) }
+  while machine.driver.outputs().trimmer { machine.hold(floored, 1ms) }
+  machine.trouble = :runaway
+  machine.hold(floored, time)
+  machine.trouble = none
+  machine.hold(floored, 1s)
+
+  record = only_record(machine)
+  expect record.outcome == if is_safe { :finished } else { :faulted(:missed_trim) }
+  expect record.is_trimmed == is_safe and trimmed_safely(machine) == is_safe
+}
+
+test "the seam after a fault in a cut can't start while a slow blade is still in" {
+  trimmer = Trimmer { safe_speed: 125, engage_at: 110, delay_us: 100_000 }
+  mechanics = Mechanics { trimmer_delay_us: 100_000 }
+  seam = Seam { stitches: 5, trim: true }
+  var machine = ready(seam, Settings { creep_speed: 100, trimmer }, mechanics)
+  while not machine.trimmer.is_on { machine.hold(floored, 1ms) }
+  machine.driver.on_shaft(999, 0)
+  while machine.driver.status() != :ready {
+    machine.hold(released, 1ms)
+    _ = machine.driver.clear_fault()
+  }
+
+  machine.hold(floored, 100ms)
+  expect machine.trimmer.strokes.size == 2 and trimmed_safely(machine, trimmer)
+}
