@@ -11,7 +11,7 @@ import ./needle {
 }
 
 part laws/starting, laws/handling, laws/counting, laws/trimming, laws/feeding, laws/reversing
-part laws/cornering, laws/lifting, laws/pushing, laws/unplugging
+part laws/cornering, laws/lifting, laws/pushing, laws/unplugging, laws/withdrawing
 
 pub type Call = tick(u16) | shaft(u16, u32) | button | select(Seam) | clear_fault
 

@@ -33,6 +33,12 @@ test "the law of the trimmer covers a cut, which ends when the readings stop" {
   expect is_trimming(Settings {}, hem, 240, calls) == is_on
 }
 
+test "the law of the blade covers the 12 ms after the trimmer goes off at 178 degrees" {
+  (angle, is_covered) = each((177, false), (178, true), (189, true), (190, false))
+  calls = first_calls + turning(240, 8 * 360 + angle)
+  expect is_withdrawing(Settings {}, hem, 240, calls) == is_covered
+}
+
 test "the law of the feed covers each stitch of a locked seam" {
   stitch = each(1..=8)
   degree = stitch * 360 - 100
