@@ -2,10 +2,11 @@
 import ./foot { Foot }
 import ./pedal { Pedal }
 import ./record { Fault, Outcome, Progress, StitchRecord }
-import ./reverser { Command, Now, Reverser }
+import ./reverser { Command, Reverser }
 import ./seam { Plan }
 import ./settings { Tuning, most_reverse_drift }
 import ./shaft { Shaft, Step, is_surely_below, longest_step }
+import ./timing { Now, Stamp }
 import ./trimmer { Cut, next_cut }
 import ./units { Angle, Forecast, Position, Speed, travel, turn }
 import ./wheel { Wheel }
@@ -251,7 +252,7 @@ fn Run.trim(edit self, tuning: Tuning, shaft: Shaft) {
 // Call this when the reverse solenoid has just been switched.
 fn Run.follow_reverse(edit self, sent_us: u32?) {
   stitch = @horizon / turn
-  command = Command { aim: stitch * turn, sent_ms: @duration_ms, sent_us }
+  command = Command { aim: stitch * turn, sent: Stamp { ms: @duration_ms, us: sent_us } }
   switch = @plan.switch_for(stitch + 1)
 
   // A heel that's called off lets a switch be made twice, and the first is long overdue by then.

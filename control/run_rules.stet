@@ -108,8 +108,8 @@ pub spec fn Run.follows_switch(self, before: Run, sent_us: u32?) -> Bool {
   stitch = @horizon / turn
   is_followed = @reverser.pending[@plan.switch_for(stitch + 1)] is some(command)
     and command.aim == stitch * turn
-    and command.sent_ms == @duration_ms
-    and command.sent_us == sent_us
+    and command.sent.ms == @duration_ms
+    and command.sent.us == sent_us
   @reverse() == before.reverse() or @fault() is not none or is_followed
 }
 

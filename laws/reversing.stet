@@ -65,12 +65,12 @@ spec fn Sent.is_followed(self, driver: Driver, ticks: Int) -> Bool {
   pending = run.reverser.pending[@switch] else return false
 
   is_timed = match @command {
-    :shaft(_, sent_us) => pending.sent_us == sent_us
-    :tick(_) => pending.sent_us is none
+    :shaft(_, sent_us) => pending.sent.us == sent_us
+    :tick(_) => pending.sent.us is none
     else => false
   }
 
-  is_timed and run.duration_ms - pending.sent_ms == ticks and pending.aim == @lowest
+  is_timed and run.duration_ms - pending.sent.ms == ticks and pending.aim == @lowest
 }
 
 // Makes a call that may switch the solenoid.
