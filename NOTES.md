@@ -8,7 +8,7 @@
 ## Rules that must always hold
 These hold within the limits that README.md gives a machine's builder.
 1. The trimmer fires only below its safe speed and inside its permitted shaft angle. That's both its
-   command and its blade, but not the blade if the motor runs away.
+   command and its blade. If a runaway breaks that and the sensor shows it, the record has a fault.
 2. A counted seam that finishes without a fault has exactly the requested stitches. Its locks count
    toward them, so a seam of 40 makes 40 holes.
 3. A pedal already pressed at power-on never starts the motor.
@@ -73,6 +73,9 @@ These hold within the limits that README.md gives a machine's builder.
 - The trimmer goes by the speed of the shaft's last step, and a step that's timed no later than the
   one before is too fast for it. It leaves room for jitter, so a safe speed of 400 allows a
   measured 390. Every other speed, such as a record's peak, is a mean over 250 microseconds or more.
+- Until the trimmer's delay has passed since it went off, a reading that's too fast for it or outside
+  its permitted angles is `missed_trim`, and the seam is untrimmed. A shaft that stops then is no
+  fault. A record waits for that time, even after a fault, so no seam starts with the blade in.
 - Settings are refused if the cut is under 4 degrees, or a few more with a slow trimmer, or if the
   reverse solenoid could land over 65 degrees from the needle's lowest point, even in a pause.
 - `missed_reverse` covers each time that the solenoid is switched before any fault, even by the

@@ -104,7 +104,9 @@ interrupt takes about 12 ns on average, and 5,000 stitches a minute is 31,000 in
   no fault. The one exception is a heel in a pause, which waits while the reading is falling fast
   enough to leave the scale in 5 ms. So wire the pedal for a break to leave the scale in under 5 ms.
 - **If the motor runs away in a cut,** the blade can be in at over twice its safe speed, since a
-  command can't be called back. The seam has a fault, but only a hardware interlock can prevent it.
+  command can't be called back. Only a hardware interlock can prevent that. The seam has a fault if
+  a reading shows it before the trimmer's set delay has passed since it went off. A runaway that
+  only passes the safe speed in the blade's last degree or two comes too late for that.
 - **The sensor is trusted while the motor is off,** when a dead one looks like a standstill.
   Stitches then go uncounted if they're made with the handwheel, or by a worn brake that slides past
   a stop just short of a stitch. It would take a second sensor to notice.
@@ -128,6 +130,8 @@ the sensor's. The claims are in needle.stet and laws/.
   last step was forward, less than 10 ticks ago, and below the safe speed. That allows for 10
   microseconds of jitter. A cut only starts after the last stitch of a trimmed seam, with the motor
   on.
+- **Until the trimmer's set delay has passed** since it went off, the last reading is inside those
+  angles and any recent step forward is below that speed, or else the seam has a fault.
 - **A seam with no fault was trimmed** if that was asked for. If a record says trimmed, the trimmer
   was switched on no later than 4 degrees into the cut, and stayed on to the cut's end, less its
   delay at the safe speed.

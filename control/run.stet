@@ -1,4 +1,5 @@
 // One seam, from the press of the pedal that starts it until the shaft stands still at its end.
+import ./blade { Blade }
 import ./foot { Foot }
 import ./pedal { Pedal }
 import ./record { Fault, Outcome, Progress, StitchRecord }
@@ -39,6 +40,7 @@ pub type Run {
   pub readonly plan: Plan,
   stage: Stage = :following,
   pub readonly cut: Cut = :waiting,
+  pub readonly blade: Blade = Blade(),
   pub readonly foot: Foot = Foot(),
   pub readonly position: Position,
 
@@ -141,8 +143,9 @@ pub fn Run.tick(
   @foot.tick()
   if pedal.position() == :heeled and not wheel.bars_motor() { @was_heeled = true }
   @judge_reverse(tuning, :tick(@duration_ms))
+  @blade.catch_up(tuning.settings.trimmer, :tick(@duration_ms))
   @watch_for_stall(shaft)
-  if @trimmer() { @trim(tuning, shaft) }
+  if @trimmer() { @trim(tuning, shaft, none) }
 
   match @stage {
     :following | :pausing(_) | :settling(_) | :paused | :ending if pedal.position() == :broken => {
@@ -152,6 +155,7 @@ pub fn Run.tick(
     :following | :pausing(_) | :paused => @obey(tuning, pedal, shaft)
     :settling(stop) => if shaft.is_still() { @come_to_rest(tuning, shaft, stop, edit wheel) }
     :ending => {}
+    :landing | :aborted(_) if @blade.is_coming_out() => {}
     :landing => if shaft.has_stopped_sewing() and @reverser.is_idle {
       return @record(shaft, @outcome(tuning))
     }
@@ -180,6 +184,7 @@ pub fn Run.advance(edit self, tuning: Tuning, shaft: Shaft, step: Step, now_us: 
 
   // A solenoid that's due by now moved before this step did.
   @judge_reverse(tuning, :reading(now_us))
+  @blade.catch_up(tuning.settings.trimmer, :reading(now_us))
 
   @position = Position.of(@position + step) else panic("no seam lasts a million years")
   if @position > @furthest {
@@ -193,10 +198,13 @@ pub fn Run.advance(edit self, tuning: Tuning, shaft: Shaft, step: Step, now_us: 
   @peak_speed = max(@peak_speed, shaft.mean_speed)
 
   if @shaft_fault(tuning, shaft, step) is some(fault) { @abort(fault) }
+  if @blade.is_coming_out() and not tuning.settings.trimmer.permits(shaft.angle, shaft.speed) {
+    @miss_trim()
+  }
 
   // A cut only starts under power, and not while the operator's hands are turning the wheel.
   is_due = @plan.seam.trim and @motor > 0 and @position >= @plan.last * turn
-  if is_due or @trimmer() { @trim(tuning, shaft) }
+  if is_due or @trimmer() { @trim(tuning, shaft, now_us) }
   @stop_if_there(tuning, shaft)
 }
 
@@ -229,7 +237,12 @@ pub fn Run.call_off(edit self, now_us: u32) {
 // Switches everything off. The first fault is the one that's reported.
 pub fn Run.abort(edit self, fault: Fault) {
   if @stage is not :aborted(_) { @stage = :aborted(fault) }
-  if @trimmer() { @cut = :missed }
+  if @trimmer() {
+    // A fault may come between two ticks, so the blade is timed from the next.
+    @blade.send_out(Stamp { ms: @duration_ms + 1, us: none })
+    @cut = :missed
+  }
+
   @foot.lower()
   @motor = 0
 }
@@ -242,9 +255,17 @@ fn Run.look_ahead(edit self, tuning: Tuning, shaft: Shaft, now_us: u32) {
   if @reverse() != @plan.is_reversed(stitch) { @follow_reverse(now_us) }
 }
 
-fn Run.trim(edit self, tuning: Tuning, shaft: Shaft) {
-  @cut = next_cut(tuning.settings.trimmer, @cut, shaft.angle, shaft.speed)
-  if @cut == :missed { @abort(:missed_trim) }
+fn Run.trim(edit self, tuning: Tuning, shaft: Shaft, now_us: u32?) {
+  cut = next_cut(tuning.settings.trimmer, @cut, shaft.angle, shaft.speed)
+  if cut == :missed { return @miss_trim() }
+
+  if @trimmer() and cut == :done { @blade.send_out(Stamp { ms: @duration_ms, us: now_us }) }
+  @cut = cut
+}
+
+fn Run.miss_trim(edit self) {
+  @abort(:missed_trim)
+  @cut = :missed
 }
 
 // Judging the seam.

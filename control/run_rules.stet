@@ -4,7 +4,7 @@ part of run
 // What holds between any two interrupts.
 pub spec fn Run.is_sound(self, tuning: Tuning, shaft: Shaft) -> Bool {
   limits = tuning.settings.trimmer
-  is_safe = 0 < shaft.speed < limits.safe_speed
+  is_safe = shaft.speed < limits.safe_speed
     and is_surely_below(shaft.speed, limits.safe_speed)
     and limits.permitted_from < shaft.angle <= limits.permitted_to
   pause_angle = tuning.settings.stop_angle(@plan.seam.needle)
@@ -31,7 +31,9 @@ pub spec fn Run.is_sound(self, tuning: Tuning, shaft: Shaft) -> Bool {
     and (@wait_ms <= 0 or (@stage is :ending and @was_heeled) or @stage is :landing | :aborted(_))
     and max(@position, 0) <= @furthest <= @horizon
     and max(@motor, @pace) <= tuning.settings.top_speed
-    and (is_safe or not @trimmer())
+    and ((is_safe and shaft.speed > 0) or not @trimmer())
+    and (is_safe or not @blade.is_coming_out() or @stage is :aborted(_))
+    and (@cut is :done | :missed or not @blade.is_coming_out())
     and (@motor == 0 or not @is_paused())
     and (@cut == :waiting or @plan.seam.trim)
     and if @stage is :aborted(_) {

@@ -6,7 +6,7 @@ import ./units { Delay }
 pub type Now = tick(Size) | reading(u32)
 
 // When a command was given. `us` is none if a tick gave it.
-pub data Stamp { ms: Size, us: u32? }
+pub data Stamp { ms: Int, us: u32? } where ms >= 0
 
 // A fast shaft turns 50 degrees between two ticks, so its readings have to time the delay. The
 // ticks are for a shaft that has stopped.

@@ -28,10 +28,9 @@ pub fn Trimmer.has_room(self) -> Bool {
     and latest_release <= @permitted_to
 }
 
-// A speed of 0 may only mean that none has been measured, so it isn't taken as safe. A shaft
-// may slip back by a degree unnoticed, so the first permitted angle isn't either.
-fn Trimmer.permits(self, angle: Angle, speed: Speed) -> Bool {
-  speed > 0 and is_surely_below(speed, @safe_speed) and @permitted_from < angle <= @permitted_to
+// A shaft may slip back by a degree unnoticed, so the first permitted angle isn't taken as safe.
+pub fn Trimmer.permits(self, angle: Angle, speed: Speed) -> Bool {
+  is_surely_below(speed, @safe_speed) and @permitted_from < angle <= @permitted_to
 }
 
 // The solenoid is on while the cut is `cutting`.
@@ -51,7 +50,9 @@ pub fn next_cut(trimmer: Trimmer, cut: Cut, angle: Angle, speed: Speed) -> Cut {
     // Only the handwheel can take the shaft further into the cut than one reading does.
     :waiting if angle > trimmer.engage_at + longest_step => :missed
     :waiting if lands_at >= trimmer.release_at => :missed
-    :waiting | :cutting if not trimmer.permits(angle, speed) => :missed
+
+    // A speed of 0 may only mean that none has been measured, so it isn't taken as safe.
+    :waiting | :cutting if speed == 0 or not trimmer.permits(angle, speed) => :missed
     :waiting | :cutting => if lands_at < trimmer.release_at { :cutting } else { :done }
     :done | :missed => cut
   }

@@ -33,6 +33,8 @@ spec fn Movement.took_us(self) -> Int {
 
 spec fn Movement.is_recent(self) -> Bool { @to.age_ms < 10 and @from.age_ms - @to.age_ms < 10 }
 
+spec fn Movement.is_turning(self) -> Bool { @is_recent() and @degrees() > 0 }
+
 // Whether it was forward and below `limit`, even if 10 microseconds of its time were jitter. A
 // stitch a minute is 360 degrees in 60 million microseconds.
 spec fn Movement.is_below(self, limit: Int) -> Bool {
@@ -82,7 +84,8 @@ spec fn has_measured(shaft: Shaft, movement: Movement) -> Bool {
   shaft.angle == movement.to.angle
     and shaft.moved_at_us == movement.to.at_us
     and min(shaft.quiet_ms, 10) == min(movement.to.age_ms, 10)
-    and (shaft.speed == 0 or (movement.is_recent() and is_at_most(movement, shaft.speed)))
+    and (shaft.speed > 0) == movement.is_turning()
+    and (shaft.speed == 0 or is_at_most(movement, shaft.speed))
 }
 
 spec fn is_at_most(movement: Movement, speed: Int) -> Bool {

@@ -8,7 +8,24 @@ pub data BladeWatch {
   ticks: Size = 0,
 }
 
+// The driver is still following that command.
+spec fn BladeWatch.agrees_with(self, driver: Driver) -> Bool {
+  command = @command else return true
+  :running(run) = driver.mode else return false
+  sent = run.blade.coming_out else return false
+
+  is_timed = match command {
+    :shaft(_, sent_us) => sent.us == sent_us
+    :tick(_) => sent.us is none
+    else => false
+  }
+
+  is_timed and run.duration_ms - sent.ms == @ticks and run.fault() is none
+}
+
 fn BladeWatch.watch(edit self, edit driver: Driver, call: Call) {
+  claim if (old self).agrees_with(old driver) { @agrees_with(driver) }
+
   (was_on, delay_us) = (driver.outputs().trimmer, driver.tuning.settings.trimmer.delay_us)
   _ = make_call(edit driver, call)
 
@@ -31,12 +48,23 @@ pub fn is_withdrawing(settings: Settings, seam: Seam, angle: Angle, calls: [Call
   // The shaft may have stopped by now.
   claim if succeeds and result {
     movement = last_movement(angle, calls)
-    is_turning = movement.is_recent() and movement.degrees() > 0
-    not is_turning or movement.is_below(settings.trimmer.safe_speed)
+    not movement.is_turning() or movement.is_below(settings.trimmer.safe_speed)
   }
 
   var driver = Driver(settings, seam, angle), blade = BladeWatch {}
-  for call in calls { blade.watch(edit driver, call) }
+  for at, call in calls {
+    invariant blade.agrees_with(driver)
+    invariant -1 <= degrees_to(driver.angle(), last_angle(angle, calls[..at])) <= 0
+    invariant 0 <= last_angle(angle, calls[..at]) < 360
+    invariant has_measured(driver.shaft, last_movement(angle, calls[..at]))
 
+    blade.watch(edit driver, call)
+  }
+
+  proof below_despite_jitter(
+    last_movement(angle, calls),
+    driver.shaft.speed,
+    settings.trimmer.safe_speed,
+  )
   blade.command is not none
 }
