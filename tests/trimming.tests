@@ -1,6 +1,6 @@
 import ../needle { Needle, Seam, Settings, Trimmer }
 import ../simulator { Machine, Mechanics, Trouble, floored, heeled, released }
-import ./rig { only_record, ready, rests_near, trimmed_safely }
+import ./rig { only_record, pause, ready, rests_near, trimmed_safely }
 
 fn expect_clean_trim(machine: Machine) {
   [engage, release] = machine.trimmer.strokes else panic("the blade should move twice")
@@ -75,6 +75,44 @@ test "the handwheel never fires the trimmer" {
   machine.hold(floored, 500ms)
   expect machine.trimmer.strokes.is_empty()
   expect only_record(machine).outcome == :faulted(:missed_trim)
+}
+
+type Start = press | heel | push
+
+// Takes a seam of 2 that's paused on its first stitch, and leaves the wheel at this angle of the
+// second, after turning it back from `overshoot` degrees further on. Then sews the seam to its end.
+fn finish_from(edit machine: Machine, angle: Int, start: Start, overshoot: Int = 0) {
+  machine.turn_handwheel(360 + angle + overshoot - machine.angle())
+  machine.turn_handwheel(-overshoot)
+  machine.hold(released, 1s)
+  match start {
+    :press => machine.hold(floored, 1s)
+    :heel => machine.hold(heeled, 1s)
+    :push => {
+      expect machine.driver.on_button()
+      machine.hold(released, 1s)
+    }
+  }
+}
+
+fn paused() -> Machine {
+  var machine = ready(Seam { stitches: 2, trim: true })
+  pause(edit machine)
+  machine
+}
+
+fn expect_trim_or_no_stroke(machine: Machine, trims: Bool) {
+  record = only_record(machine)
+  expect record.outcome == if trims { :finished } else { :faulted(:missed_trim) }
+  expect record.is_trimmed == trims and record.stitches == 2
+  expect machine.trimmer.strokes.size == (if trims { 2 } else { 0 }) and trimmed_safely(machine)
+}
+
+test "a wheel that's left at the start of the cut doesn't lose the trim" {
+  angle = each(68, 69, 70, 72, 73, 100)
+  var machine = paused()
+  finish_from(edit machine, angle, each(Start.all))
+  expect_trim_or_no_stroke(machine, trims: angle <= 72)
 }
 
 test "a press while the wheel is turning through the cut doesn't make the rest of it a trim" {
