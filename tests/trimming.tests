@@ -115,6 +115,16 @@ test "a wheel that's left at the start of the cut doesn't lose the trim" {
   expect_trim_or_no_stroke(machine, trims: angle <= 72)
 }
 
+test "a seam is trimmed from every angle up to 72 and no later, however the wheel got there" {
+  (start, overshoot) = (each(Start.all), each(0, 1, 8, 9))
+  resting = paused()
+  for angle in -10..=100 {
+    var machine = copy resting
+    finish_from(edit machine, angle, start, overshoot)
+    expect_trim_or_no_stroke(machine, trims: angle <= 72)
+  }
+}
+
 test "a press while the wheel is turning through the cut doesn't make the rest of it a trim" {
   // This motor takes over from the wheel before the shaft counts as still.
   settings = Settings { acceleration: 200_000, motor_delay_us: 500, reverse_delay_us: 0 }
