@@ -63,7 +63,10 @@ These hold within the limits that README.md gives a machine's builder.
   had switched on goes off. If the hand has the needle out of the cloth before that lands, it's
   `missed_reverse`. A heel that needs no motor has ended the seam as soon as it's obeyed.
 - In a pause, stitches that are made with the handwheel count. The wheel never fires the trimmer.
-  Turning it past the seam's end, over 4 degrees into the cut, or back by over 90, is a fault.
+  Turning it past the seam's end, or back by over 90, is a fault.
+- The trimmer must come on no later than 4 degrees into the cut, and a shaft takes two readings from
+  rest to show its speed. So a seam that's sewn on from over 2 degrees into the cut is `missed_trim`.
+  With the defaults, it's trimmed from anywhere up to 72 degrees, and not from 73 on.
 - A reading of one degree back is taken as chatter, so the driver's angle can be a degree ahead of
   the sensor's. A seam's stitches are counted from the driver's angle at its start.
 - A stall is 100 ms under power with no progress, or less if the shaft could have made half a turn

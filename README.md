@@ -54,6 +54,9 @@ call of `on_button`, must not preempt each other.
   shaft over **70 degrees** from the lowest point that the command was for, the seam ends in
   `missed_reverse`. That's raised by the next reading, or within 2 ms if none comes. The feed has
   turned by then, so the lock is spoiled.
+- **A wheel that's left in a trimmed seam's last stitch** may be at most 2 degrees into the cut. With
+  the defaults, a press, a heel or a push trims from anywhere up to **72 degrees**, if the sensor
+  reports every degree. From 73 on, the blade doesn't move, and the seam ends in `missed_trim`.
 - **`Settings`** (control/settings.stet) has the machine's speeds, delays and angles. `Driver.new`
   refuses ones that don't fit together, and says why.
 

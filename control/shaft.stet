@@ -44,6 +44,10 @@ pub type Shaft {
   span: Span = Span { from_us: 0 },
   pub readonly moved_at_us: u32,
   pub readonly quiet_ms: QuietMs,
+
+  // When a reading last came back to the driver's angle from a degree behind, and the ticks since.
+  pub readonly returned_at_us: u32 = 0,
+  pub readonly returned_ms: QuietMs = still_ms,
 }
 
 pub fn Shaft.new(angle: Angle) -> Shaft { Shaft { angle, moved_at_us: 0, quiet_ms: creep_ms } }
@@ -64,11 +68,21 @@ pub fn Shaft.read(edit self, angle: Angle, now_us: u32) -> Step {
   step = step_between(@angle, angle)
 
   // A shaft that vibrates on the line between two degrees would otherwise look very fast.
-  if step == 0 or step == -1 { return 0 }
+  if step == -1 { return 0 }
+  if step == 0 {
+    @returned_at_us = now_us
+    @returned_ms = 0
+    return 0
+  }
 
   if step < 0 or @is_still() {
     @forget_speed()
     @span = Span { from_us: now_us }
+
+    // A shaft that rested a degree behind has made one step already, so this one can be timed.
+    if step > 0 and @returned_ms < still_ms {
+      @speed = speed_of(step, time_between(@returned_at_us, now_us))
+    }
   } else {
     @measure(step, now_us)
   }
@@ -82,6 +96,7 @@ pub fn Shaft.read(edit self, angle: Angle, now_us: u32) -> Step {
 // Notes that a millisecond has passed.
 pub fn Shaft.tick(edit self) {
   if @quiet_ms < creep_ms { @quiet_ms += 1 }
+  if @returned_ms < still_ms { @returned_ms += 1 }
   if @is_still() { @forget_speed() }
 }
 

@@ -29,6 +29,14 @@ test "chatter on one line is neither movement nor speed" {
   expect shaft.read(2, 1668) == 1 and shaft.speed == 200
 }
 
+test "a shaft that rested a degree behind has a speed at its second reading, as any other does" {
+  (wait_ms, speed) = each((9, 18), (10, 0))
+  var shaft = Shaft.new(73)
+  expect shaft.read(72, 0) == 0 and shaft.read(73, 50_000) == 0 and shaft.is_still()
+  for _ in 0..wait_ms { shaft.tick() }
+  expect shaft.read(74, 59_260) == 1 and shaft.speed == speed
+}
+
 test "turning backward has no forward speed" {
   var shaft = moving(1, 0)
   expect shaft.read(0, 800) == 0 and shaft.read(359, 1600) == -2

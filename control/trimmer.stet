@@ -47,6 +47,9 @@ pub fn next_cut(trimmer: Trimmer, cut: Cut, angle: Angle, speed: Speed) -> Cut {
     // Before the permitted angles, the shaft may still be braking hard, and `lands_at` is too far.
     :waiting if angle <= trimmer.permitted_from or lands_at < trimmer.engage_at => :waiting
 
+    // A shaft's first step from rest has no speed, so the cut waits for the next if that's in time.
+    :waiting if speed == 0 and angle < trimmer.engage_at + longest_step => :waiting
+
     // Only the handwheel can take the shaft further into the cut than one reading does.
     :waiting if angle > trimmer.engage_at + longest_step => :missed
     :waiting if lands_at >= trimmer.release_at => :missed

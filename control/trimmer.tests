@@ -13,7 +13,9 @@ test next {
   :waiting, 42, 391  => :missed
   :waiting, 41, 399  => :missed
   :waiting, 41, 400  => :missed
-  :waiting, 70, 0    => :missed
+  :waiting, 70, 0    => :waiting
+  :waiting, 73, 0    => :waiting
+  :waiting, 74, 0    => :missed
   :waiting, 74, 200  => :cutting
   :waiting, 75, 200  => :missed
   :waiting, 176, 200 => :missed

@@ -5,18 +5,28 @@ part of proved
 spec data Reading { angle: Int, at_us: Int, age_ms: Int }
 
 // The last two readings that showed movement. The same angle again, or one degree back, doesn't.
-spec data Movement { from: Reading, to: Reading }
+// But after a standstill, a step is timed from any recent reading of the same angle `again`.
+spec data Movement { from: Reading, to: Reading, again: Reading }
 
 spec fn last_movement(start: Int, calls: [Call]) -> Movement {
   // Nothing was timed at power-on, so that angle counts as too old to give a speed.
   at_power_on = Reading { angle: start, at_us: 0, age_ms: 10 }
-  last = calls.last() else return Movement { from: at_power_on, to: at_power_on }
+  last = calls.last()
+    else return Movement { from: at_power_on, to: at_power_on, again: at_power_on }
 
   before = last_movement(start, calls[..calls.size - 1])
   match last {
-    :tick(_) => Movement { from: before.from.aged(), to: before.to.aged() }
-    :shaft(angle, at_us) if angle < 360 and not (-1 <= degrees_to(before.to.angle, angle) <= 0) => {
-      Movement { from: before.to, to: Reading { angle, at_us, age_ms: 0 } }
+    :tick(_) => Movement {
+      from: before.from.aged(),
+      to: before.to.aged(),
+      again: before.again.aged(),
+    }
+    :shaft(angle, at_us) if angle == before.to.angle => {
+      Movement { ..before, again: Reading { angle, at_us, age_ms: 0 } }
+    }
+    :shaft(angle, at_us) if angle < 360 and degrees_to(before.to.angle, angle) != -1 => {
+      from = if before.again.age_ms < 10 <= before.to.age_ms { before.again } else { before.to }
+      Movement { ..before, from, to: Reading { angle, at_us, age_ms: 0 } }
     }
     else => before
   }
@@ -84,6 +94,9 @@ spec fn has_measured(shaft: Shaft, movement: Movement) -> Bool {
   shaft.angle == movement.to.angle
     and shaft.moved_at_us == movement.to.at_us
     and min(shaft.quiet_ms, 10) == min(movement.to.age_ms, 10)
+    and shaft.returned_at_us == movement.again.at_us
+    and shaft.returned_ms == min(movement.again.age_ms, 10)
+    and (movement.again.angle == movement.to.angle or movement.again.age_ms >= movement.to.age_ms)
     and (shaft.speed > 0) == movement.is_turning()
     and (shaft.speed == 0 or is_at_most(movement, shaft.speed))
 }
