@@ -75,3 +75,9 @@ pub fn trimmed_safely(machine: Machine, trimmer: Trimmer = Trimmer {}) -> Bool {
       and trimmer.permitted_from <= stroke.angle <= trimmer.permitted_to
   })
 }
+
+// Whether the blade was in for any part of the cut.
+pub fn has_cut(machine: Machine, trimmer: Trimmer) -> Bool {
+  [went_in, came_out] = machine.trimmer.strokes else return false
+  went_in.angle < trimmer.release_at and came_out.angle >= trimmer.engage_at
+}

@@ -1,6 +1,6 @@
 import ../needle { Needle, Seam, Settings, Trimmer }
 import ../simulator { Machine, Mechanics, Trouble, floored, heeled, released }
-import ./rig { only_record, pause, ready, rests_near, trimmed_safely }
+import ./rig { has_cut, only_record, pause, ready, rests_near, trimmed_safely }
 
 fn expect_clean_trim(machine: Machine) {
   [engage, release] = machine.trimmer.strokes else panic("the blade should move twice")
@@ -185,4 +185,39 @@ test "the seam after a fault in a cut can't start while a slow blade is still in
 
   machine.hold(floored, 100ms)
   expect machine.trimmer.strokes.size == 2 and trimmed_safely(machine, trimmer)
+}
+
+test "a slow trimmer isn't fired if the wheel has left it no room" {
+  settings = Settings { creep_speed: 250, trimmer: Trimmer { engage_at: 170, delay_us: 40_000 } }
+  seam = Seam { stitches: 2, trim: true }
+  var machine = ready(seam, settings, Mechanics { trimmer_delay_us: 40_000 })
+  pause(edit machine)
+  finish_from(edit machine, each(168, 140), each(Start.all))
+  expect_trim_or_no_stroke(machine, trims: false)
+}
+
+test "a slow trimmer makes its cut while a slow motor is still speeding up" {
+  trimmer = Trimmer {
+    safe_speed: 313,
+    permitted_from: 69,
+    permitted_to: 295,
+    engage_at: 257,
+    release_at: 274,
+    delay_us: 100_000,
+  }
+
+  settings = Settings {
+    creep_speed: 250,
+    acceleration: 1000,
+    needle_down: 60,
+    needle_up: 335,
+    trimmer,
+  }
+
+  var machine = ready(Seam { trim: true }, settings, Mechanics { trimmer_delay_us: 100_000 })
+  machine.hold(floored, 30ms)
+  machine.hold(released, 2s)
+  machine.hold(heeled, 2s)
+  expect has_cut(machine, trimmer) and trimmed_safely(machine, trimmer)
+  expect only_record(machine).outcome == :finished and only_record(machine).is_trimmed
 }
