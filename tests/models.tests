@@ -43,7 +43,7 @@ fn Head.fitted_to(self, settings: Settings) -> Settings {
   Settings { ..settings, stop_tolerance, needle_down, needle_up, trimmer }
 }
 
-fn degrees_in(time_us: Int, speed: Int) -> Int { (speed * 6 * time_us).ceil_div(1_000_000) }
+pub fn degrees_in(time_us: Int, speed: Int) -> Int { (speed * 6 * time_us).ceil_div(1_000_000) }
 
 pub fn Model.settings(self) -> Settings {
   settings = Settings {
