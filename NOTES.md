@@ -76,6 +76,9 @@ These hold within the limits that README.md gives a machine's builder.
 - The trimmer goes by the speed of the shaft's last step, and a step that's timed no later than the
   one before is too fast for it. It leaves room for jitter, so a safe speed of 400 allows a
   measured 390. Every other speed, such as a record's peak, is a mean over 250 microseconds or more.
+- The trimmer isn't fired if the shaft could be past the cut before the blade is in, once it has sped
+  up toward the creep speed. It's switched early if that could otherwise land the blade later than
+  its angles have room for.
 - Until the trimmer's delay has passed since it went off, a reading that's too fast for it or outside
   its permitted angles is `missed_trim`, and the seam is untrimmed. A shaft that stops then is no
   fault. A record waits for that time, even after a fault, so no seam starts with the blade in.

@@ -56,7 +56,8 @@ call of `on_button`, must not preempt each other.
   turned by then, so the lock is spoiled.
 - **A wheel that's left in a trimmed seam's last stitch** may be at most 2 degrees into the cut. With
   the defaults, a press, a heel or a push trims from anywhere up to **72 degrees**, if the sensor
-  reports every degree. From 73 on, the blade doesn't move, and the seam ends in `missed_trim`.
+  reports every degree. From 73 on, the blade doesn't move, and the seam ends in `missed_trim`. A
+  slower trimmer or a shorter cut runs out of room sooner, even before the cut, with the same result.
 - **`Settings`** (control/settings.stet) has the machine's speeds, delays and angles. `Driver.new`
   refuses ones that don't fit together, and says why.
 

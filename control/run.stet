@@ -256,11 +256,16 @@ fn Run.look_ahead(edit self, tuning: Tuning, shaft: Shaft, now_us: u32) {
 }
 
 fn Run.trim(edit self, tuning: Tuning, shaft: Shaft, now_us: u32?) {
-  cut = next_cut(tuning.settings.trimmer, @cut, shaft.angle, shaft.speed)
+  cut = @cut_at(tuning, shaft)
   if cut == :missed { return @miss_trim() }
 
   if @trimmer() and cut == :done { @blade.send_out(Stamp { ms: @duration_ms, us: now_us }) }
   @cut = cut
+}
+
+fn Run.cut_at(self, tuning: Tuning, shaft: Shaft) -> Cut {
+  speed_ahead = tuning.settings.speed_ahead(shaft.speed, @motor)
+  next_cut(tuning.settings.trimmer, @cut, shaft.angle, shaft.speed, speed_ahead)
 }
 
 fn Run.miss_trim(edit self) {
@@ -566,5 +571,5 @@ fn Run.motor_position(self, tuning: Tuning, shaft: Shaft) -> Forecast {
 // One millisecond's change of the motor's speed toward the pace.
 fn Run.ramp(self, tuning: Tuning) -> Speed {
   settings = tuning.settings
-  @pace.clamp(@motor - settings.braking / 1000, @motor + settings.acceleration / 1000)
+  @pace.clamp(@motor - settings.braking / 1000, @motor + settings.gain_per_ms())
 }

@@ -94,9 +94,7 @@ pub spec fn Run.continues(self, before: Run) -> Bool {
 
 // Only the trimmer's own rule, or a fault, changes the cut.
 spec fn Run.cuts_on(self, before: Run, tuning: Tuning, shaft: Shaft) -> Bool {
-  @cut == before.cut
-    or @cut == :missed
-    or @cut == next_cut(tuning.settings.trimmer, before.cut, shaft.angle, shaft.speed)
+  @cut == before.cut or @cut == :missed or @cut == before.cut_at(tuning, shaft)
 }
 
 // Whether the foot is as it was, unless a fault has let it go.

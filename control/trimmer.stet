@@ -14,18 +14,20 @@ pub data Trimmer {
   delay_us: Delay = 12_000,
 }
 
-// Whether the angles leave room for the advance, at any safe speed. If the sensor dies during a
-// cut, the driver only notices when the shaft seems still, so the end needs room for that too.
+// Whether the angles leave room for the advance, at any safe speed, and for the cut.
 pub fn Trimmer.has_room(self) -> Bool {
-  first_command = @engage_at - travel(@safe_speed, @delay_us)
+  @permitted_from <= @engage_at - travel(@safe_speed, @delay_us) and @spare_degrees() >= 0
+}
+
+// How late the blade could land, and still make a safe cut.
+fn Trimmer.spare_degrees(self) -> Int {
+  // If the sensor dies during a cut, the driver only notices when the shaft seems still.
   latest_release = @release_at + travel(@safe_speed, (still_ms + 1) * 1000)
 
   // One reading, or a speed that's out by a sixteenth, could skip the whole of a shorter cut.
   shortest_cut = longest_step + travel(@safe_speed / 16, @delay_us)
 
-  @permitted_from <= first_command
-    and @release_at - @engage_at >= shortest_cut
-    and latest_release <= @permitted_to
+  min(@permitted_to - latest_release, @release_at - @engage_at - shortest_cut)
 }
 
 // A shaft may slip back by a degree unnoticed, so the first permitted angle isn't taken as safe.
@@ -36,13 +38,16 @@ pub fn Trimmer.permits(self, angle: Angle, speed: Speed) -> Bool {
 // The solenoid is on while the cut is `cutting`.
 pub type Cut = waiting | cutting | done | missed
 
-// What becomes of a cut when the shaft is at this angle and speed.
-pub fn next_cut(trimmer: Trimmer, cut: Cut, angle: Angle, speed: Speed) -> Cut {
+// What becomes of a cut when the shaft is at this angle and speed, and may average `speed_ahead`
+// during the trimmer's delay.
+pub fn next_cut(trimmer: Trimmer, cut: Cut, angle: Angle, speed: Speed, speed_ahead: Speed) -> Cut {
   claim if result == :cutting {
     0 < speed < trimmer.safe_speed and trimmer.permitted_from <= angle <= trimmer.permitted_to
   }
 
-  lands_at = angle + travel(speed, trimmer.delay_us)
+  // The blade is aimed by the present speed, unless speeding up could then land it too late.
+  lands_by = angle + travel(speed_ahead, trimmer.delay_us)
+  lands_at = max(angle + travel(speed, trimmer.delay_us), lands_by - trimmer.spare_degrees())
   match cut {
     // Before the permitted angles, the shaft may still be braking hard, and `lands_at` is too far.
     :waiting if angle <= trimmer.permitted_from or lands_at < trimmer.engage_at => :waiting
@@ -52,7 +57,7 @@ pub fn next_cut(trimmer: Trimmer, cut: Cut, angle: Angle, speed: Speed) -> Cut {
 
     // Only the handwheel can take the shaft further into the cut than one reading does.
     :waiting if angle > trimmer.engage_at + longest_step => :missed
-    :waiting if lands_at >= trimmer.release_at => :missed
+    :waiting if lands_by >= trimmer.release_at => :missed
 
     // A speed of 0 may only mean that none has been measured, so it isn't taken as safe.
     :waiting | :cutting if speed == 0 or not trimmer.permits(angle, speed) => :missed

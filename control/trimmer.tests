@@ -1,4 +1,6 @@
-fn next(cut: Cut, angle: Angle, speed: Speed) -> Cut { next_cut(Trimmer {}, cut, angle, speed) }
+fn next(cut: Cut, angle: Angle, speed: Speed) -> Cut {
+  next_cut(Trimmer {}, cut, angle, speed, speed)
+}
 
 // The delay is 14 degrees at 200 stitches a minute, and 28 at 390. With jitter, a step that's
 // measured as any faster could be at the safe speed.
