@@ -79,6 +79,8 @@ These hold within the limits that README.md gives a machine's builder.
 - The trimmer isn't fired if the shaft could be past the cut before the blade is in, once it has sped
   up toward the creep speed. It's switched early if that could otherwise land the blade later than
   its angles have room for.
+- A blade that was in for any part of the cut has trimmed. If the readings show that it went in at or
+  after the cut's end, or came out before its start, that's `missed_trim`, and untrimmed.
 - Until the trimmer's delay has passed since it went off, a reading that's too fast for it or outside
   its permitted angles is `missed_trim`, and the seam is untrimmed. A shaft that stops then is no
   fault. A record waits for that time, even after a fault, so no seam starts with the blade in.

@@ -143,7 +143,7 @@ pub fn Run.tick(
   @foot.tick()
   if pedal.position() == :heeled and not wheel.bars_motor() { @was_heeled = true }
   @judge_reverse(tuning, :tick(@duration_ms))
-  @blade.catch_up(tuning.settings.trimmer, :tick(@duration_ms))
+  @judge_blade(tuning, :tick(@duration_ms))
   @watch_for_stall(shaft)
   if @trimmer() { @trim(tuning, shaft, none) }
 
@@ -184,7 +184,7 @@ pub fn Run.advance(edit self, tuning: Tuning, shaft: Shaft, step: Step, now_us: 
 
   // A solenoid that's due by now moved before this step did.
   @judge_reverse(tuning, :reading(now_us))
-  @blade.catch_up(tuning.settings.trimmer, :reading(now_us))
+  @judge_blade(tuning, :reading(now_us))
 
   @position = Position.of(@position + step) else panic("no seam lasts a million years")
   if @position > @furthest {
@@ -259,7 +259,9 @@ fn Run.trim(edit self, tuning: Tuning, shaft: Shaft, now_us: u32?) {
   cut = @cut_at(tuning, shaft)
   if cut == :missed { return @miss_trim() }
 
-  if @trimmer() and cut == :done { @blade.send_out(Stamp { ms: @duration_ms, us: now_us }) }
+  sent = Stamp { ms: @duration_ms, us: now_us }
+  if cut == :cutting and not @trimmer() { @blade.send_in(sent) }
+  if cut == :done and @trimmer() { @blade.send_out(sent) }
   @cut = cut
 }
 
@@ -290,6 +292,12 @@ fn Run.judge_reverse(edit self, tuning: Tuning, now: Now) {
   if @reverser.is_idle { return }
   has_missed = @reverser.judge(@position, now, tuning.settings.reverse_delay_us)
   if has_missed { @abort(:missed_reverse) }
+}
+
+fn Run.judge_blade(edit self, tuning: Tuning, now: Now) {
+  if @cut == :waiting { return }
+  has_missed = @blade.judge(tuning.settings.trimmer, @position.floor_mod(turn), now)
+  if has_missed { @miss_trim() }
 }
 
 fn Run.watch_for_stall(edit self, shaft: Shaft) {

@@ -16,7 +16,7 @@ pub const longest_step = 4
 const degree_us = 166_667
 
 // The sensor's times may be out by this much, from the earliest to the latest.
-const most_jitter_us = 10
+pub const most_jitter_us = 10
 
 // The mean speed is taken over at least this long, or over the degrees that the fastest shaft turns
 // in that time. A longer span would hide more jitter, but lag further behind the motor.

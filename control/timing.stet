@@ -1,6 +1,5 @@
 // Tells when a solenoid has had time to obey a command.
 import ./shaft { time_between }
-import ./units { Delay }
 
 // A tick knows the milliseconds of its seam, and a reading the microseconds of the sensor's timer.
 pub type Now = tick(Size) | reading(u32)
@@ -10,7 +9,7 @@ pub data Stamp { ms: Int, us: u32? } where ms >= 0
 
 // A fast shaft turns 50 degrees between two ticks, so its readings have to time the delay. The
 // ticks are for a shaft that has stopped.
-pub fn Stamp.is_due(self, now: Now, delay_us: Delay) -> Bool {
+pub fn Stamp.is_due(self, now: Now, delay_us: Int) -> Bool {
   match (now, @us) {
     (:reading(now_us), some(sent_us)) => time_between(sent_us, now_us) >= delay_us
     (:reading(_), none) => false

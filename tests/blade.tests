@@ -104,10 +104,7 @@ test "from wherever the wheel leaves the shaft, the blade makes a safe cut or th
 
 type SnagMs = Int where 1 <= it <= 12
 
-test "no snag puts the blade outside its angles, or gets a missed cut reported as a trim" (
-  cutter: Cutter,
-  snag_ms: SnagMs,
-) {
+fn expect_snags_judged(cutter: Cutter, snag_ms: SnagMs) {
   var sound = cutter.paused(Seam { trim: true })
   while sound.records.is_empty() {
     var machine = copy sound
@@ -119,4 +116,33 @@ test "no snag puts the blade outside its angles, or gets a missed cut reported a
     expect_safe_blade_and_true_record(machine, cutter.settings().trimmer)
     sound.hold(heeled, 7ms)
   }
+}
+
+test "no snag puts the blade outside its angles, or gets a missed cut reported as a trim" (
+  cutter: Cutter,
+  snag_ms: SnagMs,
+) {
+  expect_snags_judged(cutter, snag_ms)
+}
+
+const tightest = Cutter {
+  creep: 0,
+  speedup: 1,
+  torque: 0,
+  motor_delay: 0,
+  delay: 0,
+  lead: 0,
+  cut: 0,
+  room: 0,
+  stops_soon: false,
+  jitter_seed: 0,
+}
+
+test "that includes a shaft that gets over its snag faster than the motor's command rises" {
+  expect_snags_judged(tightest, 1)
+}
+
+test "it includes a blade that comes out within the jitter of reaching the cut" {
+  cutter = Cutter { ..tightest, creep: 2, torque: 1, delay: 1, lead: 4, cut: 2, room: 1 }
+  expect_snags_judged(cutter, 11)
 }
