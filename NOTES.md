@@ -85,7 +85,8 @@ These hold within the limits that README.md gives a machine's builder.
   its permitted angles is `missed_trim`, and the seam is untrimmed. A shaft that stops then is no
   fault. A record waits for that time, even after a fault, so no seam starts with the blade in.
 - Settings are refused if the cut is under 4 degrees, or a few more with a slow trimmer, or if the
-  reverse solenoid could land over 65 degrees from the needle's lowest point, even in a pause.
+  reverse solenoid could land over 65 degrees from the needle's lowest point, even in a pause. So
+  are those whose creep speed could read as too fast to trim, which takes one of over 1,500.
 - `missed_reverse` covers each time that the solenoid is switched before any fault, even by the
   handwheel. A seam with no fault doesn't end until they've all been judged.
 - Once the motor has gone off at a seam's end, a broken pedal is no fault, and just locks the

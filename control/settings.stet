@@ -1,6 +1,7 @@
 // Describes one machine. The defaults suit a single-needle lockstitch head.
 import ./braking { Curve }
 import ./foot { FallMs }
+import ./shaft { highest_reading, is_surely_below }
 import ./trimmer { Trimmer }
 import ./units { Angle, Delay, Rate, Speed, travel, turn }
 
@@ -59,6 +60,7 @@ pub table BadSettings | reason: Str {
   reverse_too_slow    | "the reverse solenoid is too slow for the speeds, the rates or the stops"
   trimmer_too_slow    | "the trimmer's safe speed must be a quarter above the creep speed"
   no_room_to_trim     | "the trimmer's angles must allow for its delay, and lie between the stops"
+  no_room_for_jitter  | "with jitter, the creep speed could read as too fast for the trimmer"
 }
 
 BadSettings is Shown {
@@ -76,6 +78,9 @@ fn Settings.problem(self) -> BadSettings? {
   if @reverse_drift() > most_reverse_drift { return :reverse_too_slow }
   if @reverses_in_pause(:down) or @reverses_in_pause(:up) { return :reverse_too_slow }
   if @creep_speed * 5 > @trimmer.safe_speed * 4 { return :trimmer_too_slow }
+  if not is_surely_below(highest_reading(@creep_speed), @trimmer.safe_speed) {
+    return :no_room_for_jitter
+  }
 
   cuts_between_stops = @needle_down + @stop_tolerance < @trimmer.permitted_from
     and @trimmer.release_at <= @needle_up - @stop_tolerance

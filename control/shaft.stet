@@ -129,6 +129,13 @@ pub fn is_surely_below(speed: Speed, limit: Speed) -> Bool {
   speed * degree_us < limit * (degree_us - most_jitter_us * speed)
 }
 
+// The highest that jitter can make a step at this speed read.
+pub fn highest_reading(speed: Speed) -> Speed {
+  require speed > 0
+
+  speed_of(1, i32(degree_us / speed - most_jitter_us))
+}
+
 pub fn step_between(from: Angle, to: Angle) -> Step {
   difference = to - from
   if difference >= 180 { return difference - turn }

@@ -1,5 +1,5 @@
 // A shaft sensor whose times aren't exact.
-import ../needle { Seam, Settings }
+import ../needle { Driver, Seam, Settings, Trimmer }
 import ../simulator { Mechanics, cloth_degrees, floored }
 import ./rig { most_jitter_us, only_record, pattern, ready, trimmed_safely, worst_reversal }
 
@@ -57,4 +57,40 @@ test "jitter doesn't make the motor brake early" {
   }
 
   expect only_record(jittery).outcome == :finished
+}
+
+fn fast_creep(safe_speed: Int) -> Settings {
+  Settings {
+    creep_speed: 1700,
+    braking: 200_000,
+    motor_delay_us: 1000,
+    reverse_delay_us: 0,
+    needle_down: 44,
+    stop_tolerance: 44,
+    trimmer: Trimmer {
+      safe_speed,
+      permitted_from: 89,
+      permitted_to: 340,
+      engage_at: 89,
+      delay_us: 0,
+    },
+  }
+}
+
+test "settings are refused if jitter could make their creep speed too fast to trim" {
+  expect Driver(fast_creep(each(2125, 2136)), hem, 240) fails :no_room_for_jitter
+}
+
+test "the lowest safe speed that's accepted for that creep speed does trim" {
+  mechanics = Mechanics {
+    braking: 220_000.0,
+    motor_delay_us: 1000.0,
+    trimmer_delay_us: 0,
+    jitter_us: most_jitter_us,
+    jitter_seed: u64(each(0..10)),
+  }
+
+  var machine = ready(Seam { stitches: 5, trim: true }, fast_creep(2137), mechanics)
+  machine.hold(floored, 1s)
+  expect only_record(machine).outcome == :finished
 }
