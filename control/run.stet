@@ -145,7 +145,7 @@ pub fn Run.tick(
   @judge_reverse(tuning, :tick(@duration_ms))
   @judge_blade(tuning, :tick(@duration_ms))
   @watch_for_stall(shaft)
-  if @trimmer() { @trim(tuning, shaft, none) }
+  if @trimmer() and shaft.speed == 0 { @miss_trim() }
 
   match @stage {
     :following | :pausing(_) | :settling(_) | :paused | :ending if pedal.position() == :broken => {
@@ -255,7 +255,7 @@ fn Run.look_ahead(edit self, tuning: Tuning, shaft: Shaft, now_us: u32) {
   if @reverse() != @plan.is_reversed(stitch) { @follow_reverse(now_us) }
 }
 
-fn Run.trim(edit self, tuning: Tuning, shaft: Shaft, now_us: u32?) {
+fn Run.trim(edit self, tuning: Tuning, shaft: Shaft, now_us: u32) {
   cut = @cut_at(tuning, shaft)
   if cut == :missed { return @miss_trim() }
 
