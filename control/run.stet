@@ -112,9 +112,10 @@ pub fn Run.tick(
   shaft: Shaft,
   edit wheel: Wheel,
 ) -> StitchRecord? {
-  claim @continues(old self)
-    and @follows_switch(old self, none)
-    and @cuts_on(old self, tuning, shaft)
+  claim @continues(old self) and @follows_switch(old self, none)
+  claim (@cut == old @cut or @cut == :missed) and @duration_ms == old @duration_ms + 1
+  claim @keeps_reversals(old self, tuning, :tick(@duration_ms))
+  claim @follows_blade(old self, tuning, :tick(@duration_ms))
   claim if old @foot.is_lifted and (old self).is_paused() {
     @foot.to_fall_ms == old @foot.to_fall_ms
   }
@@ -131,11 +132,23 @@ pub fn Run.tick(
   claim @position == old @position and @furthest == old @furthest and @horizon == old @horizon
   claim if @horizon >= 0 and @plan.last != old @plan.last { @is_shortened_in_time(old self) }
   claim if result is some(record) {
-    identical(record.seam, old @plan.seam) and record.stitches == (old self).stitches()
+    identical(record.seam, old @plan.seam)
+      and record.stitches == (old self).stitches()
+      and record.is_trimmed == (@cut == :done)
+      and not @blade.is_coming_out()
   }
 
   claim if result is some(record) and record.outcome is not :faulted(_) {
     (old self).fault() is none and @position / turn == old @plan.last
+  }
+
+  // Only a press or a heel that counts can give the seam a new wish to run the motor.
+  spec is_barred = old wheel.bars_motor()
+  spec wish = if is_barred { :released } else { pedal.position() }
+  claim every press: Bool, heel: Bool, push: Bool {
+    if (old self).is_asked_for(press, heel, push) and not (is_barred and (press or heel or push)) {
+      @is_asked_for(press or wish == :pressed, heel or wish == :heeled, push)
+    }
   }
 
   @duration_ms += 1
@@ -180,7 +193,12 @@ pub fn Run.advance(edit self, tuning: Tuning, shaft: Shaft, step: Step, now_us: 
   claim @position == old @position + step and @furthest == max(old @furthest, @position)
   claim @horizon >= old @horizon and @plan.last == old @plan.last
   claim if @stage is :ending { old @stage is :ending }
+  claim @keeps_reversals(old self, tuning, :reading(now_us))
+  claim @follows_blade(old self, tuning, :reading(now_us))
   claim step.abs() <= longest_step or @fault() is not none
+  claim every press: Bool, heel: Bool, push: Bool {
+    if (old self).is_asked_for(press, heel, push) { @is_asked_for(press, heel, push) }
+  }
 
   // A solenoid that's due by now moved before this step did.
   @judge_reverse(tuning, :reading(now_us))
@@ -223,6 +241,7 @@ pub fn Run.push(edit self, tuning: Tuning, wheel: Wheel) -> Bool {
 pub fn Run.call_off(edit self, now_us: u32) {
   claim @continues(old self) and @leaves_foot(old self) and (@cut == old @cut or @cut == :missed)
   claim @position == old @position and @furthest == old @furthest and @horizon == old @horizon
+  claim @blade.coming_out == old @blade.coming_out or @fault() is not none
   claim @plan.last == old @plan.last or @is_restored_in_time(old self)
 
   match @stage {

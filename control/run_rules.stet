@@ -113,6 +113,31 @@ pub spec fn Run.follows_switch(self, before: Run, sent_us: u32?) -> Bool {
   @reverse() == before.reverse() or @fault() is not none or is_followed
 }
 
+// Short of a fault, a reversal is kept until it's due, and hasn't then missed.
+spec fn Run.keeps_reversals(self, before: Run, tuning: Tuning, now: Now) -> Bool {
+  @fault() is not none or every switch in 0..4 {
+    match before.reverser.pending[switch] {
+      some(command) if command.sent.is_due(now, tuning.settings.reverse_delay_us) => {
+        (before.position - command.aim).abs() <= 70
+      }
+      some(command) => @reverser.pending[switch] == command
+      none => true
+    }
+  }
+}
+
+// Short of a fault, the blade is followed from the reading that ends the cut until it's due out.
+spec fn Run.follows_blade(self, before: Run, tuning: Tuning, now: Now) -> Bool {
+  if @fault() is not none { return true }
+  if before.trimmer() and not @trimmer() {
+    :reading(now_us) = now else return false
+    return @blade.coming_out is some(sent) and sent.ms == @duration_ms and sent.us == now_us
+  }
+
+  sent = before.blade.coming_out else return true
+  @blade.coming_out == sent or sent.is_due(now, tuning.settings.trimmer.delay_us)
+}
+
 // The end lock turns back beyond the horizon, or else from the hole that the needle is paused in.
 pub spec fn Run.is_shortened_in_time(self, before: Run) -> Bool {
   end_lock = before.plan.seam.end_lock

@@ -41,8 +41,17 @@ pub type Cut = waiting | cutting | done | missed
 // What becomes of a cut when the shaft is at this angle and speed, and may average `speed_ahead`
 // during the trimmer's delay.
 pub fn next_cut(trimmer: Trimmer, cut: Cut, angle: Angle, speed: Speed, speed_ahead: Speed) -> Cut {
+  proved require speed <= speed_ahead and trimmer.has_room()
   claim if result == :cutting {
     0 < speed < trimmer.safe_speed and trimmer.permitted_from <= angle <= trimmer.permitted_to
+  }
+
+  claim if cut == :waiting and result != :missed {
+    result == :waiting or (result == :cutting and angle <= trimmer.engage_at + longest_step)
+  }
+
+  claim if cut == :cutting and result == :done and speed_ahead <= trimmer.safe_speed {
+    angle + travel(trimmer.safe_speed, trimmer.delay_us) >= trimmer.release_at
   }
 
   // The blade is aimed by the present speed, unless speeding up could then land it too late.

@@ -71,18 +71,39 @@ spec fn Onlooker.agrees_with(self, driver: Driver) -> Bool {
     and @readings == driver.wheel.readings
     and @is_pedal_void == driver.wheel.bars_motor()
     and @released_ms == (if 200 <= driver.pedal.reading <= 319 { driver.pedal.held_ms } else { 0 })
-    and if driver.mode is :running(run) {
-      run.is_asked_for(@was_pressed, @was_heeled, @was_pushed)
-    } else {
-      true
+    and is_asked_for(driver, @was_pressed, @was_heeled, @was_pushed)
+}
+
+spec fn is_asked_for(driver: Driver, by_press: Bool, by_heel: Bool, by_push: Bool) -> Bool {
+  :running(run) = driver.mode else return true
+  run.is_asked_for(by_press, by_heel, by_push)
+}
+
+// Makes one call. Only a press, a heel or a push that isn't void gives the driver a new wish.
+fn wish_on(edit driver: Driver, call: Call) -> StitchRecord? {
+  spec status = (old driver).status()
+  claim every press: Bool, heel: Bool, push: Bool {
+    counts = not driver.wheel.bars_motor()
+    if is_asked_for(old driver, press, heel, push) {
+      is_asked_for(
+        driver,
+        press or (counts and call is :tick(320..=991)),
+        heel or (counts and call is :tick(32..=199) and status is :sewing | :paused | :corner),
+        push or (counts and call is :button and status == :paused),
+      )
     }
+  } by {
+    cases call
+  }
+
+  make_call(edit driver, call)
 }
 
 fn Onlooker.watch(edit self, edit driver: Driver, call: Call) {
   claim if (old self).agrees_with(old driver) { @agrees_with(driver) }
 
   (angle, status) = (driver.angle(), driver.status())
-  has_ended = make_call(edit driver, call) is not none
+  has_ended = wish_on(edit driver, call) is not none
   has_paused = driver.status() is :paused | :corner and status == :sewing and call is :tick(_)
 
   if call is :shaft(reading, _) and reading < 360 { @see_reading(reading) }
@@ -92,6 +113,16 @@ fn Onlooker.watch(edit self, edit driver: Driver, call: Call) {
   if driver.outputs().motor > 0 { @rest = none }
   if has_ended or has_paused { @rest = driver.angle() }
   if has_ended { @was_heeled = false }
+
+  spec agreed = (old self).agrees_with(old driver)
+  prove if agreed { @readings == driver.wheel.readings }
+  prove if agreed { @is_pedal_void == driver.wheel.bars_motor() }
+  prove if agreed and driver.wheel.state is :in_hand(ms) { @has_hand and @unmoved_ms == ms }
+  prove if agreed and driver.wheel.state is :driven { not @has_hand and @rest is none }
+  prove if agreed and driver.wheel.state is :resting(at) { not @has_hand and @rest == at }
+  prove if agreed { is_asked_for(driver, @was_pressed, @was_heeled, @was_pushed) } by {
+    cases @is_pedal_void
+  }
 }
 
 // Returns what the onlooker has seen, and the motor's speed. The calls may end anywhere.

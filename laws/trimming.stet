@@ -13,22 +13,20 @@ spec fn last_movement(start: Int, calls: [Call]) -> Movement {
   at_power_on = Reading { angle: start, at_us: 0, age_ms: 10 }
   last = calls.last()
     else return Movement { from: at_power_on, to: at_power_on, again: at_power_on }
+  last_movement(start, calls[..calls.size - 1]).after(last)
+}
 
-  before = last_movement(start, calls[..calls.size - 1])
-  match last {
-    :tick(_) => Movement {
-      from: before.from.aged(),
-      to: before.to.aged(),
-      again: before.again.aged(),
+spec fn Movement.after(self, call: Call) -> Movement {
+  match call {
+    :tick(_) => Movement { from: @from.aged(), to: @to.aged(), again: @again.aged() }
+    :shaft(angle, at_us) if angle == @to.angle => {
+      Movement { ..self, again: Reading { angle, at_us, age_ms: 0 } }
     }
-    :shaft(angle, at_us) if angle == before.to.angle => {
-      Movement { ..before, again: Reading { angle, at_us, age_ms: 0 } }
+    :shaft(angle, at_us) if angle < 360 and degrees_to(@to.angle, angle) != -1 => {
+      from = if @again.age_ms < 10 <= @to.age_ms { @again } else { @to }
+      Movement { ..self, from, to: Reading { angle, at_us, age_ms: 0 } }
     }
-    :shaft(angle, at_us) if angle < 360 and degrees_to(before.to.angle, angle) != -1 => {
-      from = if before.again.age_ms < 10 <= before.to.age_ms { before.again } else { before.to }
-      Movement { ..before, from, to: Reading { angle, at_us, age_ms: 0 } }
-    }
-    else => before
+    else => self
   }
 }
 
@@ -77,7 +75,7 @@ pub fn is_trimming(settings: Settings, seam: Seam, angle: Angle, calls: [Call]) 
     invariant 0 <= last_angle(angle, calls[..at]) < 360
     invariant has_measured(driver.shaft, last_movement(angle, calls[..at]))
 
-    _ = make_call(edit driver, call)
+    measure_on(edit driver, call)
   }
 
   proof below_despite_jitter(
@@ -86,6 +84,18 @@ pub fn is_trimming(settings: Settings, seam: Seam, angle: Angle, calls: [Call]) 
     settings.trimmer.safe_speed,
   )
   driver.outputs().trimmer
+}
+
+// Makes one call, which the driver measures as the readings do.
+fn measure_on(edit driver: Driver, call: Call) {
+  claim driver.tuning == old driver.tuning
+  claim every movement: Movement {
+    if has_measured(old driver.shaft, movement) { has_measured(driver.shaft, movement.after(call)) }
+  } by {
+    cases call
+  }
+
+  _ = make_call(edit driver, call)
 }
 
 // The shaft's state is that of this movement, and any speed that it has is no lower than the
@@ -167,8 +177,8 @@ pub fn cut_and_record(ready: Driver, pedal: u16, calls: [Call]) -> (Switched, St
 // Makes one call in a seam.
 fn trim_on(edit driver: Driver, call: Call) -> StitchRecord? {
   claim driver.tuning == old driver.tuning
-  claim if old driver.mode is :running(before) and result is some(record) {
-    record.is_trimmed == (before.cut == :done)
+  claim if old driver.mode is :running(before) and result is some(record) and record.is_trimmed {
+    before.cut == :done
   }
 
   claim if old driver.mode is :running(before) and result is none {

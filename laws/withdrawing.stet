@@ -12,22 +12,16 @@ pub data BladeWatch {
 spec fn BladeWatch.agrees_with(self, driver: Driver) -> Bool {
   command = @command else return true
   :running(run) = driver.mode else return false
+  :shaft(_, sent_us) = command else return false
   sent = run.blade.coming_out else return false
-
-  is_timed = match command {
-    :shaft(_, sent_us) => sent.us == sent_us
-    :tick(_) => sent.us is none
-    else => false
-  }
-
-  is_timed and run.duration_ms - sent.ms == @ticks and run.fault() is none
+  sent.us == sent_us and run.duration_ms - sent.ms == @ticks and run.fault() is none
 }
 
 fn BladeWatch.watch(edit self, edit driver: Driver, call: Call) {
-  claim if (old self).agrees_with(old driver) { @agrees_with(driver) }
+  claim if (old self).agrees_with(old driver) { @agrees_with(driver) } by { cases call }
 
   (was_on, delay_us) = (driver.outputs().trimmer, driver.tuning.settings.trimmer.delay_us)
-  _ = make_call(edit driver, call)
+  withdraw_on(edit driver, call)
 
   if @command is some(command) {
     if call is :tick(_) { @ticks += 1 }
@@ -53,7 +47,7 @@ pub fn is_withdrawing(settings: Settings, seam: Seam, angle: Angle, calls: [Call
 
   var driver = Driver(settings, seam, angle), blade = BladeWatch {}
   for at, call in calls {
-    invariant blade.agrees_with(driver)
+    invariant blade.agrees_with(driver) and driver.tuning.settings == settings
     invariant -1 <= degrees_to(driver.angle(), last_angle(angle, calls[..at])) <= 0
     invariant 0 <= last_angle(angle, calls[..at]) < 360
     invariant has_measured(driver.shaft, last_movement(angle, calls[..at]))
@@ -67,4 +61,42 @@ pub fn is_withdrawing(settings: Settings, seam: Seam, angle: Angle, calls: [Call
     settings.trimmer.safe_speed,
   )
   blade.command is not none
+}
+
+// Makes one call while the trimmer may be on, or its blade in.
+fn withdraw_on(edit driver: Driver, call: Call) {
+  claim driver.tuning == old driver.tuning
+  claim if old driver.mode is :running(before)
+      and driver.status() is not :faulted(_)
+      and before.trimmer()
+      and not driver.outputs().trimmer {
+    call is :shaft(_, now_us)
+      and driver.mode is :running(run)
+      and run.blade.coming_out is some(sent)
+      and sent.ms == run.duration_ms
+      and sent.us == now_us
+  } by {
+    cases call
+  }
+
+  claim if old driver.mode is :running(before)
+      and driver.status() is not :faulted(_)
+      and before.blade.coming_out is some(sent)
+      and sent.us is some(sent_us) {
+    delay_us = driver.tuning.settings.trimmer.delay_us
+    is_due = match call {
+      :tick(_) => before.duration_ms - sent.ms >= delay_us.ceil_div(1000)
+      :shaft(0..=359, now_us) => i32.wrap(now_us -% sent_us) >= delay_us
+      else => false
+    }
+
+    is_due
+      or (driver.mode is :running(run)
+        and run.blade.coming_out == sent
+        and run.duration_ms == before.duration_ms + if call is :tick(_) { 1 } else { 0 })
+  } by {
+    cases call
+  }
+
+  measure_on(edit driver, call)
 }
