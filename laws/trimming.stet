@@ -91,8 +91,6 @@ fn measure_on(edit driver: Driver, call: Call) {
   claim driver.tuning == old driver.tuning
   claim every movement: Movement {
     if has_measured(old driver.shaft, movement) { has_measured(driver.shaft, movement.after(call)) }
-  } by {
-    cases call
   }
 
   _ = make_call(edit driver, call)

@@ -18,7 +18,7 @@ spec fn BladeWatch.agrees_with(self, driver: Driver) -> Bool {
 }
 
 fn BladeWatch.watch(edit self, edit driver: Driver, call: Call) {
-  claim if (old self).agrees_with(old driver) { @agrees_with(driver) } by { cases call }
+  claim if (old self).agrees_with(old driver) { @agrees_with(driver) }
 
   (was_on, delay_us) = (driver.outputs().trimmer, driver.tuning.settings.trimmer.delay_us)
   withdraw_on(edit driver, call)
