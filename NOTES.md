@@ -1,9 +1,9 @@
 # Notes
 
 ## Open questions
-- Should a heel wait while its reading is falling fast? The ticket's case 5 has six heeled readings,
-  which is a heel, and yet wants the motor to stay off. So today it waits, as "Other rules" says. A
-  press that's rising fast doesn't, since the ticket doesn't ask for that.
+- Should a heel wait while its reading is falling fast? Case 5 of the ticket on five faults has
+  six heeled readings, which is a heel, and yet wants the motor to stay off. So today it waits, as
+  "Other rules" says. A press that's rising fast doesn't, since that ticket doesn't ask for it.
 
 ## Rules that must always hold
 These hold within the limits that README.md gives a machine's builder.
@@ -65,8 +65,8 @@ These hold within the limits that README.md gives a machine's builder.
 - In a pause, stitches that are made with the handwheel count. The wheel never fires the trimmer.
   Turning it past the seam's end, or back by over 90, is a fault.
 - The trimmer must come on no later than 4 degrees into the cut, and a shaft takes two readings from
-  rest to show its speed. So a seam that's sewn on from over 2 degrees into the cut is `missed_trim`.
-  With the defaults, it's trimmed from anywhere up to 72 degrees, and not from 73 on.
+  rest to show its speed. So a seam that's sewn on from over 2 degrees into the cut is
+  `missed_trim`. With the defaults, it's trimmed from anywhere up to 72 degrees, and not from 73 on.
 - A reading of one degree back is taken as chatter, so the driver's angle can be a degree ahead of
   the sensor's. A seam's stitches are counted from the driver's angle at its start.
 - A stall is 100 ms under power with no progress, or less if the shaft could have made half a turn
@@ -76,14 +76,15 @@ These hold within the limits that README.md gives a machine's builder.
 - The trimmer goes by the speed of the shaft's last step, and a step that's timed no later than the
   one before is too fast for it. It leaves room for jitter, so a safe speed of 400 allows a
   measured 390. Every other speed, such as a record's peak, is a mean over 250 microseconds or more.
-- The trimmer isn't fired if the shaft could be past the cut before the blade is in, once it has sped
-  up toward the creep speed. It's switched early if that could otherwise land the blade later than
-  its angles have room for.
-- A blade that was in for any part of the cut has trimmed. If the readings show that it went in at or
-  after the cut's end, or came out before its start, that's `missed_trim`, and untrimmed.
-- Until the trimmer's delay has passed since it went off, a reading that's too fast for it or outside
-  its permitted angles is `missed_trim`, and the seam is untrimmed. A shaft that stops then is no
-  fault. A record waits for that time, even after a fault, so no seam starts with the blade in.
+- The trimmer isn't fired if the shaft could be past the cut before the blade is in, once it has
+  sped up toward the creep speed. It's switched early if that could otherwise land the blade later
+  than its angles have room for.
+- A blade that was in for any part of the cut has trimmed. If the readings show that it went in at
+  or after the cut's end, or came out before its start, that's `missed_trim`, and untrimmed.
+- Until the trimmer's delay has passed since it went off, a reading that's too fast for it or
+  outside its permitted angles is `missed_trim`, and the seam is untrimmed. A shaft that stops then
+  is no fault. A record waits for that time, even after a fault, so no seam starts with the blade
+  in.
 - Settings are refused if the cut is under 4 degrees, or a few more with a slow trimmer, or if the
   reverse solenoid could land over 65 degrees from the needle's lowest point, even in a pause. So
   are those whose creep speed could read as too fast to trim, which takes one of over 1,500.

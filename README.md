@@ -54,10 +54,11 @@ call of `on_button`, must not preempt each other.
   shaft over **70 degrees** from the lowest point that the command was for, the seam ends in
   `missed_reverse`. That's raised by the next reading, or within 2 ms if none comes. The feed has
   turned by then, so the lock is spoiled.
-- **A wheel that's left in a trimmed seam's last stitch** may be at most 2 degrees into the cut. With
-  the defaults, a press, a heel or a push trims from anywhere up to **72 degrees**, if the sensor
-  reports every degree. From 73 on, the blade doesn't move, and the seam ends in `missed_trim`. A
-  slower trimmer or a shorter cut runs out of room sooner, even before the cut, with the same result.
+- **A wheel that's left in a trimmed seam's last stitch** may be at most 2 degrees into the cut.
+  With the defaults, a press, a heel or a push trims from anywhere up to **72 degrees**, if the
+  sensor reports every degree. From 73 on, the blade doesn't move, and the seam ends in
+  `missed_trim`. A slower trimmer or a shorter cut runs out of room sooner, even before the cut,
+  with the same result.
 - **`Settings`** (control/settings.stet) has the machine's speeds, delays and angles. `Driver.new`
   refuses ones that don't fit together, and says why.
 
@@ -105,12 +106,16 @@ interrupt takes about 12 ns on average, and 5,000 stitches a minute is 31,000 in
 - **A pedal's reading that fades slowly can't be told from a heel or a press until it leaves the
   scale.** If a broken wire spends 5 ms or more in either band, that's obeyed, so the machine can
   sew and cut until the reading has been off the scale for 5 ms. A seam that has ended by then has
-  no fault. The one exception is a heel in a pause, which waits while the reading is falling fast
+  no fault. Only a heel in a pause is held back, while the reading is falling fast
   enough to leave the scale in 5 ms. So wire the pedal for a break to leave the scale in under 5 ms.
 - **If the motor runs away in a cut,** the blade can be in at over twice its safe speed, since a
   command can't be called back. Only a hardware interlock can prevent that. The seam has a fault if
   a reading shows it before the trimmer's set delay has passed since it went off. A runaway that
   only passes the safe speed in the blade's last degree or two comes too late for that.
+- **A short cut can be missed** after a snag, or when a motor with a long delay starts from where
+  the wheel left it, close to the cut. The blade keeps to its limits, and the seam ends in
+  `missed_trim`. The blade is judged by the readings, so with lost ones and a tolerance of 1 degree
+  it can go in too fast with no fault.
 - **The sensor is trusted while the motor is off,** when a dead one looks like a standstill.
   Stitches then go uncounted if they're made with the handwheel, or by a worn brake that slides past
   a stop just short of a stitch. It would take a second sensor to notice.
@@ -122,8 +127,9 @@ interrupt takes about 12 ns on average, and 5,000 stitches a minute is 31,000 in
   turn the feed too early, or let the trimmer fire a little too fast with no fault. Over 50 can end
   a seam in `too_fast`.
 - **The solenoids have no sensors.** If the reverse solenoid's real delay isn't the one in
-  `Settings`, the feed can turn out of the cloth with no fault. If the foot takes longer to fall
-  than its setting, the motor starts before the cloth is held.
+  `Settings`, the feed can turn out of the cloth with no fault, and the blade is only judged by its
+  set delay too. If the foot takes longer to fall than its setting, the motor starts before the
+  cloth is held.
 
 ## What's proved
 These hold for any accepted settings, any readings and any order of calls. They're about the
@@ -138,7 +144,7 @@ the sensor's. The claims are in needle.stet and laws/.
   angles and any recent step forward is below that speed, or else the seam has a fault.
 - **A seam with no fault was trimmed** if that was asked for. If a record says trimmed, the trimmer
   was switched on no later than 4 degrees into the cut, and stayed on to the cut's end, less its
-  delay at the safe speed.
+  delay at the safe speed. That the blade was then in during the cut is only tested.
 - **The count** in a record is the number of times that the readings passed the needle's lowest
   point. Rocking back over it adds none. The exception is a reading that jumps by half a turn, and
   then the record has a fault. If a counted seam's record says `finished`, that number is the
@@ -195,8 +201,8 @@ operator, that a new press sews on, and that a heel ends it, and where. No proof
 ever ends.
 
 The bound on an interrupt's work isn't proved, but is plain from the code: each looks at no more
-than four commands of the reverse solenoid, and `on_tick` has at most two square roots of 14 steps
-each, or one pass over 16 sides for a record.
+than four commands of the reverse solenoid and two of the trimmer, and `on_tick` has at most two
+square roots of 14 steps each, or one pass over 16 sides for a record.
 
 ## What's only tested
 These are tested on the simulator. Its generated machines vary in their speeds, rates, delays,
@@ -216,7 +222,10 @@ select other seams and sew several in a row. Nothing has been tried on a real ma
 - The feed really reverses on the stitches of the locks, while the needle is in the cloth. A snag
   during the solenoid's delay is a `missed_reverse` just if the feed turned out of the cloth or on
   the wrong stitch, unless it's a stall first.
-- Each solenoid lands where it was aimed, so the blade itself keeps to the trimmer's limits. A
-  command can't be called back, so that wouldn't hold if the motor ran away during the delay.
+- The blade itself keeps to the trimmer's limits, with delays of up to 100 ms, from wherever the
+  wheel leaves the shaft and after a snag. A command can't be called back, so that wouldn't hold if
+  the motor ran away during the delay.
+- With no hand or snag, the blade is in during the cut. One that missed the whole cut is never
+  reported as a trim. After a fault in a cut, the next seam waits for it to come out.
 - A jam, a runaway, a worn brake, a dead sensor and a broken pedal are reported as faults.
 - The braking curve agrees with a plain one in floating point.

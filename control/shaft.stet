@@ -35,7 +35,7 @@ pub type Shaft {
   pub readonly angle: Angle,
 
   // The forward speed of the last step. It's 0 if the shaft is still or turning backward, and on
-  // the first step after a standstill, when there's nothing to time.
+  // the first reading after a standstill, when there's nothing to time.
   pub readonly speed: Speed = 0,
 
   // The same over several steps. A fast shaft takes only some 20 microseconds over a step, so a
