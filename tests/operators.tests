@@ -383,9 +383,10 @@ test "the button sews a seam a stitch at a time, from wherever the wheel leaves 
       machine.hold(released, 250ms)
     }
 
-    before = machine.stitches
+    (before, motor_on_ms) = (machine.stitches, machine.motor_on_ms)
     expect machine.driver.on_button()
-    expect 0 < come_to_rest(edit machine) <= settings.creep_speed
+    expect come_to_rest(edit machine) <= settings.creep_speed
+    expect machine.motor_on_ms > motor_on_ms
     expect machine.stitches == before + 1
     if machine.stitches < count {
       off_by = machine.angle() - settings.stop_angle(seam.needle)
