@@ -1,10 +1,5 @@
 # Notes
 
-## Open questions
-- Should a heel wait while its reading is falling fast? Case 5 of the ticket on five faults has
-  six heeled readings, which is a heel, and yet wants the motor to stay off. So today it waits, as
-  "Other rules" says. A press that's rising fast doesn't, since that ticket doesn't ask for it.
-
 ## Rules that must always hold
 These hold within the limits that README.md gives a machine's builder.
 1. The trimmer fires only below its safe speed and inside its permitted shaft angle. That's both its
@@ -37,7 +32,8 @@ These hold within the limits that README.md gives a machine's builder.
   reverse solenoid stays on. If that stop is in a counted seam's last stitch, the seam ends instead.
 - Once the motor is off for a pause, a heel is kept until the shaft is still, but a tap isn't.
 - In a pause or at a corner, a heel is also kept while the reading is below the scale, or is heeled
-  and falling fast enough to be there in 5 ms. It's obeyed once that stops, unless it's a fault.
+  and falling fast enough to be there in 5 ms. It's obeyed once that stops, unless it's a fault. A
+  press doesn't wait, however fast its reading is rising.
 - After a heel, the seam runs to its end whatever a sound pedal does: the rest of its start lock,
   its end lock and its trim. A counted seam is then `abandoned`, or `finished` if it reaches its
   count.
