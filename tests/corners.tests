@@ -117,3 +117,14 @@ test "the wheel's stitches carry on into the next side" {
   expect record.outcome == :finished and record.stitches == 7 and record.sides() == [2, 5]
   expect lifts(machine) == 0
 }
+
+test "a seam that's selected at a corner waits for the one that's being sewn" {
+  var machine = at_corner(Seam { sides: counted([5, 5]) })
+  expect machine.driver.status() == :corner
+  machine.driver.select(Seam { stitches: 3, trim: true })
+  for _ in 0..2 { press_anew(edit machine) }
+
+  [first, second] = machine.records else panic("both seams should end")
+  expect first.outcome == :finished and not first.is_trimmed and first.sides() == [5, 5]
+  expect second.outcome == :finished and second.is_trimmed and second.stitches == 3
+}

@@ -1,6 +1,6 @@
 import ../needle { Driver, Fault, Outputs, Seam, Settings }
 import ../simulator { Machine, Mechanics, Trouble, barely_pressed, floored, heeled, released }
-import ./rig { only_record, pause, ready, rests_near }
+import ./rig { at_corner, counted, only_record, pause, ready, rests_near }
 
 fn sewing() -> Machine {
   var machine = ready(Seam { stitches: 100 })
@@ -53,6 +53,17 @@ test "a reading that's no angle is a fault" {
   var machine = sewing()
   machine.driver.on_shaft(each(u16(360), 0xffff), 0)
   expect_fault(machine, :broken_sensor)
+}
+
+test "a reading that's no angle is ignored between seams" {
+  var machine = ready(Seam { stitches: 5 })
+  machine.hold(released, 50ms)
+  machine.driver.on_shaft(999, 0)
+  machine.hold(released, 10ms)
+  expect machine.driver.status() == :ready and machine.records.is_empty()
+
+  machine.hold(floored, 1s)
+  expect only_record(machine).outcome == :finished and only_record(machine).stitches == 5
 }
 
 test "a few lost readings cost no stitch" {
@@ -251,4 +262,52 @@ test "a broken pedal stops a heeled seam, though a released one doesn't" {
   record = only_record(machine)
   expect record.outcome == :faulted(:broken_pedal) and not record.is_trimmed
   expect record.stitches == machine.cloth.size
+}
+
+test "a reading that falls off the scale at a corner drops the foot, and doesn't start the motor" {
+  var machine = at_corner(Seam { sides: counted([5, 5]), end_lock: 1, trim: true, lift_foot: true })
+  expect machine.driver.status() == :corner and machine.foot.is_on
+
+  before = machine.motor_on_ms
+  for reading in [186, 133, 95, 68, 49, 35, 25] { machine.hold(u16(reading), 1ms) }
+  machine.hold(0, 1s)
+  expect machine.motor_on_ms == before and not machine.foot.is_on
+
+  record = only_record(machine)
+  expect record.outcome == :faulted(:broken_pedal) and not record.is_trimmed
+  expect record.sides() == [5, 0]
+}
+
+test "a pedal that breaks after the motor's last stop is no fault, and only locks the driver" {
+  var machine = ready(Seam { stitches: 5, trim: true })
+  machine.hold(released, 50ms)
+  while machine.driver.outputs().motor == 0 { machine.hold(floored, 1ms) }
+  while machine.driver.outputs().motor > 0 { machine.hold(floored, 1ms) }
+  machine.hold(0, 1s)
+
+  record = only_record(machine)
+  expect record.outcome == :finished and record.is_trimmed and record.stitches == 5
+  expect machine.driver.status() == :locked
+
+  before = machine.motor_on_ms
+  machine.hold(floored, 1s)
+  expect machine.driver.status() == :locked and machine.motor_on_ms == before
+  machine.hold(released, 50ms)
+  expect machine.driver.status() == :ready
+}
+
+test "a pedal that's broken for 5 ms in a cut takes the blade out early, and for 4 ms doesn't" {
+  (broken_for, is_fault, out_at) = each((5ms, true, 101), (4ms, false, 190))
+  var machine = ready(Seam { stitches: 5, trim: true })
+  machine.hold(released, 50ms)
+  while not machine.driver.outputs().trimmer { machine.hold(floored, 1ms) }
+  machine.hold(floored, 30ms)
+  machine.hold(1023, broken_for)
+  expect (machine.driver.outputs() == Outputs {}) == is_fault
+
+  machine.hold(floored, 1s)
+  record = only_record(machine)
+  expect record.outcome == if is_fault { :faulted(:broken_pedal) } else { :finished }
+  expect record.is_trimmed != is_fault and record.stitches == 5
+  expect machine.trimmer.strokes.map(stroke => stroke.angle) == [69, out_at]
 }

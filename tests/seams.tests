@@ -1,6 +1,6 @@
-import ../needle { Needle, Outcome, Seam, Settings }
+import ../needle { Needle, Outcome, Outputs, Seam, Settings }
 import ../simulator { barely_pressed, floored, heeled, released }
-import ./rig { only_record, ready, rests_near }
+import ./rig { only_record, pause, press_anew, ready, rests_near }
 
 test "a counted seam has exactly its stitches, with the pedal held down" {
   (needle, angle) = each((Needle.down, 20), (Needle.up, 240))
@@ -131,4 +131,23 @@ test "a needle that's wheeled back from its lowest point makes a new stitch ther
   // With the cloth left in place, the simulator counts just the whole turns.
   machine.hold(floored, 1s)
   expect only_record(machine).outcome == :finished and machine.stitches == 1 + turns
+}
+
+test "a heel between seams moves nothing, and isn't kept for the next seam" {
+  var machine = ready(Seam { end_lock: 2, trim: true })
+  machine.hold(released, 50ms)
+  for _ in 0..1000 {
+    machine.hold(heeled, 1ms)
+    expect machine.driver.status() == :ready and machine.driver.outputs() == Outputs {}
+  }
+
+  expect machine.angle() == 240 and machine.records.is_empty()
+  pause(edit machine)
+}
+
+test "only whole thousands of the acceleration count" {
+  (acceleration, speed) = each((1000, 999), (1999, 999), (2000, 1998))
+  var machine = ready(Seam {}, Settings { acceleration })
+  press_anew(edit machine, 1004ms)
+  expect machine.driver.outputs().motor == speed
 }
