@@ -7,21 +7,13 @@ import ./reverser { Command, Reverser }
 import ./seam { Plan }
 import ./settings { Tuning, most_reverse_drift }
 import ./shaft { Shaft, Step, is_surely_below, longest_step }
+import ./stall { StallTimer }
 import ./timing { Now, Stamp }
 import ./trimmer { Cut, next_cut }
-import ./units { Angle, Forecast, Position, Speed, travel, turn }
+import ./units { Angle, Forecast, Position, Speed, tick_us, travel, turn }
 import ./wheel { Wheel }
 
 part run_rules
-
-const tick_us = 1000
-
-// The slowest machine that the settings allow turns its first degree in under half of this.
-const stall_ms = 100
-
-// A sensor that's silent for a whole turn comes back at its old angle, as if no stitch had been
-// made. So a stall is also a wait in which the shaft could have turned this far.
-const most_unseen = turn / 2
 
 // Enough for the operator to lift the needle out of the cloth by hand.
 const most_backward = 90
@@ -71,12 +63,7 @@ pub type Run {
 
   // What `duration_ms` was when the motor last came on.
   started_ms: Size = 0,
-
-  // The motor has been on for `stuck_ms` without getting the shaft past `stuck_at`. If it's the
-  // sensor that has stopped, the shaft may have turned as fast as `unseen_speed` in that time.
-  stuck_at: Position = 0,
-  stuck_ms: Size = 0,
-  unseen_speed: Speed = 0,
+  stall: StallTimer = StallTimer(),
 } where furthest >= 0
 
 pub fn Run.new(plan: Plan, angle: Angle) -> Run {
@@ -157,7 +144,8 @@ pub fn Run.tick(
   if pedal.position() == :heeled and not wheel.bars_motor() { @was_heeled = true }
   @judge_reverse(tuning, :tick(@duration_ms))
   @judge_blade(tuning, :tick(@duration_ms))
-  @watch_for_stall(shaft)
+  has_stalled = @stall.tick(@motor, @position, shaft)
+  if has_stalled { @abort(:stalled) }
   if @trimmer() and shaft.speed == 0 { @miss_trim() }
 
   match @stage {
@@ -317,21 +305,6 @@ fn Run.judge_blade(edit self, tuning: Tuning, now: Now) {
   if @cut == :waiting { return }
   has_missed = @blade.judge(tuning.settings.trimmer, @position.floor_mod(turn), now)
   if has_missed { @miss_trim() }
-}
-
-fn Run.watch_for_stall(edit self, shaft: Shaft) {
-  if @motor == 0 or @position > @stuck_at {
-    @stuck_at = @position
-    @stuck_ms = 0
-    @unseen_speed = shaft.mean_speed
-    return
-  }
-
-  @stuck_ms += 1
-  @unseen_speed = max(@unseen_speed, @motor)
-  if @stuck_ms >= stall_ms or travel(@unseen_speed, @stuck_ms * tick_us) >= most_unseen {
-    @abort(:stalled)
-  }
 }
 
 fn Run.shaft_fault(self, tuning: Tuning, shaft: Shaft, step: Step) -> Fault? {

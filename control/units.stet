@@ -3,6 +3,9 @@
 // The shaft sensor reports whole degrees, and one turn of the shaft makes one stitch.
 pub const turn = 360
 
+// The time from one call of `on_tick` to the next.
+pub const tick_us = 1000
+
 // The needle is at its lowest at 0, which is where a stitch is counted, and at its highest at 180.
 pub type Angle = Int where 0 <= it < turn
 
