@@ -163,7 +163,7 @@ pub fn Driver.select(edit self, seam: Seam) fails SeamTooShort {
 pub fn Driver.outputs(self) -> Outputs {
   :running(run) = @mode else return Outputs {}
   Outputs {
-    motor: run.motor,
+    motor: run.motor.command,
     reverse: run.reverse(),
     trimmer: run.trimmer(),
     foot: run.foot.is_lifted,

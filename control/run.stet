@@ -1,6 +1,7 @@
 // One seam, from the press of the pedal that starts it until the shaft stands still at its end.
 import ./blade { Blade }
 import ./foot { Foot }
+import ./motor { Motor }
 import ./pedal { Pedal }
 import ./record { Fault, Outcome, Progress, StitchRecord }
 import ./reverser { Command, Reverser }
@@ -10,7 +11,7 @@ import ./shaft { Shaft, Step, is_surely_below, longest_step }
 import ./stall { StallTimer }
 import ./timing { Now, Stamp }
 import ./trimmer { Cut, next_cut }
-import ./units { Angle, Forecast, Position, Speed, tick_us, travel, turn }
+import ./units { Angle, Forecast, Position, Speed, travel, turn }
 import ./wheel { Wheel }
 
 part run_rules
@@ -31,6 +32,8 @@ type Stage =
 pub type Run {
   pub readonly plan: Plan,
   stage: Stage = :following,
+  pub readonly motor: Motor = Motor(),
+  stall: StallTimer = StallTimer(),
   pub readonly cut: Cut = :waiting,
   pub readonly blade: Blade = Blade(),
   pub readonly foot: Foot = Foot(),
@@ -50,20 +53,9 @@ pub type Run {
 
   // The seam is at a corner, and the pedal has been at rest since it stopped there.
   pub readonly may_leave_corner: Bool = false,
-
-  // The motor waits this long for a reverse solenoid that was switched at a standstill.
-  wait_ms: Int = 0,
-
-  // The speed to sew at where the plan allows it.
-  pace: Speed = 0,
-  pub readonly motor: Speed = 0,
   reversed: Int = 0,
   peak_speed: Speed = 0,
   pub readonly duration_ms: Size = 0,
-
-  // What `duration_ms` was when the motor last came on.
-  started_ms: Size = 0,
-  stall: StallTimer = StallTimer(),
 } where furthest >= 0
 
 pub fn Run.new(plan: Plan, angle: Angle) -> Run {
@@ -139,12 +131,12 @@ pub fn Run.tick(
   }
 
   @duration_ms += 1
-  if @wait_ms > 0 { @wait_ms -= 1 }
+  @motor.tick()
   @foot.tick()
   if pedal.position() == :heeled and not wheel.bars_motor() { @was_heeled = true }
   @judge_reverse(tuning, :tick(@duration_ms))
   @judge_blade(tuning, :tick(@duration_ms))
-  has_stalled = @stall.tick(@motor, @position, shaft)
+  has_stalled = @stall.tick(@motor.command, @position, shaft)
   if has_stalled { @abort(:stalled) }
   if @trimmer() and shaft.speed == 0 { @miss_trim() }
 
@@ -161,17 +153,15 @@ pub fn Run.tick(
       return @record(shaft, @outcome(tuning))
     }
     // The next seam knows nothing of this one's foot.
-    :aborted(fault) => if shaft.has_stopped_sewing(@duration_ms - @started_ms) and @foot.is_down() {
+    :aborted(fault) => if shaft.has_stopped_sewing(@motor.since_start_ms) and @foot.is_down() {
       return @record(shaft, :faulted(fault))
     }
   }
 
   @may_leave_corner = @is_at_corner() and (@may_leave_corner or pedal.is_at_rest())
   @stop_if_there(tuning, shaft)
-  speed = @planned_speed(tuning, shaft)
-  if @motor == 0 and speed > 0 { @started_ms = @duration_ms }
-  @motor = speed
-  if @motor > 0 { wheel.drive() }
+  @drive(tuning, shaft)
+  if @motor.is_on() { wheel.drive() }
   none
 }
 
@@ -209,7 +199,7 @@ pub fn Run.advance(edit self, tuning: Tuning, shaft: Shaft, step: Step, now_us: 
   }
 
   // A cut only starts under power, and not while the operator's hands are turning the wheel.
-  is_due = @plan.seam.trim and @motor > 0 and @position >= @plan.last * turn
+  is_due = @plan.seam.trim and @motor.is_on() and @position >= @plan.last * turn
   if is_due or @trimmer() { @trim(tuning, shaft, now_us) }
   @stop_if_there(tuning, shaft)
 }
@@ -251,7 +241,7 @@ pub fn Run.abort(edit self, fault: Fault) {
   }
 
   @foot.lower()
-  @motor = 0
+  @motor.switch_off()
 }
 
 // Moves the horizon on, which switches the reverse solenoid if it's now in or out of a lock.
@@ -273,7 +263,7 @@ fn Run.trim(edit self, tuning: Tuning, shaft: Shaft, now_us: u32) {
 }
 
 fn Run.cut_at(self, tuning: Tuning, shaft: Shaft) -> Cut {
-  speed_ahead = tuning.settings.speed_ahead(shaft.speed, @motor)
+  speed_ahead = tuning.settings.speed_ahead(shaft.speed, @motor.command)
   next_cut(tuning.settings.trimmer, @cut, shaft.angle, shaft.speed, speed_ahead)
 }
 
@@ -380,7 +370,7 @@ fn Run.obey(edit self, tuning: Tuning, pedal: Pedal, shaft: Shaft) {
 
 fn Run.follow(edit self, tuning: Tuning, pedal: Pedal) {
   if @is_at_corner() { @leave_corner() }
-  @pace = pedal.speed(tuning.settings.creep_speed, tuning.settings.top_speed)
+  @motor.set_pace(pedal.speed(tuning.settings.creep_speed, tuning.settings.top_speed))
   @stage = :following
 }
 
@@ -414,7 +404,7 @@ fn Run.pause_after(edit self, tuning: Tuning, stitch: Int) {
     :ending
   }
 
-  @pace = max(@motor, tuning.settings.creep_speed)
+  @motor.hold_pace(tuning.settings.creep_speed)
 }
 
 fn Run.end_soon(edit self, tuning: Tuning, shaft: Shaft) {
@@ -430,7 +420,7 @@ fn Run.end_soon(edit self, tuning: Tuning, shaft: Shaft) {
     // If it's too late to turn the feed on the corner's stitch, the heel waits for the stop there.
     if @plan.seam.end_lock > 0 and @horizon >= corner * turn {
       @stage = :pausing(corner * turn + settings.needle_down)
-      @pace = max(@motor, settings.creep_speed)
+      @motor.hold_pace(settings.creep_speed)
       return
     }
 
@@ -439,9 +429,9 @@ fn Run.end_soon(edit self, tuning: Tuning, shaft: Shaft) {
 
   @plan.shorten(last)
   @stage = :ending
-  @pace = max(@motor, min(settings.lock_speed, settings.top_speed))
+  @motor.hold_pace(min(settings.lock_speed, settings.top_speed))
   if @reverse() != was_reversing {
-    @wait_ms = settings.reverse_delay_us.ceil_div(1000)
+    @motor.wait_for(settings.reverse_delay_us)
     @follow_reverse(none)
   }
 }
@@ -453,7 +443,7 @@ fn Run.take_back_heel(edit self, now_us: u32) {
 
   was_reversing = @reverse()
   @plan.restore()
-  @wait_ms = 0
+  @motor.stop_waiting()
   @stage = :paused
   if @reverse() != was_reversing { @follow_reverse(now_us) }
 }
@@ -467,7 +457,7 @@ fn Run.earliest_turn(self, tuning: Tuning, shaft: Shaft) -> Int {
   latest_angle = min(settings.needle_down + settings.stop_tolerance, most_reverse_drift)
   if @is_paused() and 0 <= @position - stitch * turn <= latest_angle { return stitch }
 
-  speed = min(@motor, settings.lock_speed)
+  speed = min(@motor.command, settings.lock_speed)
   lands_at = @slowed_at(tuning, shaft, speed) + travel(speed, settings.reverse_delay_us)
   max(stitch + 1, lands_at.ceil_div(turn))
 }
@@ -518,58 +508,26 @@ fn Run.stop_if_there(edit self, tuning: Tuning, shaft: Shaft) {
     else => return
   }
 
-  @motor = 0
+  @motor.switch_off()
 
   // A shaft that's too fast to stop is a fault now, so that a sensor that dies can't hide the miss.
   needs = tuning.curve.distance(shaft.mean_speed, 0)
   if needs > tuning.approach + longest_step { @abort(:missed_stop) }
 }
 
-fn Run.planned_speed(self, tuning: Tuning, shaft: Shaft) -> Speed {
-  if @wait_ms > 0 { return 0 }
-
+// Drives the motor toward the next stop, if the seam is on its way to one.
+fn Run.drive(edit self, tuning: Tuning, shaft: Shaft) {
   creep_from = match @stage {
     :following if @corner_stop(tuning) is some(stop) => stop - tuning.approach
     :following | :ending => @plan.last * turn + @creep_angle(tuning)
     :pausing(stop) => stop - tuning.approach
-    :settling(_) | :paused | :landing | :aborted(_) => return 0
+    :settling(_) | :paused | :landing | :aborted(_) => return @motor.switch_off()
   }
 
-  here = @motor_position(tuning, shaft)
-  speed = @limit_for_locks(tuning, @limit_for_side(tuning, @ramp(tuning)), here)
-  tuning.curve.limit(speed, tuning.settings.creep_speed, creep_from - here)
-}
-
-fn Run.limit_for_side(self, tuning: Tuning, wanted: Speed) -> Speed {
-  limit = @plan.seam.side(@plan.side).speed_limit else return wanted
-  min(wanted, max(limit, tuning.settings.creep_speed))
-}
-
-// Keeps to the lock speed in the start lock, and from the command that begins the end lock. A heel
-// may begin that at a corner.
-fn Run.limit_for_locks(self, tuning: Tuning, wanted: Speed, here: Forecast) -> Speed {
-  lock_speed = tuning.settings.lock_speed
-  start_lock = @plan.seam.start_lock
-  if start_lock > 0 and @position < 2 * start_lock * turn { return min(wanted, lock_speed) }
-  if @plan.seam.end_lock == 0 { return wanted }
-
-  turns_from = @plan.corner else @plan.turning_stitch()
-  command_at = turns_from * turn - travel(lock_speed, tuning.settings.reverse_delay_us)
-  tuning.curve.limit(wanted, lock_speed, command_at - here)
+  @motor.drive(tuning, @plan, shaft, @position, creep_from)
 }
 
 // The first position at which the shaft could be down to `goal`, if it braked now.
 fn Run.slowed_at(self, tuning: Tuning, shaft: Shaft, goal: Speed) -> Int {
-  @motor_position(tuning, shaft) + tuning.curve.distance(@motor, goal)
-}
-
-// Where the shaft will be when the motor has obeyed a command that's given in this tick.
-fn Run.motor_position(self, tuning: Tuning, shaft: Shaft) -> Forecast {
-  @position + travel(shaft.mean_speed, tuning.settings.motor_delay_us + tick_us)
-}
-
-// One millisecond's change of the motor's speed toward the pace.
-fn Run.ramp(self, tuning: Tuning) -> Speed {
-  settings = tuning.settings
-  @pace.clamp(@motor - settings.braking / 1000, @motor + settings.gain_per_ms())
+  @position + @motor.degrees_to_slow(tuning, shaft, goal)
 }

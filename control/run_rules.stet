@@ -28,16 +28,18 @@ pub spec fn Run.is_sound(self, tuning: Tuning, shaft: Shaft) -> Bool {
   (@position - shaft.angle) % turn == 0
     and is_aimed
     and keeps_corner
-    and (@wait_ms <= 0 or (@stage is :ending and @was_heeled) or @stage is :landing | :aborted(_))
+    and (@motor.wait_ms <= 0
+      or (@stage is :ending and @was_heeled)
+      or @stage is :landing | :aborted(_))
     and max(@position, 0) <= @furthest <= @horizon
-    and max(@motor, @pace) <= tuning.settings.top_speed
+    and max(@motor.command, @motor.pace) <= tuning.settings.top_speed
     and ((is_safe and shaft.speed > 0) or not @trimmer())
     and (is_safe or not @blade.is_coming_out() or @stage is :aborted(_))
     and (@cut is :done | :missed or not @blade.is_coming_out())
-    and (@motor == 0 or not @is_paused())
+    and (@motor.command == 0 or not @is_paused())
     and (@cut == :waiting or @plan.seam.trim)
     and if @stage is :aborted(_) {
-      @motor == 0 and not @trimmer() and not @foot.is_lifted
+      @motor.command == 0 and not @trimmer() and not @foot.is_lifted
     } else {
       @stitches() <= @plan.last
         and @reversed == @plan.reversed_in(@stitches())
@@ -50,7 +52,7 @@ pub spec fn Run.is_asked_for(self, by_press: Bool, by_heel: Bool, by_push: Bool)
   (by_heel or not @was_heeled or @stage is :aborted(_)) and match @stage {
     :following => by_press or @was_heeled
     :pausing(_) | :ending => by_press or by_push or @was_heeled
-    else => @motor == 0
+    else => @motor.command == 0
   }
 }
 
@@ -60,29 +62,30 @@ pub spec fn Run.can_be_called_off(self) -> Bool {
   is_inside = @plan.side == @plan.seam.last_side()
     or @plan.turning_stitch() <= @plan.seam.stitches_in(@plan.side)
   @stage is not :ending
-    or if @was_heeled { @plan.seam.end_lock > 0 and is_inside } else { @pace > 0 }
+    or if @was_heeled { @plan.seam.end_lock > 0 and is_inside } else { @motor.pace > 0 }
 }
 
 // Whether the motor is headed no further than the side's corner, unless it's to end a heeled seam.
 pub spec fn Run.keeps_to_side(self, tuning: Tuning) -> Bool {
   corner = @plan.seam.stitches_in(@plan.side) * 360 + tuning.settings.needle_down
   @plan.side == @plan.seam.last_side() or match @stage {
-    :following => @motor == 0 or @position < corner
+    :following => @motor.command == 0 or @position < corner
     :pausing(stop) => @position < stop <= corner
     :ending => @was_heeled
-    else => @motor == 0
+    else => @motor.command == 0
   }
 }
 
 // Whether the motor is off for good, or else only creeping to the stop after this stitch.
 pub spec fn Run.creeps_to(self, tuning: Tuning, stitch: Int) -> Bool {
-  is_creeping = max(@motor, @pace) <= tuning.settings.creep_speed and @stitches() <= stitch
+  is_creeping =
+    max(@motor.command, @motor.pace) <= tuning.settings.creep_speed and @stitches() <= stitch
   not @was_heeled and match @stage {
     :following => false
     :pausing(stop) => is_creeping and stop / turn == stitch and stitch > 0
     :ending => is_creeping and @plan.last == stitch
-    :settling(stop) => @motor == 0 and stop / turn == stitch and stitch > 0
-    :landing => @motor == 0 and @plan.last == stitch
+    :settling(stop) => @motor.command == 0 and stop / turn == stitch and stitch > 0
+    :landing => @motor.command == 0 and @plan.last == stitch
     :paused | :aborted(_) => true
   }
 }
