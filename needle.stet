@@ -82,7 +82,7 @@ pub type Driver {
   claim if @status() is :locked | :ready | :faulted(_) { @outputs() == Outputs {} }
   claim if @status() is :paused | :corner { @outputs().motor == 0 }
   claim if @outputs().motor > 0 { @wheel.state == :driven and not @wheel.bars_motor() }
-  claim if @pedal.position() == :broken { @outputs().motor == 0 }
+  claim if @pedal.band() == :broken { @outputs().motor == 0 }
   claim @outputs().motor <= @tuning.settings.top_speed
   claim if @mode is :running(run) { run.is_sound(@tuning, @shaft) }
   claim @next.side == 1 and (@next.corner is not none or @next.seam.last_side() == 1)
@@ -250,7 +250,7 @@ pub fn Driver.on_tick(edit self, pedal_reading: u16) -> StitchRecord? {
 
   match edit @mode {
     :locked => if @pedal.is_at_rest() { @mode = :ready }
-    :ready => match @pedal.position() {
+    :ready => match @pedal.band() {
       :pressed => if @shaft.is_still() and not @wheel.bars_motor() {
         @mode = :running(Run(@next, @shaft.angle))
       }

@@ -1,14 +1,14 @@
 // Turns the pedal's readings, from a 10-bit converter, into what the operator wants.
 import ./units { Speed }
 
-// `heeled` is tipped backward, which ends a seam.
-pub type Position = heeled | released | pressed | broken
+// The parts of the pedal's scale. `heeled` is tipped backward, which ends a seam.
+pub type Band = heeled | released | pressed | broken
 
 const first_heeled = 32
 const first_pressed = 320
 const fully_pressed = 960
 
-// A position counts after this many readings in a row, so that noise can't start or end a seam.
+// A band counts after this many readings in a row, so that noise can't start or end a seam.
 const settle_ms = 5
 
 // The pedal has to be released for this long before it can start a seam. A converter that's
@@ -16,7 +16,7 @@ const settle_ms = 5
 const rest_ms = 50
 
 // A cut or shorted wire pulls the reading to one end of the scale.
-table position_of(reading: u16) -> Position {
+table band_of(reading: u16) -> Band {
   32..=199  => :heeled
   200..=319 => :released
   320..=991 => :pressed
@@ -31,15 +31,15 @@ pub fn Pedal.new() -> Pedal { Pedal { reading: 0, held_ms: 0 } }
 
 // Takes this millisecond's reading.
 pub fn Pedal.read(edit self, reading: u16) {
-  is_same = position_of(reading) == position_of(@reading)
+  is_same = band_of(reading) == band_of(@reading)
   @held_ms = if is_same { min(@held_ms + 1, rest_ms) } else { 1 }
   @previous = @reading
   @reading = reading
 }
 
 // A pedal that hasn't settled counts as released, so noise can only slow the machine.
-pub fn Pedal.position(self) -> Position {
-  if @held_ms >= settle_ms { position_of(@reading) } else { :released }
+pub fn Pedal.band(self) -> Band {
+  if @held_ms >= settle_ms { band_of(@reading) } else { :released }
 }
 
 // Whether the reading is below the scale, or falling through the heel's band fast enough to be
@@ -47,13 +47,13 @@ pub fn Pedal.position(self) -> Position {
 // count.
 pub fn Pedal.is_falling_off(self) -> Bool {
   fall = max(Int(@previous) - @reading, 0)
-  position_of(@reading) is :heeled | :broken and @reading - settle_ms * fall < first_heeled
+  band_of(@reading) is :heeled | :broken and @reading - settle_ms * fall < first_heeled
 }
 
 pub fn Pedal.is_at_rest(self) -> Bool {
   claim if result { 200 <= @reading <= 319 }
 
-  @held_ms == rest_ms and position_of(@reading) == :released
+  @held_ms == rest_ms and band_of(@reading) == :released
 }
 
 // The speed that the pedal asks for, in proportion to how far it's pressed.

@@ -8,7 +8,7 @@ fn held(reading: u16, ms: Int) -> Pedal {
   pedal
 }
 
-test position_of {
+test band_of {
   31   => :broken
   32   => :heeled
   199  => :heeled
@@ -20,16 +20,16 @@ test position_of {
   5000 => :broken
 }
 
-test "a position counts after five readings" {
+test "a band of the pedal counts after five readings" {
   reading = each(u16(0), 100, 600)
-  expect held(reading, 4).position() == :released
-  expect held(reading, 5).position() == position_of(reading)
+  expect held(reading, 4).band() == :released
+  expect held(reading, 5).band() == band_of(reading)
 }
 
 test "one reading that isn't pressed lets go of the pedal" {
   var pedal = held(600, 100)
   pedal.read(each(u16(0), 100, 260))
-  expect pedal.position() == :released
+  expect pedal.band() == :released
 }
 
 test "the pedal is at rest after 50 released readings in a row" {

@@ -123,7 +123,7 @@ pub fn Run.tick(
 
   // Only a press or a heel that counts can give the seam a new wish to run the motor.
   spec is_barred = old wheel.bars_motor()
-  spec wish = if is_barred { :released } else { pedal.position() }
+  spec wish = if is_barred { :released } else { pedal.band() }
   claim every press: Bool, heel: Bool, push: Bool {
     if (old self).is_asked_for(press, heel, push) and not (is_barred and (press or heel or push)) {
       @is_asked_for(press or wish == :pressed, heel or wish == :heeled, push)
@@ -133,7 +133,7 @@ pub fn Run.tick(
   @duration_ms += 1
   @motor.tick()
   @foot.tick()
-  if pedal.position() == :heeled and not wheel.bars_motor() { @was_heeled = true }
+  if pedal.band() == :heeled and not wheel.bars_motor() { @was_heeled = true }
   @judge_reverse(tuning, :tick(@duration_ms))
   @judge_blade(tuning, :tick(@duration_ms))
   has_stalled = @stall.tick(@motor.command, @position, shaft)
@@ -141,7 +141,7 @@ pub fn Run.tick(
   if @trimmer() and shaft.speed == 0 { @miss_trim() }
 
   match @stage {
-    :following | :pausing(_) | :settling(_) | :paused | :ending if pedal.position() == :broken => {
+    :following | :pausing(_) | :settling(_) | :paused | :ending if pedal.band() == :broken => {
       @abort(:broken_pedal)
     }
     :paused if wheel.bars_motor() or (@was_heeled and pedal.is_falling_off()) => {}
@@ -353,7 +353,7 @@ fn Run.record(self, shaft: Shaft, outcome: Outcome) -> StitchRecord {
 // Choosing where to stop.
 
 fn Run.obey(edit self, tuning: Tuning, pedal: Pedal, shaft: Shaft) {
-  wish = if @was_heeled { :heeled } else { pedal.position() }
+  wish = if @was_heeled { :heeled } else { pedal.band() }
   match wish {
     :pressed => if @may_leave_corner or not @is_at_corner() {
       @foot.lower()
