@@ -305,7 +305,7 @@ pub fn Driver.on_button(edit self) -> Bool {
       and not old @wheel.bars_motor()
       and old @mode is :running(run)
       and run.foot.is_down()
-      and not run.was_heeled)
+      and not run.is_heel_waiting)
 
   claim if result { @status() == :sewing } else { identical(self, old self) }
   claim @outputs() == (old self).outputs()

@@ -25,9 +25,12 @@ type Stage =
   | pausing(Position)
   | settling(Position)  // The motor is off, and the shaft may still be coasting to the pause.
   | paused
-  | ending          // The seam runs to its end, whatever a sound pedal does.
+  | ending(Cause)   // The seam runs to its end, whatever a sound pedal does.
   | landing         // The motor is off, and the shaft may still be coasting to the end.
   | aborted(Fault)  // Everything is off, and the record waits for the shaft to stand still.
+
+// A seam is ending because a heel was obeyed, or because a pause fell in its last stitch.
+type Cause = heel | last_stitch
 
 pub type Run {
   pub readonly plan: Plan,
@@ -47,9 +50,9 @@ pub type Run {
   pub readonly horizon: Forecast,
   pub readonly reverser: Reverser,
 
-  // A heel that comes while the shaft is settling, or the foot is falling, is obeyed after that.
-  // So is one in a pause while the pedal's reading looks like a breaking wire's.
-  pub readonly was_heeled: Bool = false,
+  // A heel has counted, but can't be obeyed yet. It's waiting for the shaft to settle, the foot to
+  // fall, the stop at a corner, or the pedal's reading to stop falling.
+  pub readonly is_heel_waiting: Bool = false,
 
   // The seam is at a corner, and the pedal has been at rest since it stopped there.
   pub readonly may_leave_corner: Bool = false,
@@ -133,29 +136,12 @@ pub fn Run.tick(
   @duration_ms += 1
   @motor.tick()
   @foot.tick()
-  if pedal.band() == :heeled and not wheel.bars_motor() { @was_heeled = true }
-  @judge_reverse(tuning, :tick(@duration_ms))
-  @judge_blade(tuning, :tick(@duration_ms))
-  has_stalled = @stall.tick(@motor.command, @position, shaft)
-  if has_stalled { @abort(:stalled) }
-  if @trimmer() and shaft.speed == 0 { @miss_trim() }
+  @watch_for_faults(tuning, shaft)
+  if @is_over(shaft) { return @record(tuning, shaft) }
 
-  match @stage {
-    :following | :pausing(_) | :settling(_) | :paused | :ending if pedal.band() == :broken => {
-      @abort(:broken_pedal)
-    }
-    :paused if wheel.bars_motor() or (@was_heeled and pedal.is_falling_off()) => {}
-    :following | :pausing(_) | :paused => @obey(tuning, pedal, shaft)
-    :settling(stop) => if shaft.is_still() { @come_to_rest(tuning, shaft, stop, edit wheel) }
-    :ending => {}
-    :landing | :aborted(_) if @blade.is_coming_out() => {}
-    :landing => if shaft.has_stopped_sewing() and @reverser.is_idle {
-      return @record(shaft, @outcome(tuning))
-    }
-    // The next seam knows nothing of this one's foot.
-    :aborted(fault) => if shaft.has_stopped_sewing(@motor.since_start_ms) and @foot.is_down() {
-      return @record(shaft, :faulted(fault))
-    }
+  @obey(tuning, pedal, shaft, wheel)
+  if @stage is :settling(stop) and shaft.is_still() {
+    @come_to_rest(tuning, shaft, stop, edit wheel)
   }
 
   @may_leave_corner = @is_at_corner() and (@may_leave_corner or pedal.is_at_rest())
@@ -170,7 +156,7 @@ pub fn Run.advance(edit self, tuning: Tuning, shaft: Shaft, step: Step, now_us: 
   claim @continues(old self) and @leaves_foot(old self) and @cuts_on(old self, tuning, shaft)
   claim @position == old @position + step and @furthest == max(old @furthest, @position)
   claim @horizon >= old @horizon and @plan.last == old @plan.last
-  claim if @stage is :ending { old @stage is :ending }
+  claim if @stage is :ending(_) { @stage == old @stage }
   claim @keeps_reversals(old self, tuning, :reading(now_us))
   claim @follows_blade(old self, tuning, :reading(now_us))
   claim step.abs() <= longest_step or @fault() is not none
@@ -208,8 +194,8 @@ pub fn Run.advance(edit self, tuning: Tuning, shaft: Shaft, step: Step, now_us: 
 pub fn Run.push(edit self, tuning: Tuning, wheel: Wheel) -> Bool {
   if not @is_paused() or @is_at_corner() { return false }
 
-  // The motor mustn't start, or else a kept heel is about to sew more than the one stitch.
-  if wheel.bars_motor() or not @foot.is_down() or @was_heeled { return false }
+  // The motor mustn't start, or else a waiting heel is about to sew more than the one stitch.
+  if wheel.bars_motor() or not @foot.is_down() or @is_heel_waiting { return false }
 
   @pause_after(tuning, @stitches() + 1)
   true
@@ -223,12 +209,12 @@ pub fn Run.call_off(edit self, now_us: u32) {
   claim @plan.last == old @plan.last or @is_restored_in_time(old self)
 
   match @stage {
-    :ending if @was_heeled => @take_back_heel(now_us)
-    :following | :pausing(_) | :ending => @stage = :paused
+    :ending(:heel) => @take_back_heel(now_us)
+    :following | :pausing(_) | :ending(:last_stitch) => @stage = :paused
     :settling(_) | :paused | :landing | :aborted(_) => {}
   }
 
-  @was_heeled = false
+  @is_heel_waiting = false
 }
 
 // Switches everything off. The first fault is the one that's reported.
@@ -274,6 +260,15 @@ fn Run.miss_trim(edit self) {
 
 // Judging the seam.
 
+// Looks for the faults that only the passing of time can show.
+fn Run.watch_for_faults(edit self, tuning: Tuning, shaft: Shaft) {
+  @judge_reverse(tuning, :tick(@duration_ms))
+  @judge_blade(tuning, :tick(@duration_ms))
+  has_stalled = @stall.tick(@motor.command, @position, shaft)
+  if has_stalled { @abort(:stalled) }
+  if @trimmer() and shaft.speed == 0 { @miss_trim() }
+}
+
 // Call this when the reverse solenoid has just been switched.
 fn Run.follow_reverse(edit self, sent_us: u32?) {
   stitch = @horizon / turn
@@ -318,7 +313,7 @@ fn Run.come_to_rest(edit self, tuning: Tuning, shaft: Shaft, stop: Position, edi
   if has_overrun or not @rests_at(tuning, stop) { return @abort(:missed_stop) }
 
   @stage = :paused
-  if @is_at_corner() and @plan.seam.lift_foot and wheel.state == :driven and not @was_heeled {
+  if @is_at_corner() and @plan.seam.lift_foot and wheel.state == :driven and not @is_heel_waiting {
     @foot.lift(tuning.settings.foot_fall_ms)
   }
 
@@ -329,17 +324,30 @@ fn Run.rests_at(self, tuning: Tuning, stop: Position) -> Bool {
   (@position - stop).abs() <= tuning.settings.stop_tolerance
 }
 
-// The outcome of a seam that has come to rest at its end.
+// Whether the record can be returned. It waits for the shaft's last stitch, and for the solenoids,
+// since the next seam knows nothing of this one's.
+fn Run.is_over(self, shaft: Shaft) -> Bool {
+  has_settled = match @stage {
+    :landing => shaft.has_stopped_sewing() and @reverser.is_idle
+    :aborted(_) => shaft.has_stopped_sewing(@motor.since_start_ms) and @foot.is_down()
+    :following | :pausing(_) | :settling(_) | :paused | :ending(_) => false
+  }
+
+  has_settled and not @blade.is_coming_out()
+}
+
+// The outcome of a seam that's over.
 fn Run.outcome(self, tuning: Tuning) -> Outcome {
+  if @fault() is some(fault) { return :faulted(fault) }
   if not @rests_at(tuning, @end(tuning)) { return :faulted(:missed_stop) }
   if @plan.seam.trim and @cut != :done { return :faulted(:missed_trim) }
   if @plan.is_abandoned() { :abandoned } else { :finished }
 }
 
-fn Run.record(self, shaft: Shaft, outcome: Outcome) -> StitchRecord {
+fn Run.record(self, tuning: Tuning, shaft: Shaft) -> StitchRecord {
   StitchRecord {
     seam: @plan.seam,
-    outcome,
+    outcome: @outcome(tuning),
     stitches: @stitches(),
     stitches_by_side: @plan.stitches_by_side(@stitches()),
     reversed: @reversed,
@@ -352,23 +360,42 @@ fn Run.record(self, shaft: Shaft, outcome: Outcome) -> StitchRecord {
 
 // Choosing where to stop.
 
-fn Run.obey(edit self, tuning: Tuning, pedal: Pedal, shaft: Shaft) {
-  wish = if @was_heeled { :heeled } else { pedal.band() }
-  match wish {
-    :pressed => if @may_leave_corner or not @is_at_corner() {
-      @foot.lower()
-      if @foot.is_down() { @follow(tuning, pedal) }
+fn Run.obey(edit self, tuning: Tuning, pedal: Pedal, shaft: Shaft, wheel: Wheel) {
+  band = pedal.band()
+
+  // A broken wire counts even under a hand, until the motor has gone off at the seam's end.
+  if band == :broken and @stage is not :landing { return @abort(:broken_pedal) }
+  if wheel.bars_motor() { return }
+
+  match @stage {
+    :following | :pausing(_) | :paused => if band == :heeled or @is_heel_waiting {
+      @obey_heel(tuning, pedal, shaft)
+    } else if band == :pressed {
+      @obey_press(tuning, pedal)
+    } else if @stage is :following {
+      @pause(tuning, shaft)
     }
-    :released => if @stage is :following { @pause(tuning, shaft) }
-    :heeled => {
-      @foot.lower()
-      if @foot.is_down() { @end_soon(tuning, shaft) }
-    }
-    :broken => {}  // `tick` has made that a fault.
+    :settling(_) => if band == :heeled { @is_heel_waiting = true }
+    :ending(_) | :landing | :aborted(_) => {}
   }
 }
 
-fn Run.follow(edit self, tuning: Tuning, pedal: Pedal) {
+fn Run.obey_heel(edit self, tuning: Tuning, pedal: Pedal, shaft: Shaft) {
+  @is_heel_waiting = true
+
+  // A breaking wire's reading falls through the heel's band, and that mustn't start the motor.
+  if @is_paused() and pedal.is_falling_off() { return }
+
+  @foot.lower()
+  if @foot.is_down() { @end_soon(tuning, shaft) }
+}
+
+fn Run.obey_press(edit self, tuning: Tuning, pedal: Pedal) {
+  if @is_at_corner() and not @may_leave_corner { return }
+
+  @foot.lower()
+  if not @foot.is_down() { return }
+
   if @is_at_corner() { @leave_corner() }
   @motor.set_pace(pedal.speed(tuning.settings.creep_speed, tuning.settings.top_speed))
   @stage = :following
@@ -401,7 +428,7 @@ fn Run.pause_after(edit self, tuning: Tuning, stitch: Int) {
   } else if stitch < @plan.last {
     :pausing(stitch * turn + tuning.settings.stop_angle(@plan.seam.needle))
   } else {
-    :ending
+    :ending(:last_stitch)
   }
 
   @motor.hold_pace(tuning.settings.creep_speed)
@@ -418,17 +445,13 @@ fn Run.end_soon(edit self, tuning: Tuning, shaft: Shaft) {
 
   if @plan.corner is some(corner) and not @is_at_corner() {
     // If it's too late to turn the feed on the corner's stitch, the heel waits for the stop there.
-    if @plan.seam.end_lock > 0 and @horizon >= corner * turn {
-      @stage = :pausing(corner * turn + settings.needle_down)
-      @motor.hold_pace(settings.creep_speed)
-      return
-    }
-
+    if @plan.seam.end_lock > 0 and @horizon >= corner * turn { return @pause_after(tuning, corner) }
     last = min(last, corner + 2 * @plan.seam.end_lock)
   }
 
   @plan.shorten(last)
-  @stage = :ending
+  @stage = :ending(:heel)
+  @is_heel_waiting = false
   @motor.hold_pace(min(settings.lock_speed, settings.top_speed))
   if @reverse() != was_reversing {
     @motor.wait_for(settings.reverse_delay_us)
@@ -504,7 +527,7 @@ fn Run.stop_if_there(edit self, tuning: Tuning, shaft: Shaft) {
   @stage = match @stage {
     :pausing(stop) if coasts_to >= stop => :settling(stop)
     :following if @corner_stop(tuning) is some(stop) and coasts_to >= stop => :settling(stop)
-    :following | :ending if coasts_to >= @end(tuning) => :landing
+    :following | :ending(_) if coasts_to >= @end(tuning) => :landing
     else => return
   }
 
@@ -519,7 +542,7 @@ fn Run.stop_if_there(edit self, tuning: Tuning, shaft: Shaft) {
 fn Run.drive(edit self, tuning: Tuning, shaft: Shaft) {
   creep_from = match @stage {
     :following if @corner_stop(tuning) is some(stop) => stop - tuning.approach
-    :following | :ending => @plan.last * turn + @creep_angle(tuning)
+    :following | :ending(_) => @plan.last * turn + @creep_angle(tuning)
     :pausing(stop) => stop - tuning.approach
     :settling(_) | :paused | :landing | :aborted(_) => return @motor.switch_off()
   }

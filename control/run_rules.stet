@@ -21,16 +21,14 @@ pub spec fn Run.is_sound(self, tuning: Tuning, shaft: Shaft) -> Bool {
     } else {
       @plan.side == @plan.seam.last_side()
     }
-    :ending | :landing => @plan.corner is none
+    :ending(_) | :landing => @plan.corner is none
     :aborted(_) => true
   }
 
   (@position - shaft.angle) % turn == 0
     and is_aimed
     and keeps_corner
-    and (@motor.wait_ms <= 0
-      or (@stage is :ending and @was_heeled)
-      or @stage is :landing | :aborted(_))
+    and (@motor.wait_ms <= 0 or @stage is :ending(:heel) | :landing | :aborted(_))
     and max(@position, 0) <= @furthest <= @horizon
     and max(@motor.command, @motor.pace) <= tuning.settings.top_speed
     and ((is_safe and shaft.speed > 0) or not @trimmer())
@@ -49,9 +47,11 @@ pub spec fn Run.is_sound(self, tuning: Tuning, shaft: Shaft) -> Bool {
 
 // Whether a press, a heel or a push that counted is behind any wish of the seam's to run the motor.
 pub spec fn Run.is_asked_for(self, by_press: Bool, by_heel: Bool, by_push: Bool) -> Bool {
-  (by_heel or not @was_heeled or @stage is :aborted(_)) and match @stage {
-    :following => by_press or @was_heeled
-    :pausing(_) | :ending => by_press or by_push or @was_heeled
+  (by_heel or not @is_heel_waiting or @stage is :aborted(_)) and match @stage {
+    :following => by_press or @is_heel_waiting
+    :pausing(_) => by_press or by_push or @is_heel_waiting
+    :ending(:last_stitch) => by_press or by_push
+    :ending(:heel) => by_heel
     else => @motor.command == 0
   }
 }
@@ -61,8 +61,11 @@ pub spec fn Run.is_asked_for(self, by_press: Bool, by_heel: Bool, by_push: Bool)
 pub spec fn Run.can_be_called_off(self) -> Bool {
   is_inside = @plan.side == @plan.seam.last_side()
     or @plan.turning_stitch() <= @plan.seam.stitches_in(@plan.side)
-  @stage is not :ending
-    or if @was_heeled { @plan.seam.end_lock > 0 and is_inside } else { @motor.pace > 0 }
+  match @stage {
+    :ending(:heel) => @plan.seam.end_lock > 0 and is_inside
+    :ending(:last_stitch) => @motor.pace > 0
+    else => true
+  }
 }
 
 // Whether the motor is headed no further than the side's corner, unless it's to end a heeled seam.
@@ -71,7 +74,7 @@ pub spec fn Run.keeps_to_side(self, tuning: Tuning) -> Bool {
   @plan.side == @plan.seam.last_side() or match @stage {
     :following => @motor.command == 0 or @position < corner
     :pausing(stop) => @position < stop <= corner
-    :ending => @was_heeled
+    :ending(cause) => cause == :heel
     else => @motor.command == 0
   }
 }
@@ -80,10 +83,10 @@ pub spec fn Run.keeps_to_side(self, tuning: Tuning) -> Bool {
 pub spec fn Run.creeps_to(self, tuning: Tuning, stitch: Int) -> Bool {
   is_creeping =
     max(@motor.command, @motor.pace) <= tuning.settings.creep_speed and @stitches() <= stitch
-  not @was_heeled and match @stage {
-    :following => false
+  not @is_heel_waiting and match @stage {
+    :following | :ending(:heel) => false
     :pausing(stop) => is_creeping and stop / turn == stitch and stitch > 0
-    :ending => is_creeping and @plan.last == stitch
+    :ending(:last_stitch) => is_creeping and @plan.last == stitch
     :settling(stop) => @motor.command == 0 and stop / turn == stitch and stitch > 0
     :landing => @motor.command == 0 and @plan.last == stitch
     :paused | :aborted(_) => true
@@ -154,7 +157,7 @@ pub spec fn Run.is_shortened_in_time(self, before: Run) -> Bool {
 // A heel is only taken back before its end lock has made a stitch, or is forecast to.
 pub spec fn Run.is_restored_in_time(self, before: Run) -> Bool {
   @plan.last > before.plan.last
-    and before.stage is :ending
+    and before.stage is :ending(:heel)
     and @stage is :paused | :aborted(_)
     and @horizon / 360 <= before.plan.last - 2 * before.plan.seam.end_lock
 }
