@@ -1,5 +1,5 @@
 // One seam, from the press of the pedal that starts it until the shaft stands still at its end.
-import ./blade { Blade }
+import ./cut { Cut }
 import ./foot { Foot }
 import ./motor { Motor }
 import ./pedal { Pedal }
@@ -10,7 +10,7 @@ import ./settings { Tuning, most_reverse_drift }
 import ./shaft { Shaft, Step, is_surely_below, longest_step }
 import ./stall { StallTimer }
 import ./timing { Now, Stamp }
-import ./trimmer { Cut, next_cut }
+import ./trimmer { Trimmer }
 import ./units { Angle, Forecast, Position, Speed, travel, turn }
 import ./wheel { Wheel }
 
@@ -38,7 +38,6 @@ pub type Run {
   pub readonly motor: Motor = Motor(),
   stall: StallTimer = StallTimer(),
   pub readonly cut: Cut = :waiting,
-  pub readonly blade: Blade = Blade(),
   pub readonly foot: Foot = Foot(),
   pub readonly position: Position,
 
@@ -77,7 +76,7 @@ pub fn Run.stitches(self) -> Int { @furthest / turn }
 
 pub fn Run.reverse(self) -> Bool { @fault() is none and @plan.is_reversed(@horizon / turn + 1) }
 
-pub fn Run.trimmer(self) -> Bool { @cut == :cutting }
+pub fn Run.trimmer(self) -> Bool { @cut is :cutting(_) }
 
 pub fn Run.progress(self) -> Progress {
   Progress {
@@ -95,7 +94,7 @@ pub fn Run.tick(
   edit wheel: Wheel,
 ) -> StitchRecord? {
   claim @continues(old self) and @follows_switch(old self, none)
-  claim (@cut == old @cut or @cut == :missed) and @duration_ms == old @duration_ms + 1
+  claim @leaves_cut(old self) and @duration_ms == old @duration_ms + 1
   claim @keeps_reversals(old self, tuning, :tick(@duration_ms))
   claim @follows_blade(old self, tuning, :tick(@duration_ms))
   claim if old @foot.is_lifted and (old self).is_paused() {
@@ -116,8 +115,8 @@ pub fn Run.tick(
   claim if result is some(record) {
     identical(record.seam, old @plan.seam)
       and record.stitches == (old self).stitches()
-      and record.is_trimmed == (@cut == :done)
-      and not @blade.is_coming_out()
+      and record.is_trimmed == (@cut is :done(..))
+      and @cut.coming_out() is none
   }
 
   claim if result is some(record) and record.outcome is not :faulted(_) {
@@ -153,7 +152,9 @@ pub fn Run.tick(
 
 // Runs each time that the shaft moves.
 pub fn Run.advance(edit self, tuning: Tuning, shaft: Shaft, step: Step, now_us: u32) {
-  claim @continues(old self) and @leaves_foot(old self) and @cuts_on(old self, tuning, shaft)
+  claim @continues(old self)
+    and @leaves_foot(old self)
+    and @cuts_in_order(old self, tuning.settings.trimmer, shaft.angle)
   claim @position == old @position + step and @furthest == max(old @furthest, @position)
   claim @horizon >= old @horizon and @plan.last == old @plan.last
   claim if @stage is :ending(_) { @stage == old @stage }
@@ -165,8 +166,7 @@ pub fn Run.advance(edit self, tuning: Tuning, shaft: Shaft, step: Step, now_us: 
   }
 
   // A solenoid that's due by now moved before this step did.
-  @judge_reverse(tuning, :reading(now_us))
-  @judge_blade(tuning, :reading(now_us))
+  @judge_solenoids(tuning, :reading(now_us))
 
   @position = Position.of(@position + step) else panic("no seam lasts a million years")
   if @position > @furthest {
@@ -180,13 +180,7 @@ pub fn Run.advance(edit self, tuning: Tuning, shaft: Shaft, step: Step, now_us: 
   @peak_speed = max(@peak_speed, shaft.mean_speed)
 
   if @shaft_fault(tuning, shaft, step) is some(fault) { @abort(fault) }
-  if @blade.is_coming_out() and not tuning.settings.trimmer.permits(shaft.angle, shaft.speed) {
-    @miss_trim()
-  }
-
-  // A cut only starts under power, and not while the operator's hands are turning the wheel.
-  is_due = @plan.seam.trim and @motor.is_on() and @position >= @plan.last * turn
-  if is_due or @trimmer() { @trim(tuning, shaft, now_us) }
+  @trim(tuning, shaft, now_us)
   @stop_if_there(tuning, shaft)
 }
 
@@ -203,9 +197,9 @@ pub fn Run.push(edit self, tuning: Tuning, wheel: Wheel) -> Bool {
 
 // A hand on the wheel calls off any press, heel or push that hasn't started the motor.
 pub fn Run.call_off(edit self, now_us: u32) {
-  claim @continues(old self) and @leaves_foot(old self) and (@cut == old @cut or @cut == :missed)
+  claim @continues(old self) and @leaves_foot(old self) and (@cut == old @cut or @cut is :missed(_))
   claim @position == old @position and @furthest == old @furthest and @horizon == old @horizon
-  claim @blade.coming_out == old @blade.coming_out or @fault() is not none
+  claim @cut.coming_out() == (old @cut).coming_out() or @fault() is not none
   claim @plan.last == old @plan.last or @is_restored_in_time(old self)
 
   match @stage {
@@ -220,12 +214,7 @@ pub fn Run.call_off(edit self, now_us: u32) {
 // Switches everything off. The first fault is the one that's reported.
 pub fn Run.abort(edit self, fault: Fault) {
   if @stage is not :aborted(_) { @stage = :aborted(fault) }
-  if @trimmer() {
-    // A fault may come between two ticks, so the blade is timed from the next.
-    @blade.send_out(Stamp { ms: @duration_ms + 1, us: none })
-    @cut = :missed
-  }
-
+  @cut.break_off(@duration_ms)
   @foot.lower()
   @motor.switch_off()
 }
@@ -239,34 +228,29 @@ fn Run.look_ahead(edit self, tuning: Tuning, shaft: Shaft, now_us: u32) {
 }
 
 fn Run.trim(edit self, tuning: Tuning, shaft: Shaft, now_us: u32) {
-  cut = @cut_at(tuning, shaft)
-  if cut == :missed { return @miss_trim() }
+  // A cut only starts under power, and not while the operator's hands are turning the wheel.
+  may_start = @plan.seam.trim and @motor.is_on() and @position >= @plan.last * turn
+  if @cut is :waiting and not may_start { return }
 
-  sent = Stamp { ms: @duration_ms, us: now_us }
-  if cut == :cutting and not @trimmer() { @blade.send_in(sent) }
-  if cut == :done and @trimmer() { @blade.send_out(sent) }
-  @cut = cut
+  @cut.advance(tuning.settings, shaft, @motor.command, Stamp { ms: @duration_ms, us: now_us })
+  @abort_if_cut_missed()
 }
 
-fn Run.cut_at(self, tuning: Tuning, shaft: Shaft) -> Cut {
-  speed_ahead = tuning.settings.speed_ahead(shaft.speed, @motor.command)
-  next_cut(tuning.settings.trimmer, @cut, shaft.angle, shaft.speed, speed_ahead)
-}
-
-fn Run.miss_trim(edit self) {
-  @abort(:missed_trim)
-  @cut = :missed
+fn Run.abort_if_cut_missed(edit self) {
+  if @cut is :missed(_) { @abort(:missed_trim) }
 }
 
 // Judging the seam.
 
-// Looks for the faults that only the passing of time can show.
+// Looks for the faults that the passing of time can show.
 fn Run.watch_for_faults(edit self, tuning: Tuning, shaft: Shaft) {
-  @judge_reverse(tuning, :tick(@duration_ms))
-  @judge_blade(tuning, :tick(@duration_ms))
+  @judge_solenoids(tuning, :tick(@duration_ms))
+
   has_stalled = @stall.tick(@motor.command, @position, shaft)
   if has_stalled { @abort(:stalled) }
-  if @trimmer() and shaft.speed == 0 { @miss_trim() }
+
+  @cut.tick(shaft, @duration_ms)
+  @abort_if_cut_missed()
 }
 
 // Call this when the reverse solenoid has just been switched.
@@ -280,16 +264,18 @@ fn Run.follow_reverse(edit self, sent_us: u32?) {
   @reverser.follow(switch, command)
 }
 
-fn Run.judge_reverse(edit self, tuning: Tuning, now: Now) {
-  if @reverser.is_idle { return }
-  has_missed = @reverser.judge(@position, now, tuning.settings.reverse_delay_us)
-  if has_missed { @abort(:missed_reverse) }
-}
+// Judges the commands whose delay has passed, by where the shaft has been until now. Most
+// interrupts find none, so this is inline to spare them a call.
+inline fn Run.judge_solenoids(edit self, tuning: Tuning, now: Now) {
+  if not @reverser.is_idle {
+    has_missed = @reverser.judge(@position, now, tuning.settings.reverse_delay_us)
+    if has_missed { @abort(:missed_reverse) }
+  }
 
-fn Run.judge_blade(edit self, tuning: Tuning, now: Now) {
-  if @cut == :waiting { return }
-  has_missed = @blade.judge(tuning.settings.trimmer, @position.floor_mod(turn), now)
-  if has_missed { @miss_trim() }
+  if @cut is not :waiting {
+    @cut.judge_blade(tuning.settings.trimmer, @position.floor_mod(turn), now)
+    @abort_if_cut_missed()
+  }
 }
 
 fn Run.shaft_fault(self, tuning: Tuning, shaft: Shaft, step: Step) -> Fault? {
@@ -333,14 +319,14 @@ fn Run.is_over(self, shaft: Shaft) -> Bool {
     :following | :pausing(_) | :settling(_) | :paused | :ending(_) => false
   }
 
-  has_settled and not @blade.is_coming_out()
+  has_settled and @cut.coming_out() is none
 }
 
 // The outcome of a seam that's over.
 fn Run.outcome(self, tuning: Tuning) -> Outcome {
   if @fault() is some(fault) { return :faulted(fault) }
   if not @rests_at(tuning, @end(tuning)) { return :faulted(:missed_stop) }
-  if @plan.seam.trim and @cut != :done { return :faulted(:missed_trim) }
+  if @plan.seam.trim and @cut is not :done(..) { return :faulted(:missed_trim) }
   if @plan.is_abandoned() { :abandoned } else { :finished }
 }
 
@@ -354,7 +340,7 @@ fn Run.record(self, tuning: Tuning, shaft: Shaft) -> StitchRecord {
     peak_speed: @peak_speed,
     duration_ms: @duration_ms,
     stop_angle: shaft.angle,
-    is_trimmed: @cut == :done,
+    is_trimmed: @cut is :done(..),
   }
 }
 

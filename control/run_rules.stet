@@ -32,10 +32,9 @@ pub spec fn Run.is_sound(self, tuning: Tuning, shaft: Shaft) -> Bool {
     and max(@position, 0) <= @furthest <= @horizon
     and max(@motor.command, @motor.pace) <= tuning.settings.top_speed
     and ((is_safe and shaft.speed > 0) or not @trimmer())
-    and (is_safe or not @blade.is_coming_out() or @stage is :aborted(_))
-    and (@cut is :done | :missed or not @blade.is_coming_out())
+    and (is_safe or @cut.coming_out() is none or @stage is :aborted(_))
     and (@motor.command == 0 or not @is_paused())
-    and (@cut == :waiting or @plan.seam.trim)
+    and (@cut is :waiting or @plan.seam.trim)
     and if @stage is :aborted(_) {
       @motor.command == 0 and not @trimmer() and not @foot.is_lifted
     } else {
@@ -98,9 +97,25 @@ pub spec fn Run.continues(self, before: Run) -> Bool {
   identical(@plan.seam, before.plan.seam) and (before.fault() is none or @fault() == before.fault())
 }
 
-// Only the trimmer's own rule, or a fault, changes the cut.
-spec fn Run.cuts_on(self, before: Run, tuning: Tuning, shaft: Shaft) -> Bool {
-  @cut == before.cut or @cut == :missed or @cut == before.cut_at(tuning, shaft)
+// Whether the cut has got no further, unless it has been missed.
+pub spec fn Run.leaves_cut(self, before: Run) -> Bool {
+  match @cut {
+    :waiting => before.cut is :waiting
+    :cutting(_) => before.cut is :cutting(_)
+    :done(..) => before.cut is :done(..)
+    :missed(_) => true
+  }
+}
+
+// A reading only starts a cut in time for its beginning, and only ends it when it's whole.
+spec fn Run.cuts_in_order(self, before: Run, trimmer: Trimmer, angle: Angle) -> Bool {
+  match (before.cut, @cut) {
+    (:waiting, :cutting(_)) => angle <= trimmer.engage_at + longest_step
+    (:cutting(_), :done(..)) => {
+      angle + travel(trimmer.safe_speed, trimmer.delay_us) >= trimmer.release_at
+    }
+    else => @leaves_cut(before)
+  }
 }
 
 // Whether the foot is as it was, unless a fault has let it go.
@@ -137,11 +152,11 @@ spec fn Run.follows_blade(self, before: Run, tuning: Tuning, now: Now) -> Bool {
   if @fault() is not none { return true }
   if before.trimmer() and not @trimmer() {
     :reading(now_us) = now else return false
-    return @blade.coming_out is some(sent) and sent.ms == @duration_ms and sent.us == now_us
+    return @cut.coming_out() is some(sent) and sent.ms == @duration_ms and sent.us == now_us
   }
 
-  sent = before.blade.coming_out else return true
-  @blade.coming_out == sent or sent.is_due(now, tuning.settings.trimmer.delay_us)
+  sent = before.cut.coming_out() else return true
+  @cut.coming_out() == sent or sent.is_due(now, tuning.settings.trimmer.delay_us)
 }
 
 // The end lock turns back beyond the horizon, or else from the hole that the needle is paused in.

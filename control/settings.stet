@@ -116,27 +116,6 @@ pub fn Settings.stop_angle(self, needle: Needle) -> Angle {
 // The most that the motor's command rises in a tick.
 pub fn Settings.gain_per_ms(self) -> Int { @acceleration / 1000 }
 
-// The most that a shaft in the permitted angles will average during the trimmer's delay. One that's
-// below the creep speed there is still speeding up to it. `motor` is the motor's command.
-pub fn Settings.speed_ahead(self, speed: Speed, motor: Speed) -> Speed {
-  claim speed <= result <= max(speed, @creep_speed)
-
-  if speed == 0 or speed >= @creep_speed { return speed }
-
-  // `speed` is from halfway through the last degree, which took 167 / `speed` ms.
-  ramped = speed + (@gain_per_ms() * 167).ceil_div(2 * speed)
-
-  // After a snag, the shaft may catch up with its command much faster than that rises.
-  caught_up = motor - @gain_per_ms() * @motor_delay_us / 1000
-
-  present = min(max(ramped, caught_up), @creep_speed)
-  (shortfall, gain) = (@creep_speed - present, @gain_per_ms() * @trimmer.delay_us / 1000)
-  if gain <= shortfall { return present + gain / 2 }
-
-  // It's short of the creep speed for `shortfall / gain` of the time, and by `shortfall / 2`.
-  @creep_speed - shortfall * shortfall / (2 * gain)
-}
-
 // The degrees that the shaft turns after the motor is switched off at the creep speed.
 fn Settings.coast(self) -> Int {
   max(travel(@creep_speed, @motor_delay_us), Curve.new(@braking).distance(@creep_speed, 0))

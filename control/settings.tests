@@ -32,10 +32,3 @@ expect Settings { trimmer: Trimmer { safe_speed: 249 } }.problem() == :trimmer_t
 expect Settings { trimmer: Trimmer { delay_us: 20_000 } }.problem() == :no_room_to_trim
 expect Settings { needle_down: 22 }.problem() == :no_room_to_trim
 expect Settings { needle_up: 197 }.problem() == :no_room_to_trim
-
-test "a shaft is expected to speed up as far as the creep speed, and at once after a snag" {
-  (speed, motor, ahead) =
-    each((50, 54, 102), (150, 154, 188), (50, 200, 200), (200, 200, 200), (300, 200, 300))
-  slow = Settings { acceleration: 1000, trimmer: Trimmer { delay_us: 100_000 } }
-  expect slow.speed_ahead(speed, motor) == ahead
-}

@@ -13,7 +13,7 @@ const creep_ms = 100
 pub const longest_step = 4
 
 // The microseconds that a degree takes at one stitch a minute, rounded up.
-const degree_us = 166_667
+pub const degree_us = 166_667
 
 // The sensor's times may be out by this much, from the earliest to the latest.
 pub const most_jitter_us = 10

@@ -159,8 +159,8 @@ pub fn cut_and_record(ready: Driver, pedal: u16, calls: [Call]) -> (Switched, St
 
   for call in calls {
     invariant driver.mode is :running(run)
-      and (run.cut is :waiting | :missed or starts_cut(trimmer, switched.on_at))
-      and (run.cut != :done or ends_cut(trimmer, switched.off_at))
+      and (run.cut is :waiting | :missed(_) or starts_cut(trimmer, switched.on_at))
+      and (run.cut is not :done(..) or ends_cut(trimmer, switched.off_at))
 
     was_on = driver.outputs().trimmer
     if trim_on(edit driver, call) is some(record) { return (switched, record) }
@@ -176,16 +176,15 @@ pub fn cut_and_record(ready: Driver, pedal: u16, calls: [Call]) -> (Switched, St
 fn trim_on(edit driver: Driver, call: Call) -> StitchRecord? {
   claim driver.tuning == old driver.tuning
   claim if old driver.mode is :running(before) and result is some(record) and record.is_trimmed {
-    before.cut == :done
+    before.cut is :done(..)
   }
 
   claim if old driver.mode is :running(before) and result is none {
     trimmer = driver.tuning.settings.trimmer
     driver.mode is :running(after) and match (before.cut, after.cut) {
-      (:waiting, :cutting) => starts_cut(trimmer, driver.angle())
-      (:cutting, :done) => ends_cut(trimmer, driver.angle())
-      (_, :missed) => true
-      else => after.cut == before.cut
+      (:waiting, :cutting(_)) => starts_cut(trimmer, driver.angle())
+      (:cutting(_), :done(..)) => ends_cut(trimmer, driver.angle())
+      else => after.leaves_cut(before)
     }
   }
 

@@ -13,7 +13,7 @@ spec fn BladeWatch.agrees_with(self, driver: Driver) -> Bool {
   command = @command else return true
   :running(run) = driver.mode else return false
   :shaft(_, sent_us) = command else return false
-  sent = run.blade.coming_out else return false
+  sent = run.cut.coming_out() else return false
   sent.us == sent_us and run.duration_ms - sent.ms == @ticks and run.fault() is none
 }
 
@@ -72,7 +72,7 @@ fn withdraw_on(edit driver: Driver, call: Call) {
       and not driver.outputs().trimmer {
     call is :shaft(_, now_us)
       and driver.mode is :running(run)
-      and run.blade.coming_out is some(sent)
+      and run.cut.coming_out() is some(sent)
       and sent.ms == run.duration_ms
       and sent.us == now_us
   } by {
@@ -81,7 +81,7 @@ fn withdraw_on(edit driver: Driver, call: Call) {
 
   claim if old driver.mode is :running(before)
       and driver.status() is not :faulted(_)
-      and before.blade.coming_out is some(sent)
+      and before.cut.coming_out() is some(sent)
       and sent.us is some(sent_us) {
     delay_us = driver.tuning.settings.trimmer.delay_us
     is_due = match call {
@@ -92,7 +92,7 @@ fn withdraw_on(edit driver: Driver, call: Call) {
 
     is_due
       or (driver.mode is :running(run)
-        and run.blade.coming_out == sent
+        and run.cut.coming_out() == sent
         and run.duration_ms == before.duration_ms + if call is :tick(_) { 1 } else { 0 })
   } by {
     cases call
