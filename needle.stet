@@ -288,8 +288,7 @@ pub fn Driver.on_shaft(edit self, reading: u16, now_us: u32) {
   }
 
   step = @shaft.read(angle, now_us)
-  @wheel.read(angle)
-  if step != 0 { @wheel.move_to(angle) }
+  @wheel.read(angle, step)
   if edit @mode is :running(run) {
     run.advance(@tuning, @shaft, step, now_us)
     if @wheel.bars_motor() { run.call_off(now_us) }

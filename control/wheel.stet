@@ -1,6 +1,6 @@
 // Tells from the shaft's movement whether a hand is on the wheel.
 import ./pedal { Pedal }
-import ./shaft { step_between }
+import ./shaft { Step, step_between }
 import ./units { Angle }
 
 // A shaft may get this far from its rest by itself.
@@ -31,29 +31,28 @@ pub fn Wheel.new(angle: Angle) -> Wheel {
 // Whether the motor has to stay off, and a press or a heel counts for nothing.
 pub fn Wheel.bars_motor(self) -> Bool { @state is :in_hand(_) or @awaits_release }
 
-// Takes one of the sensor's readings. The driver's angle can stay the same for three degrees of a
-// hand that turns round, so it's these that show that the hand is still there.
-pub fn Wheel.read(edit self, reading: Angle) {
-  (oldest, previous, latest) = @readings
-  if reading == latest { return }
+// Takes one of the sensor's readings, which has moved the driver's angle by `step`. If that shows a
+// hand, its time starts again.
+pub fn Wheel.read(edit self, reading: Angle, step: Step) {
+  shows_hand = match @state {
+    :driven => false
+    :resting(rest) => step != 0 and step_between(rest, reading).abs() > most_creep
 
-  @readings = (previous, latest, reading)
-  if @state is not :in_hand(_) { return }
-
-  // A hand that turns round crosses the line between two degrees twice. A third time is flicker.
-  is_flicker = reading == previous and latest == oldest and step_between(latest, reading).abs() == 1
-  if not is_flicker { @state = :in_hand(0) }
-}
-
-// Notes that the driver's angle has changed to this one.
-pub fn Wheel.move_to(edit self, angle: Angle) {
-  is_hand = match @state {
-    :driven => return
-    :resting(rest) => step_between(rest, angle).abs() > most_creep
-    :in_hand(_) => true
+    // The driver's angle can stay the same for three degrees of a hand that turns round.
+    :in_hand(_) => step != 0 or @shows_turning(reading)
   }
 
-  if is_hand { @state = :in_hand(0) }
+  if shows_hand { @state = :in_hand(0) }
+
+  (_, previous, latest) = @readings
+  if reading != latest { @readings = (previous, latest, reading) }
+}
+
+// A hand that turns round crosses the line between two degrees twice. A third time is flicker.
+fn Wheel.shows_turning(self, reading: Angle) -> Bool {
+  (oldest, previous, latest) = @readings
+  is_flicker = reading == previous and latest == oldest and step_between(latest, reading).abs() == 1
+  reading != latest and not is_flicker
 }
 
 // Notes that a millisecond has passed.
