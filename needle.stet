@@ -62,7 +62,7 @@ pub type Status = locked | ready | sewing | paused | corner | faulted(Fault)
 
 internal type Mode = locked | ready | running(Run) | faulted(Fault)
 
-// The laws in proved.stet read the fields that are `internal`.
+// The laws, which are in laws/, read the fields that are `internal`.
 pub type Driver {
   internal readonly tuning: Tuning,
   internal readonly next: Plan,
@@ -239,7 +239,8 @@ pub fn Driver.on_tick(edit self, pedal_reading: u16) -> StitchRecord? {
   // No seam ends without a record, and there's no record unless one ends.
   claim (result is not none) == (old @mode is :running(_) and @mode is not :running(_))
 
-  // It loops over the reverse solenoid's four commands, and at most two square roots of 14 steps.
+  // It loops over the reverse solenoid's four commands. It then takes at most two square roots of
+  // 14 steps each, or else makes one pass over the 16 sides for a record.
   claim terminates
   claim never allocates
   claim never frees

@@ -313,13 +313,15 @@ fn Run.rests_at(self, tuning: Tuning, stop: Position) -> Bool {
 // Whether the record can be returned. It waits for the shaft's last stitch, and for the solenoids,
 // since the next seam knows nothing of this one's.
 fn Run.is_over(self, shaft: Shaft) -> Bool {
-  has_settled = match @stage {
-    :landing => shaft.has_stopped_sewing() and @reverser.is_idle
-    :aborted(_) => shaft.has_stopped_sewing(@motor.since_start_ms) and @foot.is_down()
+  may_end = match @stage {
+    :landing => @reverser.is_idle
+
+    // A shaft that the motor had only just started is quiet on its way to its first degree.
+    :aborted(_) => @foot.is_down() and @motor.since_start_ms >= shaft.quiet_needed_ms()
     :following | :pausing(_) | :settling(_) | :paused | :ending(_) => false
   }
 
-  has_settled and @cut.coming_out() is none
+  may_end and shaft.has_stopped_sewing() and @cut.coming_out() is none
 }
 
 // The outcome of a seam that's over.

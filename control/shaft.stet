@@ -54,10 +54,12 @@ pub fn Shaft.new(angle: Angle) -> Shaft { Shaft { angle, moved_at_us: 0, quiet_m
 
 pub fn Shaft.is_still(self) -> Bool { @quiet_ms >= still_ms }
 
-// Whether the shaft is still, and won't creep on into another stitch. Quiet from before the motor
-// started doesn't count, since the shaft may be on its way to its first degree.
-pub fn Shaft.has_stopped_sewing(self, since_start_ms: Int = creep_ms) -> Bool {
-  min(@quiet_ms, since_start_ms) >= if @angle < turn - creep_degrees { still_ms } else { creep_ms }
+// Whether the shaft is still, and won't creep on into another stitch.
+pub fn Shaft.has_stopped_sewing(self) -> Bool { @quiet_ms >= @quiet_needed_ms() }
+
+// How long the sensor has to be quiet at this angle, to show that no other stitch is coming.
+pub fn Shaft.quiet_needed_ms(self) -> Int {
+  if @angle < turn - creep_degrees { still_ms } else { creep_ms }
 }
 
 // Takes a reading, and returns how far the shaft has moved.
