@@ -26,11 +26,18 @@ pub fn Cut.coming_out(self) -> Stamp? {
 }
 
 // Follows a reading of the shaft. `command` is the motor's.
-pub fn Cut.advance(edit self, settings: Settings, shaft: Shaft, command: Speed, now: Stamp) {
+pub fn Cut.advance(
+  edit self,
+  settings: Settings,
+  shaft: Shaft,
+  command: Speed,
+  now_ms: Size,
+  now_us: u32,
+) {
   proved require settings.trimmer.has_room()
 
   ahead = speed_ahead(settings, shaft.speed, command)
-  self = @next(settings.trimmer, shaft.angle, shaft.speed, ahead, now)
+  self = @next(settings.trimmer, shaft.angle, shaft.speed, ahead, now_ms, now_us)
 }
 
 // Notes that a millisecond has passed. A shaft that has stopped gives no reading to end its cut.
@@ -70,7 +77,15 @@ pub fn Cut.judge_blade(edit self, trimmer: Trimmer, angle: Angle, now: Now) {
 
 // What becomes of a cut when the shaft is at this angle and speed, and may average `ahead` during
 // the trimmer's delay.
-fn Cut.next(self, trimmer: Trimmer, angle: Angle, speed: Speed, ahead: Speed, now: Stamp) -> Cut {
+fn Cut.next(
+  self,
+  trimmer: Trimmer,
+  angle: Angle,
+  speed: Speed,
+  ahead: Speed,
+  now_ms: Size,
+  now_us: u32,
+) -> Cut {
   proved require speed <= ahead and trimmer.has_room()
   claim if result is :cutting(_) {
     0 < speed < trimmer.safe_speed
@@ -92,6 +107,7 @@ fn Cut.next(self, trimmer: Trimmer, angle: Angle, speed: Speed, ahead: Speed, no
 
   // A speed of 0 may only mean that none has been measured, so it isn't taken as safe.
   is_safe = speed > 0 and trimmer.permits(angle, speed)
+  sent = Stamp { ms: now_ms, us: now_us }
 
   match self {
     // Before the permitted angles, the shaft may still be braking hard, and `lands_at` is too far.
@@ -102,10 +118,10 @@ fn Cut.next(self, trimmer: Trimmer, angle: Angle, speed: Speed, ahead: Speed, no
     :waiting => {
       // Only the handwheel can take the shaft further into the cut than one reading does.
       is_in_time = angle <= trimmer.engage_at + longest_step and lands_by < trimmer.release_at
-      if is_safe and is_in_time { :cutting(now) } else { :missed(none) }
+      if is_safe and is_in_time { :cutting(sent) } else { :missed(none) }
     }
-    :cutting(_) if not is_safe => broken_off(now.ms)
-    :cutting(going_in) => if lands_at < trimmer.release_at { self } else { :done(going_in, now) }
+    :cutting(_) if not is_safe => broken_off(now_ms)
+    :cutting(going_in) => if lands_at < trimmer.release_at { self } else { :done(going_in, sent) }
 
     // The limits hold until the blade is out, but by then the shaft may stop.
     :done(_, some(coming_out)) if not trimmer.permits(angle, speed) => :missed(coming_out)
@@ -137,7 +153,7 @@ fn speed_ahead(settings: Settings, speed: Speed, command: Speed) -> Speed {
 }
 
 // A cut may be broken off between two ticks, so its blade is timed from the next.
-fn broken_off(now_ms: Int) -> Cut { :missed(Stamp { ms: now_ms + 1, us: none }) }
+fn broken_off(now_ms: Size) -> Cut { :missed(Stamp { ms: now_ms + 1, us: none }) }
 
 fn is_due(command: Stamp?, now: Now, delay_us: Int) -> Bool {
   command is some(sent) and sent.is_due(now, delay_us)

@@ -9,7 +9,7 @@ fn next_phase(phase: Phase, angle: Angle, speed: Speed) -> Phase {
     :missed => :missed(none)
   }
 
-  match cut.next(Trimmer {}, angle, speed, speed, Stamp { ms: 0, us: 0 }) {
+  match cut.next(Trimmer {}, angle, speed, speed, now_ms: 0, now_us: 0) {
     :waiting => :waiting
     :cutting(_) => :cutting
     :done(..) => :done

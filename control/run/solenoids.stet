@@ -20,12 +20,13 @@ fn Run.follow_reverse(edit self, sent_us: u32?) {
   @reverser.follow(switch, command)
 }
 
-fn Run.trim(edit self, tuning: Tuning, shaft: Shaft, now_us: u32) {
+// Most readings come before the cut, so this is inline to spare them a call.
+inline fn Run.trim(edit self, tuning: Tuning, shaft: Shaft, now_us: u32) {
   // A cut only starts under power, and not while the operator's hands are turning the wheel.
   may_start = @plan.seam.trim and @motor.is_on() and @position >= @plan.last * turn
   if @cut is :waiting and not may_start { return }
 
-  @cut.advance(tuning.settings, shaft, @motor.command, Stamp { ms: @duration_ms, us: now_us })
+  @cut.advance(tuning.settings, shaft, @motor.command, @duration_ms, now_us)
   @abort_if_cut_missed()
 }
 
