@@ -315,8 +315,3 @@ pub fn Driver.on_button(edit self) -> Bool {
 
   if edit @mode is :running(run) { run.push(@tuning, @wheel) } else { false }
 }
-
-// Whether the next seams, and any that's being sewn, are this one.
-pub spec fn Driver.is_set_for(self, seam: Seam) -> Bool {
-  @next.seam == seam and if @mode is :running(run) { run.plan.seam == seam } else { true }
-}
