@@ -10,19 +10,6 @@ import ./needle {
   Angle, Delay, Driver, Outputs, Seam, Settings, SideNumber, Speed, Status, StitchRecord, Trimmer,
 }
 
+part laws/terms
 part laws/starting, laws/handling, laws/counting, laws/trimming, laws/feeding, laws/reversing
 part laws/cornering, laws/lifting, laws/pushing, laws/unplugging, laws/withdrawing
-
-pub type Call = tick(u16) | shaft(u16, u32) | button | select(Seam) | clear_fault
-
-fn make_call(edit driver: Driver, call: Call) -> StitchRecord? {
-  match call {
-    :tick(pedal) => return driver.on_tick(pedal)
-    :shaft(reading, now_us) => driver.on_shaft(reading, now_us)
-    :button => _ = driver.on_button()
-    :select(next) => driver.select(next) catch _ {}
-    :clear_fault => _ = driver.clear_fault()
-  }
-
-  none
-}

@@ -1,13 +1,6 @@
 // A seam's count.
 part of proved
 
-// The degrees from a position to the next reading, by the shorter way round.
-spec fn degrees_to(position: Int, reading: Int) -> Int {
-  claim -180 <= result < 180 and (position + result - reading) % 360 == 0
-
-  (reading - position + 180).floor_mod(360) - 180
-}
-
 // Where the readings put a shaft that stood at `start`, in degrees that don't wrap.
 spec fn position(start: Int, calls: [Call]) -> Int {
   last = calls.last() else return start

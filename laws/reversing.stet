@@ -5,17 +5,6 @@ part of proved
 // It's none if the seam ended first.
 pub data Reversal { miss: Int?, status: Status }
 
-// Whether this call shows that the delay has passed since `command`. `ticks` have come since that,
-// with this call, and the first tick after a reading may have come at once.
-fn is_past_delay(command: Call, delay_us: Delay, ticks: Size, call: Call) -> Bool {
-  match (command, call) {
-    (:shaft(_, sent_us), :shaft(0..=359, now_us)) => i32.wrap(now_us -% sent_us) >= delay_us
-    (:shaft(_, _), :tick(_)) => ticks - 1 >= delay_us.ceil_div(1000)
-    (:tick(_), :tick(_)) => ticks >= delay_us.ceil_div(1000)
-    else => false
-  }
-}
-
 // Takes a driver at any moment of a seam, and a call that switches the solenoid on or off without a
 // fault. Follows that command until the first call that's past its delay.
 pub fn follow_command(sewing: Driver, command: Call, calls: [Call]) -> Reversal? {
