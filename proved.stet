@@ -3,6 +3,9 @@
 //
 // The spec functions in laws/ say what a list of calls means. They share no code or constants with
 // the driver, so that one slip can't change both.
+//
+// Each law is a `pub fn` that makes the calls on a real driver. A function whose name begins with
+// `call_` makes one of them, and its claims are the step that the law's proof repeats.
 import ./control/run { Run }
 import ./control/seam { Switch }
 import ./control/shaft { Shaft, is_surely_below }

@@ -62,14 +62,14 @@ pub fn sew_one(ready: Driver, pedal: u16, calls: [Call]) -> (StitchRecord, Size)
         and run.stitches() == passes(start, calls[..at])
     }
 
-    if count_on(edit driver, call) is some(record) { return (record, at) }
+    if call_following_shaft(edit driver, call) is some(record) { return (record, at) }
   }
 
   none
 }
 
-// Makes one call in a seam.
-fn count_on(edit driver: Driver, call: Call) -> StitchRecord? {
+// A seam's position and count move just as the call's reading does, and its record has that count.
+fn call_following_shaft(edit driver: Driver, call: Call) -> StitchRecord? {
   claim if old driver.mode is :running(before) and result is none {
     step = if call is :shaft(reading, _) and reading < 360 {
       degrees_to(before.position, reading)

@@ -38,7 +38,9 @@ pub fn feed_and_record(sewing: Driver, calls: [Call]) -> (Feed, StitchRecord)? {
       and 0 <= run.position - 360 * (stitch - 1) < 70
 
     was_sewing = driver.status() == :sewing
-    if sew_on(edit driver, call) is some(record) { return (Feed { stitch, is_reversed }, record) }
+    if call_moving_end_in_time(edit driver, call) is some(record) {
+      return (Feed { stitch, is_reversed }, record)
+    }
 
     if may_change and call is :tick(_) { is_reversed = driver.outputs().reverse }
 
@@ -54,8 +56,8 @@ pub fn feed_and_record(sewing: Driver, calls: [Call]) -> (Feed, StitchRecord)? {
   none
 }
 
-// Makes one call in a seam.
-fn sew_on(edit driver: Driver, call: Call) -> StitchRecord? {
+// A call only moves a seam's end while there's still time to turn the feed for the end lock.
+fn call_moving_end_in_time(edit driver: Driver, call: Call) -> StitchRecord? {
   claim if old driver.mode is :running(before) and driver.mode is :running(after) {
     after.continues(before) and after.horizon >= before.horizon
   }

@@ -79,8 +79,8 @@ spec fn is_asked_for(driver: Driver, by_press: Bool, by_heel: Bool, by_push: Boo
   run.is_asked_for(by_press, by_heel, by_push)
 }
 
-// Makes one call. Only a press, a heel or a push that isn't void gives the driver a new wish.
-fn wish_on(edit driver: Driver, call: Call) -> StitchRecord? {
+// Only a press, a heel or a push that isn't void gives the driver a new wish to run the motor.
+fn call_needing_operator(edit driver: Driver, call: Call) -> StitchRecord? {
   spec status = (old driver).status()
   claim every press: Bool, heel: Bool, push: Bool {
     counts = not driver.wheel.bars_motor()
@@ -103,7 +103,7 @@ fn Onlooker.watch(edit self, edit driver: Driver, call: Call) {
   claim if (old self).agrees_with(old driver) { @agrees_with(driver) }
 
   (angle, status) = (driver.angle(), driver.status())
-  has_ended = wish_on(edit driver, call) is not none
+  has_ended = call_needing_operator(edit driver, call) is not none
   has_paused = driver.status() is :paused | :corner and status == :sewing and call is :tick(_)
 
   if call is :shaft(reading, _) and reading < 360 { @see_reading(reading) }

@@ -40,7 +40,10 @@ pub fn push_once(before: Driver, calls: [Call]) -> Stitching? {
       continue
     }
 
-    if stitch_on(edit driver, call) is some(stopped_on) { seen.stopped_on = stopped_on }
+    if call_keeping_pushed_stop(edit driver, call) is some(stopped_on) {
+      seen.stopped_on = stopped_on
+    }
+
     seen.fastest = max(seen.fastest, driver.outputs().motor)
     if driver.mode is :running(run) and driver.outputs().motor > 0 {
       seen.driven_on = max(seen.driven_on, run.stitches())
@@ -55,9 +58,9 @@ spec fn stops_on(driver: Driver, stitch: Int) -> Bool {
   run.creeps_to(driver.tuning, stitch)
 }
 
-// Makes one call after the push, and returns the stitch that the shaft is on if that stops the
-// seam.
-fn stitch_on(edit driver: Driver, call: Call) -> Int? {
+// With the pedal released, no call changes the stitch that a push is to stop on. Returns the stitch
+// that the shaft is on, if this call stops the seam.
+fn call_keeping_pushed_stop(edit driver: Driver, call: Call) -> Int? {
   require call is :tick(200..=319) | :shaft(_, _) | :select(_) | :clear_fault
   claim driver.tuning == old driver.tuning
   claim every stitch: Int {

@@ -14,7 +14,7 @@ pub fn follow_command(sewing: Driver, command: Call, calls: [Call]) -> Reversal?
   }
 
   var driver = copy sewing, ticks: Size = 0
-  send(edit driver, command)
+  call_noting_reversal(edit driver, command)
   :running(first) = driver.mode else return none
   if first.fault() is not none or driver.outputs().reverse == sewing.outputs().reverse {
     return none
@@ -30,7 +30,7 @@ pub fn follow_command(sewing: Driver, command: Call, calls: [Call]) -> Reversal?
     miss = run.position - lowest
 
     if call is :tick(_) { ticks += 1 }
-    wait_on(edit driver, call, ticks)
+    call_judging_reversal(edit driver, call, ticks)
     if is_past_delay(command, delay_us, ticks, call) {
       return Reversal { miss, status: driver.status() }
     }
@@ -62,8 +62,8 @@ spec fn Sent.is_followed(self, driver: Driver, ticks: Int) -> Bool {
   is_timed and run.duration_ms - pending.sent.ms == ticks and pending.aim == @lowest
 }
 
-// Makes a call that may switch the solenoid.
-fn send(edit driver: Driver, call: Call) {
+// If a call switches the solenoid, the driver keeps that command to judge it.
+fn call_noting_reversal(edit driver: Driver, call: Call) {
   claim if driver.mode is :running(run) and run.reverse() != (old driver).outputs().reverse {
     sent_by(call, run).is_followed(driver, 0)
   }
@@ -71,8 +71,9 @@ fn send(edit driver: Driver, call: Call) {
   _ = make_call(edit driver, call)
 }
 
-// Makes a call while a command is on its way. `ticks` have come since the command, with this call.
-fn wait_on(edit driver: Driver, call: Call, ticks: Size) {
+// The driver keeps a command until its delay has passed, and a miss is then a fault. `ticks` have
+// come since the command, with this call.
+fn call_judging_reversal(edit driver: Driver, call: Call, ticks: Size) {
   require driver.mode is :running(_)
   spec ticks_before = if call is :tick(_) { ticks - 1 } else { ticks }
 

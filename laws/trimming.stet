@@ -75,7 +75,7 @@ pub fn is_trimming(settings: Settings, seam: Seam, angle: Angle, calls: [Call]) 
     invariant 0 <= last_angle(angle, calls[..at]) < 360
     invariant has_measured(driver.shaft, last_movement(angle, calls[..at]))
 
-    measure_on(edit driver, call)
+    call_measuring_movement(edit driver, call)
   }
 
   proof below_despite_jitter(
@@ -86,8 +86,8 @@ pub fn is_trimming(settings: Settings, seam: Seam, angle: Angle, calls: [Call]) 
   driver.outputs().trimmer
 }
 
-// Makes one call, which the driver measures as the readings do.
-fn measure_on(edit driver: Driver, call: Call) {
+// The driver measures the shaft's movement as the readings show it.
+fn call_measuring_movement(edit driver: Driver, call: Call) {
   claim driver.tuning == old driver.tuning
   claim every movement: Movement {
     if has_measured(old driver.shaft, movement) { has_measured(driver.shaft, movement.after(call)) }
@@ -163,7 +163,7 @@ pub fn cut_and_record(ready: Driver, pedal: u16, calls: [Call]) -> (Switched, St
       and (run.cut is not :done(..) or ends_cut(trimmer, switched.off_at))
 
     was_on = driver.outputs().trimmer
-    if trim_on(edit driver, call) is some(record) { return (switched, record) }
+    if call_cutting_in_order(edit driver, call) is some(record) { return (switched, record) }
 
     if driver.outputs().trimmer and not was_on { switched = Switched { on_at: driver.angle() } }
     if was_on and not driver.outputs().trimmer { switched.off_at = driver.angle() }
@@ -172,8 +172,8 @@ pub fn cut_and_record(ready: Driver, pedal: u16, calls: [Call]) -> (Switched, St
   none
 }
 
-// Makes one call in a seam.
-fn trim_on(edit driver: Driver, call: Call) -> StitchRecord? {
+// A call only starts a cut in time and only ends a whole one, or else the cut is missed.
+fn call_cutting_in_order(edit driver: Driver, call: Call) -> StitchRecord? {
   claim driver.tuning == old driver.tuning
   claim if old driver.mode is :running(before) and result is some(record) and record.is_trimmed {
     before.cut is :done(..)

@@ -21,7 +21,7 @@ fn BladeWatch.watch(edit self, edit driver: Driver, call: Call) {
   claim if (old self).agrees_with(old driver) { @agrees_with(driver) }
 
   (was_on, delay_us) = (driver.outputs().trimmer, driver.tuning.settings.trimmer.delay_us)
-  withdraw_on(edit driver, call)
+  call_following_blade(edit driver, call)
 
   if @command is some(command) {
     if call is :tick(_) { @ticks += 1 }
@@ -63,8 +63,8 @@ pub fn is_withdrawing(settings: Settings, seam: Seam, angle: Angle, calls: [Call
   blade.command is not none
 }
 
-// Makes one call while the trimmer may be on, or its blade in.
-fn withdraw_on(edit driver: Driver, call: Call) {
+// Short of a fault, the driver keeps the command that switches the trimmer off until it's due.
+fn call_following_blade(edit driver: Driver, call: Call) {
   claim driver.tuning == old driver.tuning
   claim if old driver.mode is :running(before)
       and driver.status() is not :faulted(_)
@@ -98,5 +98,5 @@ fn withdraw_on(edit driver: Driver, call: Call) {
     cases call
   }
 
-  measure_on(edit driver, call)
+  call_measuring_movement(edit driver, call)
 }
