@@ -13,6 +13,6 @@ import ./needle {
   Angle, Delay, Driver, Outputs, Seam, Settings, SideNumber, Speed, Status, StitchRecord, Trimmer,
 }
 
-part laws/terms
-part laws/starting, laws/handling, laws/counting, laws/trimming, laws/feeding, laws/reversing
-part laws/cornering, laws/lifting, laws/pushing, laws/unplugging, laws/withdrawing
+part laws/terms, laws/movement
+part laws/starting, laws/unplugging, laws/handling, laws/pushing, laws/counting, laws/cornering
+part laws/trimming, laws/cutting, laws/feeding, laws/reversing, laws/lifting

@@ -30,13 +30,13 @@ test "the law of the count covers a finished seam" {
 test "the law of the trimmer covers a cut, which ends when the readings stop" {
   (quiet_ms, is_on) = each((0, true), (9, true), (10, false))
   calls = first_calls + turning(240, 8 * 360 + 100) + standing(quiet_ms)
-  expect is_trimming(Settings {}, hem, 240, calls) == is_on
+  expect watch_blade(Settings {}, hem, 240, calls).1.trimmer == is_on
 }
 
 test "the law of the blade covers the 12 ms after the trimmer goes off at 178 degrees" {
   (angle, is_covered) = each((177, false), (178, true), (189, true), (190, false))
   calls = first_calls + turning(240, 8 * 360 + angle)
-  expect is_withdrawing(Settings {}, hem, 240, calls) == is_covered
+  expect watch_blade(Settings {}, hem, 240, calls).0.is_withdrawing() == is_covered
 }
 
 test "the law of the feed covers each stitch of a locked seam" {

@@ -1,192 +1,111 @@
-// The trimmer's limits, in terms of the sensor's readings and their times.
+// The trimmer's limits, from when it's switched on until its blade is out.
 part of proved
 
-// A reading, and the number of ticks since.
-spec data Reading { angle: Int, at_us: Int, age_ms: Int }
-
-// The last two readings that showed movement. The same angle again, or one degree back, doesn't.
-// But after a standstill, a step is timed from any recent reading of the same angle `again`.
-spec data Movement { from: Reading, to: Reading, again: Reading }
-
-spec fn last_movement(start: Int, calls: [Call]) -> Movement {
-  // Nothing was timed at power-on, so that angle counts as too old to give a speed.
-  at_power_on = Reading { angle: start, at_us: 0, age_ms: 10 }
-  last = calls.last()
-    else return Movement { from: at_power_on, to: at_power_on, again: at_power_on }
-  last_movement(start, calls[..calls.size - 1]).after(last)
+// What an onlooker can tell of the blade from the trimmer's output and the calls.
+pub data BladeWatch {
+  // The call that switched the trimmer off, until its delay has passed or there's been a fault.
+  command: Call? = none,
+  ticks: Size = 0,
 }
 
-spec fn Movement.after(self, call: Call) -> Movement {
-  match call {
-    :tick(_) => Movement { from: @from.aged(), to: @to.aged(), again: @again.aged() }
-    :shaft(angle, at_us) if angle == @to.angle => {
-      Movement { ..self, again: Reading { angle, at_us, age_ms: 0 } }
-    }
-    :shaft(angle, at_us) if angle < 360 and degrees_to(@to.angle, angle) != -1 => {
-      from = if @again.age_ms < 10 <= @to.age_ms { @again } else { @to }
-      Movement { ..self, from, to: Reading { angle, at_us, age_ms: 0 } }
-    }
-    else => self
+pub fn BladeWatch.is_withdrawing(self) -> Bool { @command is not none }
+
+// The driver is still following that command.
+spec fn BladeWatch.agrees_with(self, driver: Driver) -> Bool {
+  command = @command else return true
+  :running(run) = driver.mode else return false
+  :shaft(_, sent_us) = command else return false
+  sent = run.cut.coming_out() else return false
+  sent.us == sent_us and run.duration_ms - sent.ms == @ticks and run.fault() is none
+}
+
+fn BladeWatch.watch(edit self, edit driver: Driver, call: Call) {
+  claim if (old self).agrees_with(old driver) { @agrees_with(driver) }
+
+  (was_on, delay_us) = (driver.outputs().trimmer, driver.tuning.settings.trimmer.delay_us)
+  call_following_blade(edit driver, call)
+
+  if @command is some(command) {
+    if call is :tick(_) { @ticks += 1 }
+    if is_past_delay(command, delay_us, @ticks, call) { @command = none }
   }
+
+  if was_on and not driver.outputs().trimmer { self = BladeWatch { command: call } }
+  if driver.status() is :faulted(_) { @command = none }
 }
 
-spec fn Reading.aged(self) -> Reading { Reading { ..self, age_ms: @age_ms + 1 } }
+// Returns what the onlooker has seen, and the outputs. The calls may end anywhere.
+pub fn watch_blade(
+  settings: Settings,
+  seam: Seam,
+  angle: Angle,
+  calls: [Call],
+) -> (BladeWatch, Outputs) {
+  spec movement = last_movement(angle, calls)
 
-spec fn Movement.degrees(self) -> Int { degrees_to(@from.angle, @to.angle) }
-
-// The timer may have wrapped. This is negative if the times are out of order.
-spec fn Movement.took_us(self) -> Int {
-  (@to.at_us - @from.at_us + (1 << 31)).floor_mod(1 << 32) - (1 << 31)
-}
-
-spec fn Movement.is_recent(self) -> Bool { @to.age_ms < 10 and @from.age_ms - @to.age_ms < 10 }
-
-spec fn Movement.is_turning(self) -> Bool { @is_recent() and @degrees() > 0 }
-
-// Whether it was forward and below `limit`, even if 10 microseconds of its time were jitter. A
-// stitch a minute is 360 degrees in 60 million microseconds.
-spec fn Movement.is_below(self, limit: Int) -> Bool {
-  @degrees() > 0 and @degrees() * 60_000_000 < limit * 360 * (@took_us() - 10)
-}
-
-spec fn last_angle(start: Int, calls: [Call]) -> Int {
-  last = calls.last() else return start
-  if last is :shaft(angle, _) and angle < 360 {
-    angle
-  } else {
-    last_angle(start, calls[..calls.size - 1])
-  }
-}
-
-// Whether the trimmer is on after these calls, which may end anywhere.
-pub fn is_trimming(settings: Settings, seam: Seam, angle: Angle, calls: [Call]) -> Bool {
-  claim if succeeds and result {
+  // While the trimmer is on, or its blade is on the way out, the shaft is in the permitted angles.
+  claim if succeeds and (result.1.trimmer or result.0.is_withdrawing()) {
     settings.trimmer.permitted_from <= last_angle(angle, calls) <= settings.trimmer.permitted_to
   }
 
-  claim if succeeds and result {
-    movement = last_movement(angle, calls)
+  // While it's on, the shaft is turning forward below the safe speed.
+  claim if succeeds and result.1.trimmer {
     movement.is_recent() and movement.is_below(settings.trimmer.safe_speed)
   }
 
-  var driver = Driver(settings, seam, angle)
+  // While the blade is on the way out, the shaft may also have stopped.
+  claim if succeeds and result.0.is_withdrawing() {
+    not movement.is_turning() or movement.is_below(settings.trimmer.safe_speed)
+  }
+
+  var driver = Driver(settings, seam, angle), blade = BladeWatch {}
   for at, call in calls {
+    invariant blade.agrees_with(driver) and driver.tuning.settings == settings
     invariant -1 <= degrees_to(driver.angle(), last_angle(angle, calls[..at])) <= 0
     invariant 0 <= last_angle(angle, calls[..at]) < 360
     invariant has_measured(driver.shaft, last_movement(angle, calls[..at]))
 
-    call_measuring_movement(edit driver, call)
+    blade.watch(edit driver, call)
   }
 
-  proof below_despite_jitter(
-    last_movement(angle, calls),
-    driver.shaft.speed,
-    settings.trimmer.safe_speed,
-  )
-  driver.outputs().trimmer
+  proof below_despite_jitter(movement, driver.shaft.speed, settings.trimmer.safe_speed)
+  (blade, driver.outputs())
 }
 
-// The driver measures the shaft's movement as the readings show it.
-fn call_measuring_movement(edit driver: Driver, call: Call) {
+// Short of a fault, the driver keeps the command that switches the trimmer off until it's due.
+fn call_following_blade(edit driver: Driver, call: Call) {
   claim driver.tuning == old driver.tuning
-  claim every movement: Movement {
-    if has_measured(old driver.shaft, movement) { has_measured(driver.shaft, movement.after(call)) }
+  claim if old driver.mode is :running(before)
+      and driver.status() is not :faulted(_)
+      and before.trimmer()
+      and not driver.outputs().trimmer {
+    call is :shaft(_, now_us)
+      and driver.mode is :running(run)
+      and run.cut.coming_out() is some(sent)
+      and sent.ms == run.duration_ms
+      and sent.us == now_us
+  } by {
+    cases call
   }
 
-  _ = make_call(edit driver, call)
-}
-
-// The shaft's state is that of this movement, and any speed that it has is no lower than the
-// movement's.
-spec fn has_measured(shaft: Shaft, movement: Movement) -> Bool {
-  shaft.angle == movement.to.angle
-    and shaft.moved_at_us == movement.to.at_us
-    and min(shaft.quiet_ms, 10) == min(movement.to.age_ms, 10)
-    and shaft.returned_at_us == movement.again.at_us
-    and shaft.returned_ms == min(movement.again.age_ms, 10)
-    and (movement.again.angle == movement.to.angle or movement.again.age_ms >= movement.to.age_ms)
-    and (shaft.speed > 0) == movement.is_turning()
-    and (shaft.speed == 0 or is_at_most(movement, shaft.speed))
-}
-
-spec fn is_at_most(movement: Movement, speed: Int) -> Bool {
-  movement.degrees() > 0
-    and (speed == 12_000 or speed * movement.took_us() >= movement.degrees() * 166_667)
-}
-
-proof fn below_despite_jitter(movement: Movement, speed: Speed, limit: Speed) {
-  claim if speed > 0 and is_at_most(movement, speed) and is_surely_below(speed, limit) {
-    movement.is_below(limit)
-  }
-
-  if speed > 0 and is_at_most(movement, speed) and is_surely_below(speed, limit) {
-    (degrees, least_us) = (movement.degrees(), movement.took_us() - 10)
-    room = 166_667 - 10 * speed
-
-    // `limit * room` is over `speed * 166_667`, and then the speed cancels out.
-    prove limit * speed * least_us >= limit * degrees * room
-  }
-}
-
-// The driver's angles when the trimmer was last switched on, and off.
-pub data Switched { on_at: Angle? = none, off_at: Angle? = none }
-
-// In time for the blade to go in, or at most one reading's 4 degrees late.
-spec fn starts_cut(trimmer: Trimmer, angle: Angle?) -> Bool {
-  angle is some(at) and at <= trimmer.engage_at + 4
-}
-
-// No sooner than the blade should come out, less its delay at the safe speed.
-spec fn ends_cut(trimmer: Trimmer, angle: Angle?) -> Bool {
-  advance = (trimmer.safe_speed * 360 * trimmer.delay_us + 30_000_000) / 60_000_000
-  angle is some(at) and at + advance >= trimmer.release_at
-}
-
-// Takes any driver that's ready, and gives it a tick that starts a seam. Returns what the trimmer
-// did in that seam, and the seam's record.
-pub fn cut_and_record(ready: Driver, pedal: u16, calls: [Call]) -> (Switched, StitchRecord)? {
-  require ready.status() == :ready
-  spec trimmer = ready.tuning.settings.trimmer
-
-  // A record only says that the thread was trimmed if the trimmer made a whole cut.
-  claim if result is some((switched, record)) and record.is_trimmed {
-    starts_cut(trimmer, switched.on_at) and ends_cut(trimmer, switched.off_at)
-  }
-
-  var driver = copy ready, switched = Switched {}
-  _ = driver.on_tick(pedal)
-  if driver.status() != :sewing { return none }
-
-  for call in calls {
-    invariant driver.mode is :running(run)
-      and (run.cut is :waiting | :missed(_) or starts_cut(trimmer, switched.on_at))
-      and (run.cut is not :done(..) or ends_cut(trimmer, switched.off_at))
-
-    was_on = driver.outputs().trimmer
-    if call_cutting_in_order(edit driver, call) is some(record) { return (switched, record) }
-
-    if driver.outputs().trimmer and not was_on { switched = Switched { on_at: driver.angle() } }
-    if was_on and not driver.outputs().trimmer { switched.off_at = driver.angle() }
-  }
-
-  none
-}
-
-// A call only starts a cut in time and only ends a whole one, or else the cut is missed.
-fn call_cutting_in_order(edit driver: Driver, call: Call) -> StitchRecord? {
-  claim driver.tuning == old driver.tuning
-  claim if old driver.mode is :running(before) and result is some(record) and record.is_trimmed {
-    before.cut is :done(..)
-  }
-
-  claim if old driver.mode is :running(before) and result is none {
-    trimmer = driver.tuning.settings.trimmer
-    driver.mode is :running(after) and match (before.cut, after.cut) {
-      (:waiting, :cutting(_)) => starts_cut(trimmer, driver.angle())
-      (:cutting(_), :done(..)) => ends_cut(trimmer, driver.angle())
-      else => after.leaves_cut(before)
+  claim if old driver.mode is :running(before)
+      and driver.status() is not :faulted(_)
+      and before.cut.coming_out() is some(sent)
+      and sent.us is some(sent_us) {
+    delay_us = driver.tuning.settings.trimmer.delay_us
+    is_due = match call {
+      :tick(_) => before.duration_ms - sent.ms >= delay_us.ceil_div(1000)
+      :shaft(0..=359, now_us) => i32.wrap(now_us -% sent_us) >= delay_us
+      else => false
     }
+
+    is_due
+      or (driver.mode is :running(run)
+        and run.cut.coming_out() == sent
+        and run.duration_ms == before.duration_ms + if call is :tick(_) { 1 } else { 0 })
+  } by {
+    cases call
   }
 
-  make_call(edit driver, call)
+  call_measuring_movement(edit driver, call)
 }

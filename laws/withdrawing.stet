@@ -1,102 +1,0 @@
-// The trimmer's limits, from when it's switched off until its blade is out.
-part of proved
-
-// What an onlooker can tell of the blade from the trimmer's output and the calls.
-pub data BladeWatch {
-  // The call that switched the trimmer off, until its delay has passed or there's been a fault.
-  command: Call? = none,
-  ticks: Size = 0,
-}
-
-// The driver is still following that command.
-spec fn BladeWatch.agrees_with(self, driver: Driver) -> Bool {
-  command = @command else return true
-  :running(run) = driver.mode else return false
-  :shaft(_, sent_us) = command else return false
-  sent = run.cut.coming_out() else return false
-  sent.us == sent_us and run.duration_ms - sent.ms == @ticks and run.fault() is none
-}
-
-fn BladeWatch.watch(edit self, edit driver: Driver, call: Call) {
-  claim if (old self).agrees_with(old driver) { @agrees_with(driver) }
-
-  (was_on, delay_us) = (driver.outputs().trimmer, driver.tuning.settings.trimmer.delay_us)
-  call_following_blade(edit driver, call)
-
-  if @command is some(command) {
-    if call is :tick(_) { @ticks += 1 }
-    if is_past_delay(command, delay_us, @ticks, call) { @command = none }
-  }
-
-  if was_on and not driver.outputs().trimmer { self = BladeWatch { command: call } }
-  if driver.status() is :faulted(_) { @command = none }
-}
-
-// Whether the blade is on its way out after these calls, and there's been no fault since the
-// trimmer was on. The calls may end anywhere.
-pub fn is_withdrawing(settings: Settings, seam: Seam, angle: Angle, calls: [Call]) -> Bool {
-  claim if succeeds and result {
-    settings.trimmer.permitted_from <= last_angle(angle, calls) <= settings.trimmer.permitted_to
-  }
-
-  // The shaft may have stopped by now.
-  claim if succeeds and result {
-    movement = last_movement(angle, calls)
-    not movement.is_turning() or movement.is_below(settings.trimmer.safe_speed)
-  }
-
-  var driver = Driver(settings, seam, angle), blade = BladeWatch {}
-  for at, call in calls {
-    invariant blade.agrees_with(driver) and driver.tuning.settings == settings
-    invariant -1 <= degrees_to(driver.angle(), last_angle(angle, calls[..at])) <= 0
-    invariant 0 <= last_angle(angle, calls[..at]) < 360
-    invariant has_measured(driver.shaft, last_movement(angle, calls[..at]))
-
-    blade.watch(edit driver, call)
-  }
-
-  proof below_despite_jitter(
-    last_movement(angle, calls),
-    driver.shaft.speed,
-    settings.trimmer.safe_speed,
-  )
-  blade.command is not none
-}
-
-// Short of a fault, the driver keeps the command that switches the trimmer off until it's due.
-fn call_following_blade(edit driver: Driver, call: Call) {
-  claim driver.tuning == old driver.tuning
-  claim if old driver.mode is :running(before)
-      and driver.status() is not :faulted(_)
-      and before.trimmer()
-      and not driver.outputs().trimmer {
-    call is :shaft(_, now_us)
-      and driver.mode is :running(run)
-      and run.cut.coming_out() is some(sent)
-      and sent.ms == run.duration_ms
-      and sent.us == now_us
-  } by {
-    cases call
-  }
-
-  claim if old driver.mode is :running(before)
-      and driver.status() is not :faulted(_)
-      and before.cut.coming_out() is some(sent)
-      and sent.us is some(sent_us) {
-    delay_us = driver.tuning.settings.trimmer.delay_us
-    is_due = match call {
-      :tick(_) => before.duration_ms - sent.ms >= delay_us.ceil_div(1000)
-      :shaft(0..=359, now_us) => i32.wrap(now_us -% sent_us) >= delay_us
-      else => false
-    }
-
-    is_due
-      or (driver.mode is :running(run)
-        and run.cut.coming_out() == sent
-        and run.duration_ms == before.duration_ms + if call is :tick(_) { 1 } else { 0 })
-  } by {
-    cases call
-  }
-
-  call_measuring_movement(edit driver, call)
-}
