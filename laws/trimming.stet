@@ -10,13 +10,17 @@ pub data BladeWatch {
 
 pub fn BladeWatch.is_withdrawing(self) -> Bool { @command is not none }
 
-// The driver is still following that command.
 spec fn BladeWatch.agrees_with(self, driver: Driver) -> Bool {
   command = @command else return true
+  follows_blade(driver, command, @ticks)
+}
+
+// Whether the driver has no fault, and still keeps this command, which came `ticks` ago.
+spec fn follows_blade(driver: Driver, command: Call, ticks: Int) -> Bool {
   :running(run) = driver.mode else return false
   :shaft(_, sent_us) = command else return false
   sent = run.cut.coming_out() else return false
-  sent.us == sent_us and run.duration_ms - sent.ms == @ticks and run.fault() is none
+  sent.us == sent_us and run.duration_ms - sent.ms == ticks and run.fault() is none
 }
 
 fn BladeWatch.watch(edit self, edit driver: Driver, call: Call) {
@@ -75,34 +79,18 @@ pub fn watch_blade(
 // Short of a fault, the driver keeps the command that switches the trimmer off until it's due.
 fn call_following_blade(edit driver: Driver, call: Call) {
   claim driver.tuning == old driver.tuning
-  claim if old driver.mode is :running(before)
-      and driver.status() is not :faulted(_)
-      and before.trimmer()
-      and not driver.outputs().trimmer {
-    call is :shaft(_, now_us)
-      and driver.mode is :running(run)
-      and run.cut.coming_out() is some(sent)
-      and sent.ms == run.duration_ms
-      and sent.us == now_us
+  claim if (old driver).outputs().trimmer and not driver.outputs().trimmer {
+    driver.status() is :faulted(_) or follows_blade(driver, call, 0)
   } by {
     cases call
   }
 
-  claim if old driver.mode is :running(before)
-      and driver.status() is not :faulted(_)
-      and before.cut.coming_out() is some(sent)
-      and sent.us is some(sent_us) {
-    delay_us = driver.tuning.settings.trimmer.delay_us
-    is_due = match call {
-      :tick(_) => before.duration_ms - sent.ms >= delay_us.ceil_div(1000)
-      :shaft(0..=359, now_us) => i32.wrap(now_us -% sent_us) >= delay_us
-      else => false
+  claim every command: Call, ticks: Size {
+    if follows_blade(old driver, command, if call is :tick(_) { ticks - 1 } else { ticks }) {
+      driver.status() is :faulted(_)
+        or is_past_delay(command, driver.tuning.settings.trimmer.delay_us, ticks, call)
+        or follows_blade(driver, command, ticks)
     }
-
-    is_due
-      or (driver.mode is :running(run)
-        and run.cut.coming_out() == sent
-        and run.duration_ms == before.duration_ms + if call is :tick(_) { 1 } else { 0 })
   } by {
     cases call
   }
