@@ -126,6 +126,15 @@ pub fn Run.tick(
     (old self).fault() is none and @position / turn == old @plan.last
   }
 
+  // It takes a press to leave a corner, once the pedal has been at rest there.
+  claim if @plan.side != old @plan.side {
+    @has_left_corner(old self) and old @may_leave_corner and pedal.band() == :pressed
+  }
+
+  claim if @may_leave_corner and not old @may_leave_corner {
+    @is_at_corner() and pedal.is_at_rest()
+  }
+
   // Only a press or a heel that counts can give the seam a new wish to run the motor.
   spec is_barred = old wheel.bars_motor()
   spec wish = if is_barred { :released } else { pedal.band() }
@@ -163,6 +172,7 @@ pub fn Run.advance(edit self, tuning: Tuning, shaft: Shaft, step: Step, now_us: 
   claim if @stage is :ending(_) { @stage == old @stage }
   claim @keeps_reversals(old self, tuning, :reading(now_us))
   claim @follows_blade(old self, tuning, :reading(now_us))
+  claim @stays_on_side(old self) or @has_left_corner(old self)
   claim step.abs() <= longest_step or @fault() is not none
   claim every press: Bool, heel: Bool, push: Bool {
     if (old self).is_asked_for(press, heel, push) { @is_asked_for(press, heel, push) }
@@ -204,6 +214,7 @@ pub fn Run.call_off(edit self, now_us: u32) {
   claim @position == old @position and @furthest == old @furthest and @horizon == old @horizon
   claim @cut.coming_out() == (old @cut).coming_out() or @fault() is not none
   claim @plan.last == old @plan.last or @is_restored_in_time(old self)
+  claim @stays_on_side(old self)
 
   match @stage {
     :ending(:heel) => @take_back_heel(now_us)

@@ -19,7 +19,7 @@ fn Passage.after(self, edit driver: Driver, side: SideNumber, call: Call) -> Pas
   claim if @agrees_with(old driver, side) { result.agrees_with(driver, side) }
 
   was_there = is_at_corner(driver, side)
-  _ = make_call(edit driver, call)
+  call_keeping_to_side(edit driver, call)
   is_there = is_at_corner(driver, side)
 
   match (self, call) {
@@ -34,6 +34,27 @@ fn Passage.after(self, edit driver: Driver, side: SideNumber, call: Call) -> Pas
 
 fn is_at_corner(driver: Driver, side: SideNumber) -> Bool {
   driver.status() == :corner and driver.progress()?.side == side
+}
+
+// A seam only goes on from a corner by the wheel, or by a press once the pedal has rested there.
+fn call_keeping_to_side(edit driver: Driver, call: Call) {
+  claim if old driver.mode is :running(before)
+      and driver.mode is :running(after)
+      and after.plan.side != before.plan.side {
+    after.has_left_corner(before)
+      and (call is :shaft(_, _) or (call is :tick(320..=991) and before.may_leave_corner))
+  } by {
+    cases call
+  }
+
+  claim if old driver.mode is :running(before)
+      and driver.mode is :running(after)
+      and after.may_leave_corner
+      and not before.may_leave_corner {
+    call is :tick(_) and after.is_at_corner() and driver.pedal.is_at_rest()
+  }
+
+  _ = make_call(edit driver, call)
 }
 
 // Takes any driver that's ready, and gives it a tick that starts a seam. Returns what was seen at

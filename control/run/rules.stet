@@ -97,6 +97,14 @@ pub spec fn Run.continues(self, before: Run) -> Bool {
   identical(@plan.seam, before.plan.seam) and (before.fault() is none or @fault() == before.fault())
 }
 
+pub spec fn Run.stays_on_side(self, before: Run) -> Bool {
+  @plan.side == before.plan.side and @may_leave_corner == before.may_leave_corner
+}
+
+pub spec fn Run.has_left_corner(self, before: Run) -> Bool {
+  before.is_at_corner() and @plan.side == before.plan.side + 1 and not @may_leave_corner
+}
+
 // Whether the cut has got no further, unless it has been missed.
 pub spec fn Run.leaves_cut(self, before: Run) -> Bool {
   match @cut {
