@@ -2,7 +2,7 @@
 import ../needle { Driver, Needle, Seam, Settings, Trimmer }
 import ../simulator { Machine, Mechanics, floored, heeled, released }
 import ./models { Grade, degrees_in }
-import ./rig { has_cut, most_jitter_us, only_record, trimmed_safely }
+import ./rig { come_to_rest, has_cut, most_jitter_us, only_record, trimmed_safely }
 
 // For `lead`, `cut` and `room`, 0 is about the least that's accepted.
 data Cutter {
@@ -57,7 +57,7 @@ fn Cutter.paused(self, seam: Seam) -> Machine {
   var machine = Machine(Driver(settings, seam, starts_at), mechanics)
   machine.hold(released, 50ms)
   machine.hold(floored, 6ms)
-  while machine.driver.status() == :sewing { machine.hold(released, 1ms) }
+  come_to_rest(edit machine)
   expect machine.driver.status() == :paused and machine.stitches == 1
   machine
 }

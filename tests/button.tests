@@ -1,13 +1,9 @@
 // The button for one more stitch.
 import ../needle { Needle, Progress, Seam }
 import ../simulator { Machine, floored, heeled, released }
-import ./rig { at_corner, counted, only_record, pattern, pause, ready, rests_near }
-
-fn paused(seam: Seam = Seam {}) -> Machine {
-  var machine = ready(seam)
-  machine.hold(released, 50ms)
-  pause(edit machine)
-  machine
+import ./rig {
+  at_corner, come_to_rest, counted, hold_until_coasting, only_record, pattern, pause, paused, ready,
+  rests_near,
 }
 
 fn is_paused_on(machine: Machine, stitch: Int) -> Bool {
@@ -220,10 +216,10 @@ test "past a corner, a push isn't taken while the foot is up or still falling" {
 test "a push isn't taken while a kept heel is about to end the seam" {
   var machine = ready(Seam { end_lock: 1 })
   machine.hold(floored, 30ms)
-  while machine.driver.outputs().motor > 0 { machine.hold(released, 1ms) }
+  hold_until_coasting(edit machine, released)
   machine.hold(heeled, 5ms)
-  while machine.driver.status() != :paused { machine.hold(released, 1ms) }
-  expect not machine.driver.on_button()
+  come_to_rest(edit machine)
+  expect machine.driver.status() == :paused and not machine.driver.on_button()
 
   machine.hold(released, 1s)
   expect only_record(machine).outcome == :finished and machine.cloth == "><>"

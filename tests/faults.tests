@@ -1,18 +1,10 @@
 import ../needle { Driver, Fault, Outputs, Seam, Settings }
 import ../simulator { Machine, Mechanics, Trouble, barely_pressed, floored, heeled, released }
-import ./rig { at_corner, counted, only_record, pause, ready, rests_near }
+import ./rig { at_corner, counted, hold_until_coasting, only_record, paused, ready, rests_near }
 
 fn sewing() -> Machine {
   var machine = ready(Seam { stitches: 100 })
   machine.hold(floored, 400ms)
-  machine
-}
-
-fn paused(count: Int) -> Machine {
-  var machine = ready(Seam { stitches: count })
-  machine.hold(floored, 30ms)
-  machine.hold(released, 200ms)
-  expect machine.stitches == 1 and machine.driver.status() == :paused
   machine
 }
 
@@ -96,7 +88,7 @@ test "a sensor that dies as a worn brake overruns the end doesn't make that a st
   braking = each(18_000.0, 20_000.0, 22_000.0, 24_000.0)
   var machine = ready(Seam { stitches: 40 }, mechanics: Mechanics { braking })
   machine.hold(floored, 10ms)
-  while machine.driver.outputs().motor > 0 { machine.hold(floored, 1ms) }
+  hold_until_coasting(edit machine, floored)
   machine.trouble = :dead_sensor
   machine.hold(floored, 1s)
   expect machine.stitches > 40 and only_record(machine).outcome == :faulted(:missed_stop)
@@ -105,7 +97,7 @@ test "a sensor that dies as a worn brake overruns the end doesn't make that a st
 test "a stitch that the shaft creeps into, after it seems still, is a fault and is counted" {
   var machine = ready(Seam { stitches: 3, needle: :up }, Settings { needle_up: each(240, 351) })
   machine.hold(floored, 10ms)
-  while machine.driver.outputs().motor > 0 { machine.hold(floored, 1ms) }
+  hold_until_coasting(edit machine, floored)
 
   // The wheel stands in for a worn brake's coast, so that it ends just short of the next stitch.
   machine.trouble = :jammed
@@ -146,7 +138,7 @@ test "a fault stays until it's cleared and the pedal is released" {
 }
 
 test "stitches that are made by hand count, and rocking the wheel makes no more" {
-  var machine = paused(6)
+  var machine = paused(Seam { stitches: 6 })
   for degrees in [-60, 60, -60, 60, 720] { machine.turn_handwheel(degrees) }
   expect machine.stitches == 3 and machine.driver.outputs() == Outputs {}
 
@@ -158,7 +150,7 @@ test "stitches that are made by hand count, and rocking the wheel makes no more"
 
 test "turning the wheel past the end, or far backward, is a fault" {
   (degrees, fault) = each((400, Fault.missed_stop), (-100, Fault.ran_backward))
-  var machine = paused(2)
+  var machine = paused(Seam { stitches: 2 })
   machine.turn_handwheel(degrees)
   expect_fault(machine, fault)
 }
@@ -166,7 +158,7 @@ test "turning the wheel past the end, or far backward, is a fault" {
 test "a shaft that's pulled back from its stop is a fault" {
   var machine = ready(Seam { stitches: 3 })
   machine.hold(floored, 10ms)
-  while machine.driver.outputs().motor > 0 { machine.hold(floored, 1ms) }
+  hold_until_coasting(edit machine, floored)
   machine.turn_handwheel(-30)
   machine.hold(released, 100ms)
   expect only_record(machine).outcome == :faulted(:missed_stop)
@@ -183,7 +175,7 @@ test "a fault in a cut lets go of the trimmer at once" {
 }
 
 test "the wheel may go back by 90 degrees, and no further" {
-  var machine = paused(6)
+  var machine = paused(Seam { stitches: 6 })
   machine.turn_handwheel(-90)
   expect machine.driver.status() == :paused
   machine.turn_handwheel(-2)
@@ -215,14 +207,13 @@ test "a dropout is timed at the shaft's own speed, where that's above the motor'
 }
 
 test "a pedal that breaks in a pause is a fault" {
-  var machine = paused(6)
+  var machine = paused(Seam { stitches: 6 })
   machine.hold(each(u16(0), 1023), 5ms)
   expect_fault(machine, :broken_pedal)
 }
 
 test "a reading that falls off the scale through the heel's band neither sews nor cuts" {
-  var machine = ready(Seam { end_lock: 2, trim: true })
-  pause(edit machine)
+  var machine = paused(Seam { end_lock: 2, trim: true })
   before = machine.motor_on_ms
   for reading in [186, 133, 95, 68, 49, 35, 25] { machine.hold(u16(reading), 1ms) }
   machine.hold(0, 2s)
@@ -233,8 +224,7 @@ test "a reading that falls off the scale through the heel's band neither sews no
 }
 
 test "a heel that falls as fast, but stays on the scale, is obeyed a millisecond later" {
-  var machine = ready(Seam { end_lock: 2, trim: true })
-  pause(edit machine)
+  var machine = paused(Seam { end_lock: 2, trim: true })
   for reading in [186, 133, 95, 68, 49] { machine.hold(u16(reading), 1ms) }
   machine.hold(each(u16(49), released), 1ms)
   expect machine.driver.outputs().motor > 0
@@ -244,8 +234,7 @@ test "a heel that falls as fast, but stays on the scale, is obeyed a millisecond
 }
 
 test "a broken pedal stops a heeled seam, though a released one doesn't" {
-  var machine = ready(Seam { start_lock: 4, end_lock: 4, trim: true })
-  pause(edit machine)
+  var machine = paused(Seam { start_lock: 4, end_lock: 4, trim: true })
   machine.hold(heeled, 100ms)
 
   var sound = copy machine
@@ -282,7 +271,7 @@ test "a pedal that breaks after the motor's last stop is no fault, and only lock
   var machine = ready(Seam { stitches: 5, trim: true })
   machine.hold(released, 50ms)
   while machine.driver.outputs().motor == 0 { machine.hold(floored, 1ms) }
-  while machine.driver.outputs().motor > 0 { machine.hold(floored, 1ms) }
+  hold_until_coasting(edit machine, floored)
   machine.hold(0, 1s)
 
   record = only_record(machine)

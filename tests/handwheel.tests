@@ -1,23 +1,9 @@
 // The motor stays off while a hand is on the wheel.
 import ../needle { Seam }
 import ../simulator { Machine, floored, heeled, released }
-import ./rig { only_record, pattern, ready }
+import ./rig { hold_until_coasting, just_heeled, only_record, pattern, paused, ready }
 
 const plain = Seam { stitches: 40 }
-
-fn between_seams(seam: Seam = plain) -> Machine {
-  var machine = ready(seam)
-  machine.hold(released, 50ms)
-  machine
-}
-
-fn paused(seam: Seam = plain) -> Machine {
-  var machine = between_seams(seam)
-  machine.hold(floored, 30ms)
-  machine.hold(released, 500ms)
-  expect machine.stitches == 1 and machine.driver.status() == :paused
-  machine
-}
 
 fn starts_motor(edit machine: Machine, pedal: u16, time: Duration = 2s) -> Bool {
   before = machine.motor_on_ms
@@ -32,7 +18,7 @@ fn expect_new_press_to_finish(edit machine: Machine) {
 }
 
 test "a press while the wheel is turned slowly starts no seam, even if it stays down" {
-  var machine = between_seams()
+  var machine = ready(plain)
   machine.turn_handwheel(29, released, 20ms)
   machine.turn_handwheel(31, floored, 20ms)
   machine.hold(floored, 2s)
@@ -41,7 +27,7 @@ test "a press while the wheel is turned slowly starts no seam, even if it stays 
 }
 
 test "a press while the wheel is turned back leaves a seam paused" {
-  var machine = paused()
+  var machine = paused(plain)
   before = machine.motor_on_ms
   machine.turn_handwheel(-29)
   machine.turn_handwheel(-31, floored)
@@ -65,7 +51,7 @@ test "a heel while the wheel is turned isn't kept" {
 
 test "a press only counts if it begins 250 ms after the wheel's last degree" {
   (wait, counts) = each((200ms, false), (249ms, false), (250ms, true), (300ms, true))
-  var machine = paused()
+  var machine = paused(plain)
   machine.turn_handwheel(29)
   machine.turn_handwheel(1, released, wait)
   expect starts_motor(edit machine, floored) == counts
@@ -77,7 +63,7 @@ test "a press only counts if it begins 250 ms after the wheel's last degree" {
 test "4 degrees may be creep, and 5 are a hand" {
   // Backward, the driver's angle moves by two degrees at a time.
   (degrees, starts) = each((4, true), (5, false), (-5, true), (-6, false))
-  var machine = if each(true, false) { paused() } else { between_seams() }
+  var machine = if each(true, false) { paused(plain) } else { ready(plain) }
   machine.turn_handwheel(degrees)
   machine.hold(released, 20ms)
   expect starts_motor(edit machine, floored) == starts
@@ -85,7 +71,7 @@ test "4 degrees may be creep, and 5 are a hand" {
 
 test "the shaft rests where the hand left it, even across the needle's lowest point" {
   (degrees, starts) = each((4, true), (5, false))
-  var machine = between_seams()
+  var machine = ready(plain)
   machine.turn_handwheel(358 - machine.angle())
   machine.hold(released, 250ms)
   machine.turn_handwheel(degrees)
@@ -94,7 +80,7 @@ test "the shaft rests where the hand left it, even across the needle's lowest po
 
 test "the pedal's 50 ms of release may overlap the wheel's 250" {
   (release, starts) = each((49ms, false), (50ms, true))
-  var machine = paused()
+  var machine = paused(plain)
   machine.turn_handwheel(29)
   machine.turn_handwheel(1, floored, each(200ms, 230ms, 400ms))
   machine.hold(released, release)
@@ -102,14 +88,14 @@ test "the pedal's 50 ms of release may overlap the wheel's 250" {
 }
 
 test "a pedal that breaks under a hand is still a fault" {
-  var machine = paused()
+  var machine = paused(plain)
   machine.turn_handwheel(10)
   machine.turn_handwheel(3, 0)
   expect machine.driver.status() == :faulted(:broken_pedal)
 }
 
 test "the record of a fault doesn't make the driver forget the hand that caused it" {
-  var machine = paused()
+  var machine = paused(plain)
   machine.turn_handwheel(-92)
   machine.hold(released, 20ms)
   expect only_record(machine).outcome == :faulted(:ran_backward) and machine.driver.clear_fault()
@@ -118,7 +104,7 @@ test "the record of a fault doesn't make the driver forget the hand that caused 
 }
 
 test "a push isn't taken until 250 ms after the last degree of a slow turn backward" {
-  var machine = paused(Seam {})
+  var machine = paused()
   machine.turn_handwheel(each(-20, -21), released, each(150ms, 240ms))
   expect not machine.driver.on_button() and not starts_motor(edit machine, released, 150ms)
 
@@ -127,7 +113,7 @@ test "a push isn't taken until 250 ms after the last degree of a slow turn backw
 }
 
 test "nor does a press start the motor in that turn" {
-  var machine = if each(true, false) { paused(Seam {}) } else { between_seams(Seam {}) }
+  var machine = if each(true, false) { paused() } else { ready() }
   machine.turn_handwheel(each(-20, -21), released, each(150ms, 240ms))
   expect not starts_motor(edit machine, floored, 30ms)
 }
@@ -140,7 +126,7 @@ test "no push is taken at any moment while a hand keeps turning the wheel to and
   is_backward: Bool,
   swings: Swings,
 ) {
-  var machine = paused(), direction = if is_backward { -1 } else { 1 }
+  var machine = paused(plain), direction = if is_backward { -1 } else { 1 }
   machine.turn_handwheel(6 * direction)
   for swing in swings {
     for _ in 0..swing.degrees {
@@ -156,7 +142,7 @@ test "no push is taken at any moment while a hand keeps turning the wheel to and
 }
 
 test "a reading that flickers between two degrees is rest" {
-  var machine = paused(Seam {})
+  var machine = paused()
   degrees = each(20, -20, -21)
   machine.turn_handwheel(degrees)
   for _ in 0..25 {
@@ -171,7 +157,7 @@ test "a reading that flickers between two degrees is rest" {
 // A hand that's seen after the pedal has counted, but before the motor has started.
 
 test "a hand in a seam's first millisecond keeps the motor off until a new press" {
-  var machine = between_seams()
+  var machine = ready(plain)
   machine.turn_handwheel(4, released, 20ms)
   machine.hold(floored, 5ms)
   expect machine.driver.status() == :sewing
@@ -182,14 +168,6 @@ test "a hand in a seam's first millisecond keeps the motor off until a new press
   expect machine.motor_on_ms == 0 and machine.records.is_empty()
   expect machine.driver.status() == :paused
   expect_new_press_to_finish(edit machine)
-}
-
-// The heel has switched the reverse solenoid on, and the motor is waiting for that to move.
-fn just_heeled(seam: Seam) -> Machine {
-  var machine = paused(seam)
-  machine.hold(heeled, 5ms)
-  expect machine.driver.outputs().reverse and machine.driver.outputs().motor == 0
-  machine
 }
 
 test "a heel that's waiting for the reverse solenoid has to be made anew" {
@@ -233,9 +211,9 @@ test "it's a fault if the needle leaves the cloth before that heel's feed has tu
 }
 
 test "a heel while the shaft coasts to a pause is called off by a hand" {
-  var machine = between_seams(Seam { ..plain, trim: true })
+  var machine = ready(Seam { ..plain, trim: true })
   machine.hold(floored, 30ms)
-  while machine.driver.outputs().motor > 0 { machine.hold(released, 1ms) }
+  hold_until_coasting(edit machine, released)
   while machine.driver.status() != :paused { machine.hold(heeled, 1ms) }
   machine.turn_handwheel(5, per_degree: 0ms)
   expect not starts_motor(edit machine, each(released, heeled), 240ms)

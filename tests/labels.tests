@@ -84,6 +84,14 @@ fn Station.hold(edit self, pedal: u16, ms: Int) {
   }
 }
 
+// As the rig's helper of this name does, but with each millisecond judged.
+fn Station.come_to_rest(edit self, limit: Speed? = none) {
+  while @machine.driver.status() == :sewing {
+    @tick(released)
+    if limit is some(speed) { expect @machine.driver.outputs().motor <= speed }
+  }
+}
+
 fn Station.tick(edit self, pedal: u16) {
   (before, was_lifted) = (@machine.driver.status(), @machine.driver.outputs().foot)
   @machine.hold(pedal, 1ms)
@@ -125,7 +133,7 @@ fn Station.expect_right_display(self) {
 
 // Stops the seam and turns the wheel, unless that could be a fault.
 fn Station.wheel(edit self, degrees: Int) {
-  while @machine.driver.status() == :sewing { @tick(released) }
+  @come_to_rest()
   stays_inside =
     @machine.stitches + 3 < @job.counts().sum() and @machine.degrees_back() - degrees < 90
   if @is_over() or not stays_inside { return }
@@ -137,7 +145,7 @@ fn Station.wheel(edit self, degrees: Int) {
 
 // Stops the seam and heels, but takes the wheel before that can start the motor.
 fn Station.call_off_heel(edit self, ms: Int) {
-  while @machine.driver.status() == :sewing { @tick(released) }
+  @come_to_rest()
   if @is_over() or @machine.degrees_back() > 80 { return }
 
   for _ in 0..ms {
@@ -158,17 +166,13 @@ fn Station.call_off_heel(edit self, ms: Int) {
 
 // Stops the seam and pushes the button, which sews one stitch unless it's at a corner.
 fn Station.push(edit self) {
-  while @machine.driver.status() == :sewing { @tick(released) }
+  @come_to_rest()
   @hold(released, @settings.foot_fall_ms)
 
   before = @machine.stitches
   is_taken = @machine.driver.status() == :paused and not @machine.driver.outputs().foot
   expect @machine.driver.on_button() == is_taken
-  while @machine.driver.status() == :sewing {
-    @tick(released)
-    expect @machine.driver.outputs().motor <= @settings.creep_speed
-  }
-
+  @come_to_rest(limit: @settings.creep_speed)
   expect @machine.stitches == before + if is_taken { 1 } else { 0 }
 }
 
@@ -217,7 +221,7 @@ fn Station.act(edit self, actions: Actions) {
       :press(ms) => @hold(floored, ms)
       :release(ms) => @hold(released, ms)
       :go_on(ms) => {
-        while @machine.driver.status() == :sewing { @tick(released) }
+        @come_to_rest()
         @hold(released, 50)
         @hold(floored, 3 * ms)
       }

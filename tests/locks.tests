@@ -1,6 +1,6 @@
 import ../needle { Driver, Needle, Seam, SeamTooShort, Settings, Trimmer }
 import ../simulator { Mechanics, cloth_degrees, floored, heeled, released }
-import ./rig { only_record, pattern, ready, worst_reversal }
+import ./rig { come_to_rest, only_record, pattern, ready, worst_reversal }
 
 const locked = Seam { stitches: 30, start_lock: 3, end_lock: 4 }
 
@@ -117,7 +117,7 @@ fn worst_reversal_in_pauses(settings: Settings) -> Int {
   var machine = ready(Seam { start_lock: 1, needle: :up }, settings, mechanics)
   for _ in 0..3 {
     machine.hold(floored, 10ms)
-    while machine.driver.status() == :sewing { machine.hold(released, 1ms) }
+    come_to_rest(edit machine)
     machine.hold(released, 100ms)
   }
 

@@ -2,7 +2,7 @@
 import ../needle { Fault, Needle, Outputs, Seam, Settings, StitchRecord }
 import ../simulator { Machine, cloth_degrees, floored, heeled, released }
 import ./models { Model }
-import ./rig { only_record, pattern, rests_near, trimmed_safely, worst_reversal }
+import ./rig { come_to_rest, only_record, pattern, rests_near, trimmed_safely, worst_reversal }
 
 type Lock = Int where 0 <= it <= 3
 type Extra = Int where 0 <= it <= 30
@@ -353,17 +353,6 @@ test "nothing that the foot does under a hand starts the motor, or changes the s
   expect_good_seam(machine, settings, seam, was_heeled: false)
 }
 
-// Holds the pedal released until the seam has paused or ended. Returns the motor's highest speed.
-fn come_to_rest(edit machine: Machine) -> Int {
-  var fastest = 0
-  while machine.driver.status() == :sewing {
-    machine.hold(released, 1ms)
-    fastest = max(fastest, machine.driver.outputs().motor)
-  }
-
-  fastest
-}
-
 type Nudge = Int where -80 <= it <= 359
 
 test "the button sews a seam a stitch at a time, from wherever the wheel leaves the shaft" (
@@ -375,7 +364,7 @@ test "the button sews a seam a stitch at a time, from wherever the wheel leaves 
   count = seam.stitches else panic("the seam is counted")
   var machine = model.ready(seam)
   machine.hold(floored, 6ms)
-  _ = come_to_rest(edit machine)
+  come_to_rest(edit machine)
 
   while machine.records.is_empty() {
     if nudges[machine.stitches % 4] is some(degrees) and machine.stitches + 1 < count {
@@ -385,7 +374,7 @@ test "the button sews a seam a stitch at a time, from wherever the wheel leaves 
 
     (before, motor_on_ms) = (machine.stitches, machine.motor_on_ms)
     expect machine.driver.on_button()
-    expect come_to_rest(edit machine) <= settings.creep_speed
+    come_to_rest(edit machine, limit: settings.creep_speed)
     expect machine.motor_on_ms > motor_on_ms
     expect machine.stitches == before + 1
     if machine.stitches < count {
@@ -407,7 +396,7 @@ test "a push at any time leaves the seam right, whatever the operator's foot doe
   var machine = model.ready(seam)
   machine.hold(floored, 6ms)
   for (foot, time) in moves {
-    if foot == :release { _ = come_to_rest(edit machine) }
+    if foot == :release { come_to_rest(edit machine) }
     _ = machine.driver.on_button()
     _ = sew(edit machine, reading(foot), duration(time))
   }
@@ -431,7 +420,7 @@ type Pieces = List<Piece> where 2 <= it.size <= 4
 // gives the driver cause for.
 fn turn_in_pause(edit machine: Machine, settings: Settings, seam: Seam, turn: Turn) -> List<Fault> {
   _ = sew(edit machine, released, 1ms)
-  while machine.driver.status() == :sewing { machine.hold(released, 1ms) }
+  come_to_rest(edit machine)
   if machine.driver.status() != :paused { return [] }
 
   machine.turn_handwheel(turn)

@@ -1,6 +1,6 @@
 // Helpers for the tests that run the driver on the simulated machine.
-import ../needle { Driver, Seam, Settings, Side, Sides, StitchRecord, Trimmer }
-import ../simulator { Machine, Mechanics, floored, released }
+import ../needle { Driver, Seam, Settings, Side, Sides, Speed, StitchRecord, Trimmer }
+import ../simulator { Machine, Mechanics, floored, heeled, released }
 
 // The limit that README.md gives.
 pub const most_jitter_us: u16 = 10
@@ -21,6 +21,38 @@ pub fn pause(edit machine: Machine) {
   machine.hold(floored, 30ms)
   machine.hold(released, 500ms)
   expect machine.stitches == 1 and machine.driver.status() == :paused
+}
+
+// A machine that's paused on the seam's first stitch.
+pub fn paused(
+  seam: Seam = Seam {},
+  settings: Settings = Settings {},
+  mechanics: Mechanics = Mechanics {},
+) -> Machine {
+  var machine = ready(seam, settings, mechanics)
+  pause(edit machine)
+  machine
+}
+
+// A heel in that pause has switched the reverse solenoid on, and the motor is waiting for it.
+pub fn just_heeled(seam: Seam) -> Machine {
+  var machine = paused(seam)
+  machine.hold(heeled, 5ms)
+  expect machine.driver.outputs().reverse and machine.driver.outputs().motor == 0
+  machine
+}
+
+// Releases the pedal until the seam has paused or ended. The motor mustn't pass `limit` on the way.
+pub fn come_to_rest(edit machine: Machine, limit: Speed? = none) {
+  while machine.driver.status() == :sewing {
+    machine.hold(released, 1ms)
+    if limit is some(speed) { expect machine.driver.outputs().motor <= speed }
+  }
+}
+
+// Holds the pedal until the motor goes off, when the shaft is still coasting to its stop.
+pub fn hold_until_coasting(edit machine: Machine, pedal: u16) {
+  while machine.driver.outputs().motor > 0 { machine.hold(pedal, 1ms) }
 }
 
 pub fn counted(counts: [Int]) -> Sides { Sides(counts.map(stitches => Side { stitches })) }

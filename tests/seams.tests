@@ -1,6 +1,6 @@
 import ../needle { Needle, Outcome, Outputs, Seam, Settings }
 import ../simulator { barely_pressed, floored, heeled, released }
-import ./rig { only_record, pause, press_anew, ready, rests_near }
+import ./rig { hold_until_coasting, only_record, pause, press_anew, ready, rests_near }
 
 test "a counted seam has exactly its stitches, with the pedal held down" {
   (needle, angle) = each((Needle.down, 20), (Needle.up, 240))
@@ -78,7 +78,7 @@ test "heeling on the way to a pause ends the seam at that pause" {
 test "a short heel ends the seam, even while the shaft is coasting to a pause" {
   var machine = ready()
   machine.hold(floored, 300ms)
-  while machine.driver.outputs().motor > 0 { machine.hold(released, 1ms) }
+  hold_until_coasting(edit machine, released)
   machine.hold(heeled, each(5ms, 15ms))
   machine.hold(released, 500ms)
   expect only_record(machine).outcome == :finished and rests_near(machine, 20)

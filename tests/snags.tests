@@ -1,7 +1,7 @@
 // A shaft that isn't where it was forecast to be when the reverse solenoid moves.
 import ../needle { Driver, Outcome, Outputs, Seam, Settings, Trimmer }
 import ../simulator { Machine, floored, heeled, released }
-import ./rig { only_record, ready }
+import ./rig { just_heeled, only_record, ready }
 
 const hem = Seam { stitches: 20, start_lock: 2, end_lock: 2, trim: true }
 
@@ -89,10 +89,7 @@ test "the feed may turn 70 degrees from the lowest point that it was meant for, 
 
 test "a command from a pause is judged too" {
   (angle, outcome) = each((70, Outcome.finished), (71, Outcome.faulted(:missed_reverse)))
-  var machine = ready(Seam { end_lock: 1 })
-  machine.hold(floored, 30ms)
-  machine.hold(released, 500ms)
-  machine.hold(heeled, 5ms)
+  var machine = just_heeled(Seam { end_lock: 1 })
   while machine.angle() < angle {
     machine.turn_handwheel(min(4, angle - machine.angle()), per_degree: 0ms)
     machine.hold(released, 1ms)
@@ -149,15 +146,6 @@ test "a seam's record waits for a command that's still on its way" {
   expect driver.on_tick(floored)?.outcome == :faulted(:missed_reverse)
 }
 
-// A driver that has paused on stitch 1, and has just switched the solenoid on for a heel.
-fn just_heeled() -> Driver {
-  var machine = ready(Seam { stitches: 4, end_lock: 1 })
-  machine.hold(floored, 30ms)
-  machine.hold(released, 500ms)
-  machine.hold(heeled, 5ms)
-  machine.driver
-}
-
 // Turns the shaft by hand, with no tick.
 fn fling(edit driver: Driver, degrees: Int, us_per_degree: Int, from_us: Int = 0) {
   for degree in 1..=degrees {
@@ -166,13 +154,13 @@ fn fling(edit driver: Driver, degrees: Int, us_per_degree: Int, from_us: Int = 0
 }
 
 test "a wheel that's flung at 4,000 stitches a minute is too fast to call a heel off" {
-  var driver = just_heeled()
+  var driver = copy just_heeled(Seam { stitches: 4, end_lock: 1 }).driver
   for degree in [1, 4, 8] { driver.on_shaft(u16(20 + degree), u32(degree * 41)) }
   expect driver.status() == :faulted(:missed_reverse)
 }
 
 test "so is one that reaches the real end lock while the heel's command is still on its way" {
-  var driver = just_heeled()
+  var driver = copy just_heeled(Seam { stitches: 4, end_lock: 1 }).driver
   fling(edit driver, 5, 200)
   expect driver.status() == :paused
   fling(edit driver, 40, 41, from_us: 1000)

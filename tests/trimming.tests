@@ -1,6 +1,6 @@
 import ../needle { Needle, Seam, Settings, Trimmer }
 import ../simulator { Machine, Mechanics, Trouble, floored, heeled, released }
-import ./rig { has_cut, only_record, pause, ready, rests_near, trimmed_safely }
+import ./rig { has_cut, only_record, paused, ready, rests_near, trimmed_safely }
 
 fn expect_clean_trim(machine: Machine) {
   [engage, release] = machine.trimmer.strokes else panic("the blade should move twice")
@@ -95,12 +95,6 @@ fn finish_from(edit machine: Machine, angle: Int, start: Start, overshoot: Int =
   }
 }
 
-fn paused() -> Machine {
-  var machine = ready(Seam { stitches: 2, trim: true })
-  pause(edit machine)
-  machine
-}
-
 fn expect_trim_or_no_stroke(machine: Machine, trims: Bool) {
   record = only_record(machine)
   expect record.outcome == if trims { :finished } else { :faulted(:missed_trim) }
@@ -110,14 +104,14 @@ fn expect_trim_or_no_stroke(machine: Machine, trims: Bool) {
 
 test "a wheel that's left at the start of the cut doesn't lose the trim" {
   angle = each(68, 69, 70, 72, 73, 100)
-  var machine = paused()
+  var machine = paused(Seam { stitches: 2, trim: true })
   finish_from(edit machine, angle, each(Start.all))
   expect_trim_or_no_stroke(machine, trims: angle <= 72)
 }
 
 test "a seam is trimmed from every angle up to 72 and no later, however the wheel got there" {
   (start, overshoot) = (each(Start.all), each(0, 1, 8, 9))
-  resting = paused()
+  resting = paused(Seam { stitches: 2, trim: true })
   for angle in -10..=100 {
     var machine = copy resting
     finish_from(edit machine, angle, start, overshoot)
@@ -190,8 +184,7 @@ test "the seam after a fault in a cut can't start while a slow blade is still in
 test "a slow trimmer isn't fired if the wheel has left it no room" {
   settings = Settings { creep_speed: 250, trimmer: Trimmer { engage_at: 170, delay_us: 40_000 } }
   seam = Seam { stitches: 2, trim: true }
-  var machine = ready(seam, settings, Mechanics { trimmer_delay_us: 40_000 })
-  pause(edit machine)
+  var machine = paused(seam, settings, Mechanics { trimmer_delay_us: 40_000 })
   finish_from(edit machine, each(168, 140), each(Start.all))
   expect_trim_or_no_stroke(machine, trims: false)
 }
