@@ -1,8 +1,8 @@
 // The blade itself, on generated machines with slow trimmers, slow motors and short cuts.
-import ../needle { Driver, Needle, Seam, Settings, Trimmer }
+import ../needle { Needle, Seam, Settings, Trimmer }
 import ../simulator { Machine, Mechanics, floored, heeled, released }
-import ./models { Grade, degrees_in }
-import ./rig { come_to_rest, has_cut, most_jitter_us, only_record, trimmed_safely }
+import ./models { Grade, SnagMs, degrees_in, mechanics_for }
+import ./rig { come_to_rest, has_cut, most_jitter_us, only_record, ready, trimmed_safely }
 
 // For `lead`, `cut` and `room`, 0 is about the least that's accepted.
 data Cutter {
@@ -46,16 +46,15 @@ fn Cutter.settings(self) -> Settings {
 fn Cutter.paused(self, seam: Seam) -> Machine {
   settings = @settings()
   mechanics = Mechanics {
+    ..mechanics_for(settings),
     acceleration: F64(settings.acceleration) * [1.1, 1.5, 2.0, 4.0, 40.0][@torque],
-    motor_delay_us: F64(settings.motor_delay_us),
-    trimmer_delay_us: settings.trimmer.delay_us,
+    braking: F64(settings.braking) * 1.5,
     jitter_us: most_jitter_us,
     jitter_seed: @jitter_seed,
   }
 
   starts_at = if seam.needle == :up { settings.needle_up } else { 180 }
-  var machine = Machine(Driver(settings, seam, starts_at), mechanics)
-  machine.hold(released, 50ms)
+  var machine = ready(seam, settings, mechanics, starts_at)
   machine.hold(floored, 6ms)
   come_to_rest(edit machine)
   expect machine.driver.status() == :paused and machine.stitches == 1
@@ -101,8 +100,6 @@ test "from wherever the wheel leaves the shaft, the blade makes a safe cut or th
     turned.turn_handwheel(1)
   }
 }
-
-type SnagMs = Int where 1 <= it <= 12
 
 fn expect_snags_judged(cutter: Cutter, snag_ms: SnagMs) {
   var sound = cutter.paused(Seam { trim: true })

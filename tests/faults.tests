@@ -1,4 +1,4 @@
-import ../needle { Driver, Fault, Outputs, Seam, Settings }
+import ../needle { Fault, Outputs, Seam, Settings }
 import ../simulator { Machine, Mechanics, Trouble, barely_pressed, floored, heeled, released }
 import ./rig { at_corner, counted, hold_until_coasting, only_record, paused, ready, rests_near }
 
@@ -112,8 +112,7 @@ test "a stitch that the shaft creeps into, after it seems still, is a fault and 
 
 test "a fault just as the motor starts doesn't hide the stitch that the shaft then coasts into" {
   settings = Settings { creep_speed: 100, acceleration: 14_000, motor_delay_us: 5000 }
-  var machine = Machine(Driver(settings, Seam {}, 359), Mechanics { motor_delay_us: 5000.0 })
-  machine.hold(released, 50ms)
+  var machine = ready(Seam {}, settings, Mechanics { motor_delay_us: 5000.0 }, angle: 359)
   machine.hold(floored, 6ms)
   machine.hold(0, 1s)
 

@@ -1,10 +1,13 @@
 // Generated machines.
-import ../needle { Angle, Driver, Seam, Settings, Trimmer }
-import ../simulator { Machine, Mechanics, released }
-import ./rig { most_jitter_us }
+import ../needle { Angle, Seam, Settings, Trimmer }
+import ../simulator { Machine, Mechanics }
+import ./rig { most_jitter_us, ready }
 
 // Each grade picks one value from a range, so that both ends come up often.
 pub type Grade = Int where 0 <= it <= 4
+
+// How long a snag jams the shaft for.
+pub type SnagMs = Int where 1 <= it <= 12
 
 pub data Model {
   top: Grade,
@@ -61,21 +64,21 @@ pub fn Model.settings(self) -> Settings {
   if @head is some(head) { head.fitted_to(settings) } else { settings }
 }
 
-// A machine that's as its settings describe it, with a tenth of its torque in hand.
 pub fn Model.ready(self, seam: Seam) -> Machine {
   settings = @settings()
-  mechanics = Mechanics {
+  jitter_us = most_jitter_us * u16(@jitter) / 4
+  mechanics = Mechanics { ..mechanics_for(settings), jitter_us, jitter_seed: @jitter_seed }
+  ready(seam, settings, mechanics, @starts_at)
+}
+
+// Those of a machine that's as its settings describe it, with a tenth of its torque in hand.
+pub fn mechanics_for(settings: Settings) -> Mechanics {
+  Mechanics {
     acceleration: F64(settings.acceleration) * 1.1,
     braking: F64(settings.braking) * 1.1,
     motor_delay_us: F64(settings.motor_delay_us),
     reverse_delay_us: settings.reverse_delay_us,
     trimmer_delay_us: settings.trimmer.delay_us,
     foot_delay_us: settings.foot_fall_ms * 1000,
-    jitter_us: most_jitter_us * u16(@jitter) / 4,
-    jitter_seed: @jitter_seed,
   }
-
-  var machine = Machine(Driver(settings, seam, @starts_at), mechanics)
-  machine.hold(released, 50ms)
-  machine
 }

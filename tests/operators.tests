@@ -1,7 +1,7 @@
 // Generated operators, on generated machines. The simulator and `pattern` say what's right.
 import ../needle { Fault, Needle, Outputs, Seam, Settings, StitchRecord }
 import ../simulator { Machine, cloth_degrees, floored, heeled, released }
-import ./models { Model }
+import ./models { Model, SnagMs }
 import ./rig { come_to_rest, only_record, pattern, rests_near, trimmed_safely, worst_reversal }
 
 type Lock = Int where 0 <= it <= 3
@@ -242,8 +242,6 @@ test "a sensor that dies as the motor is switched off doesn't hide a worn brake'
   most_unseen = if model.head is none { 0 } else { 1 }
   expect record.outcome is :faulted(_) or 0 <= machine.stitches - record.stitches <= most_unseen
 }
-
-type SnagMs = Int where 1 <= it <= 12
 
 // How far from its own stitch the feed turned, in a seam of `count`. It has only just done so.
 fn last_miss(machine: Machine, seam: Seam, count: Int) -> Int {

@@ -1,17 +1,18 @@
 // Helpers for the tests that run the driver on the simulated machine.
-import ../needle { Driver, Seam, Settings, Side, Sides, Speed, StitchRecord, Trimmer }
+import ../needle { Angle, Driver, Seam, Settings, Side, Sides, Speed, StitchRecord, Trimmer }
 import ../simulator { Machine, Mechanics, floored, heeled, released }
 
 // The limit that README.md gives.
 pub const most_jitter_us: u16 = 10
 
-// A machine that stands with its needle up, ready to sew.
+// A machine that's ready to sew. It stands with its needle up, unless it's given an angle.
 pub fn ready(
   seam: Seam = Seam {},
   settings: Settings = Settings {},
   mechanics: Mechanics = Mechanics {},
+  angle: Angle? = none,
 ) -> Machine {
-  var machine = Machine(Driver(settings, seam, settings.needle_up), mechanics)
+  var machine = Machine(Driver(settings, seam, angle else settings.needle_up), mechanics)
   machine.hold(released, 50ms)
   machine
 }
