@@ -9,7 +9,8 @@ type Lock = Int where 0 <= it <= 2
 data Edge { extra: Grade, speed_limit: Speed? }
 type Edges = List<Edge> where 2 <= it.size <= 4
 
-data Job {
+// A generated seam with sides. Each edge becomes a side, with room for the locks.
+data Outline {
   edges: Edges,
   is_free: Bool,
   start_lock: Lock,
@@ -19,18 +20,18 @@ data Job {
   lift_foot: Bool,
 }
 
-fn Job.counts(self) -> List<Int> {
+fn Outline.counts(self) -> List<Int> {
   var counts = @edges.map(edge => @end_lock + edge.extra * edge.extra)
   counts[0] += 2 * @start_lock
   counts[counts.size - 1] += 2 * @end_lock
   counts.map(count => max(count, 1))
 }
 
-fn Job.corners(self) -> List<Int> {
+fn Outline.corners(self) -> List<Int> {
   List.filled_by(@edges.size - 1, at => @counts()[..at + 1].sum())
 }
 
-fn Job.seam(self) -> Seam {
+fn Outline.seam(self) -> Seam {
   var sides = List<Side>()
   for at, stitches in @counts() {
     sides.push(Side { stitches, speed_limit: @edges[at].speed_limit })
@@ -47,8 +48,9 @@ fn Job.seam(self) -> Seam {
   }
 }
 
+// A machine, and what its operator can tell of the seam so far.
 type Station {
-  job: Job,
+  outline: Outline,
   corners: List<Int>,
   settings: Settings,
   machine: Machine,
@@ -64,12 +66,12 @@ type Station {
   is_heeled_at_corner: Bool = false,
 }
 
-fn Station.new(model: Model, job: Job) -> Station {
+fn Station.new(model: Model, outline: Outline) -> Station {
   var station = Station {
-    job,
-    corners: job.corners(),
+    outline,
+    corners: outline.corners(),
     settings: model.settings(),
-    machine: model.ready(job.seam()),
+    machine: model.ready(outline.seam()),
   }
 
   station.hold(floored, 6)
@@ -113,8 +115,9 @@ fn Station.tick(edit self, pedal: u16) {
     expect (@machine.angle() - @settings.needle_down).abs() <= @settings.stop_tolerance
   }
 
-  expect (outputs.foot and not was_lifted) == (has_arrived and @job.lift_foot and not @is_heeled)
-  if @job.edges[@turned].speed_limit is some(limit) {
+  expect (outputs.foot and not was_lifted)
+    == (has_arrived and @outline.lift_foot and not @is_heeled)
+  if @outline.edges[@turned].speed_limit is some(limit) {
     expect outputs.motor <= max(limit, @settings.creep_speed)
   }
 
@@ -135,7 +138,7 @@ fn Station.expect_right_display(self) {
 fn Station.wheel(edit self, degrees: Int) {
   @come_to_rest()
   stays_inside =
-    @machine.stitches + 3 < @job.counts().sum() and @machine.degrees_back() - degrees < 90
+    @machine.stitches + 3 < @outline.counts().sum() and @machine.degrees_back() - degrees < 90
   if @is_over() or not stays_inside { return }
 
   @machine.turn_handwheel(degrees)
@@ -178,14 +181,14 @@ fn Station.push(edit self) {
 
 fn Station.finish(edit self) {
   for _ in 0..100 {
-    is_open = @job.is_free and @turned == @corners.size
+    is_open = @outline.is_free and @turned == @corners.size
     @hold(released, 50)
     @hold(if is_open { heeled } else { floored }, 1000)
   }
 
   @machine.hold(released, 100ms)
-  (record, seam) = (only_record(@machine), @job.seam())
-  is_whole = @turned == @corners.size and (@job.is_free or record.sides() == @job.counts())
+  (record, seam) = (only_record(@machine), @outline.seam())
+  is_whole = @turned == @corners.size and (@outline.is_free or record.sides() == @outline.counts())
   expect record.outcome == if is_whole { :finished } else { :abandoned }
   expect is_whole or @is_heeled
   @expect_right_sides(record.sides())
@@ -200,24 +203,24 @@ fn Station.finish(edit self) {
 }
 
 fn Station.expect_right_sides(self, sides: [Int]) {
-  expect sides.size == @job.edges.size and sides[..@turned + 1].sum() == @machine.stitches
-  expect sides[..@turned] == @job.counts()[..@turned] and sides[@turned + 1..].all(n => n == 0)
+  expect sides.size == @outline.edges.size and sides[..@turned + 1].sum() == @machine.stitches
+  expect sides[..@turned] == @outline.counts()[..@turned] and sides[@turned + 1..].all(n => n == 0)
 
   // The end lock stayed between the side's corners.
-  forward = sides[@turned] - 2 * @job.end_lock
-  expect forward >= max(@job.end_lock, 1)
+  forward = sides[@turned] - 2 * @outline.end_lock
+  expect forward >= max(@outline.end_lock, 1)
   if @turned < @corners.size {
-    expect forward <= @job.counts()[@turned] + if @is_heeled_at_corner { 1 } else { 0 }
+    expect forward <= @outline.counts()[@turned] + if @is_heeled_at_corner { 1 } else { 0 }
   }
 }
 
 type Ms = Int where 1 <= it <= 300
-type Action = press(Ms) | release(Ms) | go_on(Ms) | forward(Ms) | back | called_off(Ms) | push
-type Actions = List<Action> where it.size <= 10
+type Maneuver = press(Ms) | release(Ms) | go_on(Ms) | forward(Ms) | back | called_off(Ms) | push
+type Maneuvers = List<Maneuver> where it.size <= 10
 
-fn Station.act(edit self, actions: Actions) {
-  for action in actions {
-    match action {
+fn Station.act(edit self, maneuvers: Maneuvers) {
+  for maneuver in maneuvers {
+    match maneuver {
       :press(ms) => @hold(floored, ms)
       :release(ms) => @hold(released, ms)
       :go_on(ms) => {
@@ -235,22 +238,22 @@ fn Station.act(edit self, actions: Actions) {
 
 test "a sound machine sews each side as asked, whatever the pedal, wheel and button do" (
   model: Model,
-  job: Job,
-  actions: Actions,
+  outline: Outline,
+  maneuvers: Maneuvers,
 ) {
-  var station = Station(model, job)
-  station.act(actions)
+  var station = Station(model, outline)
+  station.act(maneuvers)
   station.finish()
 }
 
 test "a heel at any moment on the way to a corner, or at it, ends the seam on its side" (
   model: Model,
-  job: Job,
-  actions: Actions,
+  outline: Outline,
+  maneuvers: Maneuvers,
 ) {
   set_time_limit(120s)
-  var sewing = Station(model, job)
-  sewing.act(actions)
+  var sewing = Station(model, outline)
+  sewing.act(maneuvers)
   for _ in 0..15 {
     var station = copy sewing
     station.hold(heeled, 5)
