@@ -4,21 +4,24 @@ import ../simulator { Machine, cloth_degrees, floored, heeled, released }
 import ./models { Model, SnagMs }
 import ./rig { come_to_rest, only_record, pattern, rests_near, trimmed_safely, worst_reversal }
 
-type Lock = Int where 0 <= it <= 3
-type Extra = Int where 0 <= it <= 30
-data Job { extra: Extra?, start_lock: Lock, end_lock: Lock, needle: Needle, trim: Bool }
+pub type Lock = Int where 0 <= it <= 3
+pub type Extra = Int where 0 <= it <= 30
 
-fn Job.seam(self) -> Seam {
+// A generated seam without sides. It has `extra` stitches more than its locks need, or is free.
+pub data Job { extra: Extra?, start_lock: Lock, end_lock: Lock, needle: Needle, trim: Bool }
+
+pub fn Job.seam(self) -> Seam {
   seam = Seam { start_lock: @start_lock, end_lock: @end_lock, needle: @needle, trim: @trim }
   extra = @extra else return seam
   Seam { ..seam, stitches: seam.shortest() + extra }
 }
 
-type Foot = heel | release | light | half | floor
-type Time = blip | short | medium | long
-type Moves = List<(Foot, Time)> where it.size <= 10
+// Each move holds the pedal in one place for a time.
+pub type Pedal = heel | release | light | half | floor
+pub type Time = blip | short | medium | long
+pub type Moves = List<(Pedal, Time)> where it.size <= 10
 
-table reading(foot: Foot) -> u16 {
+pub table reading(pedal: Pedal) -> u16 {
   :heel    => heeled
   :release => released
   :light   => 340
@@ -26,15 +29,18 @@ table reading(foot: Foot) -> u16 {
   :floor   => floored
 }
 
-table duration(time: Time) -> Duration {
+pub table duration(time: Time) -> Duration {
   :blip   => 3ms
   :short  => 17ms
   :medium => 71ms
   :long   => 233ms
 }
 
+// How long a seam is sewn for before a test disturbs it.
+pub type SewnMs = Int where 0 <= it <= 600
+
 // Holds the pedal until the seam has a record, and says whether it has.
-fn sew(edit machine: Machine, pedal: u16, time: Duration) -> Bool {
+pub fn sew(edit machine: Machine, pedal: u16, time: Duration) -> Bool {
   for _ in 0..time.ms() {
     if machine.records.is_empty() { machine.hold(pedal, 1ms) }
   }
@@ -43,13 +49,14 @@ fn sew(edit machine: Machine, pedal: u16, time: Duration) -> Bool {
 }
 
 // Starts a seam, makes the moves, and then ends it if they didn't.
-fn operate(edit machine: Machine, seam: Seam, moves: Moves) -> StitchRecord {
+pub fn operate(edit machine: Machine, seam: Seam, moves: Moves) -> StitchRecord {
   machine.hold(floored, 6ms)
-  for (foot, time) in moves { _ = sew(edit machine, reading(foot), duration(time)) }
+  for (pedal, time) in moves { _ = sew(edit machine, reading(pedal), duration(time)) }
   finish(edit machine, seam)
 }
 
-fn finish(edit machine: Machine, seam: Seam) -> StitchRecord {
+// Floors a counted seam to its end, or heels a free one.
+pub fn finish(edit machine: Machine, seam: Seam) -> StitchRecord {
   expect sew(edit machine, if seam.stitches is none { heeled } else { floored }, 20s)
 
   machine.hold(released, 300ms)
@@ -57,11 +64,11 @@ fn finish(edit machine: Machine, seam: Seam) -> StitchRecord {
   machine.records[0]
 }
 
-fn end_angle(settings: Settings, seam: Seam) -> Int {
+pub fn end_angle(settings: Settings, seam: Seam) -> Int {
   if seam.trim or seam.needle == :up { settings.needle_up } else { settings.needle_down }
 }
 
-fn expect_good_seam(machine: Machine, settings: Settings, seam: Seam, was_heeled: Bool) {
+pub fn expect_good_seam(machine: Machine, settings: Settings, seam: Seam, was_heeled: Bool) {
   record = only_record(machine)
   expect record.seam == seam
   if seam.stitches is some(count) and record.stitches != count {
@@ -77,40 +84,6 @@ fn expect_good_seam(machine: Machine, settings: Settings, seam: Seam, was_heeled
   expect rests_near(machine, end_angle(settings, seam), settings.stop_tolerance)
   expect record.is_trimmed == seam.trim and trimmed_safely(machine, settings.trimmer)
   expect machine.trimmer.strokes.size == if seam.trim { 2 } else { 0 }
-}
-
-test "a sound machine sews what was asked, whatever the operator's foot does" (
-  model: Model,
-  job: Job,
-  moves: Moves,
-) {
-  (settings, seam) = (model.settings(), job.seam())
-  var machine = model.ready(seam)
-  _ = operate(edit machine, seam, moves)
-  expect_good_seam(machine, settings, seam, moves.any(((foot, _)) => foot == :heel))
-}
-
-type Millis = Int where 0 <= it <= 600
-
-test "a heel of 5 ms ends a seam, at any moment on the way to a pause or in it" (
-  model: Model,
-  job: Job,
-  sewn_ms: Millis,
-) {
-  (settings, seam) = (model.settings(), job.seam())
-  var pausing = model.ready(seam), is_last = false
-  pausing.hold(floored, 6ms + Duration.from_ms(sewn_ms))
-
-  // Every seventh millisecond is enough to come upon each stage of the stop.
-  while pausing.records.is_empty() and not is_last {
-    is_last = pausing.driver.status() == :paused
-    var machine = copy pausing
-    machine.hold(heeled, 5ms)
-    expect sew(edit machine, released, 20s)
-    machine.hold(released, 100ms)
-    expect_good_seam(machine, settings, seam, was_heeled: true)
-    pausing.hold(released, 7ms)
-  }
 }
 
 // Holds the pedal, and breaks the wire of a copy at every seventh millisecond of the seam.
@@ -146,8 +119,8 @@ test "a pedal that breaks at any time before the motor's last stop is a fault in
   settings = model.settings()
   var machine = model.ready(job.seam())
   machine.hold(floored, 5ms)
-  for (foot, time) in moves {
-    expect_breaks_noticed(edit machine, settings, reading(foot), duration(time))
+  for (pedal, time) in moves {
+    expect_breaks_noticed(edit machine, settings, reading(pedal), duration(time))
   }
 
   expect_breaks_noticed(edit machine, settings, heeled, 20s)
@@ -198,7 +171,7 @@ test "jitter doesn't let the trimmer fire on a worn brake that's just over the s
 test "no dropout of the sensor, of any length, gives a wrong count without a fault" (
   model: Model,
   job: Job,
-  sewn_ms: Millis,
+  sewn_ms: SewnMs,
 ) {
   (settings, seam) = (model.settings(), job.seam())
   var silent = model.ready(seam)
@@ -318,7 +291,7 @@ test "that includes a snag that turns the feed in the cloth, but a stitch too so
 
 type MsPerDegree = Int where 1 <= it < 250
 
-test "nothing that the foot does under a hand starts the motor, or changes the seam" (
+test "nothing that the pedal does under a hand starts the motor, or changes the seam" (
   model: Model,
   job: Job,
   is_paused: Bool,
@@ -339,8 +312,8 @@ test "nothing that the foot does under a hand starts the motor, or changes the s
 
   six_degrees = if is_backward { -6 } else { 6 }
   machine.turn_handwheel(six_degrees, released, Duration.from_ms(ms_per_degree))
-  for (foot, time) in moves {
-    machine.turn_handwheel(six_degrees, reading(foot), duration(time) / 2)
+  for (pedal, time) in moves {
+    machine.turn_handwheel(six_degrees, reading(pedal), duration(time) / 2)
   }
 
   machine.hold(released, 1s)
@@ -385,7 +358,7 @@ test "the button sews a seam a stitch at a time, from wherever the wheel leaves 
   expect_good_seam(machine, settings, seam, was_heeled: false)
 }
 
-test "a push at any time leaves the seam right, whatever the operator's foot does next" (
+test "a push at any time leaves the seam right, whatever the pedal does next" (
   model: Model,
   job: Job,
   moves: Moves,
@@ -393,20 +366,20 @@ test "a push at any time leaves the seam right, whatever the operator's foot doe
   (settings, seam) = (model.settings(), job.seam())
   var machine = model.ready(seam)
   machine.hold(floored, 6ms)
-  for (foot, time) in moves {
-    if foot == :release { come_to_rest(edit machine) }
+  for (pedal, time) in moves {
+    if pedal == :release { come_to_rest(edit machine) }
     _ = machine.driver.on_button()
-    _ = sew(edit machine, reading(foot), duration(time))
+    _ = sew(edit machine, reading(pedal), duration(time))
   }
 
   _ = finish(edit machine, seam)
-  expect_good_seam(machine, settings, seam, moves.any(((foot, _)) => foot == :heel))
+  expect_good_seam(machine, settings, seam, moves.any(((pedal, _)) => pedal == :heel))
 }
 
 // Several seams in a row, in which the operator also uses the handwheel and selects other seams.
 
 type Turn = Int where -100 <= it <= 800
-type Action = pedal(Foot, Time) | wheel(Turn) | let_go | select(Job) | push
+type Action = pedal(Pedal, Time) | wheel(Turn) | let_go | select(Job) | push
 type Actions = List<Action> where it.size <= 8
 
 // The wheel is turned first, to get the cloth under the needle. With no job, the seam is the last
@@ -459,7 +432,7 @@ test "seam after seam comes out right, unless the handwheel gives cause for a fa
     var causes = List<Fault>()
     for action in piece.actions {
       match action {
-        :pedal(foot, time) => _ = sew(edit machine, reading(foot), duration(time))
+        :pedal(pedal, time) => _ = sew(edit machine, reading(pedal), duration(time))
         :wheel(turn) => causes += turn_in_pause(edit machine, settings, seam, turn)
         :push => _ = machine.driver.on_button()
         :let_go => _ = sew(edit machine, released, 250ms)

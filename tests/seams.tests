@@ -1,6 +1,9 @@
-import ../needle { Needle, Outcome, Outputs, Seam, Settings }
-import ../simulator { barely_pressed, floored, heeled, released }
-import ./rig { hold_until_coasting, only_record, pause, press_anew, ready, rests_near }
+// A seam's count and its record, and how the next seam starts.
+import ../needle { Needle, Seam, Settings }
+import ../simulator { barely_pressed, floored, released }
+import ./models { Model }
+import ./operators { Job, Moves, expect_good_seam, operate }
+import ./rig { only_record, press_anew, ready, rests_near }
 
 test "a counted seam has exactly its stitches, with the pedal held down" {
   (needle, angle) = each((Needle.down, 20), (Needle.up, 240))
@@ -41,74 +44,6 @@ test "the record's time runs from the seam's first tick to its last, with any pa
   expect only_record(machine).duration_ms * 1000 == machine.now_us - started_us
 }
 
-test "heeling ends a free seam, at any speed" {
-  for ms in 10..400 by 13 {
-    var machine = ready()
-    machine.hold(floored, Duration.from_ms(ms))
-    machine.hold(heeled, 500ms)
-
-    record = only_record(machine)
-    expect record.outcome == :finished and record.stitches == machine.stitches
-    expect rests_near(machine, 20)
-  }
-}
-
-test "heeling ends a paused seam where it stands" {
-  var machine = ready(Seam { needle: each(Needle.all) })
-  machine.hold(floored, 200ms)
-  machine.hold(released, 400ms)
-  stitches = machine.stitches
-  machine.hold(heeled, 100ms)
-  expect only_record(machine).stitches == stitches
-}
-
-test "heeling on the way to a pause ends the seam at that pause" {
-  for ms in 5..220 by 5 {
-    var heeling = ready()
-    heeling.hold(floored, 300ms)
-    heeling.hold(released, Duration.from_ms(ms))
-
-    var pausing = copy heeling
-    pausing.hold(released, 300ms)
-    heeling.hold(heeled, 300ms)
-    expect only_record(heeling).stitches == pausing.stitches
-  }
-}
-
-test "a short heel ends the seam, even while the shaft is coasting to a pause" {
-  var machine = ready()
-  machine.hold(floored, 300ms)
-  hold_until_coasting(edit machine, released)
-  machine.hold(heeled, each(5ms, 15ms))
-  machine.hold(released, 500ms)
-  expect only_record(machine).outcome == :finished and rests_near(machine, 20)
-}
-
-test "after a heel, a sound pedal can't pause the seam, and only a broken one faults it" {
-  (last, outcome) = each((released, Outcome.finished), (u16(0), Outcome.faulted(:broken_pedal)))
-  var machine = ready(Seam { end_lock: 5 })
-  machine.hold(floored, 300ms)
-  for pedal in [heeled, floored, last] { machine.hold(pedal, 10ms) }
-  machine.hold(released, 1s)
-  expect only_record(machine).outcome == outcome
-}
-
-test "a counted seam that's heeled early is abandoned" {
-  var machine = ready(Seam { stitches: 100 })
-  machine.hold(floored, 300ms)
-  machine.hold(heeled, 500ms)
-
-  record = only_record(machine)
-  expect record.outcome == :abandoned and record.stitches == machine.stitches < 100
-}
-
-test "heeling never lengthens a counted seam" {
-  var machine = ready(Seam { stitches: 10 })
-  machine.hold(floored, 250ms)
-  machine.hold(heeled, 500ms)
-  expect only_record(machine).outcome == :finished and machine.stitches == 10
-}
-
 test "the next seam needs a new press, and a selection waits for it" {
   var machine = ready(Seam { stitches: 5 })
   machine.hold(barely_pressed, 100ms)
@@ -133,21 +68,20 @@ test "a needle that's wheeled back from its lowest point makes a new stitch ther
   expect only_record(machine).outcome == :finished and machine.stitches == 1 + turns
 }
 
-test "a heel between seams moves nothing, and isn't kept for the next seam" {
-  var machine = ready(Seam { end_lock: 2, trim: true })
-  machine.hold(released, 50ms)
-  for _ in 0..1000 {
-    machine.hold(heeled, 1ms)
-    expect machine.driver.status() == :ready and machine.driver.outputs() == Outputs {}
-  }
-
-  expect machine.angle() == 240 and machine.records.is_empty()
-  pause(edit machine)
-}
-
 test "only whole thousands of the acceleration count" {
   (acceleration, speed) = each((1000, 999), (1999, 999), (2000, 1998))
   var machine = ready(Seam {}, Settings { acceleration })
   press_anew(edit machine, 1004ms)
   expect machine.driver.outputs().motor == speed
+}
+
+test "a sound machine sews what was asked, whatever the pedal does" (
+  model: Model,
+  job: Job,
+  moves: Moves,
+) {
+  (settings, seam) = (model.settings(), job.seam())
+  var machine = model.ready(seam)
+  _ = operate(edit machine, seam, moves)
+  expect_good_seam(machine, settings, seam, moves.any(((pedal, _)) => pedal == :heel))
 }
