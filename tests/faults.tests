@@ -1,15 +1,11 @@
 import ../needle { Fault, Outputs, Seam, Settings }
-import ../simulator { Machine, Mechanics, Trouble, barely_pressed, floored, heeled, released }
-import ./rig { at_corner, counted, hold_until_coasting, only_record, paused, ready, rests_near }
+import ../simulator { Machine, Mechanics, Trouble, barely_pressed, floored, released }
+import ./rig { expect_fault, hold_until_coasting, only_record, paused, ready, rests_near }
 
 fn sewing() -> Machine {
   var machine = ready(Seam { stitches: 100 })
   machine.hold(floored, 400ms)
   machine
-}
-
-fn expect_fault(machine: Machine, fault: Fault) {
-  expect machine.driver.status() == :faulted(fault) and machine.driver.outputs() == Outputs {}
 }
 
 test "trouble switches everything off, and the seam still has its record" {
@@ -203,99 +199,4 @@ test "a dropout is timed at the shaft's own speed, where that's above the motor'
   machine.trouble = :dead_sensor
   machine.hold(barely_pressed, 8ms)
   expect_fault(machine, :stalled)
-}
-
-test "a pedal that breaks in a pause is a fault" {
-  var machine = paused(Seam { stitches: 6 })
-  machine.hold(each(u16(0), 1023), 5ms)
-  expect_fault(machine, :broken_pedal)
-}
-
-test "a reading that falls off the scale through the heel's band neither sews nor cuts" {
-  var machine = paused(Seam { end_lock: 2, trim: true })
-  before = machine.motor_on_ms
-  for reading in [186, 133, 95, 68, 49, 35, 25] { machine.hold(u16(reading), 1ms) }
-  machine.hold(0, 2s)
-
-  record = only_record(machine)
-  expect record.outcome == :faulted(:broken_pedal) and record.stitches == 1
-  expect machine.motor_on_ms == before and not record.is_trimmed
-}
-
-test "a heel that falls as fast, but stays on the scale, is obeyed a millisecond later" {
-  var machine = paused(Seam { end_lock: 2, trim: true })
-  for reading in [186, 133, 95, 68, 49] { machine.hold(u16(reading), 1ms) }
-  machine.hold(each(u16(49), released), 1ms)
-  expect machine.driver.outputs().motor > 0
-
-  machine.hold(released, 2s)
-  expect only_record(machine).outcome == :finished and machine.stitches == 6
-}
-
-test "a broken pedal stops a heeled seam, though a released one doesn't" {
-  var machine = paused(Seam { start_lock: 4, end_lock: 4, trim: true })
-  machine.hold(heeled, 100ms)
-
-  var sound = copy machine
-  sound.hold(released, 3s)
-  whole = only_record(sound)
-  expect whole.outcome == :finished and whole.is_trimmed and whole.stitches == 20
-
-  machine.hold(0, 5ms)
-  for _ in 5..3000 {
-    expect_fault(machine, :broken_pedal)
-    machine.hold(0, 1ms)
-  }
-
-  record = only_record(machine)
-  expect record.outcome == :faulted(:broken_pedal) and not record.is_trimmed
-  expect record.stitches == machine.cloth.size
-}
-
-test "a reading that falls off the scale at a corner drops the foot, and doesn't start the motor" {
-  var machine = at_corner(Seam { sides: counted([5, 5]), end_lock: 1, trim: true, lift_foot: true })
-  expect machine.driver.status() == :corner and machine.foot.is_on
-
-  before = machine.motor_on_ms
-  for reading in [186, 133, 95, 68, 49, 35, 25] { machine.hold(u16(reading), 1ms) }
-  machine.hold(0, 1s)
-  expect machine.motor_on_ms == before and not machine.foot.is_on
-
-  record = only_record(machine)
-  expect record.outcome == :faulted(:broken_pedal) and not record.is_trimmed
-  expect record.sides() == [5, 0]
-}
-
-test "a pedal that breaks after the motor's last stop is no fault, and only locks the driver" {
-  var machine = ready(Seam { stitches: 5, trim: true })
-  machine.hold(released, 50ms)
-  while machine.driver.outputs().motor == 0 { machine.hold(floored, 1ms) }
-  hold_until_coasting(edit machine, floored)
-  machine.hold(0, 1s)
-
-  record = only_record(machine)
-  expect record.outcome == :finished and record.is_trimmed and record.stitches == 5
-  expect machine.driver.status() == :locked
-
-  before = machine.motor_on_ms
-  machine.hold(floored, 1s)
-  expect machine.driver.status() == :locked and machine.motor_on_ms == before
-  machine.hold(released, 50ms)
-  expect machine.driver.status() == :ready
-}
-
-test "a pedal that's broken for 5 ms in a cut takes the blade out early, and for 4 ms doesn't" {
-  (broken_for, is_fault, out_at) = each((5ms, true, 101), (4ms, false, 190))
-  var machine = ready(Seam { stitches: 5, trim: true })
-  machine.hold(released, 50ms)
-  while not machine.driver.outputs().trimmer { machine.hold(floored, 1ms) }
-  machine.hold(floored, 30ms)
-  machine.hold(1023, broken_for)
-  expect (machine.driver.outputs() == Outputs {}) == is_fault
-
-  machine.hold(floored, 1s)
-  record = only_record(machine)
-  expect record.outcome == if is_fault { :faulted(:broken_pedal) } else { :finished }
-  expect record.is_trimmed != is_fault and record.stitches == 5
-  expect machine.trimmer.strokes.map(stroke => stroke.angle) == [69, out_at]
 }

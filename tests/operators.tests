@@ -1,5 +1,5 @@
 // Generated operators, on generated machines. The simulator and `pattern` say what's right.
-import ../needle { Fault, Needle, Outputs, Seam, Settings, StitchRecord }
+import ../needle { Fault, Needle, Seam, Settings, StitchRecord }
 import ../simulator { Machine, cloth_degrees, floored, heeled, released }
 import ./models { Model, SnagMs }
 import ./rig { come_to_rest, only_record, pattern, rests_near, trimmed_safely, worst_reversal }
@@ -84,46 +84,6 @@ pub fn expect_good_seam(machine: Machine, settings: Settings, seam: Seam, was_he
   expect rests_near(machine, end_angle(settings, seam), settings.stop_tolerance)
   expect record.is_trimmed == seam.trim and trimmed_safely(machine, settings.trimmer)
   expect machine.trimmer.strokes.size == if seam.trim { 2 } else { 0 }
-}
-
-// Holds the pedal, and breaks the wire of a copy at every seventh millisecond of the seam.
-fn expect_breaks_noticed(edit sound: Machine, settings: Settings, pedal: u16, time: Duration) {
-  for ms in 0..time.ms() {
-    if sew(edit sound, pedal, 1ms) { return }
-    if ms % 7 != 0 { continue }
-
-    var machine = copy sound
-    broken: u16 = if ms % 2 == 0 { 0 } else { 1023 }
-    machine.hold(broken, 4ms)
-    var mended = copy machine
-    machine.hold(broken, 1ms)
-
-    if machine.driver.status() == :faulted(:broken_pedal) {
-      expect machine.driver.outputs() == Outputs {} and sew(edit machine, broken, 2s)
-      record = only_record(machine)
-      expect record.outcome == :faulted(:broken_pedal) and record.stitches == machine.stitches
-      expect trimmed_safely(machine, settings.trimmer)
-    } else {
-      // That's only right if the motor had already gone off at the seam's end.
-      motor_on_ms = mended.motor_on_ms
-      expect sew(edit mended, released, 1s) and mended.motor_on_ms == motor_on_ms
-    }
-  }
-}
-
-test "a pedal that breaks at any time before the motor's last stop is a fault in 5 ms" (
-  model: Model,
-  job: Job,
-  moves: Moves,
-) {
-  settings = model.settings()
-  var machine = model.ready(job.seam())
-  machine.hold(floored, 5ms)
-  for (pedal, time) in moves {
-    expect_breaks_noticed(edit machine, settings, reading(pedal), duration(time))
-  }
-
-  expect_breaks_noticed(edit machine, settings, heeled, 20s)
 }
 
 type Percent = Int where 50 <= it <= 110

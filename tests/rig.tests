@@ -1,5 +1,7 @@
 // Helpers for the tests that run the driver on the simulated machine.
-import ../needle { Angle, Driver, Seam, Settings, Side, Sides, Speed, StitchRecord, Trimmer }
+import ../needle {
+  Angle, Driver, Fault, Outputs, Seam, Settings, Side, Sides, Speed, StitchRecord, Trimmer,
+}
 import ../simulator { Machine, Mechanics, floored, heeled, released }
 
 // The limit that README.md gives.
@@ -87,6 +89,10 @@ pub fn lifts(machine: Machine) -> Int { machine.foot.strokes.count(stroke => str
 pub fn only_record(machine: Machine) -> StitchRecord {
   expect machine.records.size == 1
   machine.records[0]
+}
+
+pub fn expect_fault(machine: Machine, fault: Fault) {
+  expect machine.driver.status() == :faulted(fault) and machine.driver.outputs() == Outputs {}
 }
 
 // The plain version of a seam's plan, in the marks of the simulator's cloth.
