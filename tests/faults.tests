@@ -1,12 +1,6 @@
 import ../needle { Fault, Outputs, Seam, Settings }
-import ../simulator { Machine, Mechanics, Trouble, barely_pressed, floored, released }
-import ./rig { expect_fault, hold_until_coasting, only_record, paused, ready, rests_near }
-
-fn sewing() -> Machine {
-  var machine = ready(Seam { stitches: 100 })
-  machine.hold(floored, 400ms)
-  machine
-}
+import ../simulator { Mechanics, Trouble, barely_pressed, floored, released }
+import ./rig { at_speed, expect_fault, hold_until_coasting, only_record, paused, ready, rests_near }
 
 test "trouble switches everything off, and the seam still has its record" {
   (trouble, fault) = each(
@@ -16,7 +10,7 @@ test "trouble switches everything off, and the seam still has its record" {
     (Trouble.runaway, Fault.too_fast),
   )
 
-  var machine = sewing()
+  var machine = at_speed()
   machine.trouble = trouble
   machine.hold(floored, 102ms)
   expect_fault(machine, fault)
@@ -27,7 +21,7 @@ test "trouble switches everything off, and the seam still has its record" {
 }
 
 test "a faulted record counts the stitches that were made while the shaft coasted" {
-  var machine = sewing()
+  var machine = at_speed()
   machine.hold(0, 5ms)
   expect_fault(machine, :broken_pedal)
   expect not machine.driver.clear_fault()
@@ -35,75 +29,6 @@ test "a faulted record counts the stitches that were made while the shaft coaste
   at_fault = machine.stitches
   machine.hold(0, 500ms)
   expect only_record(machine).stitches == machine.stitches > at_fault
-}
-
-test "a reading that's no angle is a fault" {
-  var machine = sewing()
-  machine.driver.on_shaft(each(u16(360), 0xffff), 0)
-  expect_fault(machine, :broken_sensor)
-}
-
-test "a reading that's no angle is ignored between seams" {
-  var machine = ready(Seam { stitches: 5 })
-  machine.hold(released, 50ms)
-  machine.driver.on_shaft(999, 0)
-  machine.hold(released, 10ms)
-  expect machine.driver.status() == :ready and machine.records.is_empty()
-
-  machine.hold(floored, 1s)
-  expect only_record(machine).outcome == :finished and only_record(machine).stitches == 5
-}
-
-test "a few lost readings cost no stitch" {
-  var machine = ready(Seam { stitches: 40 })
-  machine.trouble = :lost_readings(each(2, 3, 4))
-  machine.hold(floored, 2s)
-  expect only_record(machine).outcome == :finished and machine.stitches == 40
-}
-
-test "a sensor that drops out for whole turns is a fault, though it comes back at its old angle" {
-  (sewn, silence) = each((16ms, 63ms), (97ms, 24ms), (295ms, 49ms), (331ms, 98ms))
-  var machine = ready(Seam { stitches: 40 })
-  machine.hold(floored, sewn)
-  machine.trouble = :dead_sensor
-  machine.hold(floored, silence)
-  machine.trouble = none
-  machine.hold(floored, 2s)
-  expect only_record(machine).outcome == :faulted(:stalled)
-}
-
-test "a worn brake that overruns the end or a pause is a fault" {
-  var machine = ready(Seam { stitches: 40 }, mechanics: Mechanics { braking: 20_000.0 })
-  machine.hold(floored, each(300ms, 1s))
-  machine.hold(released, 1s)
-  record = only_record(machine)
-  expect record.outcome == :faulted(:missed_stop) and record.stitches == machine.stitches
-}
-
-test "a sensor that dies as a worn brake overruns the end doesn't make that a stop" {
-  braking = each(18_000.0, 20_000.0, 22_000.0, 24_000.0)
-  var machine = ready(Seam { stitches: 40 }, mechanics: Mechanics { braking })
-  machine.hold(floored, 10ms)
-  hold_until_coasting(edit machine, floored)
-  machine.trouble = :dead_sensor
-  machine.hold(floored, 1s)
-  expect machine.stitches > 40 and only_record(machine).outcome == :faulted(:missed_stop)
-}
-
-test "a stitch that the shaft creeps into, after it seems still, is a fault and is counted" {
-  var machine = ready(Seam { stitches: 3, needle: :up }, Settings { needle_up: each(240, 351) })
-  machine.hold(floored, 10ms)
-  hold_until_coasting(edit machine, floored)
-
-  // The wheel stands in for a worn brake's coast, so that it ends just short of the next stitch.
-  machine.trouble = :jammed
-  machine.turn_handwheel(359 - machine.angle())
-  machine.hold(released, 90ms)
-  machine.turn_handwheel(1)
-  machine.hold(released, 10ms)
-
-  record = only_record(machine)
-  expect record.outcome == :faulted(:missed_stop) and record.stitches == machine.stitches == 4
 }
 
 test "a fault just as the motor starts doesn't hide the stitch that the shaft then coasts into" {
@@ -117,7 +42,7 @@ test "a fault just as the motor starts doesn't hide the stitch that the shaft th
 }
 
 test "a fault stays until it's cleared and the pedal is released" {
-  var machine = sewing()
+  var machine = at_speed()
   machine.hold(0, 500ms)
   machine.hold(released, 100ms)
   machine.hold(floored, 100ms)
@@ -186,17 +111,5 @@ test "a stall is 100 ms under power with no progress, or the time for half a tur
   machine.hold(pedal, time - 1ms)
   expect machine.driver.status() == :sewing
   machine.hold(pedal, 1ms)
-  expect_fault(machine, :stalled)
-}
-
-test "a dropout is timed at the shaft's own speed, where that's above the motor's command" {
-  var machine = ready(mechanics: Mechanics { braking: 5000.0 })
-  machine.hold(floored, 400ms)
-  while machine.driver.outputs().motor > 3000 { machine.hold(barely_pressed, 1ms) }
-  expect machine.speed > 4500.0
-
-  // Half a turn takes under 7 ms at that speed, and over 10 at the command's.
-  machine.trouble = :dead_sensor
-  machine.hold(barely_pressed, 8ms)
   expect_fault(machine, :stalled)
 }

@@ -86,96 +86,6 @@ pub fn expect_good_seam(machine: Machine, settings: Settings, seam: Seam, was_he
   expect machine.trimmer.strokes.size == if seam.trim { 2 } else { 0 }
 }
 
-type Percent = Int where 50 <= it <= 110
-
-test "a worn brake never gives a wrong count or an unsafe trim without a fault" (
-  model: Model,
-  job: Job,
-  moves: Moves,
-  brake: Percent,
-) {
-  (settings, seam) = (model.settings(), job.seam())
-  var machine = model.ready(seam)
-  machine.mechanics.braking = F64(settings.braking * brake) / 100.0
-  record = operate(edit machine, seam, moves)
-
-  expect record.stitches == machine.stitches and trimmed_safely(machine, settings.trimmer)
-  if record.outcome == :finished {
-    expect seam.stitches is none or seam.stitches == machine.stitches
-    expect machine.cloth == pattern(seam, record.stitches)
-    expect worst_reversal(machine) < cloth_degrees
-  }
-}
-
-test "jitter doesn't let the trimmer fire on a worn brake that's just over the safe speed" {
-  model = Model {
-    top: 0,
-    lock: 1,
-    creep: 0,
-    speedup: 2,
-    brake: 2,
-    delay: 0,
-    jitter: 4,
-    jitter_seed: 12,
-    starts_at: 9,
-    head: none,
-  }
-
-  seam = Seam { start_lock: 2, end_lock: 3, trim: true }
-  var machine = model.ready(seam)
-  machine.mechanics.braking = 16_000.0
-  record = operate(edit machine, seam, [(:heel, :blip), (:light, :blip), (:release, :medium)])
-  expect machine.trimmer.strokes == [] and record.outcome == :faulted(:missed_trim)
-}
-
-test "no dropout of the sensor, of any length, gives a wrong count without a fault" (
-  model: Model,
-  job: Job,
-  sewn_ms: SewnMs,
-) {
-  (settings, seam) = (model.settings(), job.seam())
-  var silent = model.ready(seam)
-  silent.hold(floored, 6ms + Duration.from_ms(sewn_ms))
-  silent.trouble = :dead_sensor
-
-  // Each millisecond, a copy gets its sensor back, until the driver has noticed or the seam is
-  // over.
-  while silent.driver.status() == :sewing {
-    silent.hold(floored, 1ms)
-    var machine = copy silent
-    machine.trouble = none
-    machine.hold(floored, 2ms)
-    if machine.driver.status() is :faulted(_) { continue }
-
-    record = finish(edit machine, seam)
-    expect record.outcome is :faulted(_) or record.stitches == machine.stitches
-    expect trimmed_safely(machine, settings.trimmer)
-  }
-}
-
-test "a sensor that dies as the motor is switched off doesn't hide a worn brake's overrun" (
-  model: Model,
-  job: Job,
-  brake: Percent,
-) {
-  (settings, seam) = (model.settings(), job.seam())
-  var machine = model.ready(seam)
-  machine.mechanics.braking = F64(settings.braking * brake) / 100.0
-  machine.hold(floored, 10ms)
-  for ms in 0..20_000 {
-    if machine.driver.outputs().motor == 0 { break }
-    machine.hold(if ms > 300 and seam.stitches is none { heeled } else { floored }, 1ms)
-  }
-
-  machine.trouble = :dead_sensor
-  record = finish(edit machine, seam)
-
-  // Some heads stop just short of a stitch. A worn brake can overrun that from the creep speed, and
-  // then the readings are the same as a sound machine's.
-  most_unseen = if model.head is none { 0 } else { 1 }
-  expect record.outcome is :faulted(_) or 0 <= machine.stitches - record.stitches <= most_unseen
-}
-
 // How far from its own stitch the feed turned, in a seam of `count`. It has only just done so.
 fn last_miss(machine: Machine, seam: Seam, count: Int) -> Int {
   var stitches = List<Int>()

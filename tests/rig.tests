@@ -19,6 +19,13 @@ pub fn ready(
   machine
 }
 
+// A machine at its top speed, in a seam of 100.
+pub fn at_speed() -> Machine {
+  var machine = ready(Seam { stitches: 100 })
+  machine.hold(floored, 400ms)
+  machine
+}
+
 // Starts a seam, and pauses it on its first stitch.
 pub fn pause(edit machine: Machine) {
   machine.hold(floored, 30ms)
