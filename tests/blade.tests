@@ -101,7 +101,7 @@ test "from wherever the wheel leaves the shaft, the blade makes a safe cut or th
   }
 }
 
-fn expect_snags_judged(cutter: Cutter, snag_ms: SnagMs) {
+fn expect_snagged_cuts_judged(cutter: Cutter, snag_ms: SnagMs) {
   var sound = cutter.paused(Seam { trim: true })
   while sound.records.is_empty() {
     var machine = copy sound
@@ -119,7 +119,7 @@ test "no snag puts the blade outside its angles, or gets a missed cut reported a
   cutter: Cutter,
   snag_ms: SnagMs,
 ) {
-  expect_snags_judged(cutter, snag_ms)
+  expect_snagged_cuts_judged(cutter, snag_ms)
 }
 
 const tightest = Cutter {
@@ -136,10 +136,10 @@ const tightest = Cutter {
 }
 
 test "that includes a shaft that gets over its snag faster than the motor's command rises" {
-  expect_snags_judged(tightest, 1)
+  expect_snagged_cuts_judged(tightest, 1)
 }
 
 test "it includes a blade that comes out within the jitter of reaching the cut" {
   cutter = Cutter { ..tightest, creep: 2, torque: 1, delay: 1, lead: 4, cut: 2, room: 1 }
-  expect_snags_judged(cutter, 11)
+  expect_snagged_cuts_judged(cutter, 11)
 }

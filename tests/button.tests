@@ -1,6 +1,8 @@
 // The button for one more stitch.
 import ../needle { Needle, Progress, Seam }
 import ../simulator { Machine, floored, heeled, released }
+import ./models { Model }
+import ./operators { Job, Moves, duration, expect_good_seam, finish, reading, sew }
 import ./rig {
   at_corner, come_to_rest, counted, hold_until_coasting, only_record, pattern, pause, paused, ready,
   rests_near,
@@ -150,6 +152,58 @@ test "once the wheel has made a seam's last stitch, a push only ends the seam" {
 
   machine.hold(released, 1s)
   expect only_record(machine).outcome == :finished and machine.stitches == 2
+}
+
+type Nudge = Int where -80 <= it <= 359
+
+test "the button sews a seam a stitch at a time, from wherever the wheel leaves the shaft" (
+  model: Model,
+  job: Job,
+  nudges: [Nudge?; 4],
+) {
+  (settings, seam) = (model.settings(), Job { ..job, extra: min(job.extra else 0, 5) }.seam())
+  count = seam.stitches else panic("the seam is counted")
+  var machine = model.ready(seam)
+  machine.hold(floored, 6ms)
+  come_to_rest(edit machine)
+
+  while machine.records.is_empty() {
+    if nudges[machine.stitches % 4] is some(degrees) and machine.stitches + 1 < count {
+      machine.turn_handwheel(degrees)
+      machine.hold(released, 250ms)
+    }
+
+    (before, motor_on_ms) = (machine.stitches, machine.motor_on_ms)
+    expect machine.driver.on_button()
+    come_to_rest(edit machine, limit: settings.creep_speed)
+    expect machine.motor_on_ms > motor_on_ms
+    expect machine.stitches == before + 1
+    if machine.stitches < count {
+      off_by = machine.angle() - settings.stop_angle(seam.needle)
+      expect machine.driver.status() == :paused and off_by.abs() <= settings.stop_tolerance
+    }
+  }
+
+  machine.hold(released, 100ms)
+  expect_good_seam(machine, settings, seam, was_heeled: false)
+}
+
+test "a push at any time leaves the seam right, whatever the pedal does next" (
+  model: Model,
+  job: Job,
+  moves: Moves,
+) {
+  (settings, seam) = (model.settings(), job.seam())
+  var machine = model.ready(seam)
+  machine.hold(floored, 6ms)
+  for (pedal, time) in moves {
+    if pedal == :release { come_to_rest(edit machine) }
+    _ = machine.driver.on_button()
+    _ = sew(edit machine, reading(pedal), duration(time))
+  }
+
+  _ = finish(edit machine, seam)
+  expect_good_seam(machine, settings, seam, moves.any(((pedal, _)) => pedal == :heel))
 }
 
 // A push, where another rule keeps the motor off.

@@ -1,6 +1,6 @@
-import ../needle { Fault, Outputs, Seam, Settings }
+import ../needle { Fault, Seam, Settings }
 import ../simulator { Mechanics, Trouble, barely_pressed, floored, released }
-import ./rig { at_speed, expect_fault, hold_until_coasting, only_record, paused, ready, rests_near }
+import ./rig { at_speed, expect_fault, hold_until_coasting, only_record, paused, ready }
 
 test "trouble switches everything off, and the seam still has its record" {
   (trouble, fault) = each(
@@ -55,17 +55,6 @@ test "a fault stays until it's cleared and the pedal is released" {
   machine.hold(released, 50ms)
   machine.hold(floored, 2s)
   expect machine.records[1].outcome == :finished and machine.records[1].stitches == 100
-}
-
-test "stitches that are made by hand count, and rocking the wheel makes no more" {
-  var machine = paused(Seam { stitches: 6 })
-  for degrees in [-60, 60, -60, 60, 720] { machine.turn_handwheel(degrees) }
-  expect machine.stitches == 3 and machine.driver.outputs() == Outputs {}
-
-  machine.hold(released, 250ms)
-  machine.hold(floored, 1s)
-  expect only_record(machine).outcome == :finished and machine.stitches == 6
-  expect rests_near(machine, 20)
 }
 
 test "turning the wheel past the end, or far backward, is a fault" {

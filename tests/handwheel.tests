@@ -1,6 +1,8 @@
 // The motor stays off while a hand is on the wheel.
 import ../needle { Seam }
 import ../simulator { Machine, floored, heeled, released }
+import ./models { Model }
+import ./operators { Job, Moves, duration, expect_good_seam, operate, reading }
 import ./rig { hold_until_coasting, just_heeled, only_record, pattern, paused, ready }
 
 const plain = Seam { stitches: 40 }
@@ -152,6 +154,41 @@ test "a reading that flickers between two degrees is rest" {
 
   expect machine.driver.on_button() and starts_motor(edit machine, released, 1s)
   expect machine.driver.status() == :paused and machine.stitches == 2
+}
+
+type MsPerDegree = Int where 1 <= it < 250
+
+test "nothing that the pedal does under a hand starts the motor, or changes the seam" (
+  model: Model,
+  job: Job,
+  is_paused: Bool,
+  is_backward: Bool,
+  ms_per_degree: MsPerDegree,
+  moves: Moves,
+) {
+  // With two stitches to spare, the wheel can't reach the seam's end.
+  (settings, seam) = (model.settings(), Job { ..job, extra: job.extra.map(n => max(n, 2)) }.seam())
+  var machine = model.ready(seam)
+  if is_paused {
+    machine.hold(floored, 6ms)
+    machine.hold(released, 1s)
+  }
+
+  (status, motor_on_ms) = (machine.driver.status(), machine.motor_on_ms)
+  expect status == if is_paused { :paused } else { :ready }
+
+  six_degrees = if is_backward { -6 } else { 6 }
+  machine.turn_handwheel(six_degrees, released, Duration.from_ms(ms_per_degree))
+  for (pedal, time) in moves {
+    machine.turn_handwheel(six_degrees, reading(pedal), duration(time) / 2)
+  }
+
+  machine.hold(released, 1s)
+  expect machine.motor_on_ms == motor_on_ms and machine.driver.status() == status
+
+  if not is_paused { machine.change_cloth() }
+  _ = operate(edit machine, seam, [])
+  expect_good_seam(machine, settings, seam, was_heeled: false)
 }
 
 // A hand that's seen after the pedal has counted, but before the motor has started.

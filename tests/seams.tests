@@ -1,9 +1,9 @@
 // A seam's count and its record, and how the next seam starts.
-import ../needle { Needle, Seam, Settings }
+import ../needle { Needle, Outputs, Seam, Settings }
 import ../simulator { barely_pressed, floored, released }
 import ./models { Model }
 import ./operators { Job, Moves, expect_good_seam, operate }
-import ./rig { only_record, press_anew, ready, rests_near }
+import ./rig { only_record, paused, press_anew, ready, rests_near }
 
 test "a counted seam has exactly its stitches, with the pedal held down" {
   (needle, angle) = each((Needle.down, 20), (Needle.up, 240))
@@ -25,6 +25,17 @@ test "a counted seam keeps its count, wherever it's paused" {
     if machine.records.is_empty() { machine.hold(floored, 600ms) }
     expect only_record(machine).outcome == :finished and machine.stitches == 12
   }
+}
+
+test "stitches that are made by hand count, and rocking the wheel makes no more" {
+  var machine = paused(Seam { stitches: 6 })
+  for degrees in [-60, 60, -60, 60, 720] { machine.turn_handwheel(degrees) }
+  expect machine.stitches == 3 and machine.driver.outputs() == Outputs {}
+
+  machine.hold(released, 250ms)
+  machine.hold(floored, 1s)
+  expect only_record(machine).outcome == :finished and machine.stitches == 6
+  expect rests_near(machine, 20)
 }
 
 test "the record has the seam's time and peak speed" {

@@ -1,6 +1,8 @@
 // A shaft that isn't where it was forecast to be when the reverse solenoid moves.
 import ../needle { Driver, Outcome, Outputs, Seam, Settings, Trimmer }
-import ../simulator { Machine, floored, heeled, released }
+import ../simulator { Machine, cloth_degrees, floored, heeled, released }
+import ./models { Model, SnagMs }
+import ./operators { Job, finish, sew }
 import ./rig { just_heeled, only_record, ready }
 
 const hem = Seam { stitches: 20, start_lock: 2, end_lock: 2, trim: true }
@@ -165,4 +167,77 @@ test "so is one that reaches the real end lock while the heel's command is still
   expect driver.status() == :paused
   fling(edit driver, 40, 41, from_us: 1000)
   expect driver.status() == :faulted(:missed_reverse)
+}
+
+// How far from its own stitch the feed turned, in a seam of `count`. It has only just done so.
+fn last_miss(machine: Machine, seam: Seam, count: Int) -> Int {
+  var stitches = List<Int>()
+  if seam.start_lock > 0 { stitches += [seam.start_lock, 2 * seam.start_lock] }
+  if seam.end_lock > 0 {
+    stitches += [count - 2 * seam.end_lock, count - seam.end_lock]
+  }
+
+  at = machine.reverse.strokes.size - 1
+  degrees_since = (machine.angle() - machine.reverse.strokes[at].angle).floor_mod(360)
+  ((machine.stitches - stitches[at]) * 360 + machine.angle() - degrees_since).abs()
+}
+
+fn expect_snagged_reversals_judged(model: Model, job: Job, snag_ms: SnagMs) {
+  count = job.seam().stitches else job.seam().shortest()
+  seam = Seam { ..job.seam(), stitches: count }
+  var sound = model.ready(seam)
+  while not sew(edit sound, floored, 2ms) {
+    // A copy snags at each of these times that a command is on its way.
+    if sound.driver.outputs().reverse == sound.reverse.is_on { continue }
+
+    var machine = copy sound, worst_miss = 0
+    machine.trouble = :jammed
+    for ms in 0..20_000 {
+      if machine.driver.status() != :sewing { break }
+      if ms == snag_ms { machine.trouble = none }
+
+      was_on = machine.reverse.is_on
+      machine.hold(floored, 1ms)
+      if machine.reverse.is_on != was_on {
+        worst_miss = max(worst_miss, last_miss(machine, seam, count))
+      }
+    }
+
+    if machine.driver.status() == :faulted(:stalled) { continue }
+    outcome = finish(edit machine, seam).outcome
+
+    // Jitter can time a reading on the wrong side of the solenoid's stroke.
+    doubt = if model.jitter > 0 { 1 } else { 0 }
+    if outcome == :finished {
+      expect worst_miss <= cloth_degrees + doubt
+    } else {
+      expect outcome == :faulted(:missed_reverse) and worst_miss > cloth_degrees - doubt
+    }
+  }
+}
+
+test "a snag is a missed reversal just if the feed turns over 70 degrees from its stitch" (
+  model: Model,
+  job: Job,
+  snag_ms: SnagMs,
+) {
+  expect_snagged_reversals_judged(model, job, snag_ms)
+}
+
+test "that includes a snag that turns the feed in the cloth, but a stitch too soon" {
+  model = Model {
+    top: 1,
+    lock: 4,
+    creep: 0,
+    speedup: 0,
+    brake: 1,
+    delay: 4,
+    jitter: 0,
+    jitter_seed: 0,
+    starts_at: 0,
+    head: none,
+  }
+
+  job = Job { extra: 20, start_lock: 1, end_lock: 1, needle: :down, trim: false }
+  expect_snagged_reversals_judged(model, job, 1)
 }
