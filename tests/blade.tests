@@ -1,8 +1,8 @@
 // The blade itself, on generated machines with slow trimmers, slow motors and short cuts.
 import ../needle { Needle, Seam, Settings, Trimmer }
 import ../simulator { Machine, Mechanics, floored, heeled, released }
-import ./models { Grade, SnagMs, degrees_in, mechanics_for }
-import ./rig { come_to_rest, has_cut, most_jitter_us, only_record, ready, trimmed_safely }
+import ./helpers/models { Grade, SnagMs, degrees_in, mechanics_for }
+import ./helpers/rig { come_to_rest, has_cut, most_jitter_us, only_record, ready, trimmed_safely }
 
 // For `lead`, `cut` and `room`, 0 is about the least that's accepted.
 data Cutter {

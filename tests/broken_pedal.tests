@@ -1,9 +1,9 @@
 // A pedal whose wire breaks, so that its reading leaves the scale.
 import ../needle { Outputs, Seam, Settings }
 import ../simulator { Machine, floored, heeled, released }
-import ./models { Model }
-import ./operators { Job, Moves, duration, reading, sew }
-import ./rig {
+import ./helpers/models { Model }
+import ./helpers/operators { Job, Moves, duration, reading, sew }
+import ./helpers/rig {
   at_corner, counted, expect_fault, hold_until_coasting, only_record, paused, ready, trimmed_safely,
 }
 

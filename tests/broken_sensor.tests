@@ -1,9 +1,9 @@
 // A shaft sensor that loses readings, drops out or reads nonsense.
 import ../needle { Seam }
 import ../simulator { Mechanics, barely_pressed, floored, released }
-import ./models { Model }
-import ./operators { Job, SewnMs, finish }
-import ./rig { at_speed, expect_fault, only_record, ready, trimmed_safely }
+import ./helpers/models { Model }
+import ./helpers/operators { Job, SewnMs, finish }
+import ./helpers/rig { at_speed, expect_fault, only_record, ready, trimmed_safely }
 
 test "a reading that's no angle is a fault" {
   var machine = at_speed()

@@ -1,9 +1,9 @@
 // The button for one more stitch.
 import ../needle { Needle, Progress, Seam }
 import ../simulator { Machine, floored, heeled, released }
-import ./models { Model }
-import ./operators { Job, Moves, duration, expect_good_seam, finish, reading, sew }
-import ./rig {
+import ./helpers/models { Model }
+import ./helpers/operators { Job, Moves, duration, expect_good_seam, finish, reading, sew }
+import ./helpers/rig {
   at_corner, come_to_rest, counted, hold_until_coasting, only_record, pattern, pause, paused, ready,
   rests_near,
 }

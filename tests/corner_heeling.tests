@@ -1,7 +1,7 @@
 // A heel in a seam with several sides.
 import ../needle { Progress, Seam, Settings, Side, Sides, Trimmer }
 import ../simulator { Machine, barely_pressed, cloth_degrees, floored, heeled, released }
-import ./rig {
+import ./helpers/rig {
   at_corner, counted, label, lifts, only_record, pattern, press_anew, ready, worst_reversal,
 }
 

@@ -1,7 +1,9 @@
 // Seams with several sides.
 import ../needle { Needle, Progress, Seam, Side, Sides }
 import ../simulator { floored, released }
-import ./rig { at_corner, counted, label, lifts, only_record, press_anew, ready, rests_near }
+import ./helpers/rig {
+  at_corner, counted, label, lifts, only_record, press_anew, ready, rests_near,
+}
 
 test "a label stops at each corner, and is one seam" {
   var machine = at_corner(Seam { ..label, needle: each(Needle.all) })

@@ -1,6 +1,7 @@
+// What any fault does to a seam, and the faults of a stalled motor or a misused wheel.
 import ../needle { Fault, Seam, Settings }
 import ../simulator { Mechanics, Trouble, barely_pressed, floored, released }
-import ./rig { at_speed, expect_fault, hold_until_coasting, only_record, paused, ready }
+import ./helpers/rig { at_speed, expect_fault, hold_until_coasting, only_record, paused, ready }
 
 test "trouble switches everything off, and the seam still has its record" {
   (trouble, fault) = each(

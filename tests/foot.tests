@@ -1,7 +1,7 @@
 // The presser foot.
 import ../needle { Outputs, Seam, Settings }
 import ../simulator { Machine, floored, heeled, released }
-import ./rig { at_corner, counted, label, lifts, only_record, press_anew, ready }
+import ./helpers/rig { at_corner, counted, label, lifts, only_record, press_anew, ready }
 
 // Holds the pedal until the motor is on, and returns how long the foot had been switched off.
 fn wait_for_motor(edit machine: Machine, pedal: u16) -> Duration {

@@ -2,8 +2,8 @@
 // simulator's cloth, shaft and foot.
 import ../needle { Needle, Outputs, Seam, Settings, Side, Sides, Speed }
 import ../simulator { Machine, cloth_degrees, floored, heeled, released }
-import ./models { Grade, Model }
-import ./rig { only_record, pattern, rests_near, trimmed_safely, worst_reversal }
+import ./helpers/models { Grade, Model }
+import ./helpers/rig { only_record, pattern, rests_near, trimmed_safely, worst_reversal }
 
 type Lock = Int where 0 <= it <= 2
 data Edge { extra: Grade, speed_limit: Speed? }

@@ -1,9 +1,9 @@
 // The motor stays off while a hand is on the wheel.
 import ../needle { Seam }
 import ../simulator { Machine, floored, heeled, released }
-import ./models { Model }
-import ./operators { Job, Moves, duration, expect_good_seam, operate, reading }
-import ./rig { hold_until_coasting, just_heeled, only_record, pattern, paused, ready }
+import ./helpers/models { Model }
+import ./helpers/operators { Job, Moves, duration, expect_good_seam, operate, reading }
+import ./helpers/rig { hold_until_coasting, just_heeled, only_record, pattern, paused, ready }
 
 const plain = Seam { stitches: 40 }
 

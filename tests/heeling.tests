@@ -1,9 +1,9 @@
 // A heel ends a seam. For a seam with sides, see corner_heeling.tests.
 import ../needle { Needle, Outcome, Outputs, Seam }
 import ../simulator { floored, heeled, released }
-import ./models { Model }
-import ./operators { Job, SewnMs, expect_good_seam, sew }
-import ./rig { hold_until_coasting, only_record, pause, ready, rests_near }
+import ./helpers/models { Model }
+import ./helpers/operators { Job, SewnMs, expect_good_seam, sew }
+import ./helpers/rig { hold_until_coasting, only_record, pause, ready, rests_near }
 
 test "heeling ends a free seam, at any speed" {
   for ms in 10..400 by 13 {

@@ -1,7 +1,7 @@
 // A shaft sensor whose times aren't exact.
 import ../needle { Driver, Seam, Settings, Trimmer }
 import ../simulator { Mechanics, cloth_degrees, floored }
-import ./rig { most_jitter_us, only_record, pattern, ready, trimmed_safely, worst_reversal }
+import ./helpers/rig { most_jitter_us, only_record, pattern, ready, trimmed_safely, worst_reversal }
 
 const hem = Seam { stitches: 100, start_lock: 3, end_lock: 3, trim: true }
 

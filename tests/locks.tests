@@ -1,6 +1,7 @@
+// The reversals that lock a seam's ends.
 import ../needle { Driver, Needle, Seam, SeamTooShort, Settings, Trimmer }
 import ../simulator { Mechanics, cloth_degrees, floored, heeled, released }
-import ./rig { come_to_rest, only_record, pattern, ready, worst_reversal }
+import ./helpers/rig { come_to_rest, only_record, pattern, ready, worst_reversal }
 
 const locked = Seam { stitches: 30, start_lock: 3, end_lock: 4 }
 

@@ -1,9 +1,9 @@
 // A seam's count and its record, and how the next seam starts.
 import ../needle { Needle, Outputs, Seam, Settings }
 import ../simulator { barely_pressed, floored, released }
-import ./models { Model }
-import ./operators { Job, Moves, expect_good_seam, operate }
-import ./rig { only_record, paused, press_anew, ready, rests_near }
+import ./helpers/models { Model }
+import ./helpers/operators { Job, Moves, expect_good_seam, operate }
+import ./helpers/rig { only_record, paused, press_anew, ready, rests_near }
 
 test "a counted seam has exactly its stitches, with the pedal held down" {
   (needle, angle) = each((Needle.down, 20), (Needle.up, 240))

@@ -1,7 +1,7 @@
 // Which sides are accepted, and their speed limits.
 import ../needle { Driver, Seam, SeamTooShort, Settings, Side, Sides }
 import ../simulator { Machine, floored, heeled, released }
-import ./rig { counted, lifts, only_record, pattern, ready, rests_near }
+import ./helpers/rig { counted, lifts, only_record, pattern, ready, rests_near }
 
 const locked = Seam { start_lock: 2, end_lock: 2 }
 

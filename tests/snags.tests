@@ -1,9 +1,9 @@
 // A shaft that isn't where it was forecast to be when the reverse solenoid moves.
 import ../needle { Driver, Outcome, Outputs, Seam, Settings, Trimmer }
 import ../simulator { Machine, cloth_degrees, floored, heeled, released }
-import ./models { Model, SnagMs }
-import ./operators { Job, finish, sew }
-import ./rig { just_heeled, only_record, ready }
+import ./helpers/models { Model, SnagMs }
+import ./helpers/operators { Job, finish, sew }
+import ./helpers/rig { just_heeled, only_record, ready }
 
 const hem = Seam { stitches: 20, start_lock: 2, end_lock: 2, trim: true }
 

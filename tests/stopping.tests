@@ -1,6 +1,7 @@
+// A released pedal pauses a seam.
 import ../needle { Needle, Seam }
 import ../simulator { barely_pressed, floored, released }
-import ./rig { ready, rests_near }
+import ./helpers/rig { ready, rests_near }
 
 test "a released pedal stops the needle up or down, from any speed and angle" {
   (needle, angle) = each((Needle.down, 20), (Needle.up, 240))

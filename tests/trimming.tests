@@ -1,6 +1,7 @@
+// The thread trimmer. blade.tests tries it on generated machines.
 import ../needle { Needle, Seam, Settings, Trimmer }
 import ../simulator { Machine, Mechanics, Trouble, floored, heeled, released }
-import ./rig { has_cut, only_record, paused, ready, rests_near, trimmed_safely }
+import ./helpers/rig { has_cut, only_record, paused, ready, rests_near, trimmed_safely }
 
 fn expect_clean_trim(machine: Machine) {
   [engage, release] = machine.trimmer.strokes else panic("the blade should move twice")

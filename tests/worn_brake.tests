@@ -1,9 +1,11 @@
 // A brake that's weaker than its setting.
 import ../needle { Seam, Settings }
 import ../simulator { Mechanics, cloth_degrees, floored, heeled, released }
-import ./models { Model }
-import ./operators { Job, Moves, finish, operate }
-import ./rig { hold_until_coasting, only_record, pattern, ready, trimmed_safely, worst_reversal }
+import ./helpers/models { Model }
+import ./helpers/operators { Job, Moves, finish, operate }
+import ./helpers/rig {
+  hold_until_coasting, only_record, pattern, ready, trimmed_safely, worst_reversal,
+}
 
 test "a worn brake that overruns the end or a pause is a fault" {
   var machine = ready(Seam { stitches: 40 }, mechanics: Mechanics { braking: 20_000.0 })

@@ -1,6 +1,6 @@
 // Generated machines.
-import ../needle { Angle, Seam, Settings, Trimmer }
-import ../simulator { Machine, Mechanics }
+import ../../needle { Angle, Seam, Settings, Trimmer }
+import ../../simulator { Machine, Mechanics }
 import ./rig { most_jitter_us, ready }
 
 // Each grade picks one value from a range, so that both ends come up often.

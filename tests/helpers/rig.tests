@@ -1,8 +1,8 @@
 // Helpers for the tests that run the driver on the simulated machine.
-import ../needle {
+import ../../needle {
   Angle, Driver, Fault, Outputs, Seam, Settings, Side, Sides, Speed, StitchRecord, Trimmer,
 }
-import ../simulator { Machine, Mechanics, floored, heeled, released }
+import ../../simulator { Machine, Mechanics, floored, heeled, released }
 
 // The limit that README.md gives.
 pub const most_jitter_us: u16 = 10
