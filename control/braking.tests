@@ -15,7 +15,7 @@ test "slowing from 5,000 to 200 takes about seven stitches" {
   expect curve.limit(150, 200, 0) == 150
 }
 
-test "the plan is just under the plain version's" (
+test "the braking curve is just under a plain one in floating point" (
   rate: Rate,
   wanted: Speed,
   goal: Speed,
@@ -26,7 +26,7 @@ test "the plan is just under the plain version's" (
   expect plain - 1.1 < planned <= plain + 0.000001
 }
 
-test "the distance is the least that allows the speed" (rate: Rate, from: Speed, to: Speed) {
+test "a braking distance is the least that allows the speed" (rate: Rate, from: Speed, to: Speed) {
   curve = Curve.new(rate)
   distance = curve.distance(from, to)
   expect curve.limit(from, to, distance) == from

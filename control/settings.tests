@@ -22,7 +22,7 @@ test "a lock so fast that the solenoid would land with the needle out is refused
   expect Settings { ..slow, lock_speed: 7454 }.problem() == :reverse_too_slow
 }
 
-test "so is a brake so hard that the solenoid is fired far above the lock speed" {
+test "a brake so hard that the reverse solenoid is fired far above the lock speed is refused" {
   hard = Settings { top_speed: 5987, creep_speed: 100, lock_speed: 100, braking: 192_584 }
   expect Settings { ..hard, reverse_delay_us: 9000 }.problem() is none
   expect Settings { ..hard, reverse_delay_us: 10_617 }.problem() == :reverse_too_slow

@@ -135,11 +135,11 @@ const tightest = Cutter {
   jitter_seed: 0,
 }
 
-test "that includes a shaft that gets over its snag faster than the motor's command rises" {
+test "the blade is safe if the shaft gets over a snag faster than the motor's command rises" {
   expect_snagged_cuts_judged(tightest, 1)
 }
 
-test "it includes a blade that comes out within the jitter of reaching the cut" {
+test "a snagged blade that comes out within the jitter of reaching the cut gets a true record" {
   cutter = Cutter { ..tightest, creep: 2, torque: 1, delay: 1, lead: 4, cut: 2, room: 1 }
   expect_snagged_cuts_judged(cutter, 11)
 }

@@ -38,7 +38,7 @@ test "a reading that falls off the scale at a corner drops the foot, and doesn't
   expect record.sides() == [5, 0]
 }
 
-test "a heel that falls as fast, but stays on the scale, is obeyed a millisecond later" {
+test "a heel whose reading falls fast, but stays on the scale, is obeyed a millisecond later" {
   var machine = paused(Seam { end_lock: 2, trim: true })
   for reading in [186, 133, 95, 68, 49] { machine.hold(u16(reading), 1ms) }
   machine.hold(each(u16(49), released), 1ms)

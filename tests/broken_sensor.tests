@@ -5,7 +5,7 @@ import ./helpers/models { Model }
 import ./helpers/operators { Job, SewnMs, finish }
 import ./helpers/rig { at_speed, expect_fault, only_record, ready, trimmed_safely }
 
-test "a reading that's no angle is a fault" {
+test "a reading that's no angle is a fault in a seam" {
   var machine = at_speed()
   machine.driver.on_shaft(each(u16(360), 0xffff), 0)
   expect_fault(machine, :broken_sensor)

@@ -104,14 +104,14 @@ test "a push isn't taken after a fault, nor while the driver is locked" {
   expect_push_refused(edit machine)
 }
 
-test "a press during the stitch sews on" {
+test "a press during a push's stitch sews on" {
   var machine = paused(Seam { stitches: 40 })
   push(edit machine, 100ms)
   machine.hold(floored, 2s)
   expect only_record(machine).outcome == :finished and only_record(machine).stitches == 40
 }
 
-test "a heel during the stitch ends the seam" {
+test "a heel during a push's stitch ends the seam" {
   var machine = paused(Seam { end_lock: 2, trim: true })
   push(edit machine, 100ms)
   machine.hold(heeled, 2s)
@@ -120,7 +120,7 @@ test "a heel during the stitch ends the seam" {
   expect record.stitches == 6 and machine.cloth == ">><<>>"
 }
 
-test "a jam or a broken pedal during the stitch is a fault" {
+test "a jam or a broken pedal during a push's stitch is a fault" {
   var machine = paused()
   push(edit machine, 100ms)
 

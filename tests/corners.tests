@@ -43,7 +43,7 @@ test "the pedal has to be released for 50 ms at a corner" {
   expect machine.driver.status() == :corner and machine.stitches == stitches
 }
 
-test "that release may begin before the stop, but the press may not" {
+test "a corner's 50 ms of release may begin before the stop, but the press may not" {
   var machine = ready(label)
   while machine.stitches < 11 { machine.hold(floored, 1ms) }
 

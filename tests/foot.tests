@@ -50,7 +50,7 @@ test "a press that's released while the foot falls leaves it down, and sews noth
   expect machine.driver.status() == :corner and machine.stitches == 20 and machine.foot.is_on
 }
 
-test "a second press needs no long release, but still waits for the foot" {
+test "a second press at a corner needs no long release, but still waits for the foot" {
   var machine = at_corner()
   press_anew(edit machine, 10ms)
   machine.hold(released, 1ms)

@@ -62,7 +62,7 @@ test "a press only counts if it begins 250 ms after the wheel's last degree" {
   }
 }
 
-test "4 degrees may be creep, and 5 are a hand" {
+test "a resting shaft that moves by 4 degrees may be creeping, and by 5 is in a hand" {
   // Backward, the driver's angle moves by two degrees at a time.
   (degrees, starts) = each((4, true), (5, false), (-5, true), (-6, false))
   var machine = if each(true, false) { paused(plain) } else { ready(plain) }
@@ -114,7 +114,7 @@ test "a push isn't taken until 250 ms after the last degree of a slow turn backw
   expect machine.driver.status() == :paused and machine.stitches == 2
 }
 
-test "nor does a press start the motor in that turn" {
+test "a press doesn't start the motor during a slow turn backward" {
   var machine = if each(true, false) { paused() } else { ready() }
   machine.turn_handwheel(each(-20, -21), released, each(150ms, 240ms))
   expect not starts_motor(edit machine, floored, 30ms)
@@ -207,7 +207,7 @@ test "a hand in a seam's first millisecond keeps the motor off until a new press
   expect_new_press_to_finish(edit machine)
 }
 
-test "a heel that's waiting for the reverse solenoid has to be made anew" {
+test "a hand calls off a heel that's waiting for the reverse solenoid, so it has to be made anew" {
   seam = Seam { end_lock: 1 }
   var machine = just_heeled(seam)
   before = machine.motor_on_ms
@@ -226,7 +226,7 @@ test "a heel that's waiting for the reverse solenoid has to be made anew" {
   expect only_record(machine).outcome == :finished and machine.cloth == pattern(seam, 4)
 }
 
-test "once that heel is called off, the wheel and a press sew on as if it had never come" {
+test "once a hand has called a heel off, the wheel and a press sew on as if it had never come" {
   seam = Seam { ..plain, end_lock: 1 }
   var machine = just_heeled(seam)
   machine.turn_handwheel(each(-30, 30, 800))
@@ -235,7 +235,7 @@ test "once that heel is called off, the wheel and a press sew on as if it had ne
   expect machine.cloth == pattern(seam, 40)
 }
 
-test "it's a fault if the needle leaves the cloth before that heel's feed has turned back" {
+test "a called-off heel is a fault if the needle leaves the cloth before the feed has turned back" {
   var machine = just_heeled(Seam { end_lock: 1 })
   machine.hold(released, 12ms)
   for _ in 0..20 {

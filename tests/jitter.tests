@@ -81,7 +81,7 @@ test "settings are refused if jitter could make their creep speed too fast to tr
   expect Driver(fast_creep(each(2125, 2136)), hem, 240) fails :no_room_for_jitter
 }
 
-test "the lowest safe speed that's accepted for that creep speed does trim" {
+test "the lowest safe speed that's accepted for a creep speed of 1,700 does trim" {
   mechanics = Mechanics {
     braking: 220_000.0,
     motor_delay_us: 1000.0,

@@ -71,7 +71,7 @@ test "a speed limit holds on its own side, and not on the next" {
   expect only_record(machine).sides() == [30, machine.stitches - 30]
 }
 
-test "it holds in locks and after a heel, and is never under the creep speed" {
+test "a side's speed limit holds in locks and after a heel, and is never under the creep speed" {
   (speed_limit, most) = each((0, 200), (199, 200), (600, 600), (12_000, 1800))
   seam = Seam { ..locked, sides: Sides([Side { stitches: 20, speed_limit }, Side {}]), trim: true }
   var machine = ready(seam)

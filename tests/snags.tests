@@ -40,7 +40,7 @@ test "a snag that turns the feed out of the cloth is a fault at once" {
   expect machine.records[1].outcome == :finished
 }
 
-test "a snag that still turns the feed in the cloth is none" {
+test "a snag that still turns the feed in the cloth is no fault" {
   var machine = snagged(10ms)
   machine.hold(floored, 2s)
   expect machine.reverse.strokes[0].angle == 323 and machine.cloth == ">><<>>>>>>>>>>>><<>>"
@@ -89,7 +89,7 @@ test "the feed may turn 70 degrees from the lowest point that it was meant for, 
   expect driver.status() == if is_fault { :faulted(:missed_reverse) } else { :sewing }
 }
 
-test "a command from a pause is judged too" {
+test "a reversal that a heel commands from a pause may miss by 70 degrees, and no more" {
   (angle, outcome) = each((70, Outcome.finished), (71, Outcome.faulted(:missed_reverse)))
   var machine = just_heeled(Seam { end_lock: 1 })
   while machine.angle() < angle {
@@ -120,7 +120,7 @@ fn with_slow_solenoid(seam: Seam) -> Driver {
   driver
 }
 
-test "two commands that are on their way at once are each judged" {
+test "two reversals that are on their way at once are each judged" {
   (first_miss, second_miss) = each((0, 0), (-80, 0), (0, -80))
   var driver = with_slow_solenoid(Seam { stitches: 5, end_lock: 1 })
 
@@ -136,7 +136,7 @@ test "two commands that are on their way at once are each judged" {
   expect driver.status() == if is_fault { :faulted(:missed_reverse) } else { :sewing }
 }
 
-test "a seam's record waits for a command that's still on its way" {
+test "a seam's record waits for a reversal that's still on its way" {
   var driver = with_slow_solenoid(Seam { stitches: 5, end_lock: 1 })
   turn(edit driver, 840, 0, 168)
 
@@ -161,7 +161,7 @@ test "a wheel that's flung at 4,000 stitches a minute is too fast to call a heel
   expect driver.status() == :faulted(:missed_reverse)
 }
 
-test "so is one that reaches the real end lock while the heel's command is still on its way" {
+test "flinging the wheel to the end lock before a called-off heel's reversal lands is a fault" {
   var driver = copy just_heeled(Seam { stitches: 4, end_lock: 1 }).driver
   fling(edit driver, 5, 200)
   expect driver.status() == :paused
@@ -224,7 +224,7 @@ test "a snag is a missed reversal just if the feed turns over 70 degrees from it
   expect_snagged_reversals_judged(model, job, snag_ms)
 }
 
-test "that includes a snag that turns the feed in the cloth, but a stitch too soon" {
+test "a snag that turns the feed in the cloth, but a stitch too soon, is a missed reversal" {
   model = Model {
     top: 1,
     lock: 4,

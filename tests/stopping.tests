@@ -14,7 +14,7 @@ test "a released pedal stops the needle up or down, from any speed and angle" {
   }
 }
 
-test "from the top speed, it stops within nine stitches and a quarter of a second" {
+test "from the top speed, a release stops the shaft in nine stitches and a quarter of a second" {
   for ms in 400..412 {
     var machine = ready()
     machine.hold(floored, Duration.from_ms(ms))
