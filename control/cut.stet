@@ -10,8 +10,7 @@ import ./units { Angle, Speed, travel }
 const degree_ms = degree_us.ceil_div(1000)
 
 // The trimmer is on while the cut is `cutting`. The blade moves a delay later, so the commands for
-// its `going_in` and `coming_out` are kept until they're due. A slow one can have both on their
-// way.
+// its `going_in` and `coming_out` are kept until they're due. A slow blade may have both.
 pub type Cut =
   | waiting
   | cutting(going_in: Stamp?)

@@ -14,8 +14,8 @@ pub type Motor {
   // It stays off for this long, for a reverse solenoid that was switched at a standstill.
   pub readonly wait_ms: Int = 0,
 
-  // The time since it last came on, or since the seam began.
-  pub readonly since_start_ms: Size = 0,
+  // The seam's time when it last came on.
+  pub readonly started_ms: Size = 0,
 }
 
 pub fn Motor.new() -> Motor { Motor {} }
@@ -35,7 +35,6 @@ pub fn Motor.switch_off(edit self) { @command = 0 }
 
 // Notes that a millisecond has passed.
 pub fn Motor.tick(edit self) {
-  @since_start_ms += 1
   if @wait_ms > 0 { @wait_ms -= 1 }
 }
 
@@ -47,6 +46,7 @@ pub fn Motor.drive(
   shaft: Shaft,
   position: Position,
   creep_from: Forecast,
+  now_ms: Size,
 ) {
   if @wait_ms > 0 { return @switch_off() }
 
@@ -55,7 +55,7 @@ pub fn Motor.drive(
   for_locks = limit_for_locks(tuning, plan, for_side, position, obeyed_at)
   command = tuning.curve.limit(for_locks, tuning.settings.creep_speed, creep_from - obeyed_at)
 
-  if command > 0 and not @is_on() { @since_start_ms = 0 }
+  if command > 0 and not @is_on() { @started_ms = now_ms }
   @command = command
 }
 

@@ -37,7 +37,7 @@ fn Run.is_over(self, shaft: Shaft) -> Bool {
     :landing => @reverser.is_idle
 
     // A shaft that the motor had only just started is quiet on its way to its first degree.
-    :aborted(_) => @foot.is_down() and @motor.since_start_ms >= shaft.quiet_needed_ms()
+    :aborted(_) => @foot.is_down() and @duration_ms - @motor.started_ms >= shaft.quiet_needed_ms()
     :following | :pausing(_) | :settling(_) | :paused | :ending(_) => false
   }
 

@@ -10,7 +10,7 @@ fn Run.drive(edit self, tuning: Tuning, shaft: Shaft) {
     :settling(_) | :paused | :landing | :aborted(_) => return @motor.switch_off()
   }
 
-  @motor.drive(tuning, @plan, shaft, @position, creep_from)
+  @motor.drive(tuning, @plan, shaft, @position, creep_from, @duration_ms)
 }
 
 // Switches the motor off when the shaft is near enough to a stop to coast the rest of the way.
