@@ -92,8 +92,6 @@ fn call_needing_operator(edit driver: Driver, call: Call) -> StitchRecord? {
         push or (counts and call is :button and status == :paused),
       )
     }
-  } by {
-    cases call
   }
 
   make_call(edit driver, call)
