@@ -24,6 +24,11 @@ pub fn Cut.coming_out(self) -> Stamp? {
   }
 }
 
+// Whether the blade has no command on its way.
+pub fn Cut.is_idle(self) -> Bool {
+  self is :waiting | :cutting(none) | :done(none, none) | :missed(none)
+}
+
 // Follows a reading of the shaft. `command` is the motor's.
 pub fn Cut.advance(
   edit self,

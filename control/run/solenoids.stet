@@ -38,7 +38,7 @@ inline fn Run.judge_solenoids(edit self, tuning: Tuning, now: Now) {
     if has_missed { @abort(:missed_reverse) }
   }
 
-  if @cut is not :waiting {
+  if not @cut.is_idle() {
     @cut.judge_blade(tuning.settings.trimmer, @position.floor_mod(turn), now)
     @abort_if_cut_missed()
   }

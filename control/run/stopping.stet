@@ -2,7 +2,7 @@
 part of run
 
 // Drives the motor toward the next stop, if the seam is on its way to one.
-fn Run.drive(edit self, tuning: Tuning, shaft: Shaft) {
+inline fn Run.drive(edit self, tuning: Tuning, shaft: Shaft) {
   creep_from = match @stage {
     :following if @corner_stop(tuning) is some(stop) => stop - tuning.approach
     :following | :ending(_) => @plan.last * turn + @creep_angle(tuning)
